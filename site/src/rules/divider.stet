@@ -1,0 +1,30 @@
+// A divider has a top half, from the battery to the input, and a bottom half, from there to ground.
+import ./resistor { Resistor }
+
+pub type Half = single(Resistor) | series(Resistor, Resistor) | parallel(Resistor, Resistor)
+
+pub data Divider { top: Half, bottom: Half }
+
+pub fn Half.resistors(self) -> List<Resistor> {
+  match self {
+    :single(only) => [only]
+    :series(first, second) | :parallel(first, second) => [first, second]
+  }
+}
+
+pub fn Half.part_count(self) -> Int {
+  claim result == @resistors().size
+
+  if self is :single(_) { 1 } else { 2 }
+}
+
+// Lists a resistor as many times as the divider uses it, starting with the top half.
+pub fn Divider.resistors(self) -> List<Resistor> { @top.resistors() + @bottom.resistors() }
+
+pub fn Divider.part_count(self) -> Int {
+  claim result == @resistors().size
+
+  @top.part_count() + @bottom.part_count()
+}
+
+pub fn Divider.uses(self, resistor: Resistor) -> Int { @resistors().count(it => it == resistor) }
