@@ -1,4 +1,6 @@
 // Short ways to write the values that tests need.
+import ./circuit { Battery, Circuit, Input }
+import ./divider { Divider }
 import ./drawer { Bin, Drawer }
 import ./resistor { Resistor, Tolerance }
 
@@ -13,4 +15,18 @@ pub fn drawer_of(stock: [(Resistor, Int)]) -> Drawer {
   }
 
   drawer
+}
+
+pub fn pair(top: Int, bottom: Int) -> Divider {
+  Divider { top: :single(ohms(top)), bottom: :single(ohms(bottom)) }
+}
+
+// A battery that runs down to three quarters of `full`, and a 12-bit input of 10 MΩ.
+pub fn circuit_of(full: Int, safe_max: Int, max_microamps: Int = 1000) -> Circuit {
+  Circuit {
+    battery: Battery { empty: full * 3 / 4, full, microamp_hours: 1_000_000 },
+    input: Input { safe_max, full_scale: safe_max, milliohms: 10_000_000_000, bits: 12 },
+    max_nanoamps: max_microamps * 1000,
+    rated_microwatts: 250_000,
+  }
 }
