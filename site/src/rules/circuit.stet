@@ -24,3 +24,11 @@ pub data Circuit {
   // The power that each resistor is rated for.
   rated_microwatts: Positive,
 }
+
+pub fn volts(millivolts: Int) -> F64 { F64(millivolts) / 1000.0 }
+
+pub fn Input.ohms(self) -> F64 { F64(@milliohms) / 1000.0 }
+
+pub fn Input.steps(self) -> Int { 1 << @bits }
+
+pub fn Input.step_volts(self) -> F64 { volts(@full_scale) / F64(@steps()) }

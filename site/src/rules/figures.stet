@@ -1,0 +1,80 @@
+// How well a divider measures, and what it costs. The firmware is taken to divide each reading by
+// the divider's marked ratio, with no calibration.
+import ./circuit { Circuit, volts }
+import ./divider { Divider }
+import ./span { Span, in_parallel }
+
+// A divider in its circuit. Each ratio is the output's voltage over the battery's.
+pub data Figures { top: Span, bottom: Span, circuit: Circuit }
+
+pub fn Figures.of(divider: Divider, circuit: Circuit) -> Figures {
+  Figures { top: Span.of(divider.top), bottom: Span.of(divider.bottom), circuit }
+}
+
+pub fn Figures.marked_ratio(self) -> F64 { ratio(@top.nominal, @bottom.nominal) }
+
+pub fn Figures.loaded_ratio(self) -> F64 { ratio(@top.nominal, @loaded(@bottom.nominal)) }
+
+// The input may draw less than its resistance says, so only the lowest ratio is loaded.
+pub fn Figures.highest_ratio(self) -> F64 { ratio(@top.low, @bottom.high) }
+
+pub fn Figures.lowest_ratio(self) -> F64 { ratio(@top.high, @loaded(@bottom.low)) }
+
+// The resistance that the input sees, looking back into the divider.
+pub fn Figures.source_ohms(self) -> F64 { in_parallel(@top.nominal, @bottom.nominal) }
+
+// The change in the battery's voltage that moves the reading by one step.
+pub fn Figures.resolution(self) -> F64 { @circuit.input.step_volts() / @marked_ratio() }
+
+// How far a reading may be above the battery's real voltage, in volts.
+pub fn Figures.most_over(self, battery: F64) -> F64 {
+  battery * (@highest_ratio() / @marked_ratio() - 1.0) + @resolution() / 2.0
+}
+
+// How far a reading may be below the battery's real voltage, in volts.
+pub fn Figures.most_under(self, battery: F64) -> F64 {
+  battery * (1.0 - @lowest_ratio() / @marked_ratio()) + @resolution() / 2.0
+}
+
+// How far the input's load alone pulls a reading down, in volts.
+pub fn Figures.sag(self, battery: F64) -> F64 {
+  battery * (1.0 - @loaded_ratio() / @marked_ratio())
+}
+
+// A reading is furthest off when the battery is full.
+pub fn Figures.worst_error_volts(self) -> F64 {
+  full = volts(@circuit.battery.full)
+  max(@most_over(full), @most_under(full))
+}
+
+// The worst error in millionths of the full voltage. Like any uncertainty it's quoted to two
+// figures, and two dividers for which it's the same are equally accurate.
+pub fn Figures.error_ppm(self) -> Int {
+  round_up_to_two_figures(round_up(@worst_error_volts() / volts(@circuit.battery.full) * 1e6))
+}
+
+// The least resistance that the battery may see.
+pub fn Figures.least_ohms(self) -> F64 { @top.low + @loaded(@bottom.low) }
+
+// The most current that the divider and the input may take from a full battery.
+pub fn Figures.drain_amps(self) -> F64 { volts(@circuit.battery.full) / @least_ohms() }
+
+pub fn Figures.drain_nanoamps(self) -> Int { round_up(@drain_amps() * 1e9) }
+
+// How long the battery lasts at that drain, if nothing else uses it.
+pub fn Figures.hours_to_empty(self) -> F64 {
+  F64(@circuit.battery.microamp_hours) / 1e6 / @drain_amps()
+}
+
+fn Figures.loaded(self, bottom: F64) -> F64 { in_parallel(bottom, @circuit.input.ohms()) }
+
+fn ratio(top: F64, bottom: F64) -> F64 { bottom / (top + bottom) }
+
+// The limit is far past any error or drain that would be of use, and only keeps the Int in range.
+fn round_up(amount: F64) -> Int { amount.ceil().to_int_clamped(0, 10_000_000_000_000_000) }
+
+fn round_up_to_two_figures(amount: Int) -> Int {
+  var unit = 1
+  while amount > unit * 100 { unit *= 10 }
+  amount.ceil_div(unit) * unit
+}

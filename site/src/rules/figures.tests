@@ -1,0 +1,45 @@
+import ./samples { circuit_of, ohms, pair }
+
+// 300 kΩ over 100 kΩ, from 12 V into an input of 1 MΩ. The answers were worked out by hand.
+fn quarter() -> Figures {
+  var circuit = circuit_of(12_000, 3300)
+  circuit.input.milliohms = 1_000_000_000
+  Figures.of(pair(300_000, 100_000), circuit)
+}
+
+test "loading pulls the ratio down, and tolerance spreads it" {
+  expect quarter().marked_ratio() == 0.25
+  expect quarter().loaded_ratio().is_near(1.0 / 4.3, 1e-12)
+  expect quarter().highest_ratio().is_near(101.0 / 398.0, 1e-12)
+  expect quarter().lowest_ratio().is_near(0.229168, 1e-6)
+}
+
+test "the error adds half a step to tolerance and loading" {
+  expect quarter().resolution().is_near(0.00322266, 1e-8)
+  expect quarter().most_over(12.0).is_near(0.182516, 1e-6)
+  expect quarter().most_under(12.0).is_near(1.001535, 1e-6)
+  expect quarter().error_ppm() == 84_000
+}
+
+test "the drain is worked out with both halves low and the input connected" {
+  expect quarter().drain_nanoamps() == 31_002
+  expect quarter().hours_to_empty().is_near(32_256.8, 0.1)
+}
+
+test "a pair's span comes from the ends of both of its resistors" {
+  (tight, loose) = (ohms(1000), ohms(3000, tolerance: :ten_percent))
+  expect Span.of(:series(tight, loose)).low.is_near(3690.0, 1e-9)
+  expect Span.of(:parallel(tight, loose)).nominal == 750.0
+  expect Span.of(:parallel(tight, loose)).high.is_near(773.318, 1e-3)
+}
+
+test "an error is never rounded down" {
+  expect [0, 99, 100, 101, 4400, 4401, 9901].map(round_up_to_two_figures)
+    == [0, 99, 100, 110, 4400, 4500, 10_000]
+}
+
+test "any divider in any circuit has figures" (divider: Divider, circuit: Circuit) {
+  figures = Figures.of(divider, circuit)
+  expect 0.0 < figures.lowest_ratio() <= figures.marked_ratio() <= figures.highest_ratio()
+  expect figures.error_ppm() > 0 and figures.drain_nanoamps() > 0
+}
