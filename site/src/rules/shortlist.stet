@@ -1,0 +1,78 @@
+// The best dividers that have been offered so far, in order. Whatever a search offers, only an
+// accepted divider gets onto the list.
+import ./checks { is_accepted }
+import ./circuit { Circuit }
+import ./divider { Divider }
+import ./drawer { Drawer }
+import ./figures { Figures }
+import ./safety
+
+pub const max_suggestions = 8
+
+pub data Score { error_ppm: Int, parts: Int, nanoamps: Int }
+
+// The more accurate divider wins, then the one with fewer parts, and then the one that drains less.
+pub fn Score.beats(self, other: Score) -> Bool {
+  if @error_ppm != other.error_ppm { return @error_ppm < other.error_ppm }
+  if @parts != other.parts { return @parts < other.parts }
+  @nanoamps < other.nanoamps
+}
+
+pub fn Score.of(figures: Figures, parts: Int) -> Score {
+  Score { error_ppm: figures.error_ppm(), parts, nanoamps: figures.drain_nanoamps() }
+}
+
+pub data Suggestion { divider: Divider, score: Score }
+
+pub fn Suggestion.of(divider: Divider, circuit: Circuit) -> Suggestion {
+  Suggestion { divider, score: Score.of(Figures.of(divider, circuit), divider.part_count()) }
+}
+
+pub type Shortlist {
+  pub readonly drawer: Drawer,
+  pub readonly circuit: Circuit,
+  pub readonly entries: List<Suggestion>,
+}
+  // No suggestion uses more of a resistor than the drawer holds, and every one is safe.
+  claim every entry in @entries { @drawer.can_build(entry.divider) }
+  claim every entry in @entries { safety.is_safe(entry.divider, @circuit) }
+  // Each score is its own divider's.
+  claim every entry in @entries {
+    entry.score.parts == entry.divider.resistors().size
+      and entry.score.error_ppm == Figures.of(entry.divider, @circuit).error_ppm()
+  }
+  // The more accurate come first, and among equally accurate ones, those with fewer parts.
+  claim every later in 0..@entries.size {
+    every earlier in 0..later { may_precede(@entries[earlier].score, @entries[later].score) }
+  }
+  claim @entries.size <= max_suggestions
+
+spec fn may_precede(earlier: Score, later: Score) -> Bool {
+  earlier.error_ppm < later.error_ppm
+    or (earlier.error_ppm == later.error_ppm and earlier.parts <= later.parts)
+}
+
+pub fn Shortlist.new(drawer: Drawer, circuit: Circuit) -> Shortlist {
+  Shortlist { drawer, circuit, entries: [] }
+}
+
+pub fn Shortlist.has_room_for(self, score: Score) -> Bool {
+  @entries.size < max_suggestions or score.beats(@entries[max_suggestions - 1].score)
+}
+
+pub fn Shortlist.offer(edit self, divider: Divider) {
+  spec offered = Suggestion.of(divider, old @circuit)
+  spec is_wanted =
+    is_accepted(divider, old @drawer, old @circuit) and (old self).has_room_for(offered.score)
+  claim if is_wanted { @entries.has(offered) } else { @entries == old @entries }
+
+  // Only the last of a full list ever makes way.
+  claim every i, entry in old @entries { i == max_suggestions - 1 or @entries.has(entry) }
+  claim identical(@drawer, old @drawer) and @circuit == old @circuit
+
+  suggestion = Suggestion.of(divider, @circuit)
+  if not @has_room_for(suggestion.score) or not is_accepted(divider, @drawer, @circuit) { return }
+  place = @entries.find_where(entry => suggestion.score.beats(entry.score)) else @entries.size
+  @entries.insert(place, suggestion)
+  @entries.truncate(max_suggestions)
+}
