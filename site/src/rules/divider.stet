@@ -28,3 +28,13 @@ pub fn Divider.part_count(self) -> Int {
 }
 
 pub fn Divider.uses(self, resistor: Resistor) -> Int { @resistors().count(it => it == resistor) }
+
+// Lists the dividers that are left when one resistor of a pair is taken out.
+pub fn Divider.with_one_fewer(self) -> List<Divider> {
+  singles_of(@top).map(top => Divider { top, bottom: @bottom })
+    + singles_of(@bottom).map(bottom => Divider { top: @top, bottom })
+}
+
+fn singles_of(half: Half) -> List<Half> {
+  if half is :single(_) { [] } else { half.resistors().map(resistor => Half.single(resistor)) }
+}

@@ -1,0 +1,53 @@
+// Every half that a drawer can make, arranged for the search.
+import ./divider { Half }
+import ./drawer { Drawer }
+import ./resistor { Tolerance }
+import ./span { Span }
+
+pub data Candidate { half: Half, span: Span }
+
+// Halves of as many parts and a like tolerance, from the least resistance to the most. None of them
+// is tighter than `tolerance`, so the search can tell how good the rest of a group could be.
+pub data Group { parts: Int, tolerance: F64, candidates: List<Candidate> }
+
+// Floats that ought to be equal may differ by this much, so each bound is loosened by it.
+pub const slack = 1e-9
+
+// The singles come first, and then the tightest, since they're the likeliest to win.
+pub fn grouped(drawer: Drawer) -> List<Group> {
+  var groups = Map<(Int, Int), List<Candidate>>()
+  for half in all(drawer) {
+    span = Span.of(half)
+    groups.get_or_insert((half.part_count(), grade(span)), []).push(Candidate { half, span })
+  }
+
+  groups
+    .map(((parts, per_mille), candidates) => Group {
+      parts,
+      tolerance: F64(per_mille) / 1000.0 - slack,
+      candidates: candidates.sorted_by(it => it.span.nominal.ordered_bits()),
+    })
+    .sorted_by(group => (group.parts, group.tolerance.ordered_bits()))
+}
+
+// The larger resistor of a pair is written first.
+fn all(drawer: Drawer) -> List<Half> {
+  bins = drawer.bins().filter(bin => bin.count > 0)
+  var halves = List<Half>()
+  for i, bin in bins {
+    halves.push(:single(bin.resistor))
+    partners = if bin.count >= 2 { i + 1 } else { i }
+    for other in bins[..partners] {
+      halves.push(:series(bin.resistor, other.resistor))
+      halves.push(:parallel(bin.resistor, other.resistor))
+    }
+  }
+
+  halves
+}
+
+// The loosest marked tolerance, in thousandths, that the span reaches on both sides.
+fn grade(span: Span) -> Int {
+  reach = min(span.nominal - span.low, span.high - span.nominal) / span.nominal + slack
+  Tolerance.all.last_where(it => F64(it.per_mille) / 1000.0 <= reach)?.per_mille else 0
+}
