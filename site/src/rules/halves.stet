@@ -1,10 +1,11 @@
 // Every half that a drawer can make, arranged for the search.
 import ./divider { Half }
 import ./drawer { Drawer }
+import ./heat
 import ./resistor { Tolerance }
 import ./span { Span }
 
-pub data Candidate { half: Half, span: Span }
+pub data Candidate { half: Half, span: Span, peak_watts_at_one_volt: F64 }
 
 // Halves of as many parts and a like tolerance, from the least resistance to the most. None of them
 // is tighter than `tolerance`, so the search can tell how good the rest of a group could be.
@@ -18,7 +19,8 @@ pub fn grouped(drawer: Drawer) -> List<Group> {
   var groups = Map<(Int, Int), List<Candidate>>()
   for half in all(drawer) {
     span = Span.of(half)
-    groups.get_or_insert((half.part_count(), grade(span)), []).push(Candidate { half, span })
+    candidate = Candidate { half, span, peak_watts_at_one_volt: heat.peak_watts_at_one_volt(half) }
+    groups.get_or_insert((half.part_count(), grade(span)), []).push(candidate)
   }
 
   groups

@@ -20,6 +20,9 @@ pub fn runs_cool(divider: Divider, circuit: Circuit) -> Bool {
   watts_in_each(divider, circuit).all(watts => watts <= allowed_watts(circuit))
 }
 
+// Heat grows with the square of the voltage, so this gives a half's hottest resistor at any other.
+pub fn peak_watts_at_one_volt(half: Half) -> F64 { watts_in_half(half, 1.0).max() else 0.0 }
+
 fn watts_in_half(half: Half, across: F64) -> List<F64> {
   amps = across / Span.of(half).nominal
   half.resistors().map(resistor => match half {

@@ -7,6 +7,7 @@ import ./divider { Divider }
 import ./drawer { Drawer }
 import ./figures { Figures }
 import ./halves { Candidate, Group, slack }
+import ./heat
 import ./shortlist { Score, Shortlist }
 import ./span { Span, in_parallel }
 
@@ -36,34 +37,41 @@ fn try_tops(edit list: Shortlist, tops: Group, bottom: Candidate) {
 
   circuit = copy list.circuit
   parts = tops.parts + bottom.half.part_count()
-  least = least_top_ohms(bottom.span, circuit) / (1.0 - tops.tolerance)
+  least = least_top_ohms(tops, bottom, circuit)
   first = tops.candidates.partition_point(top => top.span.nominal < least)
   for top in tops.candidates[first..] {
-    at_best = Figures {
-      top: Span.around(top.span.nominal, tops.tolerance),
-      bottom: bottom.span,
-      circuit,
-    }
+    figures = Figures { top: top.span, bottom: bottom.span, circuit }
+    if top_overheats(top, figures) { continue }
 
-    if not list.has_room_for(Score { error_ppm: at_best.error_ppm(), parts, nanoamps: 0 }) {
-      return
-    }
+    at_best = Figures { ..figures, top: Span.around(top.span.nominal, tops.tolerance) }
+    best_score = Score { error_ppm: at_best.error_ppm(), parts, nanoamps: 0 }
+    if not list.has_room_for(best_score) { return }
 
-    score = Score.of(Figures { top: top.span, bottom: bottom.span, circuit }, parts)
-    if not list.has_room_for(score) { continue }
+    score = Score.of(figures, parts)
     divider = Divider { top: top.half, bottom: bottom.half }
-    if not has_spare_part(divider, score, list) { list.offer(divider) }
+    if list.has_room_for(score) and not has_spare_part(divider, score, list) { list.offer(divider) }
   }
 }
 
-// With any less on top, the output would be too high or the drain too great.
-fn least_top_ohms(bottom: Span, circuit: Circuit) -> F64 {
+// With any less on top, the output would be too high, the drain too great or a resistor too hot.
+fn least_top_ohms(tops: Group, bottom: Candidate, circuit: Circuit) -> F64 {
   full = volts(circuit.battery.full) * (1.0 - slack)
   ceiling = volts(min(circuit.input.safe_max, circuit.input.full_scale))
-  for_output = bottom.high * (full / ceiling - 1.0)
-  for_drain =
-    full / (F64(circuit.max_nanoamps) / 1e9) - in_parallel(bottom.low, circuit.input.ohms())
-  max(for_output, for_drain)
+  watts = heat.allowed_watts(circuit)
+  loaded_bottom = in_parallel(bottom.span.low, circuit.input.ohms())
+
+  for_output = bottom.span.high * (full / ceiling - 1.0)
+  for_drain = full / (F64(circuit.max_nanoamps) / 1e9) - loaded_bottom
+  for_top_heat = max(full - ceiling, 0.0).powi(2) / (watts * F64(tops.parts))
+  for_bottom_heat =
+    bottom.span.nominal * (full / (watts / bottom.peak_watts_at_one_volt).sqrt() - 1.0)
+  max(max(for_output, for_drain) / (1.0 - tops.tolerance), max(for_top_heat, for_bottom_heat))
+}
+
+// The shortlist would refuse these too, but at a high voltage there can be millions of them.
+fn top_overheats(top: Candidate, figures: Figures) -> Bool {
+  across = volts(figures.circuit.battery.full) * (1.0 - figures.loaded_ratio() - slack)
+  across * across * top.peak_watts_at_one_volt > heat.allowed_watts(figures.circuit)
 }
 
 // Without this, the list would fill up with one good divider and its copies with 10 Ω added.
