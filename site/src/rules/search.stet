@@ -13,17 +13,37 @@ import ./span { Span, in_parallel }
 
 pub type PartLimit = Int where 2 <= it <= 4
 
-pub fn best(drawer: Drawer, circuit: Circuit, max_parts: PartLimit) -> Shortlist {
-  claim identical(result.drawer, drawer) and result.circuit == circuit
+// The best dividers of two parts, of up to three, and of up to four.
+pub data Results { two: Shortlist, three: Shortlist, four: Shortlist }
 
-  groups = halves.grouped(drawer)
-  var list = Shortlist(drawer, circuit)
-  for parts in 2..=max_parts {
-    for bottoms in groups {
-      for tops in groups {
-        if tops.parts + bottoms.parts != parts { continue }
-        for bottom in bottoms.candidates { try_tops(edit list, tops, bottom) }
-      }
+pub fn Results.with_at_most(self, parts: PartLimit) -> read Shortlist {
+  match parts {
+    2 => @two
+    3 => @three
+    else => @four
+  }
+}
+
+// `groups` are the drawer's halves, which the caller can keep until the drawer changes.
+pub fn run(drawer: Drawer, groups: [Group], circuit: Circuit) -> Results {
+  claim every list in [result.two, result.three, result.four] {
+    identical(list.drawer, drawer) and list.circuit == circuit
+  }
+
+  two = extended(Shortlist(drawer, circuit), groups, 2)
+  three = extended(two, groups, 3)
+  Results { two, three, four: extended(three, groups, 4) }
+}
+
+// Adds the best dividers that have exactly this many parts.
+fn extended(shorter: Shortlist, groups: [Group], parts: Int) -> Shortlist {
+  claim identical(result.drawer, shorter.drawer) and result.circuit == shorter.circuit
+
+  var list = shorter
+  for bottoms in groups {
+    for tops in groups {
+      if tops.parts + bottoms.parts != parts { continue }
+      for bottom in bottoms.candidates { try_tops(edit list, tops, bottom) }
     }
   }
 

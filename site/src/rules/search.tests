@@ -3,6 +3,10 @@ import ./resistor { Resistor, Tolerance }
 import ./samples { circuit_of, drawer_of, ohms, pair }
 import ./shortlist { Suggestion }
 
+fn best(drawer: Drawer, circuit: Circuit, max_parts: PartLimit) -> Shortlist {
+  run(drawer, halves.grouped(drawer), circuit).with_at_most(max_parts)
+}
+
 // The slow way: build every divider, check each, and sort them all.
 fn best_of_all(drawer: Drawer, circuit: Circuit, max_parts: Int) -> List<(Int, Int, Int)> {
   resistors = drawer.bins().map(bin => bin.resistor)
