@@ -17,13 +17,17 @@ pub data Input {
   bits: Bits,
 }
 
-pub data Circuit {
-  battery: Battery,
-  input: Input,
-  max_nanoamps: Positive,
-  // The power that each resistor is rated for.
-  rated_microwatts: Positive,
+// The power that the drawer's resistors are rated for.
+pub table Rating | watts: F64 | label: Str {
+  sixteenth      | 0.0625     | "1/16 W"
+  tenth          | 0.1        | "1/10 W"
+  eighth         | 0.125      | "1/8 W"
+  quarter        | 0.25       | "1/4 W"
+  half           | 0.5        | "1/2 W"
+  one            | 1.0        | "1 W"
 }
+
+pub data Circuit { battery: Battery, input: Input, max_nanoamps: Positive, rating: Rating }
 
 pub fn volts(millivolts: Int) -> F64 { F64(millivolts) / 1000.0 }
 

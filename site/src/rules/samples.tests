@@ -27,6 +27,6 @@ pub fn circuit_of(full: Int, safe_max: Int, max_microamps: Int = 1000) -> Circui
     battery: Battery { empty: full * 3 / 4, full, microamp_hours: 1_000_000 },
     input: Input { safe_max, full_scale: safe_max, milliohms: 10_000_000_000, bits: 12 },
     max_nanoamps: max_microamps * 1000,
-    rated_microwatts: 250_000,
+    rating: :quarter,
   }
 }

@@ -1,3 +1,4 @@
+import ./circuit { Rating }
 import ./divider { Half }
 import ./resistor { Resistor, Tolerance }
 import ./samples { circuit_of, drawer_of, ohms, pair }
@@ -49,7 +50,15 @@ fn scores_of(list: Shortlist) -> List<(Int, Int, Int)> {
 type Few = Int where 0 <= it <= 4
 type Pick = Int where 0 <= it <= 5
 data Stocked { value: Pick, decade: Few, tolerance: Tolerance, count: Few }
-data Setting { battery: Pick, load: Pick, drain: Pick, bits: Pick, full_scale: Pick }
+
+data Setting {
+  battery: Pick,
+  load: Pick,
+  drain: Pick,
+  bits: Pick,
+  full_scale: Pick,
+  rating: Rating,
+}
 
 fn drawer_with(stock: [Stocked]) -> Drawer {
   drawer_of(
@@ -70,6 +79,7 @@ fn circuit_with(setting: Setting) -> Circuit {
   )
 
   circuit.input.milliohms = 10.pow(12 - setting.load)
+  circuit.rating = setting.rating
   circuit.input.bits = [12, 10, 8, 16, 24, 4][setting.bits]
   circuit.input.full_scale = [3300, 3300, 3300, 5000, 2500, 1100][setting.full_scale]
   circuit
