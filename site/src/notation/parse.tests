@@ -1,0 +1,49 @@
+import ../rules/samples { ohms }
+import ./show
+
+test "decimals are read exactly, or not at all" {
+  expect ["3.3", " 4. ", ".5", "3.30000", "0"].map(it => decimal(it, 3) else -1)
+    == [3300, 4000, 500, 3300, 0]
+  for text in ["", ".", "-1", "+1", "3.3001", "1e3", "3,3", "1.2.3", "1 2", "9".repeat(30)] {
+    expect decimal(text, 3) is none
+  }
+}
+
+test "a resistance may be written in any of the usual ways" {
+  for text in ["4700", "4.7k", "4K7", "4.7 kΩ", "4.7k ohms", "4700R", "0.0047M", "0.0047 meg"] {
+    expect milliohms(text) == 4_700_000
+  }
+
+  expect milliohms("2R2") == 2200 and milliohms("1G") == 1_000_000_000_000
+  for text in ["", "k", "4.7k7", "10k 22k", "10k 22", "4 700", "ten", "1kk", "1k5m"] {
+    expect milliohms(text) is none
+  }
+}
+
+test "each entry of a list may have its own tolerance and count" {
+  found = bins("4k7, 10k x 3;1M ±5 % ×2\n220x1 0.1%,", :one_percent, 10)
+  expect found.map(it => (it.resistor, Int(it.count))) == [
+    (ohms(4700), 10),
+    (ohms(10_000), 3),
+    (ohms(1_000_000, tolerance: :five_percent), 2),
+    (ohms(220, tolerance: :tenth_percent), 1),
+  ]
+}
+
+test "a list with a doubtful entry is refused" {
+  expect bins("4,7k", :one_percent, 1) fails Mistake.comma_in_number
+  expect bins("1k, 10k 22k", :one_percent, 1) fails Mistake.value("10k 22k")
+  expect bins("10k 1% 5%", :one_percent, 1) fails Mistake.value(_)
+  expect bins("0", :one_percent, 1) fails Mistake.out_of_range(_)
+  expect bins("101M", :one_percent, 1) fails Mistake.out_of_range(_)
+  expect bins("10k 3%", :one_percent, 1) fails Mistake.tolerance(_)
+  expect bins("5 x 10k", :one_percent, 1) fails Mistake.count(_)
+}
+
+test "a resistor's name reads back as that resistor" (resistor: Resistor, count: Count) {
+  expect bins("{show.name(resistor)} x{count}", :ten_percent, 1) == [Bin { resistor, count }]
+}
+
+test "no text makes the reader panic" (text: Text) {
+  _ = bins(text, :one_percent, 1) catch _ { return }
+}
