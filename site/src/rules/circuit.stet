@@ -15,6 +15,8 @@ pub data Input {
   full_scale: PositiveMillivolts,
   milliohms: Positive,
   bits: Bits,
+  // How far the ADC's own reading may be off, in thousandths of a step. Rounding alone is 500.
+  error_millisteps: Positive,
 }
 
 // The power that the drawer's resistors are rated for.

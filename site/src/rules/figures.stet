@@ -26,14 +26,19 @@ pub fn Figures.source_ohms(self) -> F64 { in_parallel(@top.nominal, @bottom.nomi
 // The change in the battery's voltage that moves the reading by one step.
 pub fn Figures.resolution(self) -> F64 { @circuit.input.step_volts() / @marked_ratio() }
 
+// The ADC's own error, in the battery's volts. It's what counts against a needlessly small ratio.
+pub fn Figures.adc_error(self) -> F64 {
+  @resolution() * F64(@circuit.input.error_millisteps) / 1000.0
+}
+
 // How far a reading may be above the battery's real voltage, in volts.
 pub fn Figures.most_over(self, battery: F64) -> F64 {
-  battery * (@highest_ratio() / @marked_ratio() - 1.0) + @resolution() / 2.0
+  battery * (@highest_ratio() / @marked_ratio() - 1.0) + @adc_error()
 }
 
 // How far a reading may be below the battery's real voltage, in volts.
 pub fn Figures.most_under(self, battery: F64) -> F64 {
-  battery * (1.0 - @lowest_ratio() / @marked_ratio()) + @resolution() / 2.0
+  battery * (1.0 - @lowest_ratio() / @marked_ratio()) + @adc_error()
 }
 
 // How far the input's load alone pulls a reading down, in volts.

@@ -21,6 +21,13 @@ test "the error adds half a step to tolerance and loading" {
   expect quarter().error_ppm() == 84_000
 }
 
+test "an ADC's error is scaled up by the divider" {
+  var figures = quarter()
+  figures.circuit.input.error_millisteps = 3000
+  expect figures.adc_error().is_near(0.00966797, 1e-8)
+  expect figures.most_over(12.0).is_near(0.190572, 1e-6)
+}
+
 test "the drain is worked out with both halves low and the input connected" {
   expect quarter().drain_nanoamps() == 31_002
   expect quarter().hours_to_empty().is_near(32_256.8, 0.1)

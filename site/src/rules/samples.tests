@@ -25,7 +25,13 @@ pub fn pair(top: Int, bottom: Int) -> Divider {
 pub fn circuit_of(full: Int, safe_max: Int, max_microamps: Int = 1000) -> Circuit {
   Circuit {
     battery: Battery { empty: full * 3 / 4, full, microamp_hours: 1_000_000 },
-    input: Input { safe_max, full_scale: safe_max, milliohms: 10_000_000_000, bits: 12 },
+    input: Input {
+      safe_max,
+      full_scale: safe_max,
+      milliohms: 10_000_000_000,
+      bits: 12,
+      error_millisteps: 500,
+    },
     max_nanoamps: max_microamps * 1000,
     rating: :quarter,
   }

@@ -1,0 +1,99 @@
+// The circuit as it was typed. The text is kept, so that a half-typed value stays in its field.
+import json { Json }
+import ../rules/circuit { Battery, Circuit, Input, Rating }
+import ./parse
+
+pub table Field | label: Str     | unit: Str | example: Str | least: Int | most: Int {
+  empty         | "Empty"        | "V"       | "3.0"        | 0          | 1_000_000
+  full          | "Full"         | "V"       | "4.2"        | 1          | 1_000_000
+  capacity      | "Capacity"     | "mAh"     | "1200"       | 1          | Int.max_value()
+  safe_max      | "Safe maximum" | "V"       | "3.3"        | 1          | 1_000_000
+  resistance    | "Resistance"   | "Ω"       | "10M"        | 1          | Int.max_value()
+  full_scale    | "Full scale"   | "V"       | ""           | 1          | 1_000_000
+  bits          | "ADC bits"     | ""        | "12"         | 1          | 32
+  adc_error     | "ADC error"    | "steps"   | "2"          | 500        | 1_000_000
+  max_drain     | "Most drain"   | "µA"      | "20"         | 1          | Int.max_value()
+}
+
+table advice(field: Field) -> Str {
+  :empty      => "Empty needs 0 to 1000 V, to the millivolt, as in 3.0."
+  :full       => "Full needs 0.001 to 1000 V, to the millivolt, as in 4.2."
+  :capacity   => "Capacity needs a number above 0, as in 1200."
+  :safe_max   => "Safe maximum needs 0.001 to 1000 V, to the millivolt, as in 3.3."
+  :resistance => "Resistance needs a value above 0, as in 470k or 10M."
+  :full_scale => "Full scale needs 0.001 to 1000 V, or a blank for the safe maximum."
+  :bits       => "ADC bits needs a whole number from 1 to 32."
+  :adc_error  => "ADC error needs 0.5 to 1000 steps. Rounding alone is 0.5."
+  :max_drain  => "Most drain needs a number above 0, as in 20."
+}
+
+// A field that has never been changed shows its example.
+pub type Form { typed: Map<Field, Text> = Map(), pub rating: Rating = :quarter }
+pub Form is Json
+
+pub fn Form.new() -> Form { Form {} }
+
+pub fn Form.text_in(self, field: Field) -> Text { @typed.get(field) else field.example }
+
+pub fn Form.set(edit self, field: Field, text: Str) { @typed[field] = text }
+
+pub fn Form.problem(self, field: Field) -> Str? {
+  amount = @amount(field) else return if @follows_safe_max(field) { none } else { advice(field) }
+  if field == :full and @amount(:empty) is some(empty) and amount < empty {
+    return "Full can't be below Empty."
+  }
+
+  none
+}
+
+// It's none while any field has a problem.
+pub fn Form.circuit(self) -> Circuit? {
+  (empty, full) = (try @amount(:empty), try @amount(:full))
+  if full < empty { return none }
+  Circuit {
+    battery: Battery { empty, full, microamp_hours: try @amount(:capacity) },
+    input: Input {
+      safe_max: try @amount(:safe_max),
+      full_scale: try @amount(:full_scale),
+      milliohms: try @amount(:resistance),
+      bits: try @amount(:bits),
+      error_millisteps: try @amount(:adc_error),
+    },
+    max_nanoamps: try @amount(:max_drain),
+    rating: @rating,
+  }
+}
+
+fn Form.follows_safe_max(self, field: Field) -> Bool {
+  field == :full_scale and @text_in(field).is_blank()
+}
+
+// Everything but the bits is counted in thousandths of the field's unit.
+fn Form.amount(self, field: Field) -> Int? {
+  text = @text_in(if @follows_safe_max(field) { :safe_max } else { field })
+  amount = try match field {
+    :resistance => parse.milliohms(text)
+    :bits => parse.decimal(text, 0)
+    else => parse.decimal(text, 3)
+  }
+
+  if field.least <= amount <= field.most { amount } else { none }
+}
+
+pub table CommonBattery | label: Str  | empty: Str | full: Str {
+  lithium_cell          | "Li-ion"    | "3.0"      | "4.2"
+  two_lithium_cells     | "2S"        | "6.0"      | "8.4"
+  four_aa               | "4 × AA"    | "3.6"      | "6.6"
+  lead_acid             | "12 V lead" | "10.5"     | "14.8"
+  e_bike                | "13S"       | "39"       | "54.6"
+}
+
+pub fn Form.use_battery(edit self, battery: CommonBattery) {
+  @set(:empty, battery.empty)
+  @set(:full, battery.full)
+}
+
+pub fn Form.has_battery(self, battery: CommonBattery) -> Bool {
+  @amount(:empty) == parse.decimal(battery.empty, 3)
+    and @amount(:full) == parse.decimal(battery.full, 3)
+}
