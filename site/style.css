@@ -5,11 +5,25 @@
 :root {
   --font-heading: "Iowan Old Style", "Palatino Linotype", Charter, Georgia, serif;
   --font-figures: ui-monospace, "SF Mono", "Cascadia Mono", "DejaVu Sans Mono", monospace;
-  --desk: light-dark(#f4f0e7, #171614);
-  --paper: light-dark(#fffefb, #211f1c);
-  --tint: color-mix(in srgb, var(--primary) 11%, var(--paper));
-  --alarm: light-dark(#c22b1d, #ff8b7d);
-  --amber: light-dark(#a15c07, #f2b45c);
+  --desk: #f4f0e7;
+  --paper: #fffefb;
+  --tint: #e3f1ee;
+  --wood: #c9a373;
+  --compartment: #fbf5e9;
+  --alarm: #c22b1d;
+  --amber: #a15c07;
+}
+
+@media screen and (prefers-color-scheme: dark) {
+  :root {
+    --desk: #171614;
+    --paper: #211f1c;
+    --tint: #1d3531;
+    --wood: #57412a;
+    --compartment: #2a251f;
+    --alarm: #ff8b7d;
+    --amber: #f2b45c;
+  }
 }
 
 body { background: var(--desk) }

@@ -1,4 +1,6 @@
+import widgets/toasts
 import ./views/circuit_form { CircuitForm }
+import ./views/drawer_panel { DrawerPanel }
 import ./views/suggestions { Suggestions }
 
 view Page() {
@@ -6,10 +8,12 @@ view Page() {
     <aside aria-label="Your circuit and drawer">
       <header>
         <h1>"Two Resistors From the Drawer"</h1>
-        <p>"A voltage divider for your battery, from the parts that you have."</p>
+        <p>"A battery divider from the parts that you have."</p>
       </header>
       <CircuitForm/>
+      <DrawerPanel/>
     </aside>
     <main><Suggestions/></main>
+    <toasts.ToastList/>
   </div>
 }

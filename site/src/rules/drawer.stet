@@ -1,4 +1,5 @@
 // The drawer says how many of each resistor are on hand.
+import json { Json }
 import ./divider { Divider }
 import ./resistor { Resistor }
 
@@ -13,7 +14,8 @@ pub data Bin { resistor: Resistor, count: Count }
 
 pub type Overfull = too_many_kinds | too_many_of(Resistor)
 
-pub type Drawer { counts: Map<Resistor, Count> = Map() }
+pub type Drawer { counts: Map<Resistor, Count> = Map() } where counts.size <= max_kinds
+pub Drawer is Json
 
 pub fn Drawer.new() -> Drawer { Drawer {} }
 
@@ -53,3 +55,8 @@ pub fn Drawer.recount(edit self, resistor: Resistor, count: Count) {
 }
 
 pub fn Drawer.remove(edit self, resistor: Resistor) { _ = @counts.swap_remove(resistor) }
+
+// Undoes a removal. A compartment that has been made again since has the newer count, so it's left.
+pub fn Drawer.restore(edit self, bins: [Bin]) {
+  @add(bins.filter(bin => not @counts.has(bin.resistor)))
+}

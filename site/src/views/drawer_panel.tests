@@ -1,0 +1,54 @@
+import test_tabs { css, open_tab }
+
+with test_tabs
+
+test "the drawer lists what it holds, with each resistor's bands" {
+  tab = open_tab("/")
+  expect tab.texts(css(".bin .name"))[..3] == ["1 kΩ 5%", "4.7 kΩ 5%", "10 kΩ 1%"]
+  expect tab.value("Count of 4.7 kΩ 5%") == "12"
+  expect tab.texts(css(".total")) == ["94 resistors"]
+  expect tab.attribute(css(".bin:first-child rect:nth-of-type(4)"), "fill") == "#d92d20"
+}
+
+test "a divider stops being suggested when there are too few of its resistors" {
+  tab = open_tab("/")
+  expect tab.count(css("td", text: "100 kΩ 1% ∥ 100 kΩ 1%")) == 1
+  tab.click("One fewer 100 kΩ 1%")
+  expect tab.count(css("td", text: "100 kΩ 1% ∥ 100 kΩ 1%")) == 0
+  tab.click("One fewer 100 kΩ 1%")
+  expect tab.count(css("td", text: "100 kΩ")) == 0 and tab.is_disabled("One fewer 100 kΩ 1%")
+  tab.type("Count of 100 kΩ 1%", "2")
+  tab.press("enter")
+  expect tab.count(css("td", text: "100 kΩ 1% ∥ 100 kΩ 1%")) == 1
+}
+
+test "a count that isn't one leaves the stock as it was" {
+  tab = open_tab("/")
+  for text in ["", "-1", "2.5", "lots", "10000"] {
+    tab.type("Count of 10 kΩ 1%", text)
+    tab.press("enter")
+    expect tab.texts(css(".total")) == ["94 resistors"]
+  }
+}
+
+test "a removal can be undone" {
+  tab = open_tab("/")
+  tab.click("Remove 22 kΩ 1%")
+  expect tab.count(css(".bin")) == 11
+  tab.click("Undo")
+  expect tab.value("Count of 22 kΩ 1%") == "6"
+  tab.click("Empty the drawer")
+  expect tab.is_visible("Nothing in here yet.")
+  tab.click("Undo")
+  expect tab.texts(css(".total")) == ["94 resistors"]
+}
+
+test "two tabs share one drawer, and an emptied one stays empty" {
+  (first, second) = (open_tab("/"), open_tab("/"))
+  first.click("One more 330 kΩ 1%")
+  second.click("One more 330 kΩ 1%")
+  expect first.value("Count of 330 kΩ 1%") == "3"
+  second.click("Empty the drawer")
+  first.reload()
+  expect first.count(css(".bin")) == 0
+}
