@@ -21,6 +21,8 @@ pub fn use_battery(battery: CommonBattery) { @saved_form.change(it => it.use_bat
 
 pub fn set_rating(rating: Rating) { @saved_form.change(it => it.rating = rating) }
 
+pub fn add(bins: [Bin]) { @saved_drawer.change(it => it.add(bins)) }
+
 pub fn recount(resistor: Resistor, count: Count) {
   @saved_drawer.change(it => it.recount(resistor, count))
 }

@@ -3,6 +3,7 @@ import icons { Icon }
 import ../inputs
 import ../notation/show
 import ../rules/drawer { Bin, max_count }
+import ./add_resistors { AddResistors }
 import ./resistor_picture { ResistorPicture }
 
 pub view DrawerPanel() {
@@ -18,6 +19,7 @@ pub view DrawerPanel() {
         "Empty the drawer"
       </button>
     </header>
+    <AddResistors/>
     <ul class="bins" tabindex="-1">
       for bin in @bins key show.name(bin.resistor) { <Compartment bin={bin}/> }
       if @bins.is_empty() { <li class="bare">"Nothing in here yet."</li> }

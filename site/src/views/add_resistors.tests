@@ -1,0 +1,47 @@
+import test_tabs { css, open_tab }
+
+with test_tabs
+
+test "a typed list goes into the drawer once, and is read back" {
+  tab = open_tab("/")
+  tab.type("Tolerance", "2%")
+  tab.type("Values to add", "680, 10k 1% x3")
+  tab.press("enter")
+  expect tab.is_visible("Added 10 × 680 Ω 2%, 3 × 10 kΩ 1%.")
+  tab.click("Add")
+  expect tab.is_visible("Type a value first, such as 4k7.")
+  expect tab.value("Count of 680 Ω 2%") == "10" and tab.value("Count of 10 kΩ 1%") == "28"
+}
+
+test "a list with a mistake adds nothing, and stays to be corrected" {
+  tab = open_tab("/")
+  tab.type("Values to add", "680, 10q")
+  tab.click("Add")
+  expect tab.has_text(css(".problem"), "Can't read “10q”.")
+  expect tab.value("Values to add") == "680, 10q" and tab.count(css(".bin")) == 12
+  tab.type("Values to add", "680, 10k")
+  expect tab.count(css(".problem")) == 0
+  tab.type("How many", "")
+  tab.click("Add")
+  expect tab.texts(css(".problem")) == ["How many needs a whole number from 1 to 9999."]
+}
+
+test "a kit is added whole, or not at all" {
+  tab = open_tab("/")
+  tab.click("Empty the drawer")
+  tab.click("Add an E24 kit")
+  expect tab.texts(css(".total")) == ["1,210 resistors"]
+  tab.type("Tolerance", "5%")
+  tab.click("Add an E24 kit")
+  expect tab.texts(css(".problem")) == ["The drawer has room for 200 kinds, so nothing was added."]
+  expect tab.count(css(".bin")) == 121
+}
+
+test "undoing a removal doesn't double a resistor that was typed in again" {
+  tab = open_tab("/")
+  tab.click("Remove 22 kΩ 1%")
+  tab.type("Values to add", "22k x5")
+  tab.click("Add")
+  tab.click("Undo")
+  expect tab.value("Count of 22 kΩ 1%") == "5"
+}
