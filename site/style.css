@@ -11,6 +11,7 @@
   --wood: #c9a373;
   --compartment: #fbf5e9;
   --alarm: #c22b1d;
+  --alarm-tint: #fbe9e5;
   --amber: #a15c07;
 }
 
@@ -22,6 +23,7 @@
     --wood: #57412a;
     --compartment: #2a251f;
     --alarm: #ff8b7d;
+    --alarm-tint: #3d221e;
     --amber: #f2b45c;
   }
 }
@@ -49,12 +51,23 @@ body { background: var(--desk) }
   display: grid;
   grid-template-columns: minmax(0, 1fr);
   align-content: start;
-  gap: 1.75rem;
+  gap: 1rem;
   width: 100%;
   max-width: 78rem;
   margin-inline: auto;
   padding: 1.25rem 1.5rem 3rem;
   container-type: inline-size;
+}
+
+.sheet {
+  display: grid;
+  grid-template-columns: minmax(0, 1fr);
+  align-content: start;
+  gap: 0.75rem;
+  padding: 1rem 1.25rem;
+  border: 1px solid var(--border);
+  border-radius: 12px;
+  background: var(--paper);
 }
 
 h1 { font-size: 1.4rem; letter-spacing: -0.02em }

@@ -1,6 +1,9 @@
 import widgets/toasts
+import ./bench
+import ./inputs
 import ./views/circuit_form { CircuitForm }
 import ./views/drawer_panel { DrawerPanel }
+import ./views/result { Result }
 import ./views/suggestions { Suggestions }
 
 view Page() {
@@ -13,7 +16,12 @@ view Page() {
       <CircuitForm/>
       <DrawerPanel/>
     </aside>
-    <main><Suggestions/></main>
+    <main>
+      if inputs.circuit is some(circuit) and bench.shown is some(divider) {
+        <Result divider={divider} circuit={circuit}/>
+        <Suggestions/>
+      }
+    </main>
     <toasts.ToastList/>
   </div>
 }

@@ -33,7 +33,7 @@ test "a mistake is explained, and leaves no stale suggestions" {
   tab.type("Full", "2")
   expect tab.texts(css(".problem")) == ["Full can't be below Empty."]
   expect tab.attribute("Full", "aria-invalid") == "true"
-  expect tab.count(css("tbody tr", text: "1%")) == 0
+  expect tab.count(css("tbody tr")) == 0
   tab.type("Full", "4.2")
   expect tab.count(css(".problem")) == 0 and tab.count(css("tbody tr")) == 8
 }

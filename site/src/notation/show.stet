@@ -44,11 +44,15 @@ pub fn value(resistor: Resistor) -> Text { exact(resistor.milliohms, "Ω") }
 // Two resistors never have the same name.
 pub fn name(resistor: Resistor) -> Text { "{value(resistor)} {resistor.tolerance.label}" }
 
-pub fn half(shown: Half) -> Text {
+pub fn half(shown: Half) -> Text { joined(shown, name) }
+
+pub fn half_values(shown: Half) -> Text { joined(shown, value) }
+
+fn joined(shown: Half, describe: fn(Resistor) -> Text) -> Text {
   match shown {
-    :single(only) => name(only)
-    :series(first, second) => "{name(first)} + {name(second)}"
-    :parallel(first, second) => "{name(first)} ∥ {name(second)}"
+    :single(only) => describe(only)
+    :series(first, second) => "{describe(first)} + {describe(second)}"
+    :parallel(first, second) => "{describe(first)} ∥ {describe(second)}"
   }
 }
 

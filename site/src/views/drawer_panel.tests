@@ -16,7 +16,7 @@ test "a divider stops being suggested when there are too few of its resistors" {
   tab.click("One fewer 100 kΩ 1%")
   expect tab.count(css("td", text: "100 kΩ 1% ∥ 100 kΩ 1%")) == 0
   tab.click("One fewer 100 kΩ 1%")
-  expect tab.count(css("td", text: "100 kΩ")) == 0 and tab.is_disabled("One fewer 100 kΩ 1%")
+  expect tab.count(css("td", showing: "100 kΩ")) == 0 and tab.is_disabled("One fewer 100 kΩ 1%")
   tab.type("Count of 100 kΩ 1%", "2")
   tab.press("enter")
   expect tab.count(css("td", text: "100 kΩ 1% ∥ 100 kΩ 1%")) == 1

@@ -32,7 +32,7 @@ pub view Suggestions() {
 
   live table = data_table.table(@lines, line => "{line.rank}", @columns, default_sort: "rank")
 
-  <section class="suggestions" aria-label="Suggestions">
+  <section class="sheet suggestions" aria-label="Suggestions">
     <hgroup>
       <h2>"Suggestions"</h2>
       <p>
@@ -40,13 +40,33 @@ pub view Suggestions() {
       </p>
     </hgroup>
     <data_table.Table table={@table} label="Suggested dividers">
-      view cell(line, field) {
-        match field {
-          "error_ppm" => "{show.error(line.error_ppm)}"
-          "nanoamps" => "{show.quantity(F64(line.nanoamps) / 1e9, "A")}"
-          else => "{@table.cell_text(line, field)}"
-        }
+      view row(index, row) {
+        <data_table.TableRow
+          table={@table}
+          index={index}
+          row={row}
+          cell={Cell}
+          on.click={bench.choose(row.record.rank)}
+        />
       }
     </data_table.Table>
   </section>
+}
+
+view Cell(line: Line, field: Text) {
+  match field {
+    // A press of the button reaches the row's handler, so it makes the row work from a keyboard.
+    "rank" => <button
+      class="rank"
+      aria-label="Show suggestion {line.rank}"
+      aria-pressed={line.rank == bench.rank}
+    >
+      "{line.rank}"
+    </button>
+    "top" => "{line.top}"
+    "bottom" => "{line.bottom}"
+    "error_ppm" => "{show.error(line.error_ppm)}"
+    "parts" => "{line.parts}"
+    else => "{show.quantity(F64(line.nanoamps) / 1e9, "A")}"
+  }
 }

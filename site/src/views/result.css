@@ -1,0 +1,11 @@
+header { display: flex; flex-wrap: wrap; align-items: center; justify-content: space-between; gap: 0.5rem 1rem }
+.origin { margin: 0; font-size: 0.72rem; font-weight: 650; letter-spacing: 0.07em; text-transform: uppercase; color: var(--primary-text) }
+h2 { margin: 0; font-size: 1.5rem }
+h2 span { white-space: nowrap }
+h2 i { margin-inline: 0.2rem; font: italic 400 1.25rem var(--font-heading); color: var(--muted-foreground) }
+
+.drawings { display: grid; grid-template-columns: minmax(0, 5fr) minmax(0, 7fr); align-items: center; gap: 1rem 1.5rem }
+
+@container (max-width: 44rem) {
+  .drawings { grid-template-columns: minmax(0, 30rem); justify-content: center }
+}

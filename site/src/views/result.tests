@@ -1,0 +1,44 @@
+import test_tabs { css, open_tab }
+
+with test_tabs
+
+test "the best divider is drawn, with its voltages and its headroom" {
+  tab = open_tab("/")
+  expect tab.texts(css(".result h2")) == ["100 kΩ ∥ 100 kΩ over 150 kΩ + 22 kΩ"]
+  expect tab.texts(css(".half-top text")) == ["R1 · 1%", "100 kΩ", "R2 · 1%", "100 kΩ"]
+  expect tab.texts(css(".half-bottom text")) == ["R3 · 1%", "150 kΩ", "R4 · 1%", "22 kΩ"]
+
+  // The parallel pair is side by side, and the series pair is one above the other.
+  expect tab.attribute(css(".part", showing: "R1"), "transform") == "translate(165 116)"
+  expect tab.attribute(css(".part", showing: "R2"), "transform") == "translate(205 116)"
+  expect tab.attribute(css(".part", showing: "R3"), "transform") == "translate(185 240)"
+  expect tab.attribute(css(".part", showing: "R4"), "transform") == "translate(185 308)"
+
+  // 172 kΩ beside 10 MΩ is 169.09 kΩ, and 4.2 V × 169.09 / 219.09 is 3.2415 V.
+  expect tab.texts(css(".schematic :is(.reading, .load)")) == ["4.200 V", "10.0 MΩ", "3.241 V"]
+  expect tab.texts(css(".verdict strong, .verdict li")) == [
+    "Accepted",
+    "At worst the input sees 3.269 V, which is 31.4 mV under its safe maximum of 3.3 V.",
+  ]
+}
+
+test "a chosen suggestion is on show until it's no longer suggested" {
+  tab = open_tab("/")
+  tab.click("Show suggestion 2")
+  expect tab.texts(css(".result h2")) == ["47 kΩ + 1 kΩ over 150 kΩ + 22 kΩ"]
+  tab.type("Capacity", "500")
+  expect tab.texts(css(".origin")) == ["Suggestion 2"]
+
+  // It peaks at 3.298 V.
+  tab.type("Safe maximum", "3.29")
+  expect tab.texts(css(".origin")) == ["Best from your drawer"]
+  expect tab.texts(css(".result h2")) == ["100 kΩ ∥ 100 kΩ over 150 kΩ + 22 kΩ"]
+}
+
+test "a row shows its own divider after the table is sorted another way" {
+  tab = open_tab("/")
+  tab.click("Drain")
+  tab.click(css("tbody td", text: "16.8 µA"))
+  expect tab.texts(css(".result h2")) == ["47 kΩ + 10 kΩ over 100 kΩ + 100 kΩ"]
+  expect tab.texts(css(".rank[aria-pressed=true]")) == ["3"]
+}

@@ -1,0 +1,60 @@
+// Says whether the divider on show is accepted, and if it isn't, why.
+import icons { Icon }
+import ../inputs
+import ../notation/show
+import ../rules/checks { Check }
+import ../rules/circuit { Circuit }
+import ../rules/divider { Divider }
+import ../rules/drawer { Drawer }
+import ../rules/figures { Figures }
+import ../rules/safety
+
+pub view Verdict(divider: Divider, circuit: Circuit) {
+  live failed = checks.failed(divider, inputs.drawer, circuit)
+
+  <div class="verdict" class.refused={not @failed.is_empty()} role="status">
+    if @failed.is_empty() {
+      <strong><Icon name={icons.shield_check}/>"Accepted"</strong>
+      <ul><li>{headroom(divider, circuit)}</li></ul>
+    } else {
+      <strong><Icon name={icons.triangle_alert}/>"Refused"</strong>
+      <ul>
+        for check in @failed { <li>{reason(check, divider, inputs.drawer, circuit)}</li> }
+      </ul>
+    }
+  </div>
+}
+
+fn headroom(divider: Divider, circuit: Circuit) -> Text {
+  peak = safety.peak_microvolts(divider, circuit.battery.full)
+  spare = circuit.input.safe_max * 1000 - peak
+  gap = show.quantity(F64(spare.abs()) / 1e6, "V")
+  place = if spare > 0 { "{gap} under" } else if spare < 0 { "{gap} over" } else { "not under" }
+  "At worst the input sees {show.quantity(F64(peak) / 1e6, "V", figures: 4)}, which is {place} "
+    + "its safe maximum of {show.exact(circuit.input.safe_max, "V")}."
+}
+
+fn reason(check: Check, divider: Divider, drawer: Drawer, circuit: Circuit) -> Text {
+  match check {
+    :safe => headroom(divider, circuit)
+    :in_stock => shortages(divider, drawer)
+    :in_range => "A full battery could reach the ADC's full scale of "
+      + "{show.exact(circuit.input.full_scale, "V")}, where readings stop rising."
+    :drain =>
+      "It could drain {show.quantity(Figures.of(divider, circuit).drain_amps(), "A")}, which is "
+        + "over your limit of {show.quantity(F64(circuit.max_nanoamps) / 1e9, "A")}."
+    :heat => "A resistor would use more than half of its {circuit.rating.label} rating."
+  }
+}
+
+fn shortages(divider: Divider, drawer: Drawer) -> Text {
+  var sentences = List<Text>()
+  for resistor in Set.of(divider.resistors()) {
+    (needed, held) = (divider.uses(resistor), drawer.count_of(resistor))
+    if needed > held {
+      sentences.push("It needs {needed} of {show.name(resistor)}, and the drawer has {held}.")
+    }
+  }
+
+  sentences.join(" ")
+}
