@@ -33,6 +33,9 @@ pub data Circuit { battery: Battery, input: Input, max_nanoamps: Positive, ratin
 
 pub fn volts(millivolts: Int) -> F64 { F64(millivolts) / 1000.0 }
 
+// `charge` runs from 0 for empty to 1 for full.
+pub fn Battery.volts_at(self, charge: F64) -> F64 { volts(@empty) + charge * volts(@full - @empty) }
+
 pub fn Input.ohms(self) -> F64 { F64(@milliohms) / 1000.0 }
 
 pub fn Input.steps(self) -> Int { 1 << @bits }

@@ -38,7 +38,8 @@ test "a chosen suggestion is on show until it's no longer suggested" {
 test "a row shows its own divider after the table is sorted another way" {
   tab = open_tab("/")
   tab.click("Drain")
-  tab.click(css("tbody td", text: "16.8 µA"))
+  expect tab.has_text(css("tbody tr:first-of-type"), "16.8 µA")
+  tab.click(css("tbody tr:first-of-type .rank"))
   expect tab.texts(css(".result h2")) == ["47 kΩ + 10 kΩ over 100 kΩ + 100 kΩ"]
   expect tab.texts(css(".rank[aria-pressed=true]")) == ["3"]
 }

@@ -39,25 +39,15 @@ pub view Suggestions() {
         "The most accurate come first, then those with fewer parts, then those that drain less."
       </p>
     </hgroup>
-    <data_table.Table table={@table} label="Suggested dividers">
-      view row(index, row) {
-        <data_table.TableRow
-          table={@table}
-          index={index}
-          row={row}
-          cell={Cell}
-          on.click={bench.choose(row.record.rank)}
-        />
-      }
-    </data_table.Table>
+    <data_table.Table table={@table} label="Suggested dividers" cell={Cell}/>
   </section>
 }
 
 view Cell(line: Line, field: Text) {
   match field {
-    // A press of the button reaches the row's handler, so it makes the row work from a keyboard.
     "rank" => <button
-      class="rank"
+      class="rank row-link"
+      on.click={bench.choose(line.rank)}
       aria-label="Show suggestion {line.rank}"
       aria-pressed={line.rank == bench.rank}
     >
