@@ -5,6 +5,7 @@ import ./views/circuit_form { CircuitForm }
 import ./views/drawer_panel { DrawerPanel }
 import ./views/result { Result }
 import ./views/suggestions { Suggestions }
+import ./views/workings { Workings }
 
 view Page() {
   <div class="workbench">
@@ -19,6 +20,7 @@ view Page() {
     <main>
       if inputs.circuit is some(circuit) and bench.shown is some(divider) {
         <Result divider={divider} circuit={circuit}/>
+        <Workings divider={divider} circuit={circuit}/>
         <Suggestions/>
       }
     </main>

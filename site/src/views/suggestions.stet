@@ -43,11 +43,16 @@ pub view Suggestions() {
   </section>
 }
 
+fn bring_up(rank: Int) {
+  bench.choose(rank)
+  Window.scroll_into_view("result")
+}
+
 view Cell(line: Line, field: Text) {
   match field {
     "rank" => <button
       class="rank row-link"
-      on.click={bench.choose(line.rank)}
+      on.click={bring_up(line.rank)}
       aria-label="Show suggestion {line.rank}"
       aria-pressed={line.rank == bench.rank}
     >

@@ -1,0 +1,118 @@
+// The figures for the divider on show, each with how it's worked out.
+import icons { Icon }
+import ../notation/show
+import ../rules/circuit { Circuit, volts }
+import ../rules/divider { Divider }
+import ../rules/figures { Figures }
+import ../rules/heat
+
+// Many ADCs ask for a source under this, so that their sampling capacitor charges in time.
+const stiff_source_ohms = 10_000.0
+
+pub view Workings(divider: Divider, circuit: Circuit) {
+  live figures = Figures.of(divider, circuit)
+
+  <div class="workings">
+    <Accuracy figures={@figures}/>
+    <Drain figures={@figures}/>
+    <Heat watts={heat.watts_in_each(divider, circuit)} circuit={circuit}/>
+    <Resolution figures={@figures}/>
+  </div>
+  <Firmware figures={@figures}/>
+}
+
+view Accuracy(figures: Figures) {
+  live full = volts(figures.circuit.battery.full)
+  live tolerance_under = figures.most_under(@full) - figures.adc_error() - figures.sag(@full)
+  live tolerance_over = figures.most_over(@full) - figures.adc_error()
+
+  <section class="sheet accuracy">
+    <h3><Icon name={icons.crosshair}/>"Worst error"</h3>
+    <p class="figure">{show.error(figures.error_ppm())}</p>
+    <p class="sum">
+      "{in_volts(figures.worst_error_volts())} ÷ {full_voltage(figures)}, rounded up"
+    </p>
+    <dl>
+      <Row label="Tolerance, high" value="+{in_volts(@tolerance_over)}"/>
+      <Row label="Tolerance, low" value="−{in_volts(@tolerance_under)}"/>
+      <Row label="Loading" value="−{in_volts(figures.sag(@full))}"/>
+      <Row label="ADC" value="±{in_volts(figures.adc_error())}"/>
+    </dl>
+  </section>
+}
+
+view Drain(figures: Figures) {
+  live limit = F64(figures.circuit.max_nanoamps) / 1e9
+
+  <section class="sheet drain">
+    <h3><Icon name={icons.battery_low}/>"Worst drain"</h3>
+    <p class="figure" class.over={figures.drain_nanoamps() > figures.circuit.max_nanoamps}>
+      {show.quantity(figures.drain_amps(), "A")}
+    </p>
+    <p class="sum">
+      "{full_voltage(figures)} ÷ {show.quantity(figures.least_ohms(), "Ω")} at the least"
+    </p>
+    <dl>
+      <Row label="Your limit" value={show.quantity(@limit, "A")}/>
+      <Row label="Each day" value={show.quantity(figures.drain_amps() * 24.0, "Ah")}/>
+      <Row label="Alone, empties in" value={show.hours(figures.hours_to_empty())}/>
+    </dl>
+  </section>
+}
+
+view Heat(watts: [F64], circuit: Circuit) {
+  live hottest = watts.max() else 0.0
+
+  <section class="sheet heat">
+    <h3><Icon name={icons.flame}/>"Hottest resistor"</h3>
+    <p class="figure" class.over={@hottest > heat.allowed_watts(circuit)}>
+      {show.quantity(@hottest, "W")}
+    </p>
+    <p class="sum">
+      "{show.percent(@hottest / circuit.rating.watts)} of its {circuit.rating.label} rating"
+    </p>
+    <dl>
+      for i, each in watts key i { <Row label="R{i + 1}" value={show.quantity(each, "W")}/> }
+    </dl>
+  </section>
+}
+
+view Resolution(figures: Figures) {
+  live input = figures.circuit.input
+  live battery = figures.circuit.battery
+  live steps_used =
+    (volts(@battery.full - @battery.empty) / figures.resolution()).floor().to_int_clamped()
+
+  <section class="sheet resolution">
+    <h3><Icon name={icons.ruler}/>"Resolution"</h3>
+    <p class="figure">{in_volts(figures.resolution())}<small>" a step"</small></p>
+    <p class="sum">
+      "{show.exact(@input.full_scale, "V")} ÷ {@input.steps().with_commas()} ÷ {ratio(figures)}"
+    </p>
+    <dl>
+      <Row label="Ratio" value={ratio(figures)}/>
+      <Row label="Empty to full" value={@steps_used.with_noun("step", "steps")}/>
+      <Row label="Source resistance" value={show.quantity(figures.source_ohms(), "Ω")}/>
+    </dl>
+  </section>
+}
+
+view Firmware(figures: Figures) {
+  <p class="sheet firmware">
+    <code>"battery_mV = reading * {show.number(figures.resolution() * 1000.0, figures: 6)}"</code>
+    <span>
+      "The error above is for this line in your firmware."
+      if figures.source_ohms() > stiff_source_ohms {
+        " Most ADCs need about 100 nF from the input to ground to sample a source over 10 kΩ."
+      }
+    </span>
+  </p>
+}
+
+view Row(label: Str, value: Str) { <div><dt>{label}</dt><dd>{value}</dd></div> }
+
+fn in_volts(amount: F64) -> Text { show.quantity(amount, "V") }
+
+fn full_voltage(figures: Figures) -> Text { show.exact(figures.circuit.battery.full, "V") }
+
+fn ratio(figures: Figures) -> Text { show.number(figures.marked_ratio(), figures: 4) }

@@ -1,0 +1,47 @@
+// The page opens on 100 kΩ ∥ 100 kΩ over 150 kΩ + 22 kΩ, and these figures were worked out for it.
+import test_tabs { css, open_tab }
+
+with test_tabs
+
+test "the error is broken down by its causes" {
+  expect open_tab("/").texts(css(".accuracy :is(p, dd)"))
+    == ["±0.89%", "37.3 mV ÷ 4.2 V, rounded up", "+18.8 mV", "−19.0 mV", "−16.2 mV", "±2.08 mV"]
+}
+
+test "the drain is set against the limit and the battery's capacity" {
+  tab = open_tab("/")
+  expect tab.texts(css(".drain :is(p, dd)"))
+    == ["19.4 µA", "4.2 V ÷ 217 kΩ at the least", "20.0 µA", "465 µAh", "7.1 years"]
+  tab.type("Capacity", "40")
+  expect tab.texts(css(".drain dd"))[2] == "86 days"
+}
+
+test "the heat is given for each resistor of the schematic" {
+  tab = open_tab("/")
+  expect tab.texts(css(".heat p")) == ["53.7 µW", "0.021% of its 1/4 W rating"]
+  expect tab.texts(css(".heat :is(dt, dd)"))
+    == ["R1", "9.19 µW", "R2", "9.19 µW", "R3", "53.7 µW", "R4", "7.87 µW"]
+  tab.type("Resistor rating", "1/16 W")
+  expect tab.texts(css(".heat .sum")) == ["0.086% of its 1/16 W rating"]
+}
+
+test "the resolution is in the battery's volts, and gives the firmware's line" {
+  tab = open_tab("/")
+  expect tab.texts(css(".resolution :is(p, dd)"))
+    == ["1.04 mV a step", "3.3 V ÷ 4,096 ÷ 0.7748", "0.7748", "1,153 steps", "38.7 kΩ"]
+  expect tab.texts(css("code")) == ["battery_mV = reading * 1.03987"]
+}
+
+test "the resolution goes by the full scale, and not by the safe maximum" {
+  tab = open_tab("/")
+  tab.type("Full scale", "5")
+  expect tab.has_text(css(".resolution .sum"), "5 V ÷ 4,096")
+  expect tab.texts(css(".resolution .figure")) == ["1.56 mV a step"]
+}
+
+test "a capacitor is advised only for a high source resistance" {
+  tab = open_tab("/")
+  expect tab.has_text(css(".firmware"), "100 nF")
+  tab.type("Most drain", "1000")
+  expect not tab.has_text(css(".firmware"), "100 nF")
+}
