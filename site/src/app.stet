@@ -3,6 +3,7 @@ import ./bench
 import ./inputs
 import ./views/circuit_form { CircuitForm }
 import ./views/drawer_panel { DrawerPanel }
+import ./views/no_divider { NoDivider, Unfinished }
 import ./views/result { Result }
 import ./views/suggestions { Suggestions }
 import ./views/workings { Workings }
@@ -17,13 +18,23 @@ view Page() {
       <CircuitForm/>
       <DrawerPanel/>
     </aside>
-    <main>
-      if inputs.circuit is some(circuit) and bench.shown is some(divider) {
-        <Result divider={divider} circuit={circuit}/>
-        <Workings divider={divider} circuit={circuit}/>
-        <Suggestions/>
-      }
-    </main>
+    <main><Outcome/></main>
     <toasts.ToastList/>
   </div>
+}
+
+view Outcome() {
+  if inputs.circuit is some(circuit) {
+    if bench.shown is some(divider) {
+      <Result divider={divider} circuit={circuit}/>
+      <Workings divider={divider} circuit={circuit}/>
+    }
+    if bench.blocked_by is some(obstacle) {
+      <NoDivider obstacle={obstacle} circuit={circuit}/>
+    } else {
+      <Suggestions/>
+    }
+  } else {
+    <Unfinished/>
+  }
 }

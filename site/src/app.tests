@@ -47,3 +47,17 @@ test "the circuit is still there after a reload, even half typed" {
   expect tab.value("Resistance") == "470k" and tab.value("Safe maximum") == ""
   expect tab.value("Resistor rating") == "eighth"
 }
+
+test "a limit on parts shows its cost, and narrows the suggestions" {
+  tab = open_tab("/")
+  expect tab.texts(css(".limits button")) == ["2 parts ±1.3%", "Up to 3 ±1.2%", "Up to 4 ±0.89%"]
+  tab.click("Up to 3 ±1.2%")
+  expect tab.texts(css("tbody tr"))[..3] == [
+    "1 47 kΩ 1% + 22 kΩ 1% 150 kΩ 1% ±1.2% 3 19.6 µA",
+    "2 100 kΩ 1% 330 kΩ 1% ±1.3% 2 10.1 µA",
+    "3 47 kΩ 1% + 47 kΩ 1% 330 kΩ 1% ±1.3% 3 10.3 µA",
+  ]
+
+  tab.click("2 parts ±1.3%")
+  expect tab.texts(css(".result h2")) == ["100 kΩ over 330 kΩ"]
+}

@@ -21,6 +21,8 @@ pub fn Drawer.new() -> Drawer { Drawer {} }
 
 pub fn Drawer.count_of(self, resistor: Resistor) -> Count { @counts.get(resistor) else 0 }
 
+pub fn Drawer.total(self) -> Int { @counts.values().sum(count => Int(count)) }
+
 // Lists the compartments from the lowest value to the highest.
 pub fn Drawer.bins(self) -> List<Bin> {
   @counts

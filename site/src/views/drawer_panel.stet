@@ -12,9 +12,7 @@ pub view DrawerPanel() {
   <section aria-label="Drawer">
     <header>
       <h2><Icon name={icons.archive}/>"Drawer"</h2>
-      <small class="total">
-        {@bins.sum(bin => Int(bin.count)).with_noun("resistor", "resistors")}
-      </small>
+      <small class="total">{inputs.drawer.total().with_noun("resistor", "resistors")}</small>
       <button class="ghost small" disabled={@bins.is_empty()} on.click={inputs.empty_drawer()}>
         "Empty the drawer"
       </button>

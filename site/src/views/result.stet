@@ -5,6 +5,7 @@ import ../rules/circuit { Circuit }
 import ../rules/divider { Divider }
 import ../rules/figures { Figures }
 import ./error_band { ChargeSlider, ErrorBand, OutputBand }
+import ./part_limit { PartLimitPicker }
 import ./schematic { Schematic }
 import ./verdict { Verdict }
 
@@ -22,6 +23,7 @@ pub view Result(divider: Divider, circuit: Circuit) {
           <span>{show.half_values(divider.bottom)}</span>
         </h2>
       </div>
+      <PartLimitPicker/>
     </header>
     <Verdict divider={divider} circuit={circuit}/>
     <div class="drawings">

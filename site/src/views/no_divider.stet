@@ -1,0 +1,65 @@
+// Takes the divider's place when there's none to show, and says what would help.
+import icons { Icon }
+import ../bench
+import ../inputs
+import ../notation/form { Field }
+import ../notation/show
+import ../rules/circuit { Circuit }
+import ../rules/obstacle { Obstacle }
+
+pub view Unfinished() {
+  <Notice title="The circuit isn't finished">
+    for field in Field.all {
+      if inputs.form.problem(field) is some(problem) { <p>{problem}</p> }
+    }
+  </Notice>
+}
+
+pub view NoDivider(obstacle: Obstacle, circuit: Circuit) {
+  match obstacle {
+    :too_few_resistors => <Notice title="It takes two resistors">
+      <p>"Type the values that you have into the drawer, or add a whole kit."</p>
+    </Notice>
+    :part_limit(needed) => <Notice title="Nothing works with {bench.part_limit} parts">
+      <p>"There's a divider with {needed}."</p>
+      <button class="primary" on.click={bench.limit_parts(needed)}>"Allow {needed} parts"</button>
+    </Notice>
+    :drain_limit(nanoamps) => <Notice title="Everything that would work drains too much">
+      <p>"Add some larger resistors to the drawer, or allow more current."</p>
+      <button class="primary" on.click={allow_drain(nanoamps)}>
+        "Allow {microamps(nanoamps)} µA"
+      </button>
+    </Notice>
+    :values => <Notice title="Nothing in the drawer will do">
+      <p>{advice_on_values(circuit)}</p>
+    </Notice>
+  }
+}
+
+view Notice(title: Str, children: view()) {
+  <section class="sheet notice" role="status">
+    <Icon name={icons.unplug}/>
+    <h2>{title}</h2>
+    children()
+  </section>
+}
+
+// The drain that's offered may take all four parts.
+fn allow_drain(nanoamps: Int) {
+  inputs.set_field(:max_drain, microamps(nanoamps))
+  bench.limit_parts(4)
+}
+
+fn microamps(nanoamps: Int) -> Text { (F64(nanoamps) / 1000.0).without_exponent() }
+
+fn advice_on_values(circuit: Circuit) -> Text {
+  full = circuit.battery.full
+  ceiling = min(circuit.input.safe_max, circuit.input.full_scale)
+  if full <= ceiling {
+    return "Every divider would overheat. Add some larger resistors."
+  }
+
+  "To bring {show.exact(full, "V")} under {show.exact(ceiling, "V")}, the top half needs more than "
+    + "{show.number(F64(full - ceiling) / F64(ceiling))} times the bottom's resistance, and enough "
+    + "of it to stay cool. Add a larger resistor for the top."
+}

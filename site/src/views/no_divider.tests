@@ -1,0 +1,40 @@
+import test_tabs { css, open_tab }
+
+with test_tabs
+
+test "an unfinished circuit hides the divider, and says what's missing" {
+  tab = open_tab("/")
+  tab.type("ADC bits", "")
+  expect tab.texts(css(".notice p")) == ["ADC bits needs a whole number from 1 to 32."]
+  expect tab.count(css(".result")) == 0
+}
+
+test "an empty drawer asks for resistors, and one kind may be enough" {
+  tab = open_tab("/")
+  tab.click("Empty the drawer")
+  expect tab.is_visible("It takes two resistors")
+  tab.type("Values to add", "220k x2")
+  tab.click("Add")
+  expect tab.texts(css(".result h2")) == ["220 kΩ over 220 kΩ"]
+}
+
+test "the drain that's offered is enough, whatever the limit on parts was" {
+  tab = open_tab("/")
+  tab.click("2 parts ±1.3%")
+  tab.type("Most drain", "2")
+  tab.click("Allow 3 parts")
+  tab.click("12 V lead")
+  tab.click("Allow 10 µA")
+  expect tab.value("Most drain") == "10"
+  expect tab.texts(css(".result h2")) == ["1 MΩ + 470 kΩ over 470 kΩ ∥ 100 kΩ"]
+  expect tab.is_disabled("2 parts none")
+}
+
+test "a drawer with no safe ratio says which ratio it needs" {
+  tab = open_tab("/")
+  tab.click("Empty the drawer")
+  tab.type("Values to add", "1M")
+  tab.click("Add")
+  tab.click("13S")
+  expect tab.has_text(css(".notice"), "54.6 V under 3.3 V, the top half needs more than 15.5 times")
+}
