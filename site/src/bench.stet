@@ -6,10 +6,15 @@ import ./rules/obstacle { Obstacle }
 import ./rules/search { PartLimit }
 import ./rules/shortlist { Suggestion }
 
+// A suggestion is on show for as long as it's suggested, and after that the best one is. A divider
+// that was made by hand stays whatever changes, so that it can be seen to pass or fail.
+type Pick = best | suggestion(Divider) | by_hand(Divider)
+
+var pick = Pick.best
+pub var part_limit: PartLimit = 4
+
 live groups = halves.grouped(inputs.drawer)
 pub live results = inputs.circuit.map(circuit => search.run(inputs.drawer, @groups, circuit))
-
-pub var part_limit: PartLimit = 4
 pub live suggestions: List<Suggestion> = @results?.with_at_most(@part_limit).entries else []
 
 pub live blocked_by: Obstacle? = if @suggestions.is_empty() {
@@ -18,18 +23,25 @@ pub live blocked_by: Obstacle? = if @suggestions.is_empty() {
   none
 }
 
-var chosen: Divider? = none
+// Which suggestion is on show, counting from 1. It's none for a divider that was made by hand.
+pub live rank: Int? = match @pick {
+  :best => 1
+  :suggestion(divider) => (@suggestions.find_where(it => it.divider == divider) else 0) + 1
+  :by_hand(_) => none
+}
 
-// A chosen divider is on show for as long as it's suggested, and otherwise the best one is.
-pub live rank = (@suggestions.find_where(it => it.divider == @chosen) else 0) + 1
-pub live shown: Divider? = @suggestions.get(@rank - 1)?.divider
+pub live shown: Divider? = if @pick is :by_hand(divider) { divider } else { ranked(@rank else 1) }
+
+fn ranked(place: Int) -> Divider? { @suggestions.get(place - 1)?.divider }
 
 // Choosing the first goes back to following whichever is best.
 pub fn choose(place: Int) {
-  @chosen = if place == 1 { none } else { @suggestions.get(place - 1)?.divider }
+  @pick = if place > 1 and ranked(place) is some(divider) { :suggestion(divider) } else { :best }
 }
+
+pub fn try_by_hand(divider: Divider) { @pick = :by_hand(divider) }
 
 pub fn limit_parts(limit: PartLimit) {
   @part_limit = limit
-  @chosen = none
+  @pick = :best
 }

@@ -23,6 +23,9 @@ h2 :global(svg) { color: var(--primary-text) }
 .bin { position: relative; display: grid; justify-items: center; padding: 0.45rem 0.2rem 0.1rem; font-size: 0.85rem }
 .bin small { color: var(--muted-foreground) }
 .name { margin-top: 0.1rem; text-align: center; overflow-wrap: anywhere }
+.in-use { --mark: var(--primary-text); outline: 2px solid var(--mark) }
+.short { --mark: var(--alarm) }
+.used { position: absolute; top: -7px; left: -3px; padding: 0 0.35rem; border-radius: 4px; background: var(--mark); color: var(--paper); font-size: 0.65rem; font-weight: 650; line-height: 1.35 }
 .run-out > :global(svg), .run-out .name { opacity: 0.4 }
 
 .bin button { display: grid; place-items: center; width: 1.5rem; height: 1.5rem; min-height: 0; padding: 0; border-radius: 4px; color: var(--muted-foreground); font-size: 0.75rem }

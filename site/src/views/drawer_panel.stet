@@ -1,5 +1,6 @@
 // The drawer, with a compartment for each kind of resistor.
 import icons { Icon }
+import ../bench
 import ../inputs
 import ../notation/show
 import ../rules/drawer { Bin, max_count }
@@ -27,8 +28,15 @@ pub view DrawerPanel() {
 
 view Compartment(bin: Bin) {
   live name = show.name(bin.resistor)
+  live used = bench.shown?.uses(bin.resistor) else 0
 
-  <li class="bin" class.run-out={bin.count == 0}>
+  <li
+    class="bin"
+    class.run-out={bin.count == 0}
+    class.in-use={@used > 0}
+    class.short={@used > bin.count}
+  >
+    if @used > 0 { <span class="used">"Use {@used}"</span> }
     <ResistorPicture resistor={bin.resistor}/>
     <span class="name">
       <b>{show.value(bin.resistor)}</b>" "<small>{bin.resistor.tolerance.label}</small>

@@ -52,3 +52,9 @@ test "two tabs share one drawer, and an emptied one stays empty" {
   first.reload()
   expect first.count(css(".bin")) == 0
 }
+
+test "the compartments that the divider on show comes from are marked" {
+  tab = open_tab("/")
+  expect tab.texts(css(".in-use :is(.used, .name)"))
+    == ["Use 1", "22 kΩ 1%", "Use 2", "100 kΩ 1%", "Use 1", "150 kΩ 1%"]
+}

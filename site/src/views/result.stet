@@ -1,10 +1,12 @@
 // The divider that's on show.
+import icons { Icon }
 import ../bench
 import ../notation/show
 import ../rules/circuit { Circuit }
 import ../rules/divider { Divider }
 import ../rules/figures { Figures }
 import ./error_band { ChargeSlider, ErrorBand, OutputBand }
+import ./hand_editor { HandEditor }
 import ./part_limit { PartLimitPicker }
 import ./schematic { Schematic }
 import ./verdict { Verdict }
@@ -23,8 +25,21 @@ pub view Result(divider: Divider, circuit: Circuit) {
           <span>{show.half_values(divider.bottom)}</span>
         </h2>
       </div>
-      <PartLimitPicker/>
+      <div class="controls">
+        <button
+          class="ghost small"
+          on.click={if bench.rank is none { bench.choose(1) } else { bench.try_by_hand(divider) }}
+        >
+          if bench.rank is none {
+            <Icon name={icons.undo_2}/>"Back to the best"
+          } else {
+            <Icon name={icons.wrench}/>"Try your own"
+          }
+        </button>
+        if bench.rank is not none { <PartLimitPicker/> }
+      </div>
     </header>
+    if bench.rank is none { <HandEditor divider={divider}/> }
     <Verdict divider={divider} circuit={circuit}/>
     <div class="drawings">
       <Schematic
@@ -41,6 +56,10 @@ pub view Result(divider: Divider, circuit: Circuit) {
   </section>
 }
 
-fn origin(rank: Int) -> Text {
-  if rank == 1 { "Best from your drawer" } else { "Suggestion {rank}" }
+fn origin(rank: Int?) -> Text {
+  match rank {
+    none => "Your own divider"
+    some(1) => "Best from your drawer"
+    some(place) => "Suggestion {place}"
+  }
 }

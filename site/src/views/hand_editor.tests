@@ -1,0 +1,66 @@
+import test_tabs { BrowserTab, css, open_tab }
+
+with test_tabs
+
+fn by_hand(top: Str, bottom: Str) -> BrowserTab {
+  tab = open_tab("/")
+  tab.click("Try your own")
+  tab.type("Top wiring", "alone")
+  tab.type("Top resistor", top)
+  tab.type("Bottom wiring", "alone")
+  tab.type("Bottom resistor", bottom)
+  tab
+}
+
+fn verdict(tab: BrowserTab) -> List<Text> { tab.texts(css(".verdict :is(strong, li)")) }
+
+test "a divider that's only safe at its marked values is refused" {
+  // The marked output is 3.223 V, and the worst is 4.2 V × 333.3 / (99 + 333.3).
+  tab = by_hand("100 kΩ 1%", "330 kΩ 1%")
+  expect verdict(tab)[0] == "Accepted"
+  tab.type("Safe maximum", "3.23")
+  tab.type("Full scale", "3.3")
+  expect tab.texts(css(".result h2")) == ["100 kΩ over 330 kΩ"]
+  expect verdict(tab) == [
+    "Refused",
+    "At worst the input sees 3.238 V, which is 8.17 mV over its safe maximum of 3.23 V.",
+  ]
+}
+
+test "a divider that takes more than the drawer has is refused until there's enough" {
+  tab = by_hand("330 kΩ 1%", "330 kΩ 1%")
+  expect verdict(tab) == ["Refused", "It needs 2 of 330 kΩ 1%, and the drawer has 1."]
+  expect tab.texts(css(".short .name")) == ["330 kΩ 1%"]
+  tab.click("One more 330 kΩ 1%")
+  expect verdict(tab)[0] == "Accepted"
+  tab.click("Remove 330 kΩ 1%")
+  expect verdict(tab) == ["Refused", "It needs 2 of 330 kΩ 1%, and the drawer has 0."]
+  expect tab.value("Top resistor") == "330 kΩ 1%"
+}
+
+test "every reason for a refusal is given" {
+  tab = by_hand("1 kΩ 5%", "1 kΩ 5%")
+  tab.click("13S")
+
+  // The peak is exactly 28.665 V, which is just under that as a float.
+  expect verdict(tab)[1..] == [
+    "At worst the input sees 28.66 V, which is 25.4 V over its safe maximum of 3.3 V.",
+    "A full battery could reach the ADC's full scale of 3.3 V, where readings stop rising.",
+    "It could drain 28.7 mA, which is over your limit of 20.0 µA.",
+    "A resistor would use more than half of its 1/4 W rating.",
+  ]
+
+  expect tab.texts(css(".figure.over")) == ["28.7 mA", "745 mW"]
+}
+
+test "a half can be rewired a resistor at a time, and the best is a click away" {
+  tab = by_hand("100 kΩ 1%", "330 kΩ 1%")
+  tab.type("Top wiring", "in series with")
+  tab.type("Top second resistor", "47 kΩ 1%")
+  tab.type("Top wiring", "in parallel with")
+  expect tab.texts(css(".result h2")) == ["100 kΩ ∥ 47 kΩ over 330 kΩ"]
+  expect tab.count(css(".rank[aria-pressed=true]")) == 0
+  tab.click("Back to the best")
+  expect tab.texts(css(".result h2")) == ["100 kΩ ∥ 100 kΩ over 150 kΩ + 22 kΩ"]
+  expect tab.count(css(".editor")) == 0
+}
