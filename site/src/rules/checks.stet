@@ -13,11 +13,15 @@ pub fn Check.passes(self, divider: Divider, drawer: Drawer, circuit: Circuit) ->
   match self {
     :safe => safety.is_safe(divider, circuit)
     :in_stock => drawer.can_build(divider)
-    :in_range =>
-      safety.peak_microvolts(divider, circuit.battery.full) < circuit.input.full_scale * 1000
+    :in_range => is_in_range(divider, circuit)
     :drain => Figures.of(divider, circuit).drain_nanoamps() <= circuit.max_nanoamps
     :heat => heat.runs_cool(divider, circuit)
   }
+}
+
+// Past the full scale a reading stops rising, so none of the errors in `Figures` holds.
+pub fn is_in_range(divider: Divider, circuit: Circuit) -> Bool {
+  safety.peak_microvolts(divider, circuit.battery.full) < circuit.input.full_scale * 1000
 }
 
 pub fn is_accepted(divider: Divider, drawer: Drawer, circuit: Circuit) -> Bool {

@@ -41,6 +41,15 @@ pub fn Figures.most_under(self, battery: F64) -> F64 {
   battery * (1.0 - @lowest_ratio() / @marked_ratio()) + @adc_error()
 }
 
+// The lowest and highest readings that a battery may give. Neither goes past the ADC's ends.
+pub fn Figures.readings(self, battery: F64) -> (F64, F64) {
+  highest = volts(@circuit.input.full_scale) / @marked_ratio()
+  (
+    (battery - @most_under(battery)).clamp(0.0, highest),
+    (battery + @most_over(battery)).clamp(0.0, highest),
+  )
+}
+
 // How far the input's load alone pulls a reading down, in volts.
 pub fn Figures.sag(self, battery: F64) -> F64 {
   battery * (1.0 - @loaded_ratio() / @marked_ratio())

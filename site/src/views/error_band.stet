@@ -70,6 +70,7 @@ pub view ErrorBand(figures: Figures, charge: F64) {
 // Moves the cursor on both plots, and the voltages on the schematic.
 pub view ChargeSlider(figures: Figures, edit percent: Int) {
   live battery = figures.circuit.battery.volts_at(F64(@percent) / 100.0)
+  live readings = figures.readings(@battery)
 
   <div class="charge">
     <input
@@ -82,8 +83,7 @@ pub view ChargeSlider(figures: Figures, edit percent: Int) {
     />
     <p>
       "A battery at " <b>{reading(@battery)}</b> " reads between "
-      <b>{reading(max(@battery - figures.most_under(@battery), 0.0))}</b> " and "
-      <b>{reading(@battery + figures.most_over(@battery))}</b> "."
+      <b>{reading(@readings.0)}</b> " and " <b>{reading(@readings.1)}</b> "."
     </p>
   </div>
 }

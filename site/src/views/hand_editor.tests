@@ -50,7 +50,7 @@ test "every reason for a refusal is given" {
     "A resistor would use more than half of its 1/4 W rating.",
   ]
 
-  expect tab.texts(css(".figure.over")) == ["28.7 mA", "745 mW"]
+  expect tab.texts(css(".figure.over")) == ["Off scale", "28.7 mA", "745 mW"]
 }
 
 test "a half can be rewired a resistor at a time, and the best is a click away" {
@@ -63,4 +63,12 @@ test "a half can be rewired a resistor at a time, and the best is a click away" 
   tab.click("Back to the best")
   expect tab.texts(css(".result h2")) == ["100 kΩ ∥ 100 kΩ over 150 kΩ + 22 kΩ"]
   expect tab.count(css(".editor")) == 0
+}
+
+test "a divider that goes off the scale isn't given an error that it can't keep" {
+  tab = by_hand("100 kΩ 1%", "100 kΩ 1%")
+  expect tab.count(css("figure.error")) == 1
+  tab.click("2S")
+  expect tab.count(css("figure.error")) == 0
+  expect tab.texts(css(".charge p")) == ["A battery at 8.400 V reads between 6.600 V and 6.600 V."]
 }

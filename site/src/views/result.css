@@ -8,6 +8,7 @@ h2 i { margin-inline: 0.2rem; font: italic 400 1.25rem var(--font-heading); colo
 .drawings { display: grid; grid-template-columns: minmax(0, 5fr) minmax(0, 7fr); align-items: center; gap: 1rem 1.5rem }
 
 .plots { display: grid; grid-template-columns: minmax(0, 1fr); gap: 0.4rem }
+.off-scale { display: grid; place-items: center; max-width: none; min-height: 9rem; margin: 0; padding: 1rem; border: 1px dashed var(--border); border-radius: 8px; text-align: center; color: var(--muted-foreground) }
 
 @container (max-width: 44rem) {
   .drawings { grid-template-columns: minmax(0, 30rem); justify-content: center }

@@ -2,6 +2,7 @@
 import icons { Icon }
 import ../bench
 import ../notation/show
+import ../rules/checks
 import ../rules/circuit { Circuit }
 import ../rules/divider { Divider }
 import ../rules/figures { Figures }
@@ -49,7 +50,11 @@ pub view Result(divider: Divider, circuit: Circuit) {
       />
       <div class="plots">
         <OutputBand figures={@figures} charge={@charge}/>
-        <ErrorBand figures={@figures} charge={@charge}/>
+        if checks.is_in_range(divider, circuit) {
+          <ErrorBand figures={@figures} charge={@charge}/>
+        } else {
+          <p class="off-scale">"There's no error band, since the reading may go off the scale."</p>
+        }
         <ChargeSlider figures={@figures} percent={edit @charge_percent}/>
       </div>
     </div>

@@ -1,6 +1,7 @@
 // The figures for the divider on show, each with how it's worked out.
 import icons { Icon }
 import ../notation/show
+import ../rules/checks
 import ../rules/circuit { Circuit, volts }
 import ../rules/divider { Divider }
 import ../rules/figures { Figures }
@@ -13,7 +14,7 @@ pub view Workings(divider: Divider, circuit: Circuit) {
   live figures = Figures.of(divider, circuit)
 
   <div class="workings">
-    <Accuracy figures={@figures}/>
+    <Accuracy figures={@figures} is_in_range={checks.is_in_range(divider, circuit)}/>
     <Drain figures={@figures}/>
     <Heat watts={heat.watts_in_each(divider, circuit)} circuit={circuit}/>
     <Resolution figures={@figures}/>
@@ -21,17 +22,22 @@ pub view Workings(divider: Divider, circuit: Circuit) {
   <Firmware figures={@figures}/>
 }
 
-view Accuracy(figures: Figures) {
+view Accuracy(figures: Figures, is_in_range: Bool) {
   live full = volts(figures.circuit.battery.full)
   live tolerance_under = figures.most_under(@full) - figures.adc_error() - figures.sag(@full)
   live tolerance_over = figures.most_over(@full) - figures.adc_error()
 
   <section class="sheet accuracy">
     <h3><Icon name={icons.crosshair}/>"Worst error"</h3>
-    <p class="figure">{show.error(figures.error_ppm())}</p>
-    <p class="sum">
-      "{in_volts(figures.worst_error_volts())} ÷ {full_voltage(figures)}, rounded up"
-    </p>
+    if is_in_range {
+      <p class="figure">{show.error(figures.error_ppm())}</p>
+      <p class="sum">
+        "{in_volts(figures.worst_error_volts())} ÷ {full_voltage(figures)}, rounded up"
+      </p>
+    } else {
+      <p class="figure over">"Off scale"</p>
+      <p class="sum">"The ADC tops out first."</p>
+    }
     <dl>
       <Row label="Tolerance, high" value="+{in_volts(@tolerance_over)}"/>
       <Row label="Tolerance, low" value="−{in_volts(@tolerance_under)}"/>
