@@ -36,9 +36,8 @@ body { background: var(--desk) }
 .workbench > aside {
   position: sticky;
   top: 0;
-  display: grid;
-  grid-template-columns: minmax(0, 1fr);
-  align-content: start;
+  display: flex;
+  flex-direction: column;
   gap: 1rem;
   height: 100dvh;
   padding: 1.25rem;
@@ -78,6 +77,7 @@ h1 + p { margin-top: 0.15rem; font-size: 0.82rem; color: var(--muted-foreground)
 
 @media (max-width: 60rem), print {
   .workbench { display: block }
-  .workbench > aside { position: static; height: auto; padding: 1rem; border-right: 0; border-bottom: 1px solid var(--border) }
-  .workbench > main { padding: 1rem 1rem 2rem }
+  .workbench > aside { position: static; height: auto; padding: 1rem; overflow: visible; border-right: 0; border-bottom: 1px solid var(--border) }
+  .workbench > main { padding: 0.75rem 0.75rem 2rem }
+  .sheet { padding: 0.9rem }
 }

@@ -3,9 +3,11 @@ import ./bench
 import ./inputs
 import ./views/circuit_form { CircuitForm }
 import ./views/drawer_panel { DrawerPanel }
+import ./views/method { Method }
 import ./views/no_divider { NoDivider, Unfinished }
 import ./views/result { Result }
 import ./views/suggestions { Suggestions }
+import ./views/summary_bar { SummaryBar }
 import ./views/workings { Workings }
 
 view Page() {
@@ -17,8 +19,12 @@ view Page() {
       </header>
       <CircuitForm/>
       <DrawerPanel/>
+      <SummaryBar/>
     </aside>
-    <main><Outcome/></main>
+    <main id="outcome">
+      <Outcome/>
+      <Method/>
+    </main>
     <toasts.ToastList/>
   </div>
 }

@@ -61,3 +61,30 @@ test "a limit on parts shows its cost, and narrows the suggestions" {
   tab.click("2 parts ±1.3%")
   expect tab.texts(css(".result h2")) == ["100 kΩ over 330 kΩ"]
 }
+
+test "on a phone the page fits, and the result follows the edits in a bar" {
+  tab = open_tab("/")
+  tab.resize(360, 740)
+  tab.click("12 V lead")
+  expect tab.texts(css(".summary")) == ["470 kΩ + 330 kΩ over 47 kΩ ±2.5%"]
+  expect tab.bounding_box(css(".summary")).y < 740.0
+  tab.click("Try your own")
+  expect not tab.overflows_horizontally(css("html"))
+  tab.click("13S")
+  expect tab.texts(css(".summary b")) == ["Refused"]
+}
+
+test "the page goes on working when nothing can be saved, or what's saved is damaged" {
+  tab = open_tab("/")
+  tab.store(:local, "drawer", `{"counts": 7}`)
+  tab.reload()
+  expect tab.texts(css(".total")) == ["94 resistors"]
+  tab.set_storage_full(true)
+  tab.click("12 V lead")
+  expect tab.texts(css(".result h2")) == ["470 kΩ + 330 kΩ over 47 kΩ"]
+}
+
+test "no run of clicks and typing breaks the page" {
+  set_time_limit(120s)
+  open_tab("/").run_random_steps(120)
+}

@@ -12,7 +12,7 @@ pub table Field | label: Str     | unit: Str | example: Str | least: Int | most:
   full_scale    | "Full scale"   | "V"       | ""           | 1          | 1_000_000
   bits          | "ADC bits"     | ""        | "12"         | 1          | 32
   adc_error     | "ADC error"    | "steps"   | "2"          | 500        | 1_000_000
-  max_drain     | "Most drain"   | "µA"      | "20"         | 1          | Int.max_value()
+  max_drain     | "Drain limit"  | "µA"      | "20"         | 1          | Int.max_value()
 }
 
 table advice(field: Field) -> Str {
@@ -24,7 +24,7 @@ table advice(field: Field) -> Str {
   :full_scale => "Full scale needs 0.001 to 1000 V, or a blank for the safe maximum."
   :bits       => "ADC bits needs a whole number from 1 to 32."
   :adc_error  => "ADC error needs 0.5 to 1000 steps. Rounding alone is 0.5."
-  :max_drain  => "Most drain needs a number above 0, as in 20."
+  :max_drain  => "Drain limit needs a number above 0, as in 20."
 }
 
 // A field that has never been changed shows its example.

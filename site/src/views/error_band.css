@@ -17,6 +17,10 @@ polyline:is(.loading, .full-scale) { stroke-dasharray: 5 4 }
 .key::before { content: ""; width: 0.9rem; height: 0.6rem; border-radius: 2px; background: var(--ink); opacity: calc(var(--strength) + 0.15) }
 .key:is(.loading, .full-scale)::before { height: 2px; background: repeating-linear-gradient(90deg, var(--ink) 0 4px, transparent 4px 6px) }
 
+@container (max-width: 30rem) {
+  figcaption b { width: 100% }
+}
+
 /* The margins put the slider's ends under the plots' ends. */
 .charge input { display: block; width: calc(84.3% + 16px); margin: 0 0 0 calc(11.6% - 8px) }
 .charge p { margin: 0; text-align: center; font-size: 0.88rem; font-variant-numeric: tabular-nums }

@@ -21,11 +21,11 @@ test "an empty drawer asks for resistors, and one kind may be enough" {
 test "the drain that's offered is enough, whatever the limit on parts was" {
   tab = open_tab("/")
   tab.click("2 parts ±1.3%")
-  tab.type("Most drain", "2")
+  tab.type("Drain limit", "2")
   tab.click("Allow 3 parts")
   tab.click("12 V lead")
   tab.click("Allow 10 µA")
-  expect tab.value("Most drain") == "10"
+  expect tab.value("Drain limit") == "10"
   expect tab.texts(css(".result h2")) == ["1 MΩ + 470 kΩ over 470 kΩ ∥ 100 kΩ"]
   expect tab.is_disabled("2 parts none")
 }

@@ -17,7 +17,7 @@ pub fn Line.over(battery: Battery, value_at: fn(F64) -> F64) -> Line {
 
 // `charge` is where the cursor stands, from 0 for empty to 1 for full.
 pub view Plot(label: Str, axis: Axis, battery: Battery, charge: F64, children: view()) {
-  <svg class="plot" viewBox="0 0 534 150" role="img" aria-label={label}>
+  <svg class="plot" viewBox="0 0 534 154" role="img" aria-label={label}>
     for i, tick in axis.ticks() key i {
       <line
         class="grid"
@@ -33,7 +33,7 @@ pub view Plot(label: Str, axis: Axis, battery: Battery, charge: F64, children: v
     }
     for quarter in 0..=4 {
       along = F64(quarter) / 4.0
-      <text class="x-tick" x={x_of(along)} y={bottom + 17.0}>
+      <text class="x-tick" x={x_of(along)} y={bottom + 21.0}>
         {show.quantity(battery.volts_at(along), "V")}
       </text>
     }

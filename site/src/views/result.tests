@@ -43,3 +43,11 @@ test "a row shows its own divider after the table is sorted another way" {
   expect tab.texts(css(".result h2")) == ["47 kΩ + 10 kΩ over 100 kΩ + 100 kΩ"]
   expect tab.texts(css(".rank[aria-pressed=true]")) == ["3"]
 }
+
+test "a battery that needs no divider is pointed out" {
+  tab = open_tab("/")
+  tab.type("Safe maximum", "5")
+  expect tab.has_text(css(".verdict"), "you may not need a divider")
+  tab.type("Full scale", "1.1")
+  expect not tab.has_text(css(".verdict"), "you may not need a divider")
+}

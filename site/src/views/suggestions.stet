@@ -25,8 +25,8 @@ pub view Suggestions() {
     data_table.column("rank", "Rank"),
     data_table.column("top", "Top half", sortable: false),
     data_table.column("bottom", "Bottom half", sortable: false),
-    data_table.column("error_ppm", "Error"),
-    data_table.column("parts", "Parts"),
+    data_table.column("error_ppm", "Error", cell_class: "card-top"),
+    data_table.column("parts", "Parts", cell_class: "wide-only"),
     data_table.column("nanoamps", "Drain"),
   ]
 

@@ -15,7 +15,12 @@ pub view Verdict(divider: Divider, circuit: Circuit) {
   <div class="verdict" class.refused={not @failed.is_empty()} role="status">
     if @failed.is_empty() {
       <strong><Icon name={icons.shield_check}/>"Accepted"</strong>
-      <ul><li>{headroom(divider, circuit)}</li></ul>
+      <ul>
+        <li>{headroom(divider, circuit)}</li>
+        if circuit.battery.full < min(circuit.input.safe_max, circuit.input.full_scale) {
+          <li>"A full battery is already in the input's range, so you may not need a divider."</li>
+        }
+      </ul>
     } else {
       <strong><Icon name={icons.triangle_alert}/>"Refused"</strong>
       <ul>

@@ -31,16 +31,14 @@ view Accuracy(figures: Figures, is_in_range: Bool) {
     <h3><Icon name={icons.crosshair}/>"Worst error"</h3>
     if is_in_range {
       <p class="figure">{show.error(figures.error_ppm())}</p>
-      <p class="sum">
-        "{in_volts(figures.worst_error_volts())} ÷ {full_voltage(figures)}, rounded up"
-      </p>
+      <p class="sum">"{in_volts(figures.worst_error_volts())} ÷ {full_voltage(figures)}"</p>
     } else {
       <p class="figure over">"Off scale"</p>
       <p class="sum">"The ADC tops out first."</p>
     }
     <dl>
-      <Row label="Tolerance, high" value="+{in_volts(@tolerance_over)}"/>
-      <Row label="Tolerance, low" value="−{in_volts(@tolerance_under)}"/>
+      <Row label="Parts, high" value="+{in_volts(@tolerance_over)}"/>
+      <Row label="Parts, low" value="−{in_volts(@tolerance_under)}"/>
       <Row label="Loading" value="−{in_volts(figures.sag(@full))}"/>
       <Row label="ADC" value="±{in_volts(figures.adc_error())}"/>
     </dl>
@@ -61,7 +59,7 @@ view Drain(figures: Figures) {
     <dl>
       <Row label="Your limit" value={show.quantity(@limit, "A")}/>
       <Row label="Each day" value={show.quantity(figures.drain_amps() * 24.0, "Ah")}/>
-      <Row label="Alone, empties in" value={show.hours(figures.hours_to_empty())}/>
+      <Row label="Battery flat in" value={show.hours(figures.hours_to_empty())}/>
     </dl>
   </section>
 }
@@ -98,7 +96,7 @@ view Resolution(figures: Figures) {
     <dl>
       <Row label="Ratio" value={ratio(figures)}/>
       <Row label="Empty to full" value={@steps_used.with_noun("step", "steps")}/>
-      <Row label="Source resistance" value={show.quantity(figures.source_ohms(), "Ω")}/>
+      <Row label="Source" value={show.quantity(figures.source_ohms(), "Ω")}/>
     </dl>
   </section>
 }

@@ -5,7 +5,7 @@ with test_tabs
 
 test "the error is broken down by its causes" {
   expect open_tab("/").texts(css(".accuracy :is(p, dd)"))
-    == ["±0.89%", "37.3 mV ÷ 4.2 V, rounded up", "+18.8 mV", "−19.0 mV", "−16.2 mV", "±2.08 mV"]
+    == ["±0.89%", "37.3 mV ÷ 4.2 V", "+18.8 mV", "−19.0 mV", "−16.2 mV", "±2.08 mV"]
 }
 
 test "the drain is set against the limit and the battery's capacity" {
@@ -42,6 +42,6 @@ test "the resolution goes by the full scale, and not by the safe maximum" {
 test "a capacitor is advised only for a high source resistance" {
   tab = open_tab("/")
   expect tab.has_text(css(".firmware"), "100 nF")
-  tab.type("Most drain", "1000")
+  tab.type("Drain limit", "1000")
   expect not tab.has_text(css(".firmware"), "100 nF")
 }

@@ -1,0 +1,24 @@
+// What the figures take for granted.
+
+pub view Method() {
+  <section class="method" aria-label="How it's worked out">
+    <p>
+      <b>"Safe"</b>
+      " means under the safe maximum with a full battery, the top half at the low end of its "
+      "tolerance and the bottom half at the high end. The input's resistance isn't counted on, "
+      "since a sleeping pin draws almost nothing. If a charger can lift the battery higher, enter "
+      "that as Full."
+    </p>
+    <p>
+      <b>"Error"</b>
+      " is the furthest that an uncalibrated reading can be from the truth, with the input at the "
+      "resistance that you gave or any higher. It's rounded up to two figures, and dividers that "
+      "then tie are equally accurate. One that's as good with a resistor taken out isn't listed."
+    </p>
+    <p>
+      <b>"Left out"</b>
+      " are drift with temperature and age, the pin's leakage, the error in the ADC's reference, "
+      "voltage spikes, the resistors' voltage rating, and what flows into a chip that's switched off."
+    </p>
+  </section>
+}
