@@ -21,7 +21,25 @@ pub fn use_battery(battery: CommonBattery) { @saved_form.change(it => it.use_bat
 
 pub fn set_rating(rating: Rating) { @saved_form.change(it => it.rating = rating) }
 
-pub fn add(bins: [Bin]) { @saved_drawer.change(it => it.add(bins)) }
+pub fn add(bins: [Bin]) {
+  before = copy @drawer
+  @saved_drawer.change(it => it.add(bins))
+  offer_to_take_back(bins, before)
+}
+
+action offer_to_take_back(bins: List<Bin>, before: Drawer) {
+  overlap if running
+
+  if await toasts.show_with_button("Added {summary(bins)}.", "Undo", kind: :success) {
+    @saved_drawer.change(it => it.take_back(bins, before))
+  }
+}
+
+// A short list is read back, so that a value that was misread gets noticed.
+fn summary(bins: [Bin]) -> Text {
+  if bins.size > 4 { return "{bins.size} values" }
+  bins.map(bin => "{bin.count} × {show.name(bin.resistor)}").join(", ")
+}
 
 pub fn recount(resistor: Resistor, count: Count) {
   @saved_drawer.change(it => it.recount(resistor, count))

@@ -62,3 +62,15 @@ pub fn Drawer.remove(edit self, resistor: Resistor) { _ = @counts.swap_remove(re
 pub fn Drawer.restore(edit self, bins: [Bin]) {
   @add(bins.filter(bin => not @counts.has(bin.resistor)))
 }
+
+// Undoes an addition to `before`, and keeps whatever else has changed since.
+pub fn Drawer.take_back(edit self, bins: [Bin], before: Drawer) {
+  for bin in bins {
+    left = max(@count_of(bin.resistor) - bin.count, 0)
+    if left == 0 and not before.counts.has(bin.resistor) {
+      @remove(bin.resistor)
+    } else {
+      @recount(bin.resistor, left)
+    }
+  }
+}

@@ -37,3 +37,12 @@ test "recounting a removed resistor doesn't bring it back" {
   drawer.recount(ohms(100), 4)
   expect drawer.bins().is_empty()
 }
+
+test "taking an addition back leaves the drawer as it was" (first: [Bin], second: [Bin]) {
+  var before = Drawer()
+  before.add(first) catch _ { return }
+  var drawer = copy before
+  drawer.add(second + first) catch _ { return }
+  drawer.take_back(second + first, before)
+  expect drawer.bins() == before.bins()
+}

@@ -1,5 +1,4 @@
 // The form for putting resistors in the drawer, by a typed list or a whole kit.
-import widgets/toasts
 import ../inputs
 import ../kits { Kit }
 import ../notation/parse { Mistake }
@@ -27,7 +26,6 @@ pub view AddResistors() {
     }
 
     @problem = ""
-    toasts.show("Added {summary(bins)}.", kind: :success)
     true
   }
 
@@ -79,12 +77,6 @@ pub view AddResistors() {
     </div>
     if not @problem.is_empty() { <p class="problem" role="alert">{@problem}</p> }
   </form>
-}
-
-// A short list is read back, so that a value that was misread gets noticed.
-fn summary(bins: [Bin]) -> Text {
-  if bins.size > 4 { return "{bins.size} values" }
-  bins.map(bin => "{bin.count} × {show.name(bin.resistor)}").join(", ")
 }
 
 fn explain_mistake(mistake: Mistake) -> Text {

@@ -42,6 +42,15 @@ test "undoing a removal doesn't double a resistor that was typed in again" {
   tab.click("Remove 22 kΩ 1%")
   tab.type("Values to add", "22k x5")
   tab.click("Add")
-  tab.click("Undo")
+  tab.click(css(".toast[data-kind=info] button", text: "Undo"))
   expect tab.value("Count of 22 kΩ 1%") == "5"
+}
+
+test "a kit that was added by mistake can be taken back" {
+  tab = open_tab("/")
+  tab.click("Add an E6 kit")
+  expect tab.value("Count of 10 kΩ 1%") == "35"
+  tab.click("One more 10 kΩ 1%")
+  tab.click("Undo")
+  expect tab.value("Count of 10 kΩ 1%") == "26" and tab.count(css(".bin")) == 12
 }
