@@ -1,4 +1,5 @@
 import widgets/toasts
+import widgets/tooltips
 import ./bench
 import ./inputs
 import ./views/circuit_form { CircuitForm }
@@ -26,6 +27,7 @@ view Page() {
       <Method/>
     </main>
     <toasts.ToastList/>
+    <tooltips.Tooltips/>
   </div>
 }
 

@@ -1,5 +1,5 @@
 // The expected dividers and figures come from a separate calculation in exact fractions.
-import test_tabs { css, open_tab }
+import test_tabs { css, open_tab, wait }
 
 with test_tabs
 
@@ -26,6 +26,13 @@ test "a common battery fills in its voltages, and fewer parts win a tie" {
     "1 470 kΩ 1% + 330 kΩ 1% 47 kΩ 1% ±2.5% 3 17.7 µA",
     "2 470 kΩ 1% + 330 kΩ 1% 22 kΩ 1% + 22 kΩ 1% ±2.5% 4 17.7 µA",
   ]
+}
+
+test "a term is explained when the pointer rests on it" {
+  tab = open_tab("/")
+  tab.hover(css(".term", text: "Full"))
+  wait(1s)
+  expect tab.is_visible("The highest that the battery can reach, charger included")
 }
 
 test "a mistake is explained, and leaves no stale suggestions" {

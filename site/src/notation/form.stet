@@ -15,6 +15,18 @@ pub table Field | label: Str     | unit: Str | example: Str | least: Int | most:
   max_drain     | "Drain limit"  | "µA"      | "20"         | 1          | Int.max_value()
 }
 
+pub table meaning(field: Field) -> Str {
+  :empty      => "The lowest voltage that you need to measure"
+  :full       => "The highest that the battery can reach, charger included"
+  :capacity   => "Only used for how long the battery lasts"
+  :safe_max   => "The output has to stay under this, whatever happens"
+  :resistance => "The least resistance that the input loads the divider with"
+  :full_scale => "The ADC's top reading. Blank means the safe maximum"
+  :bits       => "The ADC's resolution"
+  :adc_error  => "The ADC's total error, from its datasheet"
+  :max_drain  => "The most current that the divider may waste"
+}
+
 table advice(field: Field) -> Str {
   :empty      => "Empty needs 0 to 1000 V, to the millivolt, as in 3.0."
   :full       => "Full needs 0.001 to 1000 V, to the millivolt, as in 4.2."
@@ -80,12 +92,12 @@ fn Form.amount(self, field: Field) -> Int? {
   if field.least <= amount <= field.most { amount } else { none }
 }
 
-pub table CommonBattery | label: Str  | empty: Str | full: Str {
-  lithium_cell          | "Li-ion"    | "3.0"      | "4.2"
-  two_lithium_cells     | "2S"        | "6.0"      | "8.4"
-  four_aa               | "4 × AA"    | "3.6"      | "6.6"
-  lead_acid             | "12 V lead" | "10.5"     | "14.8"
-  e_bike                | "13S"       | "39"       | "54.6"
+pub table CommonBattery | label: Str  | empty: Str | full: Str | meaning: Str {
+  lithium_cell          | "Li-ion"    | "3.0"      | "4.2"     | "One lithium-ion cell"
+  two_lithium_cells     | "2S"        | "6.0"      | "8.4"     | "Two lithium-ion cells in series"
+  four_aa               | "4 × AA"    | "3.6"      | "6.6"     | "Four alkaline cells"
+  lead_acid             | "12 V lead" | "10.5"     | "14.8"    | "Lead-acid, up to its charging voltage"
+  e_bike                | "13S"       | "39"       | "54.6"    | "A 48 V lithium-ion pack"
 }
 
 pub fn Form.use_battery(edit self, battery: CommonBattery) {

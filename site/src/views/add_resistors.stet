@@ -67,6 +67,7 @@ pub view AddResistors() {
           <button
             type="button"
             class="link"
+            data-tip="Adds every {kit.label} value from 10 Ω to 1 MΩ"
             aria-label="Add an {kit.label} kit"
             on.click={add_kit(kit)}
           >

@@ -9,3 +9,4 @@ legend :global(svg) { color: var(--primary-text) }
 .fields { display: flex; gap: 0.5rem }
 .fields label { flex: 1 1 0; gap: 0.15rem; white-space: nowrap; font-size: 0.78rem; font-weight: 500; color: var(--muted-foreground) }
 .fields input, .fields select { width: 100%; min-width: 0; color: var(--foreground); font-variant-numeric: tabular-nums }
+.term { justify-self: start; text-decoration: underline dotted var(--border); text-underline-offset: 3px; cursor: help }

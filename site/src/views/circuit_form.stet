@@ -1,7 +1,7 @@
 // The fields that describe the battery, the input and the limits.
 import icons { Icon }
 import ../inputs
-import ../notation/form { CommonBattery, Field }
+import ../notation/form { CommonBattery, Field, meaning }
 import ../rules/circuit { Rating }
 
 pub view CircuitForm() {
@@ -11,6 +11,7 @@ pub view CircuitForm() {
       for battery in CommonBattery.all {
         <button
           class="small"
+          data-tip={battery.meaning}
           aria-pressed={inputs.form.has_battery(battery)}
           on.click={inputs.use_battery(battery)}
         >
@@ -52,7 +53,7 @@ view Fields(fields: [Field], children: view()) {
 
 view NumberField(field: Field) {
   <label>
-    {field.label}
+    <span class="term" data-tip={meaning(field)}>{field.label}</span>
     <span class="input">
       <input
         aria-label={field.label}
