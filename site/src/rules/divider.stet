@@ -27,7 +27,20 @@ pub fn Divider.part_count(self) -> Int {
   @top.part_count() + @bottom.part_count()
 }
 
-pub fn Divider.uses(self, resistor: Resistor) -> Int { @resistors().count(it => it == resistor) }
+pub fn Divider.uses(self, resistor: Resistor) -> Int {
+  claim result == soldered_into(@top, resistor) + soldered_into(@bottom, resistor)
+
+  @resistors().count(it => it == resistor)
+}
+
+// Counts the places in the wiring itself, so that a slip in `resistors` can't hide a part.
+pub spec fn soldered_into(half: Half, resistor: Resistor) -> Int {
+  match half {
+    :single(only) => if only == resistor { 1 } else { 0 }
+    :series(first, second) | :parallel(first, second) =>
+      (if first == resistor { 1 } else { 0 }) + (if second == resistor { 1 } else { 0 })
+  }
+}
 
 // Lists the dividers that are left when one resistor of a pair is taken out.
 pub fn Divider.with_one_fewer(self) -> List<Divider> {
