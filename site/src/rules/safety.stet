@@ -121,7 +121,6 @@ pub proof fn safe_divider_never_harms_the_input(
 
   never_below_lowest(divider.top, top)
   never_above_highest(divider.bottom, bottom)
-  load_only_lowers(resistance(divider.bottom, bottom), load, highest(divider.bottom))
   corner_is_worst(
     resistance(divider.top, top),
     with_load(resistance(divider.bottom, bottom), load),
