@@ -95,3 +95,15 @@ test "no run of clicks and typing breaks the page" {
   set_time_limit(120s)
   open_tab("/").run_random_steps(120)
 }
+
+test "a drawer of nearly 200 kinds is searched at 400 V" {
+  set_time_limit(120s)
+  tab = open_tab("/")
+  tab.click("Add an E24 kit")
+  tab.type("Tolerance", "0.1%")
+  tab.click("Add an E12 kit")
+  expect tab.count(css(".bin")) == 187
+  tab.type("Drain limit", "1000000")
+  tab.type("Full", "400")
+  expect tab.texts(css(".verdict strong")) == ["Accepted"] and tab.count(css("tbody tr")) == 8
+}

@@ -22,6 +22,12 @@ test "the best divider is drawn, with its voltages and its headroom" {
   ]
 }
 
+test "the resistors are numbered on from a single top one" {
+  tab = open_tab("/")
+  tab.click("2 parts ±1.3%")
+  expect tab.texts(css(".part text")) == ["R1 · 1%", "100 kΩ", "R2 · 1%", "330 kΩ"]
+}
+
 test "a chosen suggestion is on show until it's no longer suggested" {
   tab = open_tab("/")
   tab.click("Show suggestion 2")
