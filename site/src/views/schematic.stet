@@ -73,6 +73,9 @@ view HalfDrawing(name: Literal, half: Half, from: Int, to: Int, first_number: In
 view Part(resistor: Resistor, number: Int, x: Int, y: Int) {
   live label_x = if x < upright { -18 } else { 18 }
 
+  // A measured value may have many digits, and would run into the input.
+  live value_size = min(15, 120 / show.value(resistor).char_count())
+
   <g
     class="part"
     transform="translate({x} {y})"
@@ -80,7 +83,9 @@ view Part(resistor: Resistor, number: Int, x: Int, y: Int) {
   >
     <g transform="rotate(90)"><ResistorBody resistor={resistor}/></g>
     <text class="note" x={@label_x} y="-5">"R{number} · {resistor.tolerance.label}"</text>
-    <text class="value" x={@label_x} y="13">{show.value(resistor)}</text>
+    <text class="value" x={@label_x} y="13" style.font-size="{@value_size}px">
+      {show.value(resistor)}
+    </text>
   </g>
 }
 
