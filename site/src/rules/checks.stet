@@ -1,9 +1,10 @@
 // The checks that a divider has to pass, whether the search found it or a person chose it.
-import ./circuit { Circuit }
+import ./circuit { Circuit, Millivolts }
 import ./divider { Divider }
 import ./drawer { Drawer }
 import ./figures { Figures }
 import ./heat
+import ./ohms_law { Measured, may_measure, output_is_under, resistance, with_load }
 import ./safety
 
 // The most serious comes first.
@@ -21,13 +22,17 @@ pub fn Check.passes(self, divider: Divider, drawer: Drawer, circuit: Circuit) ->
 
 // Past the full scale a reading stops rising, so none of the errors in `Figures` holds.
 pub fn is_in_range(divider: Divider, circuit: Circuit) -> Bool {
-  safety.peak_microvolts(divider, circuit.battery.full) < circuit.input.full_scale * 1000
+  safety.stays_under(divider, circuit.battery.full, circuit.input.full_scale)
 }
 
 pub fn is_accepted(divider: Divider, drawer: Drawer, circuit: Circuit) -> Bool {
-  claim if result {
-    safety.is_safe(divider, circuit) and drawer.can_build(divider)
-  }
+  // No check is skipped, and nothing else is held against a divider.
+  claim result
+    == (safety.is_safe(divider, circuit)
+      and drawer.can_build(divider)
+      and is_in_range(divider, circuit)
+      and Figures.of(divider, circuit).drain_nanoamps() <= circuit.max_nanoamps
+      and heat.runs_cool(divider, circuit))
 
   Check.all.all(check => check.passes(divider, drawer, circuit))
 }
@@ -36,4 +41,29 @@ pub fn failed(divider: Divider, drawer: Drawer, circuit: Circuit) -> List<Check>
   claim result.is_empty() == is_accepted(divider, drawer, circuit)
 
   Check.all.filter(check => not check.passes(divider, drawer, circuit))
+}
+
+// An accepted divider keeps the input under its safe maximum and its full scale, whichever
+// resistors come out of the drawer, however charged the battery is, and with any load or none.
+pub proof fn accepted_divider_never_harms_or_saturates_the_input(
+  divider: Divider,
+  drawer: Drawer,
+  circuit: Circuit,
+  top: Measured,
+  bottom: Measured,
+  battery: Millivolts,
+  load: Int?,
+) {
+  require is_accepted(divider, drawer, circuit)
+  require may_measure(divider.top, top) and may_measure(divider.bottom, bottom)
+  require battery <= circuit.battery.full and (load else 1) > 0
+
+  spec above = resistance(divider.top, top)
+  spec below = with_load(resistance(divider.bottom, bottom), load)
+  claim output_is_under(battery, above, below, circuit.input.safe_max)
+  claim output_is_under(battery, above, below, circuit.input.full_scale)
+
+  (full, input) = (circuit.battery.full, circuit.input)
+  safety.peak_is_never_passed(divider, full, input.safe_max, top, bottom, battery, load)
+  safety.peak_is_never_passed(divider, full, input.full_scale, top, bottom, battery, load)
 }

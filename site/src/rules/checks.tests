@@ -24,3 +24,12 @@ test "a drain that's only within the limit at marked values is refused" {
   expect not is_accepted(pair(10_000, 10_000), drawer, circuit_of(4000, 3300, max_microamps: 201))
   expect is_accepted(pair(10_000, 10_000), drawer, circuit_of(4000, 3300, max_microamps: 203))
 }
+
+test "an output that just reaches the full scale isn't under it" {
+  drawer = drawer_of([(ohms(10_000), 2)])
+  var circuit = circuit_of(10_000, 6000)
+  circuit.input.full_scale = 5050
+  expect failed(pair(10_000, 10_000), drawer, circuit) == [Check.in_range]
+  circuit.input.full_scale = 5051
+  expect failed(pair(10_000, 10_000), drawer, circuit).is_empty()
+}

@@ -3,9 +3,12 @@
 //
 // The input's resistance is left out on purpose. It only ever pulls the output down, and a pin
 // that's asleep or between samples draws next to nothing, so it can't be counted on for safety.
-import ./circuit { Circuit, Millivolts }
+import ./circuit { Circuit, Millivolts, PositiveMillivolts }
 import ./divider { Divider, Half }
-import ./resistor { Microohms, Resistor }
+import ./ohms_law {
+  Fraction, Measured, at_end, may_measure, output_is_under, resistance, with_load,
+}
+import ./resistor { Microohms }
 
 part proofs/safety
 
@@ -19,15 +22,23 @@ pub fn peak_microvolts(divider: Divider, battery: Millivolts) -> Int {
   Int(i128(battery) * 1000 * bottom / (top + bottom))
 }
 
-pub fn is_safe(divider: Divider, circuit: Circuit) -> Bool {
+pub fn stays_under(divider: Divider, battery: Millivolts, limit: PositiveMillivolts) -> Bool {
   spec top = lowest(divider.top)
   spec bottom = highest(divider.bottom)
-  claim result == (circuit.battery.full * bottom < circuit.input.safe_max * (top + bottom))
+  claim result == (battery * bottom < limit * (top + bottom))
 
-  peak_microvolts(divider, circuit.battery.full) < circuit.input.safe_max * 1000
+  peak_microvolts(divider, battery) < limit * 1000
 }
 
+pub fn is_safe(divider: Divider, circuit: Circuit) -> Bool {
+  stays_under(divider, circuit.battery.full, circuit.input.safe_max)
+}
+
+// This and `highest` are within a microohm of the truth, so nothing is refused by a wider margin.
 fn lowest(half: Half) -> HalfMicroohms {
+  spec exact = resistance(half, at_end(half, -1))
+  claim result * exact.under <= exact.over < (result + 1) * exact.under
+
   match half {
     :single(only) => only.lowest()
     :series(first, second) => first.lowest() + second.lowest()
@@ -36,6 +47,8 @@ fn lowest(half: Half) -> HalfMicroohms {
 }
 
 fn highest(half: Half) -> HalfMicroohms {
+  spec exact = resistance(half, at_end(half, 1))
+  claim (result - 1) * exact.under < exact.over <= result * exact.under
   claim result > 0
 
   match half {
@@ -59,64 +72,25 @@ fn parallel_rounded_up(a: Microohms, b: Microohms) -> Int {
   Int((i128(a) * b - 1) / (a + b) + 1)
 }
 
-// The rest of this file says what must never happen to the input, from Ohm's law alone. It shares
-// no arithmetic with the code above.
-
-// An exact resistance, of `over` / `under` microohms.
-pub spec data Fraction { over: Int, under: Int }
-
-// What the resistors of one half really measure, in microohms. A single resistor is the first.
-pub data Measured { first: Int, second: Int }
-
-pub spec fn is_in_tolerance(resistor: Resistor, microohms: Int) -> Bool {
-  marked = resistor.milliohms * 1000
-  (microohms - marked).abs() * 1000 <= marked * resistor.tolerance.per_mille
-}
-
-pub spec fn may_measure(half: Half, real: Measured) -> Bool {
-  match half {
-    :single(only) => is_in_tolerance(only, real.first)
-    :series(first, second) | :parallel(first, second) =>
-      is_in_tolerance(first, real.first) and is_in_tolerance(second, real.second)
-  }
-}
-
-pub spec fn resistance(half: Half, real: Measured) -> Fraction {
-  match half {
-    :single(_) => Fraction { over: real.first, under: 1 }
-    :series(_, _) => Fraction { over: real.first + real.second, under: 1 }
-    :parallel(_, _) => Fraction { over: real.first * real.second, under: real.first + real.second }
-  }
-}
-
-pub spec fn with_load(bottom: Fraction, load: Int?) -> Fraction {
-  microohms = load else return bottom
-  Fraction { over: bottom.over * microohms, under: bottom.over + microohms * bottom.under }
-}
-
-// This is battery × bottom / (top + bottom) < limit, multiplied out.
-pub spec fn output_is_under(battery: Int, top: Fraction, bottom: Fraction, limit: Int) -> Bool {
-  battery * (bottom.over * top.under) < limit * (top.over * bottom.under + bottom.over * top.under)
-}
-
-// A divider that's called safe keeps the input under its safe maximum, whichever resistors come out
-// of the drawer, however charged the battery is, and with any load or none.
-pub proof fn safe_divider_never_harms_the_input(
+// A divider that's said to stay under a limit does so whichever resistors come out of the drawer,
+// however charged the battery is, and with any load or none.
+pub proof fn peak_is_never_passed(
   divider: Divider,
-  circuit: Circuit,
+  full: Millivolts,
+  limit: PositiveMillivolts,
   top: Measured,
   bottom: Measured,
   battery: Millivolts,
   load: Int?,
 ) {
-  require is_safe(divider, circuit)
+  require stays_under(divider, full, limit)
   require may_measure(divider.top, top) and may_measure(divider.bottom, bottom)
-  require battery <= circuit.battery.full and (load else 1) > 0
+  require battery <= full and (load else 1) > 0
   claim output_is_under(
     battery,
     resistance(divider.top, top),
     with_load(resistance(divider.bottom, bottom), load),
-    circuit.input.safe_max,
+    limit,
   )
 
   never_below_lowest(divider.top, top)
@@ -127,6 +101,6 @@ pub proof fn safe_divider_never_harms_the_input(
     lowest(divider.top),
     highest(divider.bottom),
     battery,
-    circuit.input.safe_max,
+    limit,
   )
 }

@@ -5,7 +5,6 @@ import ./circuit { Circuit }
 import ./divider { Divider }
 import ./drawer { Drawer }
 import ./figures { Figures }
-import ./safety
 
 pub const max_suggestions = 8
 
@@ -33,9 +32,10 @@ pub type Shortlist {
   pub readonly circuit: Circuit,
   pub readonly entries: List<Suggestion>,
 }
-  // No suggestion uses more of a resistor than the drawer holds, and every one is safe.
+  // No suggestion uses more of a resistor than the drawer holds, and every one passes all the
+  // checks.
   claim every entry in @entries { @drawer.can_build(entry.divider) }
-  claim every entry in @entries { safety.is_safe(entry.divider, @circuit) }
+  claim every entry in @entries { is_accepted(entry.divider, @drawer, @circuit) }
   // Each score is its own divider's.
   claim every entry in @entries {
     entry.score.parts == entry.divider.resistors().size
