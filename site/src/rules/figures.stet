@@ -1,8 +1,12 @@
 // How well a divider measures, and what it costs. The firmware is taken to divide each reading by
 // the divider's marked ratio, with no calibration.
+import ./accuracy { round_up_to_two_figures }
 import ./circuit { Circuit, volts }
 import ./divider { Divider }
 import ./span { Span, in_parallel }
+
+// This is hundreds of times what rounding can add to a ratio.
+const float_noise = 1e-12
 
 // A divider in its circuit. Each ratio is the output's voltage over the battery's.
 pub data Figures { top: Span, bottom: Span, circuit: Circuit }
@@ -61,10 +65,15 @@ pub fn Figures.worst_error_volts(self) -> F64 {
   max(@most_over(full), @most_under(full))
 }
 
-// The worst error in millionths of the full voltage. Like any uncertainty it's quoted to two
-// figures, and two dividers for which it's the same are equally accurate.
-pub fn Figures.error_ppm(self) -> Int {
-  round_up_to_two_figures(round_up(@worst_error_volts() / volts(@circuit.battery.full) * 1e6))
+// `accuracy.error_ppm` is exact but slow. These two are quick, and it's never outside them. They
+// differ only for an error that's within a hair of having just two figures.
+pub fn Figures.least_error_ppm(self) -> Int { max(@error_ppm_moved_by(-float_noise), 1) }
+
+pub fn Figures.most_error_ppm(self) -> Int { @error_ppm_moved_by(float_noise) }
+
+fn Figures.error_ppm_moved_by(self, nudge: F64) -> Int {
+  error = @worst_error_volts() / volts(@circuit.battery.full)
+  round_up_to_two_figures(round_up((error + nudge * (1.0 + error)) * 1e6))
 }
 
 // The least resistance that the battery may see.
@@ -86,9 +95,3 @@ fn ratio(top: F64, bottom: F64) -> F64 { bottom / (top + bottom) }
 
 // The limit is far past any error or drain that would be of use, and only keeps the Int in range.
 fn round_up(amount: F64) -> Int { amount.ceil().to_int_clamped(0, 10_000_000_000_000_000) }
-
-fn round_up_to_two_figures(amount: Int) -> Int {
-  var unit = 1
-  while amount > unit * 100 { unit *= 10 }
-  amount.ceil_div(unit) * unit
-}

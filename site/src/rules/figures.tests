@@ -1,3 +1,4 @@
+import ./accuracy
 import ./samples { circuit_of, ohms, pair }
 
 // 300 kΩ over 100 kΩ, from 12 V into an input of 1 MΩ. The answers were worked out by hand.
@@ -18,7 +19,7 @@ test "the error adds half a step to tolerance and loading" {
   expect quarter().resolution().is_near(0.00322266, 1e-8)
   expect quarter().most_over(12.0).is_near(0.182516, 1e-6)
   expect quarter().most_under(12.0).is_near(1.001535, 1e-6)
-  expect quarter().error_ppm() == 84_000
+  expect quarter().least_error_ppm() == 84_000 and quarter().most_error_ppm() == 84_000
 }
 
 test "an ADC's error is scaled up by the divider" {
@@ -40,13 +41,15 @@ test "a pair's span comes from the ends of both of its resistors" {
   expect Span.of(:parallel(tight, loose)).high.is_near(773.318, 1e-3)
 }
 
-test "an error is never rounded down" {
-  expect [0, 99, 100, 101, 4400, 4401, 9901].map(round_up_to_two_figures)
-    == [0, 99, 100, 110, 4400, 4500, 10_000]
-}
-
 test "any divider in any circuit has figures" (divider: Divider, circuit: Circuit) {
   figures = Figures.of(divider, circuit)
   expect 0.0 < figures.lowest_ratio() <= figures.marked_ratio() <= figures.highest_ratio()
-  expect figures.error_ppm() > 0 and figures.drain_nanoamps() > 0
+  expect figures.least_error_ppm() > 0 and figures.drain_nanoamps() > 0
+}
+
+test "the exact error is between the quick ones" (divider: Divider, circuit: Circuit) {
+  figures = Figures.of(divider, circuit)
+  expect figures.least_error_ppm()
+    <= accuracy.error_ppm(divider, circuit)
+    <= figures.most_error_ppm()
 }

@@ -36,3 +36,11 @@ pub fn circuit_of(full: Int, safe_max: Int, max_microamps: Int = 1000) -> Circui
     rating: :quarter,
   }
 }
+
+// Here 27 kΩ over 3 kΩ, both 10%, can read 18/92 too high, and the ADC adds 0.4/92. That's just
+// 20%.
+pub fn round_error_circuit() -> Circuit {
+  var circuit = circuit_of(4600, 4096)
+  circuit.input.error_millisteps = 2000
+  circuit
+}

@@ -1,6 +1,7 @@
 // Finds the best dividers in a drawer. A full kit makes hundreds of millions of them, so the search
 // skips those that can't be accepted or can't win. A slip here could lose a good divider, but it
 // couldn't let a bad one through, since the shortlist checks whatever it's offered.
+import ./accuracy
 import ./checks { is_accepted }
 import ./circuit { Circuit, volts }
 import ./divider { Divider }
@@ -64,12 +65,23 @@ fn try_tops(edit list: Shortlist, tops: Group, bottom: Candidate) {
     if top_overheats(top, figures) { continue }
 
     at_best = Figures { ..figures, top: Span.around(top.span.nominal, tops.tolerance) }
-    best_score = Score { error_ppm: at_best.error_ppm(), parts, nanoamps: 0 }
+    best_score = Score { error_ppm: at_best.least_error_ppm(), parts, nanoamps: 0 }
     if not list.has_room_for(best_score) { return }
 
-    score = Score.of(figures, parts)
     divider = Divider { top: top.half, bottom: bottom.half }
+    error_ppm = quick_error_ppm(divider, figures)
+    score = Score { error_ppm, parts, nanoamps: figures.drain_nanoamps() }
     if list.has_room_for(score) and not has_spare_part(divider, score, list) { list.offer(divider) }
+  }
+}
+
+// The same as `accuracy.error_ppm`, which it only needs when floats leave a doubt.
+fn quick_error_ppm(divider: Divider, figures: Figures) -> Int {
+  least = figures.least_error_ppm()
+  if least == figures.most_error_ppm() {
+    least
+  } else {
+    accuracy.error_ppm(divider, figures.circuit)
   }
 }
 
@@ -97,7 +109,7 @@ fn top_overheats(top: Candidate, figures: Figures) -> Bool {
 // Without this, the list would fill up with one good divider and its copies with 10 Ω added.
 fn has_spare_part(divider: Divider, score: Score, list: Shortlist) -> Bool {
   divider.with_one_fewer().any(
-    simpler => Figures.of(simpler, list.circuit).error_ppm() <= score.error_ppm
+    simpler => quick_error_ppm(simpler, Figures.of(simpler, list.circuit)) <= score.error_ppm
       and is_accepted(simpler, list.drawer, list.circuit)
   )
 }

@@ -1,7 +1,7 @@
 import ./circuit { Rating }
 import ./divider { Half }
 import ./resistor { Resistor, Tolerance }
-import ./samples { circuit_of, drawer_of, ohms, pair }
+import ./samples { circuit_of, drawer_of, ohms, pair, round_error_circuit }
 import ./shortlist { Suggestion }
 
 fn best(drawer: Drawer, circuit: Circuit, max_parts: PartLimit) -> Shortlist {
@@ -24,7 +24,7 @@ fn best_of_all(drawer: Drawer, circuit: Circuit, max_parts: Int) -> List<(Int, I
     for bottom in every_half {
       divider = Divider { top, bottom }
       if divider.resistors().size <= max_parts and is_accepted(divider, drawer, circuit) {
-        errors[divider] = Figures.of(divider, circuit).error_ppm()
+        errors[divider] = accuracy.error_ppm(divider, circuit)
       }
     }
   }
@@ -126,4 +126,14 @@ test "a resistor that adds nothing isn't suggested" {
   expect best(drawer, circuit_of(4200, 3300), 3).entries[0].divider == pair(10_000, 10_000)
   expect not best(drawer, circuit_of(4200, 3300), 3).entries
     .any(it => it.divider.top is :series(_, _) and it.divider.uses(ohms(1)) > 0)
+}
+
+// In floats the first came out as 21%, and the second as 20%.
+test "a divider isn't beaten by its own copy in more parts" {
+  drawer = drawer_of([27_000, 3000, 1800, 1200].map(it => (ohms(it, tolerance: :ten_percent), 1)))
+  var circuit = round_error_circuit()
+  circuit.max_nanoamps = 171_000
+  found = best(drawer, circuit, 3).entries
+    .filter(it => Figures.of(it.divider, circuit).marked_ratio().is_near(0.1, 1e-9))
+  expect found.map(it => (it.score.error_ppm, it.score.parts)) == [(200_000, 2), (200_000, 3)]
 }

@@ -1,5 +1,6 @@
 // The best dividers that have been offered so far, in order. Whatever a search offers, only an
 // accepted divider gets onto the list.
+import ./accuracy
 import ./checks { is_accepted }
 import ./circuit { Circuit }
 import ./divider { Divider }
@@ -17,14 +18,16 @@ pub fn Score.beats(self, other: Score) -> Bool {
   @nanoamps < other.nanoamps
 }
 
-pub fn Score.of(figures: Figures, parts: Int) -> Score {
-  Score { error_ppm: figures.error_ppm(), parts, nanoamps: figures.drain_nanoamps() }
-}
-
 pub data Suggestion { divider: Divider, score: Score }
 
 pub fn Suggestion.of(divider: Divider, circuit: Circuit) -> Suggestion {
-  Suggestion { divider, score: Score.of(Figures.of(divider, circuit), divider.part_count()) }
+  score = Score {
+    error_ppm: accuracy.error_ppm(divider, circuit),
+    parts: divider.part_count(),
+    nanoamps: Figures.of(divider, circuit).drain_nanoamps(),
+  }
+
+  Suggestion { divider, score }
 }
 
 pub type Shortlist {
@@ -39,7 +42,7 @@ pub type Shortlist {
   // Each score is its own divider's.
   claim every entry in @entries {
     entry.score.parts == entry.divider.resistors().size
-      and entry.score.error_ppm == Figures.of(entry.divider, @circuit).error_ppm()
+      and entry.score.error_ppm == accuracy.error_ppm(entry.divider, @circuit)
   }
   // The more accurate come first, and among equally accurate ones, those with fewer parts.
   claim every later in 0..@entries.size {

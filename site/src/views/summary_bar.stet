@@ -3,15 +3,15 @@ import icons { Icon }
 import ../bench
 import ../inputs
 import ../notation/show
+import ../rules/accuracy
 import ../rules/checks
-import ../rules/figures { Figures }
 
 pub view SummaryBar() {
   <button class="plain summary" on.click={Window.scroll_to("outcome")}>
     if inputs.circuit is some(circuit) and bench.shown is some(divider) {
       <span>"{show.half_values(divider.top)} over {show.half_values(divider.bottom)} "</span>
       if checks.is_accepted(divider, inputs.drawer, circuit) {
-        <b>{show.error(Figures.of(divider, circuit).error_ppm())}</b>
+        <b>{show.error(accuracy.error_ppm(divider, circuit))}</b>
       } else {
         <b>"Refused"</b>
       }

@@ -1,6 +1,7 @@
 // The figures for the divider on show, each with how it's worked out.
 import icons { Icon }
 import ../notation/show
+import ../rules/accuracy
 import ../rules/checks
 import ../rules/circuit { Circuit, volts }
 import ../rules/divider { Divider }
@@ -14,7 +15,7 @@ pub view Workings(divider: Divider, circuit: Circuit) {
   live figures = Figures.of(divider, circuit)
 
   <div class="workings">
-    <Accuracy figures={@figures} is_in_range={checks.is_in_range(divider, circuit)}/>
+    <Accuracy divider={divider} figures={@figures}/>
     <Drain figures={@figures}/>
     <Heat watts={heat.watts_in_each(divider, circuit)} circuit={circuit}/>
     <Resolution figures={@figures}/>
@@ -22,15 +23,15 @@ pub view Workings(divider: Divider, circuit: Circuit) {
   <Firmware figures={@figures}/>
 }
 
-view Accuracy(figures: Figures, is_in_range: Bool) {
+view Accuracy(divider: Divider, figures: Figures) {
   live full = volts(figures.circuit.battery.full)
   live tolerance_under = figures.most_under(@full) - figures.adc_error() - figures.sag(@full)
   live tolerance_over = figures.most_over(@full) - figures.adc_error()
 
   <section class="sheet accuracy">
     <h3><Icon name={icons.crosshair}/>"Worst error"</h3>
-    if is_in_range {
-      <p class="figure">{show.error(figures.error_ppm())}</p>
+    if checks.is_in_range(divider, figures.circuit) {
+      <p class="figure">{show.error(accuracy.error_ppm(divider, figures.circuit))}</p>
       <p class="sum">"{in_volts(figures.worst_error_volts())} ÷ {full_voltage(figures)}"</p>
     } else {
       <p class="figure over">"Off scale"</p>
