@@ -40,11 +40,10 @@ pub spec fn output_is_under(battery: Int, top: Fraction, bottom: Fraction, limit
   battery * (bottom.over * top.under) < limit * (top.over * bottom.under + bottom.over * top.under)
 }
 
-// The half with each resistor at one end of its tolerance: -1 is the low end, and 1 the high end.
-// With 0, each is at its marked value.
-pub spec fn at_end(half: Half, end: Int) -> Measured {
-  require -1 <= end <= 1
+// -1 is the low end of a resistor's tolerance, 1 is the high end, and 0 is its marked value.
+pub type End = Int where -1 <= it <= 1
 
+pub spec fn at_end(half: Half, end: End) -> Measured {
   match half {
     :single(only) => Measured { first: microohms_at(only, end), second: 0 }
     :series(first, second) | :parallel(first, second) => Measured {
@@ -56,4 +55,12 @@ pub spec fn at_end(half: Half, end: Int) -> Measured {
 
 spec fn microohms_at(resistor: Resistor, end: Int) -> Int {
   resistor.milliohms * 1000 + end * resistor.milliohms * resistor.tolerance.per_mille
+}
+
+// The output's voltage over the battery's.
+pub spec fn output_ratio(top: Fraction, bottom: Fraction) -> Fraction {
+  Fraction {
+    over: bottom.over * top.under,
+    under: top.over * bottom.under + bottom.over * top.under,
+  }
 }

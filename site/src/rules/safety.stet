@@ -8,6 +8,7 @@ import ./divider { Divider, Half }
 import ./ohms_law {
   Fraction, Measured, at_end, may_measure, output_is_under, resistance, with_load,
 }
+import ./proofs/fractions { fractions_in_order, parallel_grows }
 import ./resistor { Microohms }
 
 part proofs/safety

@@ -8,19 +8,6 @@ spec fn is_at_most(real: Fraction, bound: Int) -> Bool {
   real.over > 0 and real.under > 0 and real.over <= bound * real.under
 }
 
-// Raising either resistor of a parallel pair raises the pair.
-proof fn parallel_grows(a: Int, b: Int, larger_a: Int, larger_b: Int) {
-  require 0 < a <= larger_a and 0 < b <= larger_b
-  claim a * b * (larger_a + larger_b) <= larger_a * larger_b * (a + b)
-}
-
-// If a / b <= c / d and c / d <= e / f, then a / b <= e / f.
-proof fn fractions_in_order(a: Int, b: Int, c: Int, d: Int, e: Int, f: Int) {
-  require b > 0 and d > 0 and f > 0
-  require a * d <= c * b and c * f <= e * d
-  claim a * f <= e * b
-}
-
 proof fn never_below_lowest(half: Half, real: Measured) {
   require may_measure(half, real)
   claim is_at_least(resistance(half, real), lowest(half))

@@ -1,0 +1,164 @@
+part of accuracy
+
+spec fn highest_conditions(divider: Divider, circuit: Circuit) -> Conditions {
+  Conditions {
+    top: at_end(divider.top, -1),
+    bottom: at_end(divider.bottom, 1),
+    load: none,
+    millisteps: circuit.input.error_millisteps,
+  }
+}
+
+spec fn lowest_conditions(divider: Divider, circuit: Circuit) -> Conditions {
+  Conditions {
+    top: at_end(divider.top, 1),
+    bottom: at_end(divider.bottom, -1),
+    load: circuit.input.milliohms,
+    millisteps: -circuit.input.error_millisteps,
+  }
+}
+
+spec fn extremes_are_within(ppm: Int, divider: Divider, circuit: Circuit) -> Bool {
+  is_within(ppm, reading_in(highest_conditions(divider, circuit), divider, circuit))
+    and is_within(ppm, reading_in(lowest_conditions(divider, circuit), divider, circuit))
+}
+
+// Both extremes may occur, and every other reading is between them.
+proof fn extremes_decide(ppm: Int, divider: Divider, circuit: Circuit) {
+  claim is_good_to(ppm, divider, circuit) == extremes_are_within(ppm, divider, circuit)
+
+  (lowest, highest) = (lowest_conditions(divider, circuit), highest_conditions(divider, circuit))
+  prove may_occur(lowest, divider, circuit) and may_occur(highest, divider, circuit)
+  if extremes_are_within(ppm, divider, circuit) {
+    prove every real: Conditions {
+      if may_occur(real, divider, circuit) { is_within(ppm, reading_in(real, divider, circuit)) }
+    } by {
+      if may_occur(real, divider, circuit) {
+        ratio_is_between(real, divider, circuit)
+        reading_grows(lowest, real, divider, circuit)
+        reading_grows(real, highest, divider, circuit)
+        between_is_within(
+          ppm,
+          reading_in(lowest, divider, circuit),
+          reading_in(real, divider, circuit),
+          reading_in(highest, divider, circuit),
+        )
+      }
+    }
+  }
+}
+
+// a <= b, where both have a positive denominator.
+spec fn in_order(a: Fraction, b: Fraction) -> Bool {
+  a.under > 0 and b.under > 0 and a.over * b.under <= b.over * a.under
+}
+
+// 0 < a <= b.
+spec fn positive_in_order(a: Fraction, b: Fraction) -> Bool {
+  a.over > 0 and b.over > 0 and in_order(a, b)
+}
+
+proof fn half_is_between(half: Half, real: Measured) {
+  require may_measure(half, real)
+  claim positive_in_order(resistance(half, at_end(half, -1)), resistance(half, real))
+  claim positive_in_order(resistance(half, real), resistance(half, at_end(half, 1)))
+
+  (low, high) = (at_end(half, -1), at_end(half, 1))
+  if half is :parallel(_, _) {
+    parallel_grows(low.first, low.second, real.first, real.second)
+    parallel_grows(real.first, real.second, high.first, high.second)
+  }
+}
+
+proof fn load_lowers(low: Fraction, high: Fraction, load: Int) {
+  require positive_in_order(low, high) and load > 0
+  claim positive_in_order(with_load(low, load), high)
+}
+
+proof fn loaded_grows(low: Fraction, high: Fraction, load: Int, lighter: Int) {
+  require positive_in_order(low, high) and 0 < load <= lighter
+  claim positive_in_order(with_load(low, load), with_load(high, lighter))
+}
+
+proof fn ratio_grows(top: Fraction, bottom: Fraction, less_top: Fraction, more_bottom: Fraction) {
+  require positive_in_order(less_top, top) and positive_in_order(bottom, more_bottom)
+  claim in_order(output_ratio(top, bottom), output_ratio(less_top, more_bottom))
+}
+
+proof fn ratio_is_between(real: Conditions, divider: Divider, circuit: Circuit) {
+  require may_occur(real, divider, circuit)
+  claim in_order(
+    real_ratio(lowest_conditions(divider, circuit), divider),
+    real_ratio(real, divider),
+  )
+  claim in_order(
+    real_ratio(real, divider),
+    real_ratio(highest_conditions(divider, circuit), divider),
+  )
+
+  half_is_between(divider.top, real.top)
+  half_is_between(divider.bottom, real.bottom)
+  top = resistance(divider.top, real.top)
+  bottom = resistance(divider.bottom, real.bottom)
+  low = resistance(divider.bottom, at_end(divider.bottom, -1))
+  high = resistance(divider.bottom, at_end(divider.bottom, 1))
+  least_load = circuit.input.milliohms * 1000
+  below = if real.load is some(milliohms) { with_load(bottom, milliohms * 1000) } else { bottom }
+  if real.load is some(milliohms) {
+    loaded_grows(low, bottom, least_load, milliohms * 1000)
+    load_lowers(bottom, high, milliohms * 1000)
+  } else {
+    load_lowers(low, bottom, least_load)
+  }
+
+  ratio_grows(
+    resistance(divider.top, at_end(divider.top, 1)),
+    with_load(low, least_load),
+    top,
+    below,
+  )
+  ratio_grows(top, below, resistance(divider.top, at_end(divider.top, -1)), high)
+}
+
+proof fn marked_is_positive(divider: Divider) {
+  claim marked_ratio(divider).over > 0 and marked_ratio(divider).under > 0
+
+  half_is_between(divider.top, at_end(divider.top, 0))
+  half_is_between(divider.bottom, at_end(divider.bottom, 0))
+}
+
+proof fn seen_grows(a: Fraction, b: Fraction, fewer: Int, more: Int, circuit: Circuit) {
+  require in_order(a, b) and fewer <= more
+  claim in_order(as_seen(a, fewer, circuit), as_seen(b, more, circuit))
+}
+
+proof fn scaling_keeps_order(a: Fraction, b: Fraction, times: Int, per: Int) {
+  require in_order(a, b) and times > 0 and per > 0
+  claim in_order(
+    Fraction { over: a.over * times, under: a.under * per },
+    Fraction { over: b.over * times, under: b.under * per },
+  )
+}
+
+proof fn reading_grows(a: Conditions, b: Conditions, divider: Divider, circuit: Circuit) {
+  require in_order(real_ratio(a, divider), real_ratio(b, divider)) and a.millisteps <= b.millisteps
+  claim in_order(reading_in(a, divider, circuit), reading_in(b, divider, circuit))
+
+  marked_is_positive(divider)
+  seen_grows(real_ratio(a, divider), real_ratio(b, divider), a.millisteps, b.millisteps, circuit)
+  scaling_keeps_order(
+    as_seen(real_ratio(a, divider), a.millisteps, circuit),
+    as_seen(real_ratio(b, divider), b.millisteps, circuit),
+    marked_ratio(divider).under,
+    marked_ratio(divider).over,
+  )
+}
+
+proof fn between_is_within(ppm: Int, low: Fraction, shown: Fraction, high: Fraction) {
+  require in_order(low, shown) and in_order(shown, high)
+  require is_within(ppm, low) and is_within(ppm, high)
+  claim is_within(ppm, shown)
+
+  fractions_in_order(1_000_000 - ppm, 1_000_000, low.over, low.under, shown.over, shown.under)
+  fractions_in_order(shown.over, shown.under, high.over, high.under, 1_000_000 + ppm, 1_000_000)
+}
