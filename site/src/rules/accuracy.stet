@@ -19,6 +19,9 @@ pub type Ppm = Int where 0 <= it <= max_ppm
 // The furthest that a reading of a full battery can be off, in millionths. Like any uncertainty
 // it's quoted to two figures, and two dividers for which it's the same are equally accurate.
 pub fn error_ppm(divider: Divider, circuit: Circuit) -> Ppm {
+  claim never panics except ["deep recursion"]
+  claim terminates
+
   // It's the least number of two figures that the divider is good to.
   claim has_two_figures(result)
   claim every ppm in 0..max_ppm {

@@ -9,7 +9,12 @@ pub data Candidate { half: Half, span: Span, peak_watts_at_one_volt: F64 }
 
 // Halves of as many parts and a like tolerance, from the least resistance to the most. None of them
 // is tighter than `tolerance`, so the search can tell how good the rest of a group could be.
-pub data Group { parts: Int, tolerance: F64, candidates: List<Candidate> }
+pub type Group {
+  pub readonly parts: Int,
+  pub readonly tolerance: F64,
+  pub readonly candidates: List<Candidate>,
+}
+  claim every candidate in @candidates { candidate.half.resistors().size == @parts }
 
 // Floats that ought to be equal may differ by this much, so each bound is loosened by it.
 pub const slack = 1e-9
@@ -18,18 +23,25 @@ pub const slack = 1e-9
 pub fn grouped(drawer: Drawer) -> List<Group> {
   var groups = Map<(Int, Int), List<Candidate>>()
   for half in all(drawer) {
+    invariant every key, candidates in groups {
+      every candidate in candidates { candidate.half.resistors().size == key.0 }
+    }
+
     span = Span.of(half)
     candidate = Candidate { half, span, peak_watts_at_one_volt: heat.peak_watts_at_one_volt(half) }
     groups.get_or_insert((half.part_count(), grade(span)), []).push(candidate)
   }
 
-  groups
-    .map(((parts, per_mille), candidates) => Group {
+  var found = List<Group>()
+  for (parts, per_mille), candidates in groups {
+    found.push(Group {
       parts,
       tolerance: F64(per_mille) / 1000.0 - slack,
       candidates: candidates.sorted_by(it => it.span.nominal.ordered_bits()),
     })
-    .sorted_by(group => (group.parts, group.tolerance.ordered_bits()))
+  }
+
+  found.sorted_by(group => (group.parts, group.tolerance.ordered_bits()))
 }
 
 // The larger resistor of a pair is written first.

@@ -15,9 +15,21 @@ import ./span { Span, in_parallel }
 pub type PartLimit = Int where 2 <= it <= 4
 
 // The best dividers of two parts, of up to three, and of up to four.
-pub data Results { two: Shortlist, three: Shortlist, four: Shortlist }
+pub type Results {
+  pub readonly two: Shortlist,
+  pub readonly three: Shortlist,
+  pub readonly four: Shortlist,
+}
+  claim has_at_most(@two, 2) and has_at_most(@three, 3) and has_at_most(@four, 4)
+
+pub spec fn has_at_most(list: Shortlist, parts: Int) -> Bool {
+  every entry in list.entries { 2 <= entry.divider.resistors().size <= parts }
+}
 
 pub fn Results.with_at_most(self, parts: PartLimit) -> read Shortlist {
+  claim has_at_most(result, parts)
+  claim identical(result, [@two, @three, @four][parts - 2])
+
   match parts {
     2 => @two
     3 => @three
@@ -39,6 +51,7 @@ pub fn run(drawer: Drawer, groups: [Group], circuit: Circuit) -> Results {
 // Adds the best dividers that have exactly this many parts.
 fn extended(shorter: Shortlist, groups: [Group], parts: Int) -> Shortlist {
   claim identical(result.drawer, shorter.drawer) and result.circuit == shorter.circuit
+  claim if has_at_most(shorter, parts) { has_at_most(result, parts) }
 
   var list = shorter
   for bottoms in groups {
@@ -55,12 +68,16 @@ fn extended(shorter: Shortlist, groups: [Group], parts: Int) -> Shortlist {
 // the least that could be accepted, and stops once the rest can't get onto the list.
 fn try_tops(edit list: Shortlist, tops: Group, bottom: Candidate) {
   claim identical(list.drawer, old list.drawer) and list.circuit == old list.circuit
+  spec most = tops.parts + bottom.half.part_count()
+  claim if has_at_most(old list, most) { has_at_most(list, most) }
 
   circuit = copy list.circuit
   parts = tops.parts + bottom.half.part_count()
   least = least_top_ohms(tops, bottom, circuit)
   first = tops.candidates.partition_point(top => top.span.nominal < least)
   for top in tops.candidates[first..] {
+    invariant if has_at_most(old list, most) { has_at_most(list, most) }
+
     figures = Figures { top: top.span, bottom: bottom.span, circuit }
     if top_overheats(top, figures) { continue }
 
@@ -69,6 +86,7 @@ fn try_tops(edit list: Shortlist, tops: Group, bottom: Candidate) {
     if not list.has_room_for(best_score) { return }
 
     divider = Divider { top: top.half, bottom: bottom.half }
+    prove divider.resistors().size == most
     error_ppm = quick_error_ppm(divider, figures)
     score = Score { error_ppm, parts, nanoamps: figures.drain_nanoamps() }
     if list.has_room_for(score) and not has_spare_part(divider, score, list) { list.offer(divider) }
