@@ -25,6 +25,10 @@ pub fn Drawer.total(self) -> Int { @counts.values().sum(count => Int(count)) }
 
 // Lists the compartments from the lowest value to the highest.
 pub fn Drawer.bins(self) -> List<Bin> {
+  claim every bin in result { @counts.get(bin.resistor) == bin.count }
+  claim every resistor, count in @counts { result.has(Bin { resistor, count }) }
+  claim result.size == @counts.size
+
   @counts
     .map((resistor, count) => Bin { resistor, count })
     .sorted_by(bin => (bin.resistor.milliohms, bin.resistor.tolerance.per_mille))
@@ -40,9 +44,23 @@ pub fn Drawer.can_build(self, divider: Divider) -> Bool {
 // Adds all of the bins, or else none of them.
 pub fn Drawer.add(edit self, bins: [Bin]) {
   claim if fails { identical(self, old self) }
+  claim succeeds == (old self).has_room_for(bins)
+  claim if succeeds {
+    every resistor: Resistor {
+      @count_of(resistor) == (old self).count_of(resistor) + amount_in(bins, resistor)
+        and @counts.has(resistor) == ((old @counts).has(resistor) or is_among(bins, resistor))
+    }
+  }
 
   var counts = @counts
-  for bin in bins {
+  for at, bin in bins {
+    invariant every resistor: Resistor {
+      (counts.get(resistor) else 0) == @count_of(resistor) + amount_in(bins[..at], resistor)
+        and counts.has(resistor) == (@counts.has(resistor) or is_among(bins[..at], resistor))
+    }
+
+    invariant counts.size == @counts.size + @new_kinds_in(bins[..at]) and counts.size <= max_kinds
+
     total = (counts.get(bin.resistor) else 0) + bin.count
     counts[bin.resistor] = Count.of(total) else fail Overfull.too_many_of(bin.resistor)
     if counts.size > max_kinds { fail Overfull.too_many_kinds }
@@ -53,19 +71,65 @@ pub fn Drawer.add(edit self, bins: [Bin]) {
 
 // Does nothing if the drawer has no compartment for the resistor.
 pub fn Drawer.recount(edit self, resistor: Resistor, count: Count) {
+  claim @counts.get(resistor) == if (old @counts).has(resistor) { some(count) } else { none }
+  claim every other: Resistor {
+    other == resistor or @counts.get(other) == (old @counts).get(other)
+  }
+
   if @counts.has(resistor) { @counts[resistor] = count }
 }
 
-pub fn Drawer.remove(edit self, resistor: Resistor) { _ = @counts.swap_remove(resistor) }
+pub fn Drawer.remove(edit self, resistor: Resistor) {
+  claim not @counts.has(resistor)
+  claim every other: Resistor {
+    other == resistor or @counts.get(other) == (old @counts).get(other)
+  }
+
+  _ = @counts.swap_remove(resistor)
+}
 
 // Undoes a removal. A compartment that has been made again since has the newer count, so it's left.
 pub fn Drawer.restore(edit self, bins: [Bin]) {
+  claim succeeds == (old self).has_room_for(bins.filter(bin => not (old @counts).has(bin.resistor)))
+  claim if fails { identical(self, old self) }
+  claim if succeeds {
+    every resistor: Resistor {
+      @count_of(resistor) == ((old @counts).get(resistor) else amount_in(bins, resistor))
+        and @counts.has(resistor) == ((old @counts).has(resistor) or is_among(bins, resistor))
+    }
+  }
+
   @add(bins.filter(bin => not @counts.has(bin.resistor)))
 }
 
 // Undoes an addition to `before`, and keeps whatever else has changed since.
 pub fn Drawer.take_back(edit self, bins: [Bin], before: Drawer) {
-  for bin in bins {
+  claim every resistor: Resistor {
+    @count_of(resistor) == max((old self).count_of(resistor) - amount_in(bins, resistor), 0)
+  }
+
+  // A compartment only goes if the addition made it, and it's now empty.
+  claim every resistor: Resistor {
+    @counts.has(resistor)
+      == ((old @counts).has(resistor)
+        and (before.counts.has(resistor)
+          or not is_among(bins, resistor)
+          or @count_of(resistor) > 0))
+  }
+
+  for at, bin in bins {
+    invariant every resistor: Resistor {
+      @count_of(resistor) == max((old self).count_of(resistor) - amount_in(bins[..at], resistor), 0)
+    }
+
+    invariant every resistor: Resistor {
+      @counts.has(resistor)
+        == ((old @counts).has(resistor)
+          and (before.counts.has(resistor)
+            or not is_among(bins[..at], resistor)
+            or @count_of(resistor) > 0))
+    }
+
     left = max(@count_of(bin.resistor) - bin.count, 0)
     if left == 0 and not before.counts.has(bin.resistor) {
       @remove(bin.resistor)
@@ -73,4 +137,36 @@ pub fn Drawer.take_back(edit self, bins: [Bin], before: Drawer) {
       @recount(bin.resistor, left)
     }
   }
+}
+
+// If nothing has changed in between, an Undo leaves the drawer as it was.
+pub fn addition_is_undone(before: Drawer, bins: [Bin]) -> Bool {
+  claim result
+
+  var drawer = copy before
+  drawer.add(bins) catch _ { return true }
+  drawer.take_back(bins, before)
+  drawer == before
+}
+
+// A list may name a resistor more than once.
+spec fn amount_in(bins: [Bin], resistor: Resistor) -> Int {
+  bins.sum(bin => if bin.resistor == resistor { Int(bin.count) } else { 0 })
+}
+
+spec fn is_among(bins: [Bin], resistor: Resistor) -> Bool {
+  bins.any(bin => bin.resistor == resistor)
+}
+
+spec fn Drawer.has_room_for(self, bins: [Bin]) -> Bool {
+  @counts.size + @new_kinds_in(bins) <= max_kinds and every bin in bins {
+    @count_of(bin.resistor) + amount_in(bins, bin.resistor) <= max_count
+  }
+}
+
+spec fn Drawer.new_kinds_in(self, bins: [Bin]) -> Int {
+  last = bins.last() else return 0
+  rest = bins[..bins.size - 1]
+  @new_kinds_in(rest)
+    + if @counts.has(last.resistor) or is_among(rest, last.resistor) { 0 } else { 1 }
 }
