@@ -79,7 +79,39 @@ pub fn Drawer.recount(edit self, resistor: Resistor, count: Count) {
   if @counts.has(resistor) { @counts[resistor] = count }
 }
 
-pub fn Drawer.remove(edit self, resistor: Resistor) {
+// Does nothing if the count would leave its range, or if there's no such compartment.
+pub fn Drawer.adjust(edit self, resistor: Resistor, change: Int) {
+  spec wanted = (old self).count_of(resistor) + change
+  claim if (old @counts).has(resistor) and 0 <= wanted <= max_count {
+    @count_of(resistor) == wanted
+  } else {
+    @counts.get(resistor) == (old @counts).get(resistor)
+  }
+
+  claim every other: Resistor {
+    other == resistor or @counts.get(other) == (old @counts).get(other)
+  }
+
+  @recount(resistor, Count.of(@count_of(resistor) + change) else return)
+}
+
+// Removes these compartments, and returns them as they were.
+pub fn Drawer.take_out(edit self, resistors: [Resistor]) -> Drawer {
+  claim every resistor: Resistor {
+    if resistors.has(resistor) {
+      not @counts.has(resistor) and result.counts.get(resistor) == (old @counts).get(resistor)
+    } else {
+      not result.counts.has(resistor) and @counts.get(resistor) == (old @counts).get(resistor)
+    }
+  }
+
+  var taken = @counts
+  taken.retain((resistor, _) => resistors.has(resistor))
+  @counts.retain((resistor, _) => not resistors.has(resistor))
+  Drawer { counts: taken }
+}
+
+fn Drawer.remove(edit self, resistor: Resistor) {
   claim not @counts.has(resistor)
   claim every other: Resistor {
     other == resistor or @counts.get(other) == (old @counts).get(other)

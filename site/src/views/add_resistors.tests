@@ -54,3 +54,23 @@ test "a kit that was added by mistake can be taken back" {
   tab.click("Undo")
   expect tab.value("Count of 10 kΩ 1%") == "26" and tab.count(css(".bin")) == 12
 }
+
+test "undoing a removal doesn't bring back an addition that has been undone" {
+  tab = open_tab("/")
+  tab.type("Values to add", "330k x5, 680 x2")
+  tab.click("Add")
+  tab.click("Empty the drawer")
+  tab.click(css(".toast[data-kind=success] button", text: "Undo"))
+  tab.click(css(".toast[data-kind=info] button", text: "Undo"))
+  expect tab.value("Count of 330 kΩ 1%") == "1" and tab.count(css(".bin")) == 12
+}
+
+test "undoing an addition takes nothing from what was removed before it" {
+  tab = open_tab("/")
+  tab.click("Remove 22 kΩ 1%")
+  tab.type("Values to add", "22k x5")
+  tab.click("Add")
+  tab.click(css(".toast[data-kind=success] button", text: "Undo"))
+  tab.click(css(".toast[data-kind=info] button", text: "Undo"))
+  expect tab.value("Count of 22 kΩ 1%") == "6"
+}

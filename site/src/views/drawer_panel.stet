@@ -66,7 +66,7 @@ view Compartment(bin: Bin) {
         <Icon name={icons.plus}/>
       </button>
     </span>
-    <button class="plain remove" aria-label="Remove {@name}" on.click={inputs.remove(bin)}>
+    <button class="plain remove" aria-label="Remove {@name}" on.click={inputs.remove(bin.resistor)}>
       <Icon name={icons.x}/>
     </button>
   </li>
