@@ -41,7 +41,8 @@ pub fn grouped(drawer: Drawer) -> List<Group> {
     })
   }
 
-  found.sorted_by(group => (group.parts, group.tolerance.ordered_bits()))
+  found.sort_by(group => (group.parts, group.tolerance.ordered_bits()))
+  found
 }
 
 // The larger resistor of a pair is written first.

@@ -1,50 +1,22 @@
+import random
+import ../kits { Kit }
 import ./circuit { Rating }
-import ./divider { Half }
 import ./resistor { Resistor, Tolerance }
 import ./samples { circuit_of, drawer_of, ohms, pair, round_error_circuit }
-import ./shortlist { Suggestion }
+import ./slow_search { expect_the_best }
 
 fn best(drawer: Drawer, circuit: Circuit, max_parts: PartLimit) -> Shortlist {
   run(drawer, halves.grouped(drawer), circuit).with_at_most(max_parts)
 }
 
-// The slow way: build every divider, check each, and sort them all.
-fn best_of_all(drawer: Drawer, circuit: Circuit, max_parts: Int) -> List<(Int, Int, Int)> {
-  resistors = drawer.bins().map(bin => bin.resistor)
-  var every_half = List<Half>()
-  for i, first in resistors {
-    every_half.push(:single(first))
-    for second in resistors[i..] {
-      every_half.extend([Half.series(first, second), Half.parallel(first, second)])
-    }
+// Returns how many dividers are listed with all four parts allowed.
+fn compare_with_slow_search(drawer: Drawer, circuit: Circuit) -> Int {
+  results = run(drawer, halves.grouped(drawer), circuit)
+  for parts in 2..=4 {
+    expect_the_best(results.with_at_most(parts), drawer, circuit, parts)
   }
 
-  var errors = Map<Divider, Int>()
-  for top in every_half {
-    for bottom in every_half {
-      divider = Divider { top, bottom }
-      if divider.resistors().size <= max_parts and is_accepted(divider, drawer, circuit) {
-        errors[divider] = accuracy.error_ppm(divider, circuit)
-      }
-    }
-  }
-
-  var scores = List<(Int, Int, Int)>()
-  for divider, error in errors {
-    if divider.with_one_fewer().any(it => errors.get(it) is some(other) and other <= error) {
-      continue
-    }
-
-    scores.push((error, divider.resistors().size, Figures.of(divider, circuit).drain_nanoamps()))
-  }
-
-  scores.sort()
-  scores.truncate(8)
-  scores
-}
-
-fn scores_of(list: Shortlist) -> List<(Int, Int, Int)> {
-  list.entries.map(it => (it.score.error_ppm, it.score.parts, it.score.nanoamps))
+  results.four.entries.size
 }
 
 type Few = Int where 0 <= it <= 4
@@ -85,18 +57,83 @@ fn circuit_with(setting: Setting) -> Circuit {
   circuit
 }
 
-test "the search finds what trying everything finds" (
-  stock: [Stocked; 5],
-  setting: Setting,
-  max_parts: PartLimit,
-) {
-  (drawer, circuit) = (drawer_with(stock), circuit_with(setting))
-  expect scores_of(best(drawer, circuit, max_parts)) == best_of_all(drawer, circuit, max_parts)
+// Resistors from 10 Ω to 9.1 MΩ in any tolerance, many of which are nearly used up.
+fn jumbled_drawer(edit rng: random.Rng, kinds: Int) -> Drawer {
+  values = Kit.e24.bins(:one_percent, 1).map(bin => bin.resistor.milliohms / 1000)
+  var stock = List<(Resistor, Int)>()
+  for _ in 0..kinds {
+    value = values[rng.below(values.size - 1)] * [1, 10][rng.below(2)]
+    stock.push(
+      (ohms(value, tolerance: Tolerance.all[rng.below(6)]), [0, 1, 1, 2, 3, 10][rng.below(6)])
+    )
+  }
+
+  drawer_of(stock)
+}
+
+fn any_circuit(edit rng: random.Rng) -> Circuit {
+  var circuit = circuit_with(Setting {
+    battery: rng.below(6),
+    load: rng.below(6),
+    drain: rng.below(6),
+    bits: rng.below(6),
+    full_scale: rng.below(6),
+    rating: Rating.all[rng.below(6)],
+  })
+
+  circuit.battery.full += rng.below(3000)
+  circuit.input.error_millisteps += rng.below(4000)
+  circuit
+}
+
+test "the search finds what trying everything finds" (stock: [Stocked; 5], setting: Setting) {
+  _ = compare_with_slow_search(drawer_with(stock), circuit_with(setting))
 }
 
 test "it does so at the far ends of every range too" (resistors: [Resistor; 3], circuit: Circuit) {
-  drawer = drawer_of(resistors.map(it => (it, 2)))
-  expect scores_of(best(drawer, circuit, 4)) == best_of_all(drawer, circuit, 4)
+  _ = compare_with_slow_search(drawer_of(resistors.map(it => (it, 2))), circuit)
+}
+
+test "it does so in jumbled drawers of dozens of kinds" {
+  set_time_limit(120s)
+  var rng = random.new(1), full_lists = 0
+  for _ in 0..150 {
+    drawer = jumbled_drawer(edit rng, 12 + rng.below(50))
+    if compare_with_slow_search(drawer, any_circuit(edit rng)) == 8 { full_lists += 1 }
+  }
+
+  // The search skips the most once its list is full.
+  expect full_lists >= 120
+}
+
+test "it does so with an E24 kit on top of the example drawer" {
+  set_time_limit(120s)
+  var drawer = kits.example_drawer()
+  drawer.add(Kit.e24.bins(:one_percent, 2))
+  expect compare_with_slow_search(drawer, circuit_of(4200, 3300, max_microamps: 20)) == 8
+  expect compare_with_slow_search(drawer, circuit_of(54_600, 3300, max_microamps: 100)) == 8
+}
+
+test "it does so where many errors have just two figures" {
+  var drawer = Drawer()
+  drawer.add(
+    Kit.e24.bins(:ten_percent, 2).filter(bin => 1_000_000 <= bin.resistor.milliohms <= 33_000_000)
+  )
+  var circuit = round_error_circuit()
+  circuit.input.safe_max = 551
+  expect compare_with_slow_search(drawer, circuit) == 8
+}
+
+test "it does so where heat is what limits the choice" {
+  set_time_limit(120s)
+  var drawer = Drawer()
+  drawer.add(Kit.e6.bins(:one_percent, 4))
+  for (full, safe_max) in [(300_000, 3300), (54_600, 3300), (14_800, 10_000), (9000, 10_000)] {
+    var circuit = circuit_of(full, safe_max, max_microamps: 1_000_000)
+    circuit.input.milliohms = 10_000_000
+    circuit.rating = :sixteenth
+    expect compare_with_slow_search(drawer, circuit) == 8
+  }
 }
 
 test "one resistor makes no divider, and two of it do" {
