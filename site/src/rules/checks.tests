@@ -33,3 +33,22 @@ test "an output that just reaches the full scale isn't under it" {
   circuit.input.full_scale = 5051
   expect failed(pair(10_000, 10_000), drawer, circuit).is_empty()
 }
+
+test "a drain may reach its limit, but not pass it by a nanoamp" {
+  // 4 V over 9.9 kΩ and then 9.9 kΩ ∥ 10 MΩ is 202,120.1 nA.
+  drawer = drawer_of([(ohms(10_000), 2)])
+  var circuit = circuit_of(4000, 3300)
+  circuit.max_nanoamps = 202_121
+  expect failed(pair(10_000, 10_000), drawer, circuit).is_empty()
+  circuit.max_nanoamps = 202_120
+  expect failed(pair(10_000, 10_000), drawer, circuit) == [Check.drain]
+}
+
+test "heat is judged at marked values" {
+  // Each takes 124.96 mW as marked, and would take 139 mW if both were 90 Ω.
+  part = ohms(100, tolerance: :ten_percent)
+  (divider, drawer) =
+    (Divider { top: :single(part), bottom: :single(part) }, drawer_of([(part, 2)]))
+  expect failed(divider, drawer, circuit_of(7070, 5000, max_microamps: 100_000)).is_empty()
+  expect failed(divider, drawer, circuit_of(7072, 5000, max_microamps: 100_000)) == [Check.heat]
+}

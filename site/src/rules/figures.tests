@@ -1,4 +1,5 @@
 import ./accuracy
+import ./breadboard { Drift, measure }
 import ./samples { circuit_of, ohms, pair }
 
 // 300 kΩ over 100 kΩ, from 12 V into an input of 1 MΩ. The answers were worked out by hand.
@@ -52,4 +53,44 @@ test "the exact error is between the quick ones" (divider: Divider, circuit: Cir
   expect figures.least_error_ppm()
     <= accuracy.error_ppm(divider, circuit)
     <= figures.most_error_ppm()
+}
+
+fn load_siemens(circuit: Circuit) -> F64 { 1000.0 / F64(circuit.input.milliohms) }
+
+fn is_close(found: F64, wanted: F64) -> Bool { found.is_near(wanted, wanted * 1e-12) }
+
+test "the ratios and the drain are those of real builds" (divider: Divider, circuit: Circuit) {
+  (figures, load) = (Figures.of(divider, circuit), load_siemens(circuit))
+  expect is_close(figures.marked_ratio(), measure(divider, [0; 4], 1.0, 0.0).output_volts)
+  expect is_close(figures.loaded_ratio(), measure(divider, [0; 4], 1.0, load).output_volts)
+  expect is_close(
+    figures.highest_ratio(),
+    measure(divider, [-100, -100, 100, 100], 1.0, 0.0).output_volts,
+  )
+  expect is_close(
+    figures.lowest_ratio(),
+    measure(divider, [100, 100, -100, -100], 1.0, load).output_volts,
+  )
+  full = F64(circuit.battery.full) / 1000.0
+  expect is_close(figures.drain_amps(), measure(divider, [-100; 4], full, load).amps)
+}
+
+test "no real build drains more than is quoted, or reads outside the error band" (
+  divider: Divider,
+  circuit: Circuit,
+  drifts: [Drift; 4],
+  is_loaded: Bool,
+  charge: u8,
+) {
+  figures = Figures.of(divider, circuit)
+  battery = circuit.battery.volts_at(F64(charge) / 255.0)
+  real = measure(divider, drifts, battery, if is_loaded { load_siemens(circuit) } else { 0.0 })
+  expect real.amps * 1e9 <= F64(figures.drain_nanoamps()) * (1.0 + 1e-12)
+
+  input = circuit.input
+  adc_volts = F64(input.error_millisteps) * F64(input.full_scale) / 1e6 / (2.0).powi(input.bits)
+  marked = measure(divider, [0; 4], 1.0, 0.0).output_volts
+  noise = (battery + adc_volts / marked) * 1e-12
+  expect (real.output_volts + adc_volts) / marked <= battery + figures.most_over(battery) + noise
+  expect (real.output_volts - adc_volts) / marked >= battery - figures.most_under(battery) - noise
 }
