@@ -107,3 +107,32 @@ test "a drawer of nearly 200 kinds is searched at 400 V" {
   tab.type("Full", "400")
   expect tab.texts(css(".verdict strong")) == ["Accepted"] and tab.count(css("tbody tr")) == 8
 }
+
+test "each limit on parts holds for every row, and goes on holding after an edit" {
+  tab = open_tab("/")
+  tab.click("Up to 3 ±1.2%")
+  parts = tab.texts(css("tbody td:nth-child(5)"))
+  expect parts.size == 8 and parts.all(count => count == "2" or count == "3")
+  tab.click("2 parts ±1.3%")
+  expect tab.texts(css("tbody td:nth-child(5)")) == List.filled(8, "2")
+  tab.click("Add an E6 kit")
+  tab.click("2S")
+  expect tab.texts(css("tbody td:nth-child(5)")) == List.filled(8, "2")
+}
+
+test "an error of just 20% is quoted as that everywhere, and the fewer parts come first" {
+  tab = open_tab("/")
+  tab.click("Empty the drawer")
+  tab.type("Values to add", "27k 10% x1, 3k 10% x1, 1k8 10% x1, 1k2 10% x1")
+  tab.click("Add")
+  for (field, text) in [
+    ("Full", "4.6"), ("Safe maximum", "0.551"), ("Full scale", "4.096"), ("Drain limit", "171"),
+  ] {
+    tab.type(field, text)
+  }
+
+  expect tab.texts(css("tbody tr"))[..2]
+    == ["1 27 kΩ 10% 3 kΩ 10% ±20% 2 170 µA", "2 27 kΩ 10% 1.8 kΩ 10% + 1.2 kΩ 10% ±20% 3 170 µA"]
+
+  expect tab.texts(css(".accuracy .figure")) == ["±20%"]
+}

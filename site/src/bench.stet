@@ -1,5 +1,6 @@
 // What the page makes of the inputs: the suggestions, and the divider that's on show.
 import ./inputs
+import ./rules/checks
 import ./rules/divider { Divider }
 import ./rules/halves
 import ./rules/obstacle { Obstacle }
@@ -16,6 +17,14 @@ pub var part_limit: PartLimit = 4
 live groups = halves.grouped(inputs.drawer)
 pub live results = inputs.circuit.map(circuit => search.run(inputs.drawer, @groups, circuit))
 pub live suggestions: List<Suggestion> = @results?.with_at_most(@part_limit).entries else []
+
+// The proofs are about whichever drawer and circuit the search is given, and this ties them to the
+// ones on the page.
+tested claim every suggestion in @suggestions {
+  suggestion.divider.part_count() <= @part_limit
+    and inputs.circuit is some(circuit)
+    and checks.is_accepted(suggestion.divider, inputs.drawer, circuit)
+}
 
 pub live blocked_by: Obstacle? = if @suggestions.is_empty() {
   inputs.circuit.map(circuit => obstacle.find(inputs.drawer, @groups, circuit))

@@ -30,3 +30,32 @@ test "there's a circuit just when no field has a problem" (edits: [(Field, Entry
     expect (form.circuit() is none) == Field.all.any(it => form.problem(it) is not none)
   }
 }
+
+fn thousandths(count: Int) -> Text { "{count / 1000}.{(count % 1000).zero_pad(3)}" }
+
+test "every field reaches its own place in the circuit, to the last digit" (circuit: Circuit) {
+  var form = Form()
+  form.set(:empty, thousandths(circuit.battery.empty))
+  form.set(:full, thousandths(circuit.battery.full))
+  form.set(:capacity, thousandths(circuit.battery.microamp_hours))
+  form.set(:safe_max, thousandths(circuit.input.safe_max))
+  form.set(:resistance, thousandths(circuit.input.milliohms))
+  form.set(:full_scale, thousandths(circuit.input.full_scale))
+  form.set(:bits, "{circuit.input.bits}")
+  form.set(:adc_error, thousandths(circuit.input.error_millisteps))
+  form.set(:max_drain, thousandths(circuit.max_nanoamps))
+  form.rating = circuit.rating
+  expect form.circuit()
+    == if 500 <= circuit.input.error_millisteps <= 1_000_000 { some(circuit) } else { none }
+}
+
+// A preset that was too low would make an unsafe divider look safe.
+test "each common battery fills in its own voltages" {
+  ranges = CommonBattery.all.map(battery => {
+    var form = Form()
+    form.use_battery(battery)
+    (Int(form.circuit()?.battery.empty else 0), Int(form.circuit()?.battery.full else 0))
+  })
+
+  expect ranges == [(3000, 4200), (6000, 8400), (3600, 6600), (10_500, 14_800), (39_000, 54_600)]
+}

@@ -10,7 +10,12 @@ pub type Drift = Int where -100 <= it <= 100
 pub data Meters { output_volts: F64, amps: F64, watts: List<F64> }
 
 // The first two drifts are for the top half. With no load, `load_siemens` is 0.
-pub fn measure(divider: Divider, drifts: [Drift; 4], battery_volts: F64, load_siemens: F64) -> Meters {
+pub fn measure(
+  divider: Divider,
+  drifts: [Drift; 4],
+  battery_volts: F64,
+  load_siemens: F64,
+) -> Meters {
   top = real_ohms(divider.top, drifts[0], drifts[1])
   bottom = real_ohms(divider.bottom, drifts[2], drifts[3])
   (above, below) = (siemens(divider.top, top), siemens(divider.bottom, bottom))

@@ -1,4 +1,7 @@
+import ./accuracy { max_ppm }
+import ./resistor { Resistor }
 import ./samples { circuit_of, drawer_of, ohms }
+import ./slow_search { ranks_of_all }
 
 fn with_10k(count: Int, circuit: Circuit) -> Obstacle {
   drawer = drawer_of([(ohms(10_000), count)])
@@ -13,3 +16,36 @@ expect with_10k(9, circuit_of(17_000, 3300)) == :values
 // Two draw 212 µA, and four in series draw 106 µA.
 expect with_10k(2, circuit_of(4200, 3300, max_microamps: 20)) == :drain_limit(500_000)
 expect with_10k(4, circuit_of(4200, 3300, max_microamps: 20)) == :drain_limit(200_000)
+
+fn anything_works(drawer: Drawer, circuit: Circuit, max_parts: Int) -> Bool {
+  not ranks_of_all(drawer, circuit, max_parts, max_ppm).is_empty()
+}
+
+type Few = Int where 0 <= it <= 3
+
+test "what's said to be in the way really is" (stock: [(Resistor, Few); 2], circuit: Circuit) {
+  drawer = drawer_of(stock.map(((resistor, count)) => (resistor, Int(count))))
+
+  // The page only asks when nothing is listed.
+  if anything_works(drawer, circuit, 2) { return }
+  match find(drawer, halves.grouped(drawer), circuit) {
+    :too_few_resistors => expect stock[0].1 + stock[1].1 < 2
+    :part_limit(needed) => expect anything_works(drawer, circuit, needed)
+      and not anything_works(drawer, circuit, needed - 1)
+    :drain_limit(enough) => {
+      expect not anything_works(drawer, circuit, 4)
+      expect anything_works(drawer, Circuit { ..circuit, max_nanoamps: enough }, 4)
+      if enough > 1 {
+        expect not anything_works(
+          drawer,
+          Circuit { ..circuit, max_nanoamps: max(enough * 2 / 5, 1) },
+          4,
+        )
+      }
+    }
+    :values => {
+      expect stock[0].1 + stock[1].1 >= 2
+      expect not anything_works(drawer, Circuit { ..circuit, max_nanoamps: Int.max_value() }, 4)
+    }
+  }
+}

@@ -113,7 +113,11 @@ fn Limits.of(circuit: Circuit, worst_ppm: Int) -> Limits {
   Limits {
     ratio: F64(min(input.safe_max, input.full_scale)) / full * 1.000001,
     ohms: full * 1e6 / F64(circuit.max_nanoamps) * 0.999999,
-    error: if worst_ppm == accuracy.max_ppm { 1e300 } else { (F64(worst_ppm) * 1.000001 + 0.01) / 1e6 },
+    error: if worst_ppm == accuracy.max_ppm {
+      1e300
+    } else {
+      (F64(worst_ppm) * 1.000001 + 0.01) / 1e6
+    },
     load: F64(input.milliohms) / 1000.0,
     adc: F64(input.error_millisteps) / 1000.0 * F64(input.full_scale) / F64(1 << input.bits) / full,
   }
