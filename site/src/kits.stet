@@ -37,3 +37,7 @@ expect Kit.all.map(kit => kit.bins(:one_percent, 1).size) == [31, 61, 121]
 
 expect Kit.e6.bins(:one_percent, 1)[..7].map(bin => bin.resistor.milliohms / 1000)
   == [10, 15, 22, 33, 47, 68, 100]
+
+// A wrong value would put a resistor in the drawer that no kit has. These are from IEC 60063.
+expect Kit.e24.bins(:one_percent, 1)[24..48].map(bin => "{bin.resistor.milliohms / 1000}").join(" ")
+  == "100 110 120 130 150 160 180 200 220 240 270 300 330 360 390 430 470 510 560 620 680 750 820 910"

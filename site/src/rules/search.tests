@@ -174,3 +174,14 @@ test "a divider isn't beaten by its own copy in more parts" {
     .filter(it => Figures.of(it.divider, circuit).marked_ratio().is_near(0.1, 1e-9))
   expect found.map(it => (it.score.error_ppm, it.score.parts)) == [(200_000, 2), (200_000, 3)]
 }
+
+test "an error that floats can't tell from a round one is settled exactly" {
+  // Tolerance makes just 1%, and the ADC and the load add less than 10^-12.
+  var circuit = circuit_of(4200, 3300)
+  circuit.input.bits = 32
+  circuit.input.error_millisteps = 1
+  circuit.input.milliohms = Int.max_value()
+  figures = Figures.of(pair(100, 100), circuit)
+  expect figures.least_error_ppm() == 10_000
+  expect quick_error_ppm(pair(100, 100), figures) == 11_000
+}

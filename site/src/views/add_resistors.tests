@@ -74,3 +74,18 @@ test "undoing an addition takes nothing from what was removed before it" {
   tab.click(css(".toast[data-kind=info] button", text: "Undo"))
   expect tab.value("Count of 22 kΩ 1%") == "6"
 }
+
+test "each kind of mistake is explained, and adds nothing" {
+  tab = open_tab("/")
+  for (list, problem) in [
+    ("4,7k", "Write decimals with a point, and put a space after each comma."),
+    ("680, 101M", "“101M” isn't between 1 Ω and 100 MΩ."),
+    ("680, 1k 3%", "“1k 3%” needs a tolerance of 0.1, 0.5, 1, 2, 5 or 10%."),
+    ("680, 1k x10000", "“1k x10000” needs a count of up to 9999 after the value, as in 10k x3."),
+    ("680, 10k x9975", "That would be more than 9999 of 10 kΩ 1%, so nothing was added."),
+  ] {
+    tab.type("Values to add", list)
+    tab.click("Add")
+    expect tab.texts(css(".problem")) == [problem] and tab.texts(css(".total")) == ["94 resistors"]
+  }
+}

@@ -72,3 +72,14 @@ test "a divider that goes off the scale isn't given an error that it can't keep"
   expect tab.count(css("figure.error")) == 0
   expect tab.texts(css(".charge p")) == ["A battery at 8.400 V reads between 6.600 V and 6.600 V."]
 }
+
+test "a divider that just reaches the safe maximum isn't said to be under it" {
+  tab = by_hand("470 kΩ 1%", "470 kΩ 1%")
+  tab.type("Full", "10")
+  tab.type("Full scale", "6")
+  tab.type("Safe maximum", "5.05")
+  expect verdict(tab) == [
+    "Refused",
+    "At worst the input sees 5.050 V, which is not under its safe maximum of 5.05 V.",
+  ]
+}
