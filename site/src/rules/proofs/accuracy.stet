@@ -36,6 +36,8 @@ proof fn extremes_decide(ppm: Int, divider: Divider, circuit: Circuit) {
       if may_occur(real, divider, circuit) {
         ratio_is_between(real, divider, circuit)
         reading_grows(lowest, real, divider, circuit)
+
+        // It's no higher than the highest, by the same argument.
         reading_grows(real, highest, divider, circuit)
         between_is_within(
           ppm,
@@ -108,6 +110,7 @@ proof fn ratio_is_between(real: Conditions, divider: Divider, circuit: Circuit) 
     loaded_grows(low, bottom, least_load, milliohms * 1000)
     load_lowers(bottom, high, milliohms * 1000)
   } else {
+    // With no load, it's above any loaded one.
     load_lowers(low, bottom, least_load)
   }
 
@@ -118,13 +121,6 @@ proof fn ratio_is_between(real: Conditions, divider: Divider, circuit: Circuit) 
     below,
   )
   ratio_grows(top, below, resistance(divider.top, at_end(divider.top, -1)), high)
-}
-
-proof fn marked_is_positive(divider: Divider) {
-  claim marked_ratio(divider).over > 0 and marked_ratio(divider).under > 0
-
-  half_is_between(divider.top, at_end(divider.top, 0))
-  half_is_between(divider.bottom, at_end(divider.bottom, 0))
 }
 
 proof fn seen_grows(a: Fraction, b: Fraction, fewer: Int, more: Int, circuit: Circuit) {
@@ -144,7 +140,6 @@ proof fn reading_grows(a: Conditions, b: Conditions, divider: Divider, circuit: 
   require in_order(real_ratio(a, divider), real_ratio(b, divider)) and a.millisteps <= b.millisteps
   claim in_order(reading_in(a, divider, circuit), reading_in(b, divider, circuit))
 
-  marked_is_positive(divider)
   seen_grows(real_ratio(a, divider), real_ratio(b, divider), a.millisteps, b.millisteps, circuit)
   scaling_keeps_order(
     as_seen(real_ratio(a, divider), a.millisteps, circuit),
