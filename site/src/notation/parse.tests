@@ -47,3 +47,13 @@ test "a resistor's name reads back as that resistor" (resistor: Resistor, count:
 test "no text makes the reader panic" (text: Text) {
   _ = bins(text, :one_percent, 1) catch _ { return }
 }
+
+test "a count that comes first isn't taken for the value" {
+  expect bins("3 × 10 kΩ 1%", :one_percent, 1) fails Mistake.count("3 × 10 kΩ 1%")
+  expect bins("5 x 100 ohm", :one_percent, 1) fails Mistake.count(_)
+}
+
+test "milliohms aren't taken for megohms" {
+  expect bins("10 mΩ", :one_percent, 1) fails Mistake.value("10 mΩ")
+  expect milliohms("100 mOhm") is none
+}
