@@ -57,3 +57,35 @@ test "milliohms aren't taken for megohms" {
   expect bins("10 mΩ", :one_percent, 1) fails Mistake.value("10 mΩ")
   expect milliohms("100 mOhm") is none
 }
+
+// Each gives a unit as people write it, and what it means in milliohms.
+const units: List<(Text, Int)> = [
+  ("mΩ", 1), ("mohm", 1), ("mOhms", 1), ("Ω", 1000), ("R", 1000), ("ohms", 1000),
+  ("k", 1_000_000), ("kΩ", 1_000_000), ("K ohm", 1_000_000), ("M", 1_000_000_000),
+  ("MΩ", 1_000_000_000), ("MOhm", 1_000_000_000), ("megohm", 1_000_000_000),
+]
+
+type Small = Int where 1 <= it <= 100
+
+test "however an entry is laid out, it's read as it was meant or refused" (
+  number: Small,
+  count: Small,
+) {
+  for (unit, scale) in units {
+    for value in ["{number}{unit}", "{number} {unit}"] {
+      for entry in [
+        "{value} 5% x{count}", "{value} × {count} ±5 %", "5% {value} x {count}",
+        "x{count} {value} 5%", "{count} × {value} 5%", "{count}x {value} 5%", "5% {count}x{value}",
+      ] {
+        found = bins(entry, :one_percent, 1) catch _ {
+          // What's in range, and has its count marked by an x before it, has to be read.
+          expect scale == 1 or entry.contains("{count} × {value}") or entry.contains("{count}x")
+          continue
+        }
+
+        expect found.map(it => (Int(it.resistor.milliohms), it.resistor.tolerance, Int(it.count)))
+          == [(number * scale, Tolerance.five_percent, Int(count))]
+      }
+    }
+  }
+}
