@@ -15,19 +15,27 @@ pub fn decimal(text: Str, places: Int) -> Int? {
   digits.to_int()
 }
 
-// Reads "4.7k", "4k7", "470R" or "1 MΩ". An m is always mega, since nothing here is under an ohm.
+// Reads "4.7k", "4k7", "470R" or "1 MΩ". People write "1m" for a megohm, but "1 mΩ" is a milliohm,
+// so a small m before a unit is refused.
 pub fn milliohms(text: Str) -> Int? {
-  var bare = text.lower_ascii()
-  for unit in ["ohms", "ohm", "\u{3a9}", "\u{2126}"] {
-    if bare.trim().strip_suffix(unit) is some(rest) { bare = "{rest}" }
-  }
-
+  before_unit = without_unit(text.trim())
+  if before_unit is some(rest) and rest.ends_with("m") { return none }
+  bare = (before_unit else text).lower_ascii()
   for (letter, places) in [("r", 3), ("k", 6), ("meg", 9), ("m", 9), ("g", 12)] {
     (before, some(after)) = bare.trim().cut_text(letter) else continue
     return decimal(if after.is_empty() { before } else { "{before}.{after}" }, places)
   }
 
   decimal(bare, 3)
+}
+
+// It's none if the text doesn't end with a unit.
+fn without_unit(text: Str) -> Str? {
+  for unit in ["ohms", "ohm", "\u{3a9}", "\u{2126}"] {
+    if text.lower_ascii().ends_with(unit) { return text[..text.size - unit.size].trim() }
+  }
+
+  none
 }
 
 pub type Mistake =
@@ -60,17 +68,26 @@ fn has_comma_between_digits(text: Str) -> Bool {
 fn bin(entry: Str, usual_tolerance: Tolerance, usual_count: Count) -> Bin {
   var value_words = List<Text>()
   var tolerance: Tolerance? = none, count: Count? = none
-  for word in words_of(entry) {
+  var value_end = 0, is_value_split = false
+  for at, word in words_of(entry) {
     if word.strip_suffix("%") is some(percent) and tolerance is none {
       tolerance = tolerance_of(percent) else fail Mistake.tolerance(entry)
     } else if word.strip_prefix("x") is some(digits) and count is none {
       count = count_of(digits) else fail Mistake.count(entry)
     } else {
+      if not value_words.is_empty() and at > value_end { is_value_split = true }
       value_words.push(word)
+      value_end = at + 1
     }
   }
 
   value = milliohms(value_words.join(" ")) else fail Mistake.value(entry)
+
+  // The words of a value stand together, or "3 x 10 kΩ" would be ten of 3 kΩ.
+  if is_value_split {
+    fail if count is none { Mistake.value(entry) } else { Mistake.count(entry) }
+  }
+
   resistor = Resistor {
     milliohms: Milliohms.of(value) else fail Mistake.out_of_range(entry),
     tolerance: tolerance else usual_tolerance,
@@ -81,7 +98,8 @@ fn bin(entry: Str, usual_tolerance: Tolerance, usual_count: Count) -> Bin {
 
 // Spaces the entry so that "x3" and "5%" are each one word.
 fn words_of(entry: Str) -> List<Text> {
-  spaced = entry.lower_ascii()
+  spaced = entry
+    .replace("X", "x")
     .replace("×", "x")
     .replace("x ", "x")
     .replace("x", " x")

@@ -56,6 +56,8 @@ test "a count that comes first isn't taken for the value" {
 test "milliohms aren't taken for megohms" {
   expect bins("10 mΩ", :one_percent, 1) fails Mistake.value("10 mΩ")
   expect milliohms("100 mOhm") is none
+  expect bins("1m X2, 2 MOHM", :one_percent, 1).map(it => (it.resistor, Int(it.count)))
+    == [(ohms(1_000_000), 2), (ohms(2_000_000), 1)]
 }
 
 // Each gives a unit as people write it, and what it means in milliohms.
