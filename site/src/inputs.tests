@@ -1,0 +1,48 @@
+// Several Undos can be on offer at once, and be pressed in any order.
+import test_tabs { BrowserTab, css, open_tab, wait }
+
+with test_tabs
+
+fn add_list(tab: BrowserTab, list: Str) {
+  tab.type("Values to add", list)
+  tab.click("Add")
+}
+
+// The newest notice is the first.
+fn press_button_of(tab: BrowserTab, notice: Int) {
+  tab.click(css(".toast:nth-of-type({notice}) button:first-of-type"))
+}
+
+test "undoing a mistaken addition leaves the one that replaced it" {
+  tab = open_tab("/")
+  add_list(tab, "680 x50")
+  tab.click("Remove 680 Ω 1%")
+  add_list(tab, "680 x5")
+  press_button_of(tab, 3)
+  expect tab.texts(css(".total")) == ["99 resistors"]
+}
+
+test "counts that a kit keeps from being put back aren't lost" {
+  tab = open_tab("/")
+  tab.click("Empty the drawer")
+  tab.click("Add an E6 kit")
+  press_button_of(tab, 2)
+  expect tab.value("Count of 10 kΩ 1%") == "10"
+  tab.click("Undo")
+  expect tab.is_visible("Try again")
+  tab.click("Try again")
+  expect tab.value("Count of 10 kΩ 1%") == "25" and tab.texts(css(".total")) == ["94 resistors"]
+}
+
+test "a drawer that there's no room to put back isn't lost" {
+  tab = open_tab("/")
+  tab.type("Full", "")
+  tab.click("Empty the drawer")
+  add_list(tab, List.filled_by(189, i => "{i + 1}").join(", "))
+  press_button_of(tab, 2)
+  tab.click("Undo")
+  wait(10m)
+  expect tab.is_visible("Try again")
+  tab.click("Try again")
+  expect tab.texts(css(".total")) == ["94 resistors"]
+}
