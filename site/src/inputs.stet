@@ -7,13 +7,12 @@ import ./notation/show
 import ./rules/circuit { Circuit, Rating }
 import ./rules/drawer { Bin, Count, Drawer }
 import ./rules/resistor { Resistor }
+import ./rules/undos { Undos }
 
 live saved_form = storage.slot("circuit", Form())
 live saved_drawer = storage.slot("drawer", kits.example_drawer())
 
-// What each removal's Undo would put back. Removals are numbered in order.
-var undoable_removals = Map<Int, Drawer>()
-var removal_count = 0
+var undos = Undos()
 
 pub live form: Form = @saved_form.value
 pub live circuit: Circuit? = @form.circuit()
@@ -38,15 +37,22 @@ pub fn add(bins: [Bin]) {
 action offer_to_take_back(bins: List<Bin>, before: Drawer) {
   overlap if running
 
-  first_later_removal = copy @removal_count
+  addition = @undos.note_addition(bins, before)
   if await toasts.show_with_button("Added {summary(bins)}.", "Undo", kind: :success) {
-    @saved_drawer.change(it => it.take_back(bins, before))
-
-    // Otherwise, undoing a later removal would bring these resistors back.
-    for removal, edit removed in @undoable_removals {
-      if removal >= first_later_removal { removed.take_back(bins, before) }
-    }
+    undo_addition(addition)
   }
+
+  @undos.forget(addition)
+}
+
+// The slot's closure may run more than once, so each run starts from its own copy of the Undos.
+fn undo_addition(addition: Int) {
+  remembered = copy @undos
+  @undos = @saved_drawer.change(it => {
+    var changed = remembered
+    changed.undo_addition(addition, edit it)
+    changed
+  })
 }
 
 // A short list is read back, so that a value that was misread gets noticed.
@@ -74,14 +80,33 @@ pub fn empty_drawer() {
 action remove_with_undo(resistors: List<Resistor>, notice: Text) {
   overlap if running
 
-  removal = copy @removal_count
-  @removal_count += 1
-  @undoable_removals[removal] = @saved_drawer.change(it => it.take_out(resistors))
-  is_undone = await toasts.show_with_button(notice, "Undo")
-  removed = @undoable_removals.swap_remove(removal) else panic("only this forgets a removal")
-  if is_undone {
-    @saved_drawer.change(it => it.restore(removed.bins())) catch _ {
-      toasts.show("The drawer has no room to put that back.", kind: :error)
-    }
+  removal = @undos.note_removal(@saved_drawer.change(it => it.take_out(resistors)))
+  var is_pressed = await toasts.show_with_button(notice, "Undo")
+
+  // What can't be put back is kept nowhere else, so it stays on offer until it's dismissed.
+  while is_pressed {
+    problem = undo_removal(removal) else break
+    is_pressed = await toasts.show_with_button(problem, "Try again", kind: :warning, duration: 0s)
+  }
+
+  @undos.forget(removal)
+}
+
+// Says why, if anything wasn't put back.
+fn undo_removal(removal: Int) -> Text? {
+  remembered = copy @undos
+  (after, left) = @saved_drawer.change(it => {
+    var changed = remembered
+    left = changed.undo_removal(removal, edit it)
+    (changed, left)
+  }) catch _ {
+    return "The drawer has no room to put that back."
+  }
+
+  @undos = after
+  if left.is_empty() {
+    none
+  } else {
+    "Didn't put back {summary(left)}, which the drawer has again."
   }
 }

@@ -21,6 +21,9 @@ pub fn Drawer.new() -> Drawer { Drawer {} }
 
 pub fn Drawer.count_of(self, resistor: Resistor) -> Count { @counts.get(resistor) else 0 }
 
+// Whether there's a compartment for the resistor, which may be empty.
+pub fn Drawer.has(self, resistor: Resistor) -> Bool { @counts.has(resistor) }
+
 pub fn Drawer.total(self) -> Int { @counts.values().sum(count => Int(count)) }
 
 // Lists the compartments from the lowest value to the highest.
@@ -28,6 +31,7 @@ pub fn Drawer.bins(self) -> List<Bin> {
   claim every bin in result { @counts.get(bin.resistor) == bin.count }
   claim every resistor, count in @counts { result.has(Bin { resistor, count }) }
   claim result.size == @counts.size
+  claim every resistor: Resistor { amount_in(result, resistor) == @count_of(resistor) }
 
   @counts
     .map((resistor, count) => Bin { resistor, count })
