@@ -136,3 +136,22 @@ test "an error of just 20% is quoted as that everywhere, and the fewer parts com
 
   expect tab.texts(css(".accuracy .figure")) == ["±20%"]
 }
+
+// Two kits and a single large resistor, which every divider under a low drain limit needs.
+test "a drain limit that's hard to meet doesn't freeze the page" {
+  tab = open_tab("/")
+  tab.type("ADC bits", "")
+  tab.click("Empty the drawer")
+  tab.click("Add an E24 kit")
+  tab.type("Tolerance", "5%")
+  tab.click("Add an E12 kit")
+  tab.type("Values to add", "22M x1")
+  tab.click("Add")
+  tab.click("13S")
+  tab.type("Resistance", "100M")
+  tab.type("Drain limit", "0.5")
+  tab.paste("ADC bits", "24")
+  expect tab.is_visible("Allow 5 µA")
+  for capacity in 1..=8 { tab.type("Capacity", "{capacity}") }
+  expect tab.is_visible("Allow 5 µA")
+}
