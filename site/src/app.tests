@@ -1,5 +1,8 @@
 // The expected dividers and figures come from a separate calculation in exact fractions.
-import test_tabs { css, open_tab, wait }
+import json
+import random
+import test_tabs { BrowserTab, css, open_tab, wait }
+import ./notation/form { Form }
 
 with test_tabs
 
@@ -137,8 +140,9 @@ test "an error of just 20% is quoted as that everywhere, and the fewer parts com
   expect tab.texts(css(".accuracy .figure")) == ["±20%"]
 }
 
-// Two kits and a single large resistor, which every divider under a low drain limit needs.
-test "a drain limit that's hard to meet doesn't freeze the page" {
+// Two kits and a single large resistor, which every divider under a low drain limit needs. The
+// circuit is left unfinished, so that nothing is searched yet.
+fn with_hard_drawer() -> BrowserTab {
   tab = open_tab("/")
   tab.type("ADC bits", "")
   tab.click("Empty the drawer")
@@ -147,6 +151,13 @@ test "a drain limit that's hard to meet doesn't freeze the page" {
   tab.click("Add an E12 kit")
   tab.type("Values to add", "22M x1")
   tab.click("Add")
+  tab
+}
+
+// This and the next take about ten seconds. A freeze is caught by their limit, so don't raise it.
+test "a drain limit that's hard to meet doesn't freeze the page" {
+  set_time_limit(60s)
+  tab = with_hard_drawer()
   tab.click("13S")
   tab.type("Resistance", "100M")
   tab.type("Drain limit", "0.5")
@@ -154,4 +165,19 @@ test "a drain limit that's hard to meet doesn't freeze the page" {
   expect tab.is_visible("Allow 5 µA")
   for capacity in 1..=8 { tab.type("Capacity", "{capacity}") }
   expect tab.is_visible("Allow 5 µA")
+}
+
+test "a full drawer answers one odd circuit after another without freezing" {
+  set_time_limit(60s)
+  tab = with_hard_drawer()
+  var rng = random.new(1)
+  for _ in 0..12 {
+    var form = Form()
+    form.set(:full, ["3", "4.2", "14.8", "54.6"][rng.below(4)])
+    form.set(:resistance, ["10M", "100M", "1G"][rng.below(3)])
+    form.set(:max_drain, ["0.1", "0.2", "0.5"][rng.below(3)])
+    form.set(:bits, ["16", "24"][rng.below(2)])
+    tab.store(:local, "circuit", json.encode(form))
+    expect tab.count(css(".verdict, .notice button")) == 1
+  }
 }
