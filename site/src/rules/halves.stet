@@ -5,7 +5,13 @@ import ./heat
 import ./resistor { Tolerance }
 import ./span { Span }
 
-pub data Candidate { half: Half, span: Span, peak_watts_at_one_volt: F64 }
+pub data Candidate {
+  half: Half,
+  span: Span,
+  peak_watts_at_one_volt: F64,
+  // Neither this nor any after it in its group is tighter than this, where 0.01 is 1%.
+  tolerance_from_here: F64 = 0.0,
+}
 
 // Halves of as many parts and a like tolerance, from the least resistance to the most. None of them
 // is tighter than `tolerance`, so the search can tell how good the rest of a group could be.
@@ -37,12 +43,25 @@ pub fn grouped(drawer: Drawer) -> List<Group> {
     found.push(Group {
       parts,
       tolerance: F64(per_mille) / 1000.0 - slack,
-      candidates: candidates.sorted_by(it => it.span.nominal.ordered_bits()),
+      candidates: in_order(candidates),
     })
   }
 
   found.sort_by(group => (group.parts, group.tolerance.ordered_bits()))
   found
+}
+
+// A large resistor in series with each small one makes hundreds of halves that hardly differ. The
+// search can only pass over them if it knows their tolerance more closely than the group does.
+fn in_order(candidates: [Candidate]) -> List<Candidate> {
+  var sorted = candidates.sorted_by(it => it.span.nominal.ordered_bits())
+  var tightest = 1.0
+  for at in reverse 0..sorted.size {
+    tightest = min(tightest, reach(sorted[at].span) - slack)
+    sorted[at].tolerance_from_here = tightest
+  }
+
+  sorted
 }
 
 // The larger resistor of a pair is written first.
@@ -63,6 +82,10 @@ fn all(drawer: Drawer) -> List<Half> {
 
 // The loosest marked tolerance, in thousandths, that the span reaches on both sides.
 fn grade(span: Span) -> Int {
-  reach = min(span.nominal - span.low, span.high - span.nominal) / span.nominal + slack
-  Tolerance.all.last_where(it => F64(it.per_mille) / 1000.0 <= reach)?.per_mille else 0
+  reached = reach(span) + slack
+  Tolerance.all.last_where(it => F64(it.per_mille) / 1000.0 <= reached)?.per_mille else 0
+}
+
+fn reach(span: Span) -> F64 {
+  min(span.nominal - span.low, span.high - span.nominal) / span.nominal
 }

@@ -18,13 +18,13 @@ const round_nanoamps = List.filled_by(39, i => [1, 2, 5][i % 3] * 10.pow(i / 3))
 pub fn find(drawer: Drawer, groups: [Group], circuit: Circuit) -> Obstacle {
   if drawer.total() < 2 { return :too_few_resistors }
 
-  results = search.run(drawer, groups, circuit)
-  if not results.three.entries.is_empty() { return :part_limit(3) }
-  if not results.four.entries.is_empty() { return :part_limit(4) }
+  for parts in 3..=4 {
+    if search.any_accepted(drawer, groups, circuit, parts) is not none { return :part_limit(parts) }
+  }
 
   too_low = round_nanoamps.partition_point(
-    max_nanoamps => search.run(drawer, groups, Circuit { ..circuit, max_nanoamps }).four.entries
-      .is_empty()
+    max_nanoamps => search.any_accepted(drawer, groups, Circuit { ..circuit, max_nanoamps }, 4)
+      is none
   )
   if round_nanoamps.get(too_low) is some(enough) { :drain_limit(enough) } else { :values }
 }

@@ -48,6 +48,35 @@ pub fn run(drawer: Drawer, groups: [Group], circuit: Circuit) -> Results {
   Results { two, three, four: extended(three, groups, 4) }
 }
 
+// Finds a divider of at most this many parts that's accepted, which is much quicker than finding
+// the best.
+pub fn any_accepted(
+  drawer: Drawer,
+  groups: [Group],
+  circuit: Circuit,
+  parts: PartLimit,
+) -> Divider? {
+  claim if result is some(found) {
+    is_accepted(found, drawer, circuit) and found.resistors().size <= parts
+  }
+
+  for bottoms in groups {
+    for tops in groups {
+      if tops.parts + bottoms.parts > parts { continue }
+      for bottom in bottoms.candidates {
+        for top in tops.candidates[first_top(tops, bottom, circuit)..] {
+          figures = Figures { top: top.span, bottom: bottom.span, circuit }
+          if top_overheats(top, figures) { continue }
+          divider = Divider { top: top.half, bottom: bottom.half }
+          if is_accepted(divider, drawer, circuit) { return divider }
+        }
+      }
+    }
+  }
+
+  none
+}
+
 // Adds the best dividers that have exactly this many parts.
 fn extended(shorter: Shortlist, groups: [Group], parts: Int) -> Shortlist {
   claim identical(result.drawer, shorter.drawer) and result.circuit == shorter.circuit
@@ -73,15 +102,13 @@ fn try_tops(edit list: Shortlist, tops: Group, bottom: Candidate) {
 
   circuit = copy list.circuit
   parts = tops.parts + bottom.half.part_count()
-  least = least_top_ohms(tops, bottom, circuit)
-  first = tops.candidates.partition_point(top => top.span.nominal < least)
-  for top in tops.candidates[first..] {
+  for top in tops.candidates[first_top(tops, bottom, circuit)..] {
     invariant if has_at_most(old list, most) { has_at_most(list, most) }
 
     figures = Figures { top: top.span, bottom: bottom.span, circuit }
     if top_overheats(top, figures) { continue }
 
-    at_best = Figures { ..figures, top: Span.around(top.span.nominal, tops.tolerance) }
+    at_best = Figures { ..figures, top: Span.around(top.span.nominal, top.tolerance_from_here) }
     best_score = Score { error_ppm: at_best.least_error_ppm(), parts, nanoamps: 0 }
     if not list.has_room_for(best_score) { return }
 
@@ -89,7 +116,13 @@ fn try_tops(edit list: Shortlist, tops: Group, bottom: Candidate) {
     prove divider.resistors().size == most
     error_ppm = quick_error_ppm(divider, figures)
     score = Score { error_ppm, parts, nanoamps: figures.drain_nanoamps() }
-    if list.has_room_for(score) and not has_spare_part(divider, score, list) { list.offer(divider) }
+
+    // The shortlist checks it again, but only after working out its exact error, which is slow.
+    if list.has_room_for(score)
+        and is_accepted(divider, list.drawer, circuit)
+        and not has_spare_part(divider, score, list) {
+      list.offer(divider)
+    }
   }
 }
 
@@ -103,6 +136,11 @@ fn quick_error_ppm(divider: Divider, figures: Figures) -> Int {
   }
 }
 
+fn first_top(tops: Group, bottom: Candidate, circuit: Circuit) -> Int {
+  least = least_top_ohms(tops, bottom, circuit)
+  tops.candidates.partition_point(top => top.span.nominal < least)
+}
+
 // With any less on top, the output would be too high, the drain too great or a resistor too hot.
 fn least_top_ohms(tops: Group, bottom: Candidate, circuit: Circuit) -> F64 {
   full = volts(circuit.battery.full) * (1.0 - slack)
@@ -112,10 +150,20 @@ fn least_top_ohms(tops: Group, bottom: Candidate, circuit: Circuit) -> F64 {
 
   for_output = bottom.span.high * (full / ceiling - 1.0)
   for_drain = full / (F64(circuit.max_nanoamps) / 1e9) - loaded_bottom
-  for_top_heat = max(full - ceiling, 0.0).powi(2) / (watts * F64(tops.parts))
   for_bottom_heat =
     bottom.span.nominal * (full / (watts / bottom.peak_watts_at_one_volt).sqrt() - 1.0)
-  max(max(for_output, for_drain) / (1.0 - tops.tolerance), max(for_top_heat, for_bottom_heat))
+  var least = max(max(for_output, for_drain) / (1.0 - tops.tolerance), for_bottom_heat)
+
+  // A top of at least that much has at least this voltage across it, and so may need more still.
+  below = in_parallel(bottom.span.nominal, circuit.input.ohms())
+  while least > 0.0 {
+    across = full * least / (least + below)
+    for_top_heat = across * across / (watts * F64(tops.parts))
+    if for_top_heat < least * 1.01 { break }
+    least = for_top_heat
+  }
+
+  least
 }
 
 // The shortlist would refuse these too, but at a high voltage there can be millions of them.

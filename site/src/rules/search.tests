@@ -1,6 +1,7 @@
 import random
 import ../kits { Kit }
 import ./circuit { Rating }
+import ./drawer { Bin }
 import ./resistor { Resistor, Tolerance }
 import ./samples { circuit_of, drawer_of, ohms, pair, round_error_circuit }
 import ./slow_search { expect_the_best }
@@ -11,9 +12,12 @@ fn best(drawer: Drawer, circuit: Circuit, max_parts: PartLimit) -> Shortlist {
 
 // Returns how many dividers are listed with all four parts allowed.
 fn compare_with_slow_search(drawer: Drawer, circuit: Circuit) -> Int {
-  results = run(drawer, halves.grouped(drawer), circuit)
+  groups = halves.grouped(drawer)
+  results = run(drawer, groups, circuit)
   for parts in 2..=4 {
     expect_the_best(results.with_at_most(parts), drawer, circuit, parts)
+    expect (any_accepted(drawer, groups, circuit, parts) is none)
+      == results.with_at_most(parts).entries.is_empty()
   }
 
   results.four.entries.size
@@ -134,6 +138,22 @@ test "it does so where heat is what limits the choice" {
     circuit.rating = :sixteenth
     expect compare_with_slow_search(drawer, circuit) == 8
   }
+}
+
+test "it does so where one large resistor is in every divider, or a heavy load heats the top" {
+  set_time_limit(120s)
+  var rng = random.new(2), full_lists = 0
+  for _ in 0..60 {
+    var drawer = jumbled_drawer(edit rng, 25)
+    large = ohms(22_000_000, tolerance: Tolerance.all[rng.below(6)])
+    drawer.add([Bin { resistor: large, count: 1 + rng.below(2) }])
+    var circuit = any_circuit(edit rng)
+    (circuit.max_nanoamps, circuit.input.milliohms) =
+      [(circuit.battery.full / 15, 1_000_000_000_000), (1_000_000_000, 10_000)][rng.below(2)]
+    if compare_with_slow_search(drawer, circuit) == 8 { full_lists += 1 }
+  }
+
+  expect full_lists >= 50
 }
 
 test "one resistor makes no divider, and two of it do" {
