@@ -83,3 +83,19 @@ test "a divider that just reaches the safe maximum isn't said to be under it" {
     "At worst the input sees 5.050 V, which is not under its safe maximum of 5.05 V.",
   ]
 }
+
+test "a divider of her own is still there after she takes the page's advice" {
+  tab = by_hand("1 MΩ 5%", "470 kΩ 1%")
+  tab.type("Drain limit", "1")
+  tab.click("Allow 2 µA")
+  expect tab.texts(css(".result h2")) == ["1 MΩ over 470 kΩ"]
+}
+
+test "a divider of her own is still there after a reload, until she leaves it" {
+  tab = by_hand("1 MΩ 5%", "470 kΩ 1%")
+  tab.reload()
+  expect tab.texts(css(".result h2")) == ["1 MΩ over 470 kΩ"]
+  tab.click("Back to the best")
+  tab.reload()
+  expect tab.texts(css(".origin")) == ["Best from your drawer"]
+}
