@@ -99,3 +99,23 @@ test "a divider of her own is still there after a reload, until she leaves it" {
   tab.reload()
   expect tab.texts(css(".origin")) == ["Best from your drawer"]
 }
+
+// The drain limit gives a list of suggestions, then advice on parts, and then advice on the drain.
+test "no button but those that choose another divider takes her own away" {
+  set_time_limit(120s)
+  tab = open_tab("/")
+  tab.click("2 parts ±1.3%")
+  tab.click("Try your own")
+  tab.type("Top resistor", "1 MΩ 5%")
+  tab.type("Drain limit", each("20", "2", "1"))
+
+  // The advice is lower on the page than the controls that would make it go away.
+  buttons = tab.texts(css("button:not(.rank, .controls *, .summary)")).filter(it => it != "")
+  for button in reverse buttons {
+    tab.click(css("button", text: button))
+    expect tab.texts(css(".result h2")) == ["1 MΩ over 330 kΩ"]
+  }
+
+  tab.reload()
+  expect tab.texts(css(".result h2")) == ["1 MΩ over 330 kΩ"]
+}
