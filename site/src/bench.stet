@@ -1,4 +1,6 @@
 // What the page makes of the inputs: the suggestions, and the divider that's on show.
+import json { Json }
+import storage
 import ./inputs
 import ./rules/checks
 import ./rules/divider { Divider }
@@ -7,11 +9,16 @@ import ./rules/obstacle { Obstacle }
 import ./rules/search { PartLimit }
 import ./rules/shortlist { Suggestion }
 
-// A suggestion is on show for as long as it's suggested, and after that the best one is. A divider
-// that was made by hand stays whatever changes, so that it can be seen to pass or fail.
-type Pick = best | suggestion(Divider) | by_hand(Divider)
+// A divider that was made by hand stays whatever changes, so that it can be seen to pass or fail.
+// Each tab has its own.
+data Handiwork { divider: Divider? = none }
+Handiwork is Json
 
-var pick = Pick.best
+live handiwork = storage.slot("handiwork", Handiwork {}, area: :session)
+live by_hand: Divider? = @handiwork.value.divider
+
+// A suggestion is on show for as long as it's suggested, and after that the best one is.
+var chosen: Divider? = none
 pub var part_limit: PartLimit = 4
 
 live groups = halves.grouped(inputs.drawer)
@@ -33,24 +40,25 @@ pub live blocked_by: Obstacle? = if @suggestions.is_empty() {
 }
 
 // Which suggestion is on show, counting from 1. It's none for a divider that was made by hand.
-pub live rank: Int? = match @pick {
-  :best => 1
-  :suggestion(divider) => (@suggestions.find_where(it => it.divider == divider) else 0) + 1
-  :by_hand(_) => none
+pub live rank: Int? = if @by_hand is none {
+  (@suggestions.find_where(it => it.divider == @chosen) else 0) + 1
+} else {
+  none
 }
 
-pub live shown: Divider? = if @pick is :by_hand(divider) { divider } else { ranked(@rank else 1) }
+pub live shown: Divider? = if @rank is some(place) { ranked(place) } else { @by_hand }
 
 fn ranked(place: Int) -> Divider? { @suggestions.get(place - 1)?.divider }
 
 // Choosing the first goes back to following whichever is best.
 pub fn choose(place: Int) {
-  @pick = if place > 1 and ranked(place) is some(divider) { :suggestion(divider) } else { :best }
+  @chosen = if place > 1 { ranked(place) } else { none }
+  if @by_hand is not none { @handiwork.set(Handiwork {}) }
 }
 
-pub fn try_by_hand(divider: Divider) { @pick = :by_hand(divider) }
+pub fn try_by_hand(divider: Divider) { @handiwork.set(Handiwork { divider }) }
 
 pub fn limit_parts(limit: PartLimit) {
   @part_limit = limit
-  @pick = :best
+  @chosen = none
 }
