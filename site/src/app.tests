@@ -1,7 +1,7 @@
 // The expected dividers and figures come from a separate calculation in exact fractions.
 import json
 import random
-import test_tabs { BrowserTab, css, open_tab, wait }
+import test_tabs { BrowserTab, css, open_tab, role, wait }
 import ./notation/form { Form }
 
 with test_tabs
@@ -36,6 +36,20 @@ test "a term is explained when the pointer rests on it" {
   tab.hover(css(".term", text: "Full"))
   wait(1s)
   expect tab.is_visible("The highest that the battery can reach, charger included")
+}
+
+test "a term is explained when the keyboard comes to its field" {
+  tab = open_tab("/")
+  tab.press_in("Empty", "tab")
+  wait(1s)
+  expect tab.is_visible("The highest that the battery can reach, charger included")
+}
+
+test "a resistor's bands are named when the keyboard comes to its count" {
+  tab = open_tab("/")
+  tab.press_in("One fewer 4.7 kΩ 5%", "tab")
+  wait(1s)
+  expect tab.texts(role(:tooltip)) == ["yellow, violet, red, gold"]
 }
 
 test "a mistake is explained, and leaves no stale suggestions" {
