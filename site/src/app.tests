@@ -52,6 +52,15 @@ test "a resistor's bands are named when the keyboard comes to its count" {
   expect tab.texts(role(:tooltip)) == ["yellow, violet, red, gold"]
 }
 
+// The schematic's resistors are left out, since each has a compartment.
+test "whatever has a tip under the pointer has a control that gives one to the keyboard" {
+  tab = open_tab("/")
+  tips = ":is([data-tip], svg:not(.schematic):has(title))"
+  reached = ":is(button, input, select, :is(label, li):has(input[data-tip]) *)"
+  expect tab.count(css(tips)) >= 29
+  expect tab.count(css("{tips}:not({reached})")) == 0
+}
+
 test "a mistake is explained, and leaves no stale suggestions" {
   tab = open_tab("/")
   tab.type("Full", "2")
