@@ -35,6 +35,12 @@ pub fn bands(resistor: Resistor) -> List<Band> {
   with_digits(resistor, 3) else []
 }
 
+// As in "yellow, violet, red, gold".
+pub fn band_names(resistor: Resistor) -> Text? {
+  found = bands(resistor)
+  if found.is_empty() { none } else { found.map(band => band.name).join(", ") }
+}
+
 fn with_digits(resistor: Resistor, count: Int) -> List<Band>? {
   digits = "{resistor.milliohms}".bytes.map(digit => Int(digit - '0'))
   if digits[count..].any(digit => digit != 0) { return none }

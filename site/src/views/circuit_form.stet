@@ -57,6 +57,7 @@ view NumberField(field: Field) {
     <span class="input">
       <input
         aria-label={field.label}
+        data-tip={meaning(field)}
         aria-invalid={inputs.form.problem(field) is not none}
         aria-describedby="unit-{field.name} problem-{field.name}"
         inputmode={if field == :resistance { "text" } else { "decimal" }}

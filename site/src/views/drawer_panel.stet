@@ -2,6 +2,7 @@
 import icons { Icon }
 import ../bench
 import ../inputs
+import ../notation/color_code
 import ../notation/show
 import ../rules/drawer { Bin, max_count }
 import ./add_resistors { AddResistors }
@@ -53,6 +54,7 @@ view Compartment(bin: Bin) {
       // A count is taken once it's finished, or a mistyped 10000 would leave 1000 in the drawer.
       <input
         aria-label="Count of {@name}"
+        data-tip={color_code.band_names(bin.resistor)}
         inputmode="numeric"
         value={bin.count}
         on.change={inputs.recount(bin.resistor, value)}

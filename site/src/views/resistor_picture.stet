@@ -7,7 +7,7 @@ pub view ResistorBody(resistor: Resistor) {
   live bands = color_code.bands(resistor)
 
   <g class="resistor">
-    <title>{@bands.map(band => band.name).join(", ")}</title>
+    <title>{color_code.band_names(resistor) else ""}</title>
     <rect
       x="-28"
       y="-9"
