@@ -117,6 +117,16 @@ test "the page goes on working when nothing can be saved, or what's saved is dam
   expect tab.texts(css(".result h2")) == ["470 kΩ + 330 kΩ over 47 kΩ"]
 }
 
+test "the example doesn't pass for a drawer or a circuit that couldn't be read" {
+  saved = each("drawer", "circuit")
+  tab = open_tab("/")
+  expect tab.count(role(:alert)) == 0
+  tab.store(:local, saved, each("7", `{"counts": 7, "typed": 7}`, `{"counts": [`))
+  tab.reload()
+  expect tab.texts(role(:alert))
+    == ["Your saved {saved} couldn't be read, so this is the example. Check it before you build."]
+}
+
 test "no run of clicks and typing breaks the page" {
   set_time_limit(120s)
   open_tab("/").run_random_steps(120)
