@@ -18,6 +18,8 @@ view Page() {
         <h1>"Two Resistors From the Drawer"</h1>
         <p>"A battery divider from the parts that you have."</p>
       </header>
+      if inputs.is_form_unreadable { <Unreadable saved="circuit"/> }
+      if inputs.is_drawer_unreadable { <Unreadable saved="drawer"/> }
       <CircuitForm/>
       <DrawerPanel/>
       <SummaryBar/>
@@ -29,6 +31,12 @@ view Page() {
     <toasts.ToastList/>
     <tooltips.Tooltips/>
   </div>
+}
+
+view Unreadable(saved: Str) {
+  <p class="problem" role="alert">
+    "Your saved {saved} couldn't be read, so this is the example. Check it before you build."
+  </p>
 }
 
 view Outcome() {

@@ -18,6 +18,10 @@ pub live form: Form = @saved_form.value
 pub live circuit: Circuit? = @form.circuit()
 pub live drawer: Drawer = @saved_drawer.value
 
+// The examples stand in for these, until the next change is saved.
+pub live is_form_unreadable: Bool = @saved_form.is_unreadable
+pub live is_drawer_unreadable: Bool = @saved_drawer.is_unreadable
+
 pub fn set_field(field: Field, text: Str) { @saved_form.change(it => it.set(field, text)) }
 
 pub fn use_battery(battery: CommonBattery) { @saved_form.change(it => it.use_battery(battery)) }
