@@ -58,6 +58,7 @@ view NumberField(field: Field) {
       <input
         aria-label={field.label}
         data-tip={meaning(field)}
+        data-tip-side="top"
         aria-invalid={inputs.form.problem(field) is not none}
         aria-describedby="unit-{field.name} problem-{field.name}"
         inputmode={if field == :resistance { "text" } else { "decimal" }}
