@@ -1,0 +1,7 @@
+import ../rules/samples { circuit_of, pair }
+
+test "a drain that's just over its limit isn't written as the limit" {
+  // It's 20.007 µA.
+  expect reason(:drain, pair(100_000, 100_000), Drawer(), circuit_of(3942, 3300, max_microamps: 20))
+    == "It could drain 20.01 µA, which is over your limit of 20.00 µA."
+}
