@@ -45,11 +45,21 @@ fn reason(check: Check, divider: Divider, drawer: Drawer, circuit: Circuit) -> T
     :in_stock => shortages(divider, drawer)
     :in_range => "A full battery could reach the ADC's full scale of "
       + "{show.exact(circuit.input.full_scale, "V")}, where readings stop rising."
-    :drain =>
-      "It could drain {show.quantity(Figures.of(divider, circuit).drain_amps(), "A")}, which is "
-        + "over your limit of {show.quantity(F64(circuit.max_nanoamps) / 1e9, "A")}."
+    :drain => excess_drain(Figures.of(divider, circuit).drain_nanoamps(), circuit.max_nanoamps)
     :heat => "A resistor would use more than half of its {circuit.rating.label} rating."
   }
+}
+
+// Both get as many figures as it takes to tell them apart.
+fn excess_drain(nanoamps: Int, limit: Int) -> Text {
+  var figures = 3
+  while figures < 15 and current(nanoamps, figures) == current(limit, figures) { figures += 1 }
+  "It could drain {current(nanoamps, figures)}, which is over your limit of "
+    + "{current(limit, figures)}."
+}
+
+fn current(nanoamps: Int, figures: Int) -> Text {
+  show.quantity(F64(nanoamps) / 1e9, "A", figures: figures)
 }
 
 fn shortages(divider: Divider, drawer: Drawer) -> Text {
