@@ -11,14 +11,16 @@ pub view Method() {
     </p>
     <p>
       <b>"Error"</b>
-      " is the furthest that an uncalibrated reading can be from the truth, with the input at the "
-      "resistance that you gave or any higher. It's rounded up to two figures, and dividers that "
-      "then tie are equally accurate. One that's as good with a resistor taken out isn't listed."
+      " is the furthest that an uncalibrated reading of a full battery can be from the truth, with "
+      "the input at the resistance that you gave or any higher. A lower battery can be off by a "
+      "larger share. It's rounded up to two figures, and dividers that then tie are equally "
+      "accurate. One that's as good with a resistor taken out isn't listed."
     </p>
     <p>
       <b>"Left out"</b>
       " are drift with temperature and age, the pin's leakage, the error in the ADC's reference, "
       "voltage spikes, the resistors' voltage rating, and what flows into a chip that's switched off."
+      " Heat is worked out at the resistors' marked values."
     </p>
   </section>
 }
