@@ -46,3 +46,26 @@ test "a drawer that there's no room to put back isn't lost" {
   tab.click("Try again")
   expect tab.texts(css(".total")) == ["94 resistors"]
 }
+
+const example_notice = "These resistors started as an example, so you may not have them."
+
+// Whether the drawer says that it's the example, and the result's heading.
+fn labels(tab: BrowserTab) -> (Bool, Text) {
+  (tab.is_visible(example_notice), tab.texts(css(".origin")).join(""))
+}
+
+test "the example says that it's one until it's kept or emptied" {
+  tab = open_tab("/")
+  add_list(tab, "680k x2")
+  tab.reload()
+  expect tab.texts(css(".total")) == ["96 resistors"]
+  expect labels(tab) == (true, "Best from the example drawer")
+  tab.click("Empty the drawer")
+  expect labels(tab) == (false, "")
+  tab.click("Undo")
+  expect labels(tab) == (true, "Best from the example drawer")
+  tab.click("Keep these")
+  tab.reload()
+  expect tab.texts(css(".total")) == ["96 resistors"]
+  expect labels(tab) == (false, "Best from your drawer") and not tab.is_visible("Keep these")
+}
