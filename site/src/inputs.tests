@@ -69,3 +69,49 @@ test "the example says that it's one until it's kept or emptied" {
   expect tab.texts(css(".total")) == ["96 resistors"]
   expect labels(tab) == (false, "Best from your drawer") and not tab.is_visible("Keep these")
 }
+
+type Step = add_own | recount | remove | empty | keep | reload | undo_newest | undo_oldest
+
+// Returns false if the page has no button for the step.
+fn take_step(tab: BrowserTab, step: Step) -> Bool {
+  (has_bins, notices) = (tab.count(css(".bin")) > 0, tab.count(css(".toast")))
+  match step {
+    :add_own => add_list(tab, "680k x2")
+    :recount if has_bins => tab.click(css(".bin:first-child .count button:last-child"))
+    :remove if has_bins => tab.click(css(".bin:first-child .remove"))
+    :empty if has_bins => tab.click("Empty the drawer")
+    :keep if tab.is_visible("Keep these") => tab.click("Keep these")
+    :reload => tab.reload()
+    :undo_newest if notices > 0 => press_button_of(tab, 1)
+    :undo_oldest if notices > 0 => press_button_of(tab, notices)
+    else => return false
+  }
+
+  true
+}
+
+// Her own resistors are all 680 kΩ, so any other came from the example.
+test "no run of changes passes the example off as hers, or marks her own drawer" (
+  steps: [Step; 6],
+) {
+  set_time_limit(120s)
+  tab = open_tab("/")
+  var taken = List<Step>(), was_marked = true
+  for step in steps {
+    if not take_step(tab, step) { continue }
+    taken.push(step)
+    (is_marked, heading) = labels(tab)
+    expect heading == "" or heading.contains("example") == is_marked
+    if not taken.has(:keep) and tab.texts(css(".bin .name")).any(it => it != "680 kΩ 1%") {
+      expect is_marked and not tab.screen().lower_ascii().contains("your drawer")
+    }
+
+    match step {
+      :keep | :empty => expect not is_marked
+      :undo_newest | :undo_oldest if taken.has(:empty) => expect is_marked or not was_marked
+      else => expect is_marked == was_marked
+    }
+
+    was_marked = is_marked
+  }
+}
