@@ -13,7 +13,7 @@ import ./views/workings { Workings }
 
 view Page() {
   <div class="workbench">
-    <aside aria-label="Your circuit and drawer">
+    <aside aria-label="Circuit and drawer">
       <header>
         <h1>"Two Resistors From the Drawer"</h1>
         <p>"A battery divider from the parts that you have."</p>

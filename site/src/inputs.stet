@@ -74,17 +74,21 @@ pub fn adjust_count(resistor: Resistor, change: Int) {
 }
 
 pub fn remove(resistor: Resistor) {
-  remove_with_undo([resistor], "Removed {show.name(resistor)}.")
+  removed = @saved_drawer.change(it => it.take_out([resistor]))
+  offer_to_put_back(removed, "Removed {show.name(resistor)}.")
 }
 
 pub fn empty_drawer() {
-  remove_with_undo(@drawer.bins().map(bin => bin.resistor), "Emptied the drawer.")
+  shown = @drawer.bins().map(bin => bin.resistor)
+  offer_to_put_back(@saved_drawer.change(it => it.empty(shown)), "Emptied the drawer.")
 }
 
-action remove_with_undo(resistors: List<Resistor>, notice: Text) {
+pub fn keep_example() { @saved_drawer.change(it => it.keep()) }
+
+action offer_to_put_back(removed: Drawer, notice: Text) {
   overlap if running
 
-  removal = @undos.note_removal(@saved_drawer.change(it => it.take_out(resistors)))
+  removal = @undos.note_removal(removed)
   var is_pressed = await toasts.show_with_button(notice, "Undo")
 
   // What can't be put back is kept nowhere else, so it stays on offer until it's dismissed.

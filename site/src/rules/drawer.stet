@@ -14,10 +14,27 @@ pub data Bin { resistor: Resistor, count: Count }
 
 pub type Overfull = too_many_kinds | too_many_of(Resistor)
 
-pub type Drawer { counts: Map<Resistor, Count> = Map() } where counts.size <= max_kinds
+// Emptying the example makes an `emptied_example` of both the drawer and what came out of it. Such
+// a drawer is hers, but she hasn't kept the example, which an Undo may yet put back.
+pub type Origin = own | example | emptied_example
+
+// A drawer that was saved without an origin is her own.
+pub type Drawer { counts: Map<Resistor, Count> = Map(), pub readonly origin: Origin = :own }
+  where counts.size <= max_kinds
+
 pub Drawer is Json
 
 pub fn Drawer.new() -> Drawer { Drawer {} }
+
+pub fn Drawer.new_example() -> Drawer { Drawer { origin: :example } }
+
+pub fn Drawer.is_example(self) -> Bool { @origin == :example }
+
+pub fn Drawer.keep(edit self) {
+  claim not @is_example() and identical(@counts, old @counts)
+
+  @origin = :own
+}
 
 pub fn Drawer.count_of(self, resistor: Resistor) -> Count { @counts.get(resistor) else 0 }
 
@@ -48,6 +65,7 @@ pub fn Drawer.can_build(self, divider: Divider) -> Bool {
 // Adds all of the bins, or else none of them.
 pub fn Drawer.add(edit self, bins: [Bin]) {
   claim if fails { identical(self, old self) }
+  claim @origin == old @origin
   claim succeeds == (old self).has_room_for(bins)
   claim if succeeds {
     every resistor: Resistor {
@@ -75,6 +93,7 @@ pub fn Drawer.add(edit self, bins: [Bin]) {
 
 // Does nothing if the drawer has no compartment for the resistor.
 pub fn Drawer.recount(edit self, resistor: Resistor, count: Count) {
+  claim @origin == old @origin
   claim @counts.get(resistor) == if (old @counts).has(resistor) { some(count) } else { none }
   claim every other: Resistor {
     other == resistor or @counts.get(other) == (old @counts).get(other)
@@ -85,6 +104,7 @@ pub fn Drawer.recount(edit self, resistor: Resistor, count: Count) {
 
 // Does nothing if the count would leave its range, or if there's no such compartment.
 pub fn Drawer.adjust(edit self, resistor: Resistor, change: Int) {
+  claim @origin == old @origin
   spec wanted = (old self).count_of(resistor) + change
   claim if (old @counts).has(resistor) and 0 <= wanted <= max_count {
     @count_of(resistor) == wanted
@@ -101,6 +121,7 @@ pub fn Drawer.adjust(edit self, resistor: Resistor, change: Int) {
 
 // Removes these compartments, and returns them as they were.
 pub fn Drawer.take_out(edit self, resistors: [Resistor]) -> Drawer {
+  claim @origin == old @origin and result.is_example() == @is_example()
   claim every resistor: Resistor {
     if resistors.has(resistor) {
       not @counts.has(resistor) and result.counts.get(resistor) == (old @counts).get(resistor)
@@ -112,7 +133,38 @@ pub fn Drawer.take_out(edit self, resistors: [Resistor]) -> Drawer {
   var taken = @counts
   taken.retain((resistor, _) => resistors.has(resistor))
   @counts.retain((resistor, _) => not resistors.has(resistor))
-  Drawer { counts: taken }
+  Drawer { counts: taken, origin: if @is_example() { :example } else { :own } }
+}
+
+// Takes out the compartments that were on show. If another tab has put one back meanwhile, what's
+// left is still the example.
+pub fn Drawer.empty(edit self, shown: [Resistor]) -> Drawer {
+  claim @is_example() == ((old self).is_example() and not @counts.is_empty())
+  claim (result.origin == :emptied_example) == ((old self).is_example() and not @is_example())
+  claim (@origin == :own) == (old @origin == :own)
+  claim every resistor: Resistor {
+    result.count_of(resistor) + @count_of(resistor) == (old self).count_of(resistor)
+      and @has(resistor) == ((old self).has(resistor) and not shown.has(resistor))
+  }
+
+  var taken = @take_out(shown)
+  if @is_example() and @counts.is_empty() {
+    @origin = :emptied_example
+    taken.origin = :emptied_example
+  }
+
+  taken
+}
+
+// This is for when compartments of that origin have been put back.
+pub fn Drawer.inherit(edit self, origin: Origin) {
+  if brings_back_example(origin, @origin) { @origin = :example }
+}
+
+table brings_back_example(put_back: Origin, into: Origin) -> Bool {
+  :emptied_example | _                => true
+  :example         | :emptied_example => true
+  _                | _                => false
 }
 
 fn Drawer.remove(edit self, resistor: Resistor) {
@@ -140,6 +192,7 @@ pub fn Drawer.restore(edit self, bins: [Bin]) {
 
 // Undoes an addition to `before`, and keeps whatever else has changed since.
 pub fn Drawer.take_back(edit self, bins: [Bin], before: Drawer) {
+  claim @origin == old @origin
   claim every resistor: Resistor {
     @count_of(resistor) == max((old self).count_of(resistor) - amount_in(bins, resistor), 0)
   }

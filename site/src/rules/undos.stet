@@ -79,9 +79,19 @@ pub fn Undos.undo_removal(edit self, removal: Int, edit drawer: Drawer) -> List<
     }
   }
 
+  // Nothing of the example's comes back as hers, unless she has kept it since it was taken out.
+  claim if succeeds
+      and (any resistor: Resistor { drawer.has(resistor) and not (old drawer).has(resistor) }) {
+    drawer.is_example()
+      == (wanted.origin == :emptied_example
+        or (old drawer).is_example()
+        or (wanted.is_example() and (old drawer).origin != :own))
+  }
+
   bins = @removed[removal].bins()
   put_back: List<Resistor> = bins.map(bin => bin.resistor).filter(it => not drawer.has(it))
   drawer.restore(bins)
+  if bins.is_empty() or not put_back.is_empty() { drawer.inherit(@removed[removal].origin) }
   _ = @removed[removal].take_out(put_back)
   for edit share in @shares {
     if share.removal == removal and put_back.has(share.bin.resistor) { share.removal = none }

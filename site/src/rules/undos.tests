@@ -19,13 +19,13 @@ fn Visit.make(edit self, change: Edit) {
       @drawer.add(bins) catch _ { return }
       @offers.push(:addition(@undos.note_addition(bins, before)))
     }
-    :remove(value) => @remove([ohms(value)])
-    :empty => @remove([ohms(1), ohms(2), ohms(3)])
+    :remove(value) => @offer_to_put_back(@drawer.take_out([ohms(value)]))
+    :empty => @offer_to_put_back(@drawer.empty(@drawer.bins().map(bin => bin.resistor)))
   }
 }
 
-fn Visit.remove(edit self, resistors: [Resistor]) {
-  @offers.push(:removal(@undos.note_removal(@drawer.take_out(resistors))))
+fn Visit.offer_to_put_back(edit self, take removed: Drawer) {
+  @offers.push(:removal(@undos.note_removal(removed)))
 }
 
 // A removal that isn't wholly put back is offered again.
@@ -86,4 +86,25 @@ test "an addition whose compartment is gone for good takes nothing from a new on
   visit.make(:add([(3, 2)]))
   visit.press(0)
   expect visit.drawer.count_of(ohms(3)) == 2
+}
+
+// Only the example has a 9 Ω resistor.
+test "whatever is undone, the example's resistors are marked, and her own drawer never is" (
+  starts_as_example: Bool,
+  steps: [(Edit?, u8?)],
+) {
+  var visit = Visit { drawer: if starts_as_example { Drawer.new_example() } else { Drawer() } }
+  visit.drawer.add([Bin { resistor: ohms(9), count: 1 }])
+  for (change, pressed) in steps {
+    if change is some(chosen) {
+      visit.make(chosen)
+    } else {
+      visit.offer_to_put_back(visit.drawer.take_out([ohms(9)]))
+    }
+
+    if pressed is some(choice) { visit.press_any(choice) }
+    if visit.drawer.has(ohms(9)) or not starts_as_example {
+      expect visit.drawer.is_example() == starts_as_example
+    }
+  }
 }

@@ -5,6 +5,10 @@ h2 { display: flex; align-items: center; gap: 0.45rem; margin: 0; font: 650 1rem
 h2 :global(svg) { color: var(--primary-text) }
 .total { color: var(--muted-foreground) }
 
+.example { display: flex; align-items: center; justify-content: space-between; gap: 0.6rem; padding: 0.45rem 0.6rem; border: 1px solid var(--amber); border-radius: 8px }
+.example p { margin: 0; font-size: 0.82rem; color: var(--amber) }
+.example button { flex: none }
+
 .bins {
   display: grid;
   grid-template-columns: repeat(auto-fill, minmax(6.4rem, 1fr));

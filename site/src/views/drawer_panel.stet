@@ -19,6 +19,12 @@ pub view DrawerPanel() {
         "Empty the drawer"
       </button>
     </header>
+    if inputs.drawer.is_example() {
+      <div class="example">
+        <p>"These resistors started as an example, so you may not have them."</p>
+        <button class="small" on.click={inputs.keep_example()}>"Keep these"</button>
+      </div>
+    }
     <AddResistors/>
     <ul class="bins" tabindex="-1">
       for bin in @bins key show.name(bin.resistor) { <Compartment bin={bin}/> }

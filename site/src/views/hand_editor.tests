@@ -97,7 +97,7 @@ test "a divider of her own is still there after a reload, until she leaves it" {
   expect tab.texts(css(".result h2")) == ["1 MΩ over 470 kΩ"]
   tab.click("Back to the best")
   tab.reload()
-  expect tab.texts(css(".origin")) == ["Best from your drawer"]
+  expect tab.texts(css(".origin")) == ["Best from the example drawer"]
 }
 
 // The drain limit gives a list of suggestions, then advice on parts, and then advice on the drain.

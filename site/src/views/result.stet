@@ -1,6 +1,7 @@
 // The divider that's on show.
 import icons { Icon }
 import ../bench
+import ../inputs
 import ../notation/show
 import ../rules/checks
 import ../rules/circuit { Circuit }
@@ -20,7 +21,7 @@ pub view Result(divider: Divider, circuit: Circuit) {
   <section class="sheet result" id="result" aria-label="The divider">
     <header>
       <div>
-        <p class="origin">{origin(bench.rank)}</p>
+        <p class="origin">{origin(bench.rank, inputs.drawer.is_example())}</p>
         <h2>
           <span>{show.half_values(divider.top)}</span>" "<i>"over"</i>" "
           <span>{show.half_values(divider.bottom)}</span>
@@ -61,10 +62,11 @@ pub view Result(divider: Divider, circuit: Circuit) {
   </section>
 }
 
-fn origin(rank: Int?) -> Text {
+fn origin(rank: Int?, is_example: Bool) -> Text {
+  source = if is_example { " from the example drawer" } else { "" }
   match rank {
-    none => "Your own divider"
-    some(1) => "Best from your drawer"
-    some(place) => "Suggestion {place}"
+    none => "Your own divider{source}"
+    some(1) => if is_example { "Best{source}" } else { "Best from your drawer" }
+    some(place) => "Suggestion {place}{source}"
   }
 }
