@@ -173,6 +173,44 @@ test "an error of just 20% is quoted as that everywhere, and the fewer parts com
   expect tab.texts(css(".accuracy .figure")) == ["±20%"]
 }
 
+// Empties the drawer, adds a list to it, and then fills in those fields.
+fn with_only(list: Str, fields: [(Str, Str)]) -> BrowserTab {
+  tab = open_tab("/")
+  tab.click("Empty the drawer")
+  tab.type("Values to add", list)
+  tab.click("Add")
+  for (field, text) in fields { tab.type(field, text) }
+  tab
+}
+
+test "a divider that draws just its limit is suggested, and refused a nanoamp below" {
+  tab = with_only("150k 10% x1, 68k 10% x1", [
+    ("Full", "3.6"), ("Resistance", "90k"), ("Drain limit", "21"),
+  ])
+
+  expect tab.texts(css("tbody td:is(:nth-child(2), :nth-child(3))")) == ["150 kΩ 10%", "68 kΩ 10%"]
+  expect tab.texts(css(".verdict strong")) == ["Accepted"] and tab.count(css(".over")) == 0
+  tab.click("Try your own")
+  tab.type("Drain limit", "20.999")
+  expect tab.count(css("tbody tr")) == 0 and tab.texts(css(".over")) == ["21.0 µA"]
+  expect tab.texts(css(".verdict li"))
+    == ["It could drain 21.000 µA, which is over your limit of 20.999 µA."]
+}
+
+test "a resistor at just half of its rating is suggested, and refused a millivolt above" {
+  tab = with_only("120 1% x1, 200 1% x1", [
+    ("Resistor rating", "1/16 W"), ("Drain limit", "20000"), ("Full", "4"),
+  ])
+
+  expect tab.texts(css("tbody td:is(:nth-child(2), :nth-child(3))")) == ["120 Ω 1%", "200 Ω 1%"]
+  expect tab.texts(css(".verdict strong")) == ["Accepted"] and tab.count(css(".over")) == 0
+  tab.click("Try your own")
+  tab.type("Full", "4.001")
+  expect tab.count(css("tbody tr")) == 0 and tab.texts(css(".over")) == ["31.3 mW"]
+  expect tab.texts(css(".verdict li"))
+    == ["A resistor would use more than half of its 1/16 W rating."]
+}
+
 // Two kits and a single large resistor, which every divider under a low drain limit needs. The
 // circuit is left unfinished, so that nothing is searched yet.
 fn with_hard_drawer() -> BrowserTab {
