@@ -4,7 +4,7 @@ import ./divider { Divider }
 import ./drawer { Drawer }
 import ./figures { Figures }
 import ./heat
-import ./ohms_law { Measured, may_measure, output_is_under, resistance, with_load }
+import ./ohms_law { Measured, may_measure, never_drains_over, never_overheats, output_is_under, resistance, with_load }
 import ./safety
 
 // The most serious comes first.
@@ -31,8 +31,8 @@ pub fn is_accepted(divider: Divider, drawer: Drawer, circuit: Circuit) -> Bool {
     == (safety.is_safe(divider, circuit)
       and drawer.can_build(divider)
       and is_in_range(divider, circuit)
-      and Figures.of(divider, circuit).drain_nanoamps() <= circuit.max_nanoamps
-      and heat.runs_cool(divider, circuit))
+      and never_drains_over(circuit.max_nanoamps, divider, circuit)
+      and never_overheats(divider, circuit))
 
   Check.all.all(check => check.passes(divider, drawer, circuit))
 }

@@ -14,7 +14,7 @@ pub fn watts_in_each(divider: Divider, circuit: Circuit) -> List<F64> {
 }
 
 // Half of the rating is the usual margin, and is more than tolerance can add.
-pub fn allowed_watts(circuit: Circuit) -> F64 { circuit.rating.watts / 2.0 }
+pub fn allowed_watts(circuit: Circuit) -> F64 { circuit.rating.watts() / 2.0 }
 
 pub fn runs_cool(divider: Divider, circuit: Circuit) -> Bool {
   watts_in_each(divider, circuit).all(watts => watts <= allowed_watts(circuit))

@@ -58,6 +58,6 @@ test "tolerance never adds two thirds to a resistor's heat" (
 
 test "every rating is what its label says" {
   for rating in Rating.all {
-    expect rating.label == if rating.watts == 1.0 { "1 W" } else { "1/{1.0 / rating.watts} W" }
+    expect rating.label == if rating.watts() == 1.0 { "1 W" } else { "1/{1.0 / rating.watts()} W" }
   }
 }

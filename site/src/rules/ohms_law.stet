@@ -1,6 +1,7 @@
 // What a real divider does, in exact fractions. The claims are stated in these terms, which share
 // no arithmetic with the code that they judge.
-import ./divider { Half }
+import ./circuit { Circuit }
+import ./divider { Divider, Half }
 import ./resistor { Resistor }
 
 // An exact resistance, of `over` / `under` microohms.
@@ -63,4 +64,93 @@ pub spec fn output_ratio(top: Fraction, bottom: Fraction) -> Fraction {
     over: bottom.over * top.under,
     under: top.over * bottom.under + bottom.over * top.under,
   }
+}
+
+// One real build of a divider. The load is the input's resistance in milliohms, if it draws at all.
+pub data Build { top: Measured, bottom: Measured, load: Int? }
+
+pub spec fn may_load(load: Int?, circuit: Circuit) -> Bool {
+  (load else circuit.input.milliohms) >= circuit.input.milliohms
+}
+
+pub spec fn may_build(real: Build, divider: Divider, circuit: Circuit) -> Bool {
+  may_measure(divider.top, real.top)
+    and may_measure(divider.bottom, real.bottom)
+    and may_load(real.load, circuit)
+}
+
+pub spec fn as_marked(divider: Divider, load: Int?) -> Build {
+  Build { top: at_end(divider.top, 0), bottom: at_end(divider.bottom, 0), load }
+}
+
+// The resistance from the input to ground.
+pub spec fn below(divider: Divider, real: Build) -> Fraction {
+  bottom = resistance(divider.bottom, real.bottom)
+  if real.load is some(milliohms) { with_load(bottom, milliohms * 1000) } else { bottom }
+}
+
+// The resistance that the battery sees.
+pub spec fn in_all(divider: Divider, real: Build) -> Fraction {
+  plus(resistance(divider.top, real.top), below(divider, real))
+}
+
+// A millivolt over a microohm is 10^12 nanoamps.
+pub spec fn draws_at_most(nanoamps: Int, battery: Int, total: Fraction) -> Bool {
+  battery * 1_000_000_000_000 * total.under <= nanoamps * total.over
+}
+
+// No build takes more than this from a full battery.
+pub spec fn never_drains_over(nanoamps: Int, divider: Divider, circuit: Circuit) -> Bool {
+  every real: Build {
+    if may_build(real, divider, circuit) {
+      draws_at_most(nanoamps, circuit.battery.full, in_all(divider, real))
+    }
+  }
+}
+
+// The part of its half's voltage that's across the first resistor, at place 0, or the second.
+pub spec fn share(half: Half, real: Measured, place: Int) -> Fraction {
+  if half is not :series(_, _) { return Fraction { over: 1, under: 1 } }
+  Fraction { over: if place == 0 { real.first } else { real.second }, under: real.first + real.second }
+}
+
+// The part of the battery's voltage that's across a resistor, by its place in `Divider.resistors`.
+pub spec fn across(divider: Divider, real: Build, place: Int) -> Fraction {
+  (top, bottom) = (resistance(divider.top, real.top), below(divider, real))
+  on_top = divider.top.part_count()
+  if place < on_top {
+    times(share(divider.top, real.top, place), output_ratio(bottom, top))
+  } else {
+    times(share(divider.bottom, real.bottom, place - on_top), output_ratio(top, bottom))
+  }
+}
+
+// A millivolt squared over a milliohm is 1000 microwatts.
+pub spec fn is_within_half(microwatts: Int, battery: Int, part: Fraction, milliohms: Int) -> Bool {
+  2 * 1000 * (battery * part.over) * (battery * part.over)
+    <= microwatts * milliohms * part.under * part.under
+}
+
+// At marked values and with a full battery, no resistor takes more than half of its power rating.
+pub spec fn never_overheats(divider: Divider, circuit: Circuit) -> Bool {
+  every place, resistor in divider.resistors() {
+    every load: Int? {
+      if may_load(load, circuit) {
+        is_within_half(
+          circuit.rating.microwatts,
+          circuit.battery.full,
+          across(divider, as_marked(divider, load), place),
+          resistor.milliohms,
+        )
+      }
+    }
+  }
+}
+
+pub spec fn plus(a: Fraction, b: Fraction) -> Fraction {
+  Fraction { over: a.over * b.under + b.over * a.under, under: a.under * b.under }
+}
+
+pub spec fn times(a: Fraction, b: Fraction) -> Fraction {
+  Fraction { over: a.over * b.over, under: a.under * b.under }
 }

@@ -178,6 +178,55 @@ test "a divider that's safe by a millivolt is found, and one that reaches the li
   expect best(drawer, circuit_of(10_000, 5050), 4).entries.is_empty()
 }
 
+// Whether the search finds the divider in a drawer of just its own resistors.
+fn is_found(divider: Divider, circuit: Circuit) -> Bool {
+  drawer = drawer_of(divider.resistors().map(it => (it, 1)))
+  is_listed = best(drawer, circuit, 4).entries.any(it => it.divider == divider)
+  expect not is_listed or any_accepted(drawer, halves.grouped(drawer), circuit, 4) is not none
+  is_listed
+}
+
+type Scale = Int where 23 <= it <= 60
+
+test "a drain that's exactly on its limit is found, and not with a nanoamp less" (
+  top: Scale,
+  bottom: Scale,
+  current: Scale,
+) {
+  divider = Divider {
+    top: :single(ohms(top * 1000, tolerance: :ten_percent)),
+    bottom: :single(ohms(bottom * 1000, tolerance: :ten_percent)),
+  }
+
+  // The input halves the bottom, so the battery sees 900 Ω for each `top` and 450 Ω for each
+  // `bottom`.
+  var circuit = circuit_of((18 * top + 9 * bottom) * current, 999_000, max_microamps: 20 * current)
+  circuit.input.milliohms = bottom * 900_000
+  expect is_found(divider, circuit)
+  circuit.max_nanoamps -= 1
+  expect not is_found(divider, circuit)
+}
+
+test "a heat that's exactly on its limit is found, and not with a millivolt more" (
+  decivolts: Scale,
+  rating: Rating,
+) {
+  // That many tenths of a volt put half of the rating into the bottom, and less into the top.
+  milliohms = 20 * decivolts * decivolts * 1_000_000 / rating.microwatts
+  for tenths in 1..=9 {
+    divider = Divider {
+      top: :single(Resistor { milliohms: milliohms * tenths / 10, tolerance: :one_percent }),
+      bottom: :single(Resistor { milliohms, tolerance: :one_percent }),
+    }
+
+    var circuit = circuit_of(decivolts * 10 * (10 + tenths), 999_000, max_microamps: 1_000_000)
+    circuit.rating = rating
+    expect is_found(divider, circuit)
+    circuit.battery.full += 1
+    expect not is_found(divider, circuit)
+  }
+}
+
 test "a resistor that adds nothing isn't suggested" {
   drawer = drawer_of([(ohms(10_000), 2), (ohms(1), 1)])
   expect best(drawer, circuit_of(4200, 3300), 3).entries[0].divider == pair(10_000, 10_000)

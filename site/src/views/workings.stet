@@ -74,7 +74,7 @@ view Heat(watts: [F64], circuit: Circuit) {
       {show.quantity(@hottest, "W")}
     </p>
     <p class="sum">
-      "{show.percent(@hottest / circuit.rating.watts)} of its {circuit.rating.label} rating"
+      "{show.percent(@hottest / circuit.rating.watts())} of its {circuit.rating.label} rating"
     </p>
     <dl>
       for i, each in watts key i { <Row label="R{i + 1}" value={show.quantity(each, "W")}/> }
