@@ -2,12 +2,13 @@
 // an error of just 20% on either side of that, and so split two dividers that are equally accurate.
 import big { Integer }
 import ./circuit { Circuit }
-import ./divider { Divider, Half }
-import ./ohms_law {
-  End, Fraction, Measured, at_end, may_measure, output_ratio, resistance, with_load,
+import ./divider { Divider }
+import ./exact { Exact, loaded, microohms, ratio }
+import ./ohms_law { Fraction, Measured, at_end, may_measure, output_ratio, resistance, with_load }
+import ./proofs/fractions {
+  fractions_in_order, half_is_between, in_order, load_lowers, loaded_grows, ratio_grows,
+  scaling_keeps_order,
 }
-import ./proofs/fractions { fractions_in_order, parallel_grows }
-import ./resistor { Microohms, Resistor }
 
 part proofs/accuracy
 
@@ -105,10 +106,6 @@ pub fn round_up_to_two_figures(amount: Ppm) -> Ppm {
   amount.ceil_div(unit) * unit
 }
 
-type Exact { over: Integer, under: Integer }
-
-spec fn Exact.value(self) -> Fraction { Fraction { over: @over.value(), under: @under.value() } }
-
 fn whole_ppm(divider: Divider, circuit: Circuit) -> Ppm {
   claim every ppm in 0..max_ppm {
     (result <= ppm) == extremes_are_within(ppm, divider, circuit)
@@ -123,39 +120,6 @@ fn whole_ppm(divider: Divider, circuit: Circuit) -> Ppm {
     ppm_off(reading(highest, adc_error, marked, circuit)),
     ppm_off(reading(lowest, -adc_error, marked, circuit)),
   )
-}
-
-fn microohms(half: Half, end: End) -> Exact {
-  claim result.value() == resistance(half, at_end(half, end))
-
-  (over, under) = match half {
-    :single(only) => (i128(one_at(only, end)), 1)
-    :series(first, second) => (i128(one_at(first, end)) + one_at(second, end), 1)
-    :parallel(first, second) => {
-      (a, b) = (one_at(first, end), one_at(second, end))
-      (i128(a) * b, a + b)
-    }
-  }
-
-  Exact { over: Integer.from_i128(over), under: Integer.from_int(under) }
-}
-
-fn one_at(resistor: Resistor, end: End) -> Microohms {
-  resistor.milliohms * (1000 + end * resistor.tolerance.per_mille)
-}
-
-fn loaded(bottom: Exact, milliohms: Int) -> Exact {
-  claim result.value() == with_load(bottom.value(), milliohms * 1000)
-
-  load = Integer.from_i128(i128(milliohms) * 1000)
-  Exact { over: bottom.over.mul(load), under: bottom.over.add(load.mul(bottom.under)) }
-}
-
-fn ratio(top: Exact, bottom: Exact) -> Exact {
-  claim result.value() == output_ratio(top.value(), bottom.value())
-
-  share = bottom.over.mul(top.under)
-  Exact { under: top.over.mul(bottom.under).add(share), over: share }
 }
 
 // What the firmware makes of a full battery, over its real voltage.

@@ -1,3 +1,5 @@
+import ./divider { Half }
+import ./resistor { Resistor }
 import ./samples { circuit_of, ohms, pair, round_error_circuit }
 
 fn loose(value: Int) -> Resistor { ohms(value, tolerance: :ten_percent) }

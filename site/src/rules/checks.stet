@@ -4,7 +4,9 @@ import ./divider { Divider }
 import ./drawer { Drawer }
 import ./figures { Figures }
 import ./heat
-import ./ohms_law { Measured, may_measure, never_drains_over, never_overheats, output_is_under, resistance, with_load }
+import ./ohms_law {
+  Measured, may_measure, never_drains_over, never_overheats, output_is_under, resistance, with_load,
+}
 import ./safety
 
 // The most serious comes first.

@@ -21,12 +21,12 @@ pub data Input {
 
 // The power that the drawer's resistors are rated for.
 pub table Rating | microwatts: Int | label: Str {
-  sixteenth      | 62_500     | "1/16 W"
-  tenth          | 100_000        | "1/10 W"
-  eighth         | 125_000      | "1/8 W"
-  quarter        | 250_000       | "1/4 W"
-  half           | 500_000        | "1/2 W"
-  one            | 1_000_000        | "1 W"
+  sixteenth      | 62_500          | "1/16 W"
+  tenth          | 100_000         | "1/10 W"
+  eighth         | 125_000         | "1/8 W"
+  quarter        | 250_000         | "1/4 W"
+  half           | 500_000         | "1/2 W"
+  one            | 1_000_000       | "1 W"
 }
 
 pub fn Rating.watts(self) -> F64 { F64(@microwatts) / 1e6 }

@@ -111,7 +111,10 @@ pub spec fn never_drains_over(nanoamps: Int, divider: Divider, circuit: Circuit)
 // The part of its half's voltage that's across the first resistor, at place 0, or the second.
 pub spec fn share(half: Half, real: Measured, place: Int) -> Fraction {
   if half is not :series(_, _) { return Fraction { over: 1, under: 1 } }
-  Fraction { over: if place == 0 { real.first } else { real.second }, under: real.first + real.second }
+  Fraction {
+    over: if place == 0 { real.first } else { real.second },
+    under: real.first + real.second,
+  }
 }
 
 // The part of the battery's voltage that's across a resistor, by its place in `Divider.resistors`.

@@ -50,43 +50,6 @@ proof fn extremes_decide(ppm: Int, divider: Divider, circuit: Circuit) {
   }
 }
 
-// a <= b, where both have a positive denominator.
-spec fn in_order(a: Fraction, b: Fraction) -> Bool {
-  a.under > 0 and b.under > 0 and a.over * b.under <= b.over * a.under
-}
-
-// 0 < a <= b.
-spec fn positive_in_order(a: Fraction, b: Fraction) -> Bool {
-  a.over > 0 and b.over > 0 and in_order(a, b)
-}
-
-proof fn half_is_between(half: Half, real: Measured) {
-  require may_measure(half, real)
-  claim positive_in_order(resistance(half, at_end(half, -1)), resistance(half, real))
-  claim positive_in_order(resistance(half, real), resistance(half, at_end(half, 1)))
-
-  (low, high) = (at_end(half, -1), at_end(half, 1))
-  if half is :parallel(_, _) {
-    parallel_grows(low.first, low.second, real.first, real.second)
-    parallel_grows(real.first, real.second, high.first, high.second)
-  }
-}
-
-proof fn load_lowers(low: Fraction, high: Fraction, load: Int) {
-  require positive_in_order(low, high) and load > 0
-  claim positive_in_order(with_load(low, load), high)
-}
-
-proof fn loaded_grows(low: Fraction, high: Fraction, load: Int, lighter: Int) {
-  require positive_in_order(low, high) and 0 < load <= lighter
-  claim positive_in_order(with_load(low, load), with_load(high, lighter))
-}
-
-proof fn ratio_grows(top: Fraction, bottom: Fraction, less_top: Fraction, more_bottom: Fraction) {
-  require positive_in_order(less_top, top) and positive_in_order(bottom, more_bottom)
-  claim in_order(output_ratio(top, bottom), output_ratio(less_top, more_bottom))
-}
-
 proof fn ratio_is_between(real: Conditions, divider: Divider, circuit: Circuit) {
   require may_occur(real, divider, circuit)
   claim in_order(
@@ -126,14 +89,6 @@ proof fn ratio_is_between(real: Conditions, divider: Divider, circuit: Circuit) 
 proof fn seen_grows(a: Fraction, b: Fraction, fewer: Int, more: Int, circuit: Circuit) {
   require in_order(a, b) and fewer <= more
   claim in_order(as_seen(a, fewer, circuit), as_seen(b, more, circuit))
-}
-
-proof fn scaling_keeps_order(a: Fraction, b: Fraction, times: Int, per: Int) {
-  require in_order(a, b) and times > 0 and per > 0
-  claim in_order(
-    Fraction { over: a.over * times, under: a.under * per },
-    Fraction { over: b.over * times, under: b.under * per },
-  )
 }
 
 proof fn reading_grows(a: Conditions, b: Conditions, divider: Divider, circuit: Circuit) {
