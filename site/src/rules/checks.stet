@@ -1,8 +1,8 @@
 // The checks that a divider has to pass, whether the search found it or a person chose it.
 import ./circuit { Circuit, Millivolts }
 import ./divider { Divider }
+import ./drain
 import ./drawer { Drawer }
-import ./figures { Figures }
 import ./heat
 import ./ohms_law {
   Measured, may_measure, never_drains_over, never_overheats, output_is_under, resistance, with_load,
@@ -17,7 +17,7 @@ pub fn Check.passes(self, divider: Divider, drawer: Drawer, circuit: Circuit) ->
     :safe => safety.is_safe(divider, circuit)
     :in_stock => drawer.can_build(divider)
     :in_range => is_in_range(divider, circuit)
-    :drain => Figures.of(divider, circuit).drain_nanoamps() <= circuit.max_nanoamps
+    :drain => drain.nanoamps(divider, circuit) <= circuit.max_nanoamps
     :heat => heat.runs_cool(divider, circuit)
   }
 }

@@ -1,13 +1,31 @@
 // Resistances and ratios as fractions of big integers, for the figures that mustn't be rounded.
 import big { Integer }
-import ./divider { Half }
-import ./ohms_law { End, Fraction, at_end, output_ratio, resistance, with_load }
+import ./circuit { Circuit }
+import ./divider { Divider, Half }
+import ./ohms_law { End, Fraction, at_end, output_ratio, resistance, share, times, with_load }
+import ./proofs/builds { worst_for }
 import ./resistor { Microohms, Resistor }
 
 pub data Exact { over: Integer, under: Integer }
 
 pub spec fn Exact.value(self) -> Fraction {
   Fraction { over: @over.value(), under: @under.value() }
+}
+
+// This part of an amount, rounded up.
+pub fn Exact.part_of(self, amount: Int) -> Int {
+  proved require 0 < @over.value() <= @under.value() and amount >= 0
+  claim (result - 1) * @under.value() < amount * @over.value() <= result * @under.value()
+
+  part =
+    @over.mul_int(amount).div_rounded(@under, :ceiling) else panic("a resistance is never zero")
+  part.to_int() else panic("a part is never more than the whole")
+}
+
+pub fn Exact.plus(self, other: Exact) -> Exact {
+  claim result.value() == ohms_law.plus(@value(), other.value())
+
+  Exact { over: @over.mul(other.under).add(other.over.mul(@under)), under: @under.mul(other.under) }
 }
 
 pub fn microohms(half: Half, end: End) -> Exact {
@@ -41,4 +59,30 @@ pub fn ratio(top: Exact, bottom: Exact) -> Exact {
 
   share = bottom.over.mul(top.under)
   Exact { under: top.over.mul(bottom.under).add(share), over: share }
+}
+
+// The part of the battery's voltage that's across a resistor at its marked value. The top half sees
+// most while the input draws current, and the bottom half while it doesn't.
+pub fn across(divider: Divider, circuit: Circuit, place: Int) -> Exact {
+  claim result.value() == ohms_law.across(divider, worst_for(divider, circuit, place), place)
+
+  (top, bottom) = (microohms(divider.top, 0), microohms(divider.bottom, 0))
+  on_top = divider.top.part_count()
+  if place < on_top {
+    within(divider.top, place, ratio(loaded(bottom, circuit.input.milliohms), top))
+  } else {
+    within(divider.bottom, place - on_top, ratio(top, bottom))
+  }
+}
+
+// A series pair splits what's across it.
+fn within(half: Half, place: Int, whole: Exact) -> Exact {
+  claim result.value() == times(share(half, at_end(half, 0), place), whole.value())
+
+  :series(first, second) = half else return whole
+  (a, b) = (one_at(first, 0), one_at(second, 0))
+  Exact {
+    over: whole.over.mul_int(if place == 0 { a } else { b }),
+    under: whole.under.mul_int(a + b),
+  }
 }

@@ -82,7 +82,8 @@ pub fn Figures.least_ohms(self) -> F64 { @top.low + @loaded(@bottom.low) }
 // The most current that the divider and the input may take from a full battery.
 pub fn Figures.drain_amps(self) -> F64 { volts(@circuit.battery.full) / @least_ohms() }
 
-pub fn Figures.drain_nanoamps(self) -> Int { round_up(@drain_amps() * 1e9) }
+// `drain.nanoamps` is exact but slow. This is quick, and is the same or else a hair under.
+pub fn Figures.least_nanoamps(self) -> Int { round_up(@drain_amps() * 1e9 * (1.0 - float_noise)) }
 
 // How long the battery lasts at that drain, if nothing else uses it.
 pub fn Figures.hours_to_empty(self) -> F64 {

@@ -1,5 +1,6 @@
 import ./accuracy
 import ./breadboard { Drift, measure }
+import ./drain
 import ./samples { circuit_of, ohms, pair }
 
 // 300 kΩ over 100 kΩ, from 12 V into an input of 1 MΩ. The answers were worked out by hand.
@@ -31,7 +32,7 @@ test "an ADC's error is scaled up by the divider" {
 }
 
 test "the drain is worked out with both halves low and the input connected" {
-  expect quarter().drain_nanoamps() == 31_002
+  expect drain.nanoamps(pair(300_000, 100_000), quarter().circuit) == 31_002
   expect quarter().hours_to_empty().is_near(32_256.8, 0.1)
 }
 
@@ -45,7 +46,7 @@ test "a pair's span comes from the ends of both of its resistors" {
 test "any divider in any circuit has figures" (divider: Divider, circuit: Circuit) {
   figures = Figures.of(divider, circuit)
   expect 0.0 < figures.lowest_ratio() <= figures.marked_ratio() <= figures.highest_ratio()
-  expect figures.least_error_ppm() > 0 and figures.drain_nanoamps() > 0
+  expect figures.least_error_ppm() > 0 and drain.nanoamps(divider, circuit) > 0
 }
 
 test "the exact error is between the quick ones" (divider: Divider, circuit: Circuit) {
@@ -53,6 +54,13 @@ test "the exact error is between the quick ones" (divider: Divider, circuit: Cir
   expect figures.least_error_ppm()
     <= accuracy.error_ppm(divider, circuit)
     <= figures.most_error_ppm()
+}
+
+test "the quick drain is never over the exact one" (divider: Divider, circuit: Circuit) {
+  nanoamps = drain.nanoamps(divider, circuit)
+  expect 0
+    <= nanoamps - Figures.of(divider, circuit).least_nanoamps()
+    <= 1 + nanoamps / 500_000_000_000
 }
 
 fn load_siemens(circuit: Circuit) -> F64 { 1000.0 / F64(circuit.input.milliohms) }
@@ -85,7 +93,7 @@ test "no real build drains more than is quoted, or reads outside the error band"
   figures = Figures.of(divider, circuit)
   battery = circuit.battery.volts_at(F64(charge) / 255.0)
   real = measure(divider, drifts, battery, if is_loaded { load_siemens(circuit) } else { 0.0 })
-  expect real.amps * 1e9 <= F64(figures.drain_nanoamps()) * (1.0 + 1e-12)
+  expect real.amps * 1e9 <= F64(drain.nanoamps(divider, circuit)) * (1.0 + 1e-12)
 
   input = circuit.input
   adc_volts = F64(input.error_millisteps) * F64(input.full_scale) / 1e6 / (2.0).powi(input.bits)

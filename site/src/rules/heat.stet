@@ -1,8 +1,16 @@
-// The heat in each resistor at its marked value, with a full battery.
+// The heat in each resistor at its marked value, with a full battery. The figures are floats, but
+// whether they're within the limit is decided in exact fractions.
 import ./circuit { Circuit, volts }
 import ./divider { Divider, Half }
+import ./exact { Exact }
 import ./figures { Figures }
+import ./ohms_law { Fraction, as_marked, is_within_half, may_load, never_overheats }
+import ./proofs/builds { no_load_is_worse, worst_for }
+import ./proofs/fractions { positive_in_order }
+import ./resistor { Resistor }
 import ./span { Span }
+
+part proofs/heat
 
 // Lists watts in the order of `Divider.resistors`. The top half is hottest while the input draws
 // current, and the bottom half while it doesn't.
@@ -17,7 +25,30 @@ pub fn watts_in_each(divider: Divider, circuit: Circuit) -> List<F64> {
 pub fn allowed_watts(circuit: Circuit) -> F64 { circuit.rating.watts() / 2.0 }
 
 pub fn runs_cool(divider: Divider, circuit: Circuit) -> Bool {
-  watts_in_each(divider, circuit).all(watts => watts <= allowed_watts(circuit))
+  claim never panics except ["deep recursion"]
+  claim terminates
+  claim result == never_overheats(divider, circuit)
+
+  for place, resistor in divider.resistors() {
+    proof worst_load_decides(divider, circuit, place, resistor)
+    if not is_cool(resistor, exact.across(divider, circuit, place), circuit) { return false }
+  }
+
+  true
+}
+
+// `part` is how much of a full battery's voltage is across the resistor.
+fn is_cool(resistor: Resistor, part: Exact, circuit: Circuit) -> Bool {
+  claim result == is_within_half(
+    circuit.rating.microwatts,
+    circuit.battery.full,
+    part.value(),
+    resistor.milliohms,
+  )
+
+  millivolts = part.over.mul_int(circuit.battery.full)
+  allowed = part.under.mul(part.under).mul_int(resistor.milliohms * circuit.rating.microwatts)
+  millivolts.mul(millivolts).mul_int(2 * 1000).compare(allowed) <= 0
 }
 
 // Heat grows with the square of the voltage, so this gives a half's hottest resistor at any other.

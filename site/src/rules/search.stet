@@ -115,7 +115,7 @@ fn try_tops(edit list: Shortlist, tops: Group, bottom: Candidate) {
     divider = Divider { top: top.half, bottom: bottom.half }
     prove divider.resistors().size == most
     error_ppm = quick_error_ppm(divider, figures)
-    score = Score { error_ppm, parts, nanoamps: figures.drain_nanoamps() }
+    score = Score { error_ppm, parts, nanoamps: figures.least_nanoamps() }
 
     // The shortlist checks it again, but only after working out its exact error, which is slow.
     if list.has_room_for(score)

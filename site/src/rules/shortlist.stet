@@ -4,8 +4,8 @@ import ./accuracy { has_two_figures, is_good_to, max_ppm }
 import ./checks { is_accepted }
 import ./circuit { Circuit }
 import ./divider { Divider }
+import ./drain
 import ./drawer { Drawer }
-import ./figures { Figures }
 
 pub const max_suggestions = 8
 
@@ -26,7 +26,7 @@ pub fn Suggestion.of(divider: Divider, circuit: Circuit) -> Suggestion {
   score = Score {
     error_ppm: accuracy.error_ppm(divider, circuit),
     parts: divider.part_count(),
-    nanoamps: Figures.of(divider, circuit).drain_nanoamps(),
+    nanoamps: drain.nanoamps(divider, circuit),
   }
 
   Suggestion { divider, score }
@@ -44,7 +44,7 @@ pub type Shortlist {
   // Each score is its own divider's.
   claim every entry in @entries {
     entry.score.parts == entry.divider.resistors().size
-      and entry.score.nanoamps == Figures.of(entry.divider, @circuit).drain_nanoamps()
+      and entry.score.nanoamps == drain.nanoamps(entry.divider, @circuit)
       and entry.score.error_ppm == accuracy.error_ppm(entry.divider, @circuit)
   }
   // The more accurate come first, then those with fewer parts, and then those that drain less.

@@ -5,8 +5,8 @@ import ./accuracy
 import ./checks { is_accepted }
 import ./circuit { Circuit }
 import ./divider { Divider, Half }
+import ./drain
 import ./drawer { Drawer }
-import ./figures { Figures }
 import ./resistor { Resistor }
 import ./shortlist { Shortlist }
 
@@ -43,8 +43,8 @@ pub fn ranks_of_all(
       if parts > max_parts or limits.are_plainly_missed(top, bottom) { continue }
       divider = Divider { top: top.half, bottom: bottom.half }
       if not is_accepted(divider, drawer, circuit) { continue }
-      drain = Figures.of(divider, circuit).drain_nanoamps()
-      ranks[divider] = (accuracy.error_ppm(divider, circuit), parts, drain)
+      ranks[divider] =
+        (accuracy.error_ppm(divider, circuit), parts, drain.nanoamps(divider, circuit))
     }
   }
 

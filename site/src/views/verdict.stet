@@ -5,8 +5,8 @@ import ../notation/show
 import ../rules/checks { Check }
 import ../rules/circuit { Circuit }
 import ../rules/divider { Divider }
+import ../rules/drain
 import ../rules/drawer { Drawer }
-import ../rules/figures { Figures }
 import ../rules/safety
 
 pub view Verdict(divider: Divider, circuit: Circuit) {
@@ -45,7 +45,7 @@ fn reason(check: Check, divider: Divider, drawer: Drawer, circuit: Circuit) -> T
     :in_stock => shortages(divider, drawer)
     :in_range => "A full battery could reach the ADC's full scale of "
       + "{show.exact(circuit.input.full_scale, "V")}, where readings stop rising."
-    :drain => excess_drain(Figures.of(divider, circuit).drain_nanoamps(), circuit.max_nanoamps)
+    :drain => excess_drain(drain.nanoamps(divider, circuit), circuit.max_nanoamps)
     :heat => "A resistor would use more than half of its {circuit.rating.label} rating."
   }
 }

@@ -10,10 +10,10 @@ test "a refused drain always reads differently from its limit" (
   divider: Divider,
   circuit: Circuit,
 ) {
-  max_nanoamps = Figures.of(divider, circuit).drain_nanoamps() - 1
+  max_nanoamps = drain.nanoamps(divider, circuit) - 1
   if max_nanoamps == 0 { return }
   sentence = reason(:drain, divider, Drawer(), Circuit { ..circuit, max_nanoamps })
-  (drain, limit) =
+  (drawn, limit) =
     sentence.replace("It could drain ", "").cut_text(", which is over your limit of ")
-  expect limit is some(text) and text != "{drain}."
+  expect limit is some(text) and text != "{drawn}."
 }

@@ -5,6 +5,7 @@ import ../rules/accuracy
 import ../rules/checks
 import ../rules/circuit { Circuit, volts }
 import ../rules/divider { Divider }
+import ../rules/drain
 import ../rules/figures { Figures }
 import ../rules/heat
 
@@ -16,8 +17,8 @@ pub view Workings(divider: Divider, circuit: Circuit) {
 
   <div class="workings">
     <Accuracy divider={divider} figures={@figures}/>
-    <Drain figures={@figures}/>
-    <Heat watts={heat.watts_in_each(divider, circuit)} circuit={circuit}/>
+    <Drain figures={@figures} is_over={drain.nanoamps(divider, circuit) > circuit.max_nanoamps}/>
+    <Heat divider={divider} circuit={circuit}/>
     <Resolution figures={@figures}/>
   </div>
   <Firmware figures={@figures}/>
@@ -46,14 +47,12 @@ view Accuracy(divider: Divider, figures: Figures) {
   </section>
 }
 
-view Drain(figures: Figures) {
+view Drain(figures: Figures, is_over: Bool) {
   live limit = F64(figures.circuit.max_nanoamps) / 1e9
 
   <section class="sheet drain">
     <h3><Icon name={icons.battery_low}/>"Worst drain"</h3>
-    <p class="figure" class.over={figures.drain_nanoamps() > figures.circuit.max_nanoamps}>
-      {show.quantity(figures.drain_amps(), "A")}
-    </p>
+    <p class="figure" class.over={is_over}>{show.quantity(figures.drain_amps(), "A")}</p>
     <p class="sum">
       "{full_voltage(figures)} ÷ {show.quantity(figures.least_ohms(), "Ω")} at the least"
     </p>
@@ -65,19 +64,20 @@ view Drain(figures: Figures) {
   </section>
 }
 
-view Heat(watts: [F64], circuit: Circuit) {
-  live hottest = watts.max() else 0.0
+view Heat(divider: Divider, circuit: Circuit) {
+  live watts = heat.watts_in_each(divider, circuit)
+  live hottest = @watts.max() else 0.0
 
   <section class="sheet heat">
     <h3><Icon name={icons.flame}/>"Hottest resistor"</h3>
-    <p class="figure" class.over={@hottest > heat.allowed_watts(circuit)}>
+    <p class="figure" class.over={not heat.runs_cool(divider, circuit)}>
       {show.quantity(@hottest, "W")}
     </p>
     <p class="sum">
       "{show.percent(@hottest / circuit.rating.watts())} of its {circuit.rating.label} rating"
     </p>
     <dl>
-      for i, each in watts key i { <Row label="R{i + 1}" value={show.quantity(each, "W")}/> }
+      for i, each in @watts key i { <Row label="R{i + 1}" value={show.quantity(each, "W")}/> }
     </dl>
   </section>
 }

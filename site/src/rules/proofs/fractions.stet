@@ -1,6 +1,8 @@
 // Facts about fractions and resistances that several of the proofs use.
 import ../divider { Half }
-import ../ohms_law { Fraction, Measured, at_end, may_measure, output_ratio, resistance, with_load }
+import ../ohms_law {
+  Fraction, Measured, at_end, may_measure, output_ratio, plus, resistance, with_load,
+}
 
 // Raising either resistor of a parallel pair raises the pair.
 pub proof fn parallel_grows(a: Int, b: Int, larger_a: Int, larger_b: Int) {
@@ -63,4 +65,9 @@ pub proof fn scaling_keeps_order(a: Fraction, b: Fraction, times: Int, per: Int)
     Fraction { over: a.over * times, under: a.under * per },
     Fraction { over: b.over * times, under: b.under * per },
   )
+}
+
+pub proof fn sum_grows(a: Fraction, b: Fraction, larger_a: Fraction, larger_b: Fraction) {
+  require positive_in_order(a, larger_a) and positive_in_order(b, larger_b)
+  claim positive_in_order(plus(a, b), plus(larger_a, larger_b))
 }

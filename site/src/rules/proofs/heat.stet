@@ -1,0 +1,56 @@
+part of heat
+
+spec fn is_cool_in(
+  real: ohms_law.Build,
+  divider: Divider,
+  circuit: Circuit,
+  place: Int,
+  resistor: Resistor,
+) -> Bool {
+  is_within_half(
+    circuit.rating.microwatts,
+    circuit.battery.full,
+    ohms_law.across(divider, real, place),
+    resistor.milliohms,
+  )
+}
+
+proof fn worst_load_decides(divider: Divider, circuit: Circuit, place: Int, resistor: Resistor) {
+  spec worst = worst_for(divider, circuit, place)
+  claim is_cool_in(worst, divider, circuit, place, resistor) == every load: Int? {
+    if may_load(load, circuit) {
+      is_cool_in(as_marked(divider, load), divider, circuit, place, resistor)
+    }
+  }
+
+  prove may_load(worst.load, circuit) and worst == as_marked(divider, worst.load)
+  if is_cool_in(worst, divider, circuit, place, resistor) {
+    prove every load: Int? {
+      if may_load(load, circuit) {
+        is_cool_in(as_marked(divider, load), divider, circuit, place, resistor)
+      }
+    } by {
+      if may_load(load, circuit) {
+        no_load_is_worse(divider, circuit, place, load)
+        less_is_cooler(
+          ohms_law.across(divider, as_marked(divider, load), place),
+          ohms_law.across(divider, worst, place),
+          circuit.rating.microwatts,
+          circuit.battery.full,
+          resistor.milliohms,
+        )
+      }
+    }
+  }
+}
+
+proof fn less_is_cooler(
+  less: Fraction,
+  more: Fraction,
+  microwatts: Int,
+  battery: Int,
+  milliohms: Int,
+) {
+  require positive_in_order(less, more) and is_within_half(microwatts, battery, more, milliohms)
+  claim is_within_half(microwatts, battery, less, milliohms)
+}
