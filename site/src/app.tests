@@ -211,6 +211,14 @@ test "a resistor at just half of its rating is suggested, and refused a millivol
     == ["A resistor would use more than half of its 1/16 W rating."]
 }
 
+fn at_400_volts() -> BrowserTab {
+  with_only("10M 1% x2, 47k 1% x1", [("Empty", "300"), ("Full", "400"), ("Drain limit", "100")])
+}
+
+test "nothing is suggested that would put more than 200 V across a quarter-watt resistor" {
+  expect at_400_volts().texts(css("tbody tr")).is_empty()
+}
+
 // Two kits and a single large resistor, which every divider under a low drain limit needs. The
 // circuit is left unfinished, so that nothing is searched yet.
 fn with_hard_drawer() -> BrowserTab {
