@@ -81,6 +81,19 @@ test "the circuit is still there after a reload, even half typed" {
   expect tab.value("Resistor rating") == "eighth"
 }
 
+test "a circuit saved without a voltage rating has it blank, and shows what that means" {
+  tab = open_tab("/")
+  expect tab.value("Voltage rating") == ""
+    and tab.attribute("Voltage rating", "placeholder") == "200"
+  tab.store(:local, "circuit", `{"typed":[["full","4.1"]],"rating":"eighth"}`)
+  tab.reload()
+  expect tab.value("Full") == "4.1" and tab.value("Voltage rating") == ""
+  expect tab.attribute("Voltage rating", "placeholder") == "150"
+  tab.type("Voltage rating", "75")
+  tab.reload()
+  expect tab.value("Voltage rating") == "75"
+}
+
 test "a limit on parts shows its cost, and narrows the suggestions" {
   tab = open_tab("/")
   expect tab.texts(css(".limits button")) == ["2 parts ±1.3%", "Up to 3 ±1.2%", "Up to 4 ±0.89%"]

@@ -1,42 +1,45 @@
 // The circuit as it was typed. The text is kept, so that a half-typed value stays in its field.
 import json { Json }
-import ../rules/circuit { Battery, Circuit, Input, Rating }
+import ../rules/circuit { Battery, Circuit, Input, Rating, max_voltage_rating }
 import ./parse
 
-pub table Field | label: Str     | unit: Str | example: Str | least: Int | most: Int {
-  empty         | "Empty"        | "V"       | "3.0"        | 0          | 1_000_000
-  full          | "Full"         | "V"       | "4.2"        | 1          | 1_000_000
-  capacity      | "Capacity"     | "mAh"     | "1200"       | 1          | Int.max_value()
-  safe_max      | "Safe maximum" | "V"       | "3.3"        | 1          | 1_000_000
-  resistance    | "Resistance"   | "Ω"       | "10M"        | 1          | Int.max_value()
-  full_scale    | "Full scale"   | "V"       | ""           | 1          | 1_000_000
-  bits          | "ADC bits"     | ""        | "12"         | 1          | 32
-  adc_error     | "ADC error"    | "steps"   | "2"          | 500        | 1_000_000
-  max_drain     | "Drain limit"  | "µA"      | "20"         | 1          | Int.max_value()
+pub table Field  | label: Str       | unit: Str | example: Str | least: Int | most: Int {
+  empty          | "Empty"          | "V"       | "3.0"        | 0          | 1_000_000
+  full           | "Full"           | "V"       | "4.2"        | 1          | 1_000_000
+  capacity       | "Capacity"       | "mAh"     | "1200"       | 1          | Int.max_value()
+  safe_max       | "Safe maximum"   | "V"       | "3.3"        | 1          | 1_000_000
+  resistance     | "Resistance"     | "Ω"       | "10M"        | 1          | Int.max_value()
+  full_scale     | "Full scale"     | "V"       | ""           | 1          | 1_000_000
+  bits           | "ADC bits"       | ""        | "12"         | 1          | 32
+  adc_error      | "ADC error"      | "steps"   | "2"          | 500        | 1_000_000
+  max_drain      | "Drain limit"    | "µA"      | "20"         | 1          | Int.max_value()
+  voltage_rating | "Voltage rating" | "V"       | ""           | 1          | max_voltage_rating
 }
 
 pub table meaning(field: Field) -> Str {
-  :empty      => "The lowest voltage that you need to measure"
-  :full       => "The highest that the battery can reach, charger included"
-  :capacity   => "Only used for how long the battery lasts"
-  :safe_max   => "The output has to stay under this, whatever happens"
-  :resistance => "The least resistance that the input loads the divider with"
-  :full_scale => "The ADC's top reading. Blank means the safe maximum"
-  :bits       => "The ADC's resolution"
-  :adc_error  => "The ADC's total error, from its datasheet"
-  :max_drain  => "The most current that the divider may waste"
+  :empty          => "The lowest voltage that you need to measure"
+  :full           => "The highest that the battery can reach, charger included"
+  :capacity       => "Only used for how long the battery lasts"
+  :safe_max       => "The output has to stay under this, whatever happens"
+  :resistance     => "The least resistance that the input loads the divider with"
+  :full_scale     => "The ADC's top reading. Blank means the safe maximum"
+  :bits           => "The ADC's resolution"
+  :adc_error      => "The ADC's total error, from its datasheet"
+  :max_drain      => "The most current that the divider may waste"
+  :voltage_rating => "The most that any one resistor may see. Blank goes by the resistor rating"
 }
 
 table advice(field: Field) -> Str {
-  :empty      => "Empty needs 0 to 1000 V, to the millivolt, as in 3.0."
-  :full       => "Full needs 0.001 to 1000 V, to the millivolt, as in 4.2."
-  :capacity   => "Capacity needs a number above 0, as in 1200."
-  :safe_max   => "Safe maximum needs 0.001 to 1000 V, to the millivolt, as in 3.3."
-  :resistance => "Resistance needs a value above 0, as in 470k or 10M."
-  :full_scale => "Full scale needs 0.001 to 1000 V, or a blank for the safe maximum."
-  :bits       => "ADC bits needs a whole number from 1 to 32."
-  :adc_error  => "ADC error needs 0.5 to 1000 steps. Rounding alone is 0.5."
-  :max_drain  => "Drain limit needs a number above 0, as in 20."
+  :empty          => "Empty needs 0 to 1000 V, to the millivolt, as in 3.0."
+  :full           => "Full needs 0.001 to 1000 V, to the millivolt, as in 4.2."
+  :capacity       => "Capacity needs a number above 0, as in 1200."
+  :safe_max       => "Safe maximum needs 0.001 to 1000 V, to the millivolt, as in 3.3."
+  :resistance     => "Resistance needs a value above 0, as in 470k or 10M."
+  :full_scale     => "Full scale needs 0.001 to 1000 V, or a blank for the safe maximum."
+  :bits           => "ADC bits needs a whole number from 1 to 32."
+  :adc_error      => "ADC error needs 0.5 to 1000 steps. Rounding alone is 0.5."
+  :max_drain      => "Drain limit needs a number above 0, as in 20."
+  :voltage_rating => "Voltage rating needs 0.001 to 10000 V, to the millivolt, or a blank."
 }
 
 // A field that has never been changed shows its example.
@@ -50,7 +53,8 @@ pub fn Form.text_in(self, field: Field) -> Text { @typed.get(field) else field.e
 pub fn Form.set(edit self, field: Field, text: Str) { @typed[field] = text }
 
 pub fn Form.problem(self, field: Field) -> Str? {
-  amount = @amount(field) else return if @follows_safe_max(field) { none } else { advice(field) }
+  // A blank that follows another field leaves the explaining to that one.
+  amount = @amount(field) else return if @stand_in(field) is none { advice(field) } else { none }
   if field == :full and @amount(:empty) is some(empty) and amount < empty {
     return "Full can't be below Empty."
   }
@@ -73,16 +77,23 @@ pub fn Form.circuit(self) -> Circuit? {
     },
     max_nanoamps: try @amount(:max_drain),
     rating: @rating,
+    voltage_rating: try @amount(:voltage_rating),
   }
 }
 
-fn Form.follows_safe_max(self, field: Field) -> Bool {
-  field == :full_scale and @text_in(field).is_blank()
+// What the field is taken to say, if it's blank and may be left so.
+pub fn Form.stand_in(self, field: Field) -> Text? {
+  if not @text_in(field).is_blank() { return none }
+  match field {
+    :full_scale => @text_in(:safe_max)
+    :voltage_rating => "{@rating.usual_volts}"
+    else => none
+  }
 }
 
 // Everything but the bits is counted in thousandths of the field's unit.
 fn Form.amount(self, field: Field) -> Int? {
-  text = @text_in(if @follows_safe_max(field) { :safe_max } else { field })
+  text = @stand_in(field) else @text_in(field)
   amount = try match field {
     :resistance => parse.milliohms(text)
     :bits => parse.decimal(text, 0)

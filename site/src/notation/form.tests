@@ -10,6 +10,7 @@ test "the examples make a circuit" {
     },
     max_nanoamps: 20_000,
     rating: :quarter,
+    voltage_rating: 200_000,
   }
 }
 
@@ -19,6 +20,27 @@ test "a blank full scale follows the safe maximum, and a typed one doesn't" {
   expect form.circuit()?.input.full_scale == 5000
   form.set(:full_scale, "1.1")
   expect form.circuit()?.input.full_scale == 1100 and form.circuit()?.input.safe_max == 5000
+}
+
+test "a blank voltage rating follows the power rating, and a typed one doesn't" {
+  var form = Form()
+  for at, rating in Rating.all {
+    form.rating = rating
+    form.set(:voltage_rating, " ")
+    expect form.circuit()?.voltage_rating == [50, 50, 150, 200, 200, 200][at] * 1000
+    form.set(:voltage_rating, "75")
+    expect form.circuit()?.voltage_rating == 75_000
+  }
+}
+
+test "a voltage rating runs from a millivolt to 10,000 V" {
+  ratings = ["0.001", "10000", "0.0009", "10000.001", "3.0001"].map(text => {
+    var form = Form()
+    form.set(:voltage_rating, text)
+    Int(form.circuit()?.voltage_rating else 0)
+  })
+
+  expect ratings == [1, 10_000_000, 0, 0, 0]
 }
 
 type Entry = Int where 0 <= it <= 8
@@ -44,6 +66,7 @@ test "every field reaches its own place in the circuit, to the last digit" (circ
   form.set(:bits, "{circuit.input.bits}")
   form.set(:adc_error, thousandths(circuit.input.error_millisteps))
   form.set(:max_drain, thousandths(circuit.max_nanoamps))
+  form.set(:voltage_rating, thousandths(circuit.voltage_rating))
   form.rating = circuit.rating
   expect form.circuit()
     == if 500 <= circuit.input.error_millisteps <= 1_000_000 { some(circuit) } else { none }

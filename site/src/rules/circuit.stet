@@ -6,6 +6,10 @@ pub type PositiveMillivolts = Int where 1 <= it <= 1_000_000
 pub type Positive = Int where it >= 1
 pub type Bits = Int where 1 <= it <= 32
 
+// The most millivolts that a resistor may have across it.
+pub const max_voltage_rating = 10_000_000
+pub type VoltageRating = Int where 1 <= it <= max_voltage_rating
+
 pub data Battery { empty: Millivolts, full: PositiveMillivolts, microamp_hours: Positive }
   where empty <= full
 
@@ -19,19 +23,25 @@ pub data Input {
   error_millisteps: Positive,
 }
 
-// The power that the drawer's resistors are rated for.
-pub table Rating | microwatts: Int | label: Str {
-  sixteenth      | 62_500          | "1/16 W"
-  tenth          | 100_000         | "1/10 W"
-  eighth         | 125_000         | "1/8 W"
-  quarter        | 250_000         | "1/4 W"
-  half           | 500_000         | "1/2 W"
-  one            | 1_000_000       | "1 W"
+// The power that the drawer's resistors are rated for, and the voltage that usually goes with it.
+pub table Rating | microwatts: Int | label: Str | usual_volts: Int {
+  sixteenth      | 62_500          | "1/16 W"   | 50
+  tenth          | 100_000         | "1/10 W"   | 50
+  eighth         | 125_000         | "1/8 W"    | 150
+  quarter        | 250_000         | "1/4 W"    | 200
+  half           | 500_000         | "1/2 W"    | 200
+  one            | 1_000_000       | "1 W"      | 200
 }
 
 pub fn Rating.watts(self) -> F64 { F64(@microwatts) / 1e6 }
 
-pub data Circuit { battery: Battery, input: Input, max_nanoamps: Positive, rating: Rating }
+pub data Circuit {
+  battery: Battery,
+  input: Input,
+  max_nanoamps: Positive,
+  rating: Rating,
+  voltage_rating: VoltageRating,
+}
 
 pub fn volts(millivolts: Int) -> F64 { F64(millivolts) / 1000.0 }
 

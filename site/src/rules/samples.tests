@@ -1,5 +1,5 @@
 // Short ways to write the values that tests need.
-import ./circuit { Battery, Circuit, Input }
+import ./circuit { Battery, Circuit, Input, max_voltage_rating }
 import ./divider { Divider }
 import ./drawer { Bin, Drawer }
 import ./resistor { Resistor, Tolerance }
@@ -34,6 +34,7 @@ pub fn circuit_of(full: Int, safe_max: Int, max_microamps: Int = 1000) -> Circui
     },
     max_nanoamps: max_microamps * 1000,
     rating: :quarter,
+    voltage_rating: max_voltage_rating,
   }
 }
 

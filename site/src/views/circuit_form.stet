@@ -28,7 +28,7 @@ pub view CircuitForm() {
   </fieldset>
   <fieldset>
     <legend><Icon name={icons.gauge}/>"Limits"</legend>
-    <Fields fields={[Field.max_drain]}>
+    <Fields fields={[Field.max_drain, Field.voltage_rating]}>
       <label>
         "Resistor rating"
         <select value={inputs.form.rating} on.change={inputs.set_rating(value)}>
@@ -62,7 +62,7 @@ view NumberField(field: Field) {
         aria-invalid={inputs.form.problem(field) is not none}
         aria-describedby="unit-{field.name} problem-{field.name}"
         inputmode={if field == :resistance { "text" } else { "decimal" }}
-        placeholder={if field == :full_scale { inputs.form.text_in(:safe_max) } else { "" }}
+        placeholder={inputs.form.stand_in(field) else ""}
         autocomplete="off"
         value={inputs.form.text_in(field)}
         on.input={inputs.set_field(field, value)}

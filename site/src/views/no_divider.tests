@@ -9,6 +9,15 @@ test "an unfinished circuit hides the divider, and says what's missing" {
   expect tab.count(css(".result")) == 0
 }
 
+test "a voltage rating that isn't one leaves the circuit unfinished" {
+  tab = open_tab("/")
+  tab.type("Voltage rating", each("0", "10001", "abc"))
+  expect tab.texts(css(".notice :is(h2, p)")) == [
+    "The circuit isn't finished",
+    "Voltage rating needs 0.001 to 10000 V, to the millivolt, or a blank.",
+  ]
+}
+
 test "an empty drawer asks for resistors, and one kind may be enough" {
   tab = open_tab("/")
   tab.click("Empty the drawer")
