@@ -1,13 +1,14 @@
 // One real build of a divider, solved by conductances. It shares nothing with the figures, which
 // are checked against it.
+import ./circuit { Circuit }
 import ./divider { Divider, Half }
 import ./resistor { Resistor }
 
 // Where a resistor is in its tolerance, from -100 at the low end to 100 at the high end.
 pub type Drift = Int where -100 <= it <= 100
 
-// `watts` has each resistor's heat, starting with the top half.
-pub data Meters { output_volts: F64, amps: F64, watts: List<F64> }
+// `watts` and `volts` have each resistor's, starting with the top half.
+pub data Meters { output_volts: F64, amps: F64, watts: List<F64>, volts: List<F64> }
 
 // The first two drifts are for the top half. With no load, `load_siemens` is 0.
 pub fn measure(
@@ -22,10 +23,13 @@ pub fn measure(
   total = above + below + load_siemens
   across_top = battery_volts * (below + load_siemens) / total
   output_volts = battery_volts * above / total
+  volts = shares(divider.top, top, across_top) + shares(divider.bottom, bottom, output_volts)
+  ohms = top + bottom
   Meters {
     output_volts,
     amps: across_top * above,
-    watts: watts(divider.top, top, across_top) + watts(divider.bottom, bottom, output_volts),
+    watts: List.filled_by(volts.size, i => volts[i] * volts[i] / ohms[i]),
+    volts,
   }
 }
 
@@ -44,9 +48,21 @@ fn siemens(half: Half, ohms: [F64]) -> F64 {
   if half is :parallel(_, _) { 1.0 / ohms[0] + 1.0 / ohms[1] } else { 1.0 / ohms.sum() }
 }
 
-fn watts(half: Half, ohms: [F64], across: F64) -> List<F64> {
-  ohms.map(each => {
-    share = if half is :series(_, _) { across * each / ohms.sum() } else { across }
-    share * share / each
-  })
+fn shares(half: Half, ohms: [F64], across: F64) -> List<F64> {
+  ohms.map(each => if half is :series(_, _) { across * each / ohms.sum() } else { across })
+}
+
+// The most volts across each resistor, from trying both ends of every tolerance, loaded and not.
+pub fn most_volts(divider: Divider, circuit: Circuit) -> List<F64> {
+  full = F64(circuit.battery.full) / 1000.0
+  var most = divider.resistors().map(_ => 0.0)
+  for corner in 0..16 {
+    drift = [0, 1, 2, 3].map(place => corner / 2.pow(place) % 2 * 200 - 100)
+    for load in [0.0, 1000.0 / F64(circuit.input.milliohms)] {
+      real = measure(divider, [drift[0], drift[1], drift[2], drift[3]], full, load)
+      for i, volts in real.volts { most[i] = max(most[i], volts) }
+    }
+  }
+
+  most
 }

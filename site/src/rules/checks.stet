@@ -5,7 +5,8 @@ import ./drain
 import ./drawer { Drawer }
 import ./heat
 import ./ohms_law {
-  Measured, may_measure, never_drains_over, never_overheats, output_is_under, resistance, with_load,
+  Measured, may_measure, never_breaks_down, never_drains_over, never_overheats, output_is_under,
+  resistance, with_load,
 }
 import ./safety
 
@@ -32,6 +33,7 @@ pub fn is_accepted(divider: Divider, drawer: Drawer, circuit: Circuit) -> Bool {
   claim result
     == (safety.is_safe(divider, circuit)
       and drawer.can_build(divider)
+      and never_breaks_down(divider, circuit)
       and is_in_range(divider, circuit)
       and never_drains_over(circuit.max_nanoamps, divider, circuit)
       and never_overheats(divider, circuit))

@@ -1,3 +1,5 @@
+import ./breadboard { most_volts }
+import ./circuit { VoltageRating }
 import ./samples { circuit_of, drawer_of, ohms, pair }
 
 test "each check fails for its own reason" {
@@ -51,4 +53,19 @@ test "heat is judged at marked values" {
     (Divider { top: :single(part), bottom: :single(part) }, drawer_of([(part, 2)]))
   expect failed(divider, drawer, circuit_of(7070, 5000, max_microamps: 100_000)).is_empty()
   expect failed(divider, drawer, circuit_of(7072, 5000, max_microamps: 100_000)) == [Check.heat]
+}
+
+// The other limits are too wide to matter, but for the heat.
+test "a divider is accepted just down to the voltage that its builds can reach" (
+  divider: Divider,
+  full: Millivolts,
+) {
+  drawer = drawer_of(divider.resistors().map(it => (it, 1)))
+  var circuit = circuit_of(full.clamp(1, 999_999), 1_000_000, max_microamps: 2_000_000_000)
+  millivolts = (most_volts(divider, circuit).max() else 0.0) * 1000.0
+  circuit.voltage_rating = (millivolts * (1.0 + 1e-9)).ceil().to_int_clamped()
+  expect is_accepted(divider, drawer, circuit) == heat.runs_cool(divider, circuit)
+  circuit.voltage_rating =
+    VoltageRating.of((millivolts * (1.0 - 1e-9)).floor().to_int_clamped()) else return
+  expect not is_accepted(divider, drawer, circuit)
 }

@@ -150,6 +150,26 @@ pub spec fn never_overheats(divider: Divider, circuit: Circuit) -> Bool {
   }
 }
 
+// `part` is how much of the battery's millivolts a resistor has across it.
+pub spec fn sees_at_most(nanovolts: Int, battery: Int, part: Fraction) -> Bool {
+  battery * 1_000_000 * part.over <= nanovolts * part.under
+}
+
+// In no build does a full battery put more than this across the resistor at that place.
+pub spec fn never_sees_over(nanovolts: Int, divider: Divider, circuit: Circuit, place: Int) -> Bool {
+  every real: Build {
+    if may_build(real, divider, circuit) {
+      sees_at_most(nanovolts, circuit.battery.full, across(divider, real, place))
+    }
+  }
+}
+
+pub spec fn never_breaks_down(divider: Divider, circuit: Circuit) -> Bool {
+  every place in 0..divider.resistors().size {
+    never_sees_over(circuit.voltage_rating * 1_000_000, divider, circuit, place)
+  }
+}
+
 pub spec fn plus(a: Fraction, b: Fraction) -> Fraction {
   Fraction { over: a.over * b.under + b.over * a.under, under: a.under * b.under }
 }
