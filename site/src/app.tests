@@ -232,6 +232,47 @@ test "nothing is suggested that would put more than 200 V across a quarter-watt 
   expect at_400_volts().texts(css("tbody tr")).is_empty()
 }
 
+// Each row's halves and error.
+fn suggested(tab: BrowserTab) -> List<Text> {
+  tab.texts(css("tbody td:is(:nth-child(2), :nth-child(3), :nth-child(4))"))
+}
+
+test "a higher voltage rating lets a series pair in, and then a single resistor" {
+  tab = at_400_volts()
+  tab.type("Voltage rating", "250")
+  expect suggested(tab) == ["10 MΩ 1% + 10 MΩ 1%", "47 kΩ 1%", "±2.7%"]
+  tab.type("Voltage rating", "400")
+  expect suggested(tab) == ["10 MΩ 1%", "47 kΩ 1%", "±2.6%"]
+}
+
+test "small resistors have to share a 13S pack's voltage, unless they're rated for it" {
+  tab = open_tab("/")
+  tab.click("13S")
+  tab.type("Drain limit", "200")
+  tab.type("Resistor rating", "1/16 W")
+  expect tab.attribute("Voltage rating", "placeholder") == "50"
+  expect suggested(tab)[..3] == ["470 kΩ 1% + 100 kΩ 1%", "22 kΩ 1%", "±2.2%"]
+  tab.type("Voltage rating", "75")
+  expect tab.texts(css(".result h2")) == ["470 kΩ over 22 kΩ"]
+  tab.click("Try your own")
+  tab.type("Voltage rating", "")
+  expect tab.texts(css(".verdict :is(strong, li)"))
+    == ["Refused", "R1 (470 kΩ 1%) can see 52.2 V, which is over its voltage rating of 50.0 V."]
+}
+
+test "exactly the voltage rating passes, and a millivolt over doesn't" {
+  tab = with_only("110k 10% x1, 270k 10% x1", [("Full", "4")])
+  tab.click("Try your own")
+  tab.type("Top resistor", "110 kΩ 10%")
+  tab.type("Bottom resistor", "270 kΩ 10%")
+  tab.type("Voltage rating", "3")
+  expect tab.texts(css(".verdict strong")) == ["Accepted"]
+  expect suggested(tab)[..2] == ["110 kΩ 10%", "270 kΩ 10%"]
+  tab.type("Voltage rating", "2.999")
+  expect tab.texts(css(".verdict :is(strong, li)"))
+    == ["Refused", "R2 (270 kΩ 10%) can see 3.000 V, which is over its voltage rating of 2.999 V."]
+}
+
 // Two kits and a single large resistor, which every divider under a low drain limit needs. The
 // circuit is left unfinished, so that nothing is searched yet.
 fn with_hard_drawer() -> BrowserTab {

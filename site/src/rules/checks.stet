@@ -9,13 +9,15 @@ import ./ohms_law {
   resistance, with_load,
 }
 import ./safety
+import ./voltage
 
 // The most serious comes first.
-pub type Check = safe | in_stock | in_range | drain | heat
+pub type Check = safe | voltage | in_stock | in_range | drain | heat
 
 pub fn Check.passes(self, divider: Divider, drawer: Drawer, circuit: Circuit) -> Bool {
   match self {
     :safe => safety.is_safe(divider, circuit)
+    :voltage => voltage.is_within_rating(divider, circuit)
     :in_stock => drawer.can_build(divider)
     :in_range => is_in_range(divider, circuit)
     :drain => drain.nanoamps(divider, circuit) <= circuit.max_nanoamps

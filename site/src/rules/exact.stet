@@ -2,8 +2,8 @@
 import big { Integer }
 import ./circuit { Circuit }
 import ./divider { Divider, Half }
-import ./ohms_law { End, Fraction, at_end, output_ratio, resistance, share, times, with_load }
-import ./proofs/builds { worst_for }
+import ./ohms_law { End, Fraction, at_end, output_ratio, resistance, with_load }
+import ./proofs/builds { favoring, seen, worst_for }
 import ./resistor { Microohms, Resistor }
 
 pub data Exact { over: Integer, under: Integer }
@@ -61,28 +61,39 @@ pub fn ratio(top: Exact, bottom: Exact) -> Exact {
   Exact { under: top.over.mul(bottom.under).add(share), over: share }
 }
 
-// The part of the battery's voltage that's across a resistor at its marked value. The top half sees
-// most while the input draws current, and the bottom half while it doesn't.
-pub fn across(divider: Divider, circuit: Circuit, place: Int) -> Exact {
-  claim result.value() == ohms_law.across(divider, worst_for(divider, circuit, place), place)
+// The part of the battery's voltage that's across a resistor, when it's at that end of its
+// tolerance and whatever is in series with it is at the other. The top half sees most while the
+// input draws current, and the bottom half while it doesn't.
+pub fn across(divider: Divider, circuit: Circuit, place: Int, end: End) -> Exact {
+  claim result.value() == ohms_law.across(divider, worst_for(divider, circuit, place, end), place)
+  claim 0 < result.over.value() <= result.under.value()
 
-  (top, bottom) = (microohms(divider.top, 0), microohms(divider.bottom, 0))
   on_top = divider.top.part_count()
   if place < on_top {
-    within(divider.top, place, ratio(loaded(bottom, circuit.input.milliohms), top))
+    within(
+      divider.top,
+      place,
+      end,
+      loaded(microohms(divider.bottom, -end), circuit.input.milliohms),
+    )
   } else {
-    within(divider.bottom, place - on_top, ratio(top, bottom))
+    within(divider.bottom, place - on_top, end, microohms(divider.top, -end))
   }
 }
 
-// A series pair splits what's across it.
-fn within(half: Half, place: Int, whole: Exact) -> Exact {
-  claim result.value() == times(share(half, at_end(half, 0), place), whole.value())
+// `rest` is the resistance in series with the half.
+fn within(half: Half, place: Int, end: End, rest: Exact) -> Exact {
+  proved require rest.over.value() > 0 and rest.under.value() > 0
+  claim result.value() == seen(half, favoring(half, place, end), place, rest.value())
+  claim 0 < result.over.value() <= result.under.value()
 
-  :series(first, second) = half else return whole
-  (a, b) = (one_at(first, 0), one_at(second, 0))
-  Exact {
-    over: whole.over.mul_int(if place == 0 { a } else { b }),
-    under: whole.under.mul_int(a + b),
+  :series(first, second) = half else return ratio(rest, microohms(half, end))
+  (own, partner) = if place == 0 {
+    (one_at(first, end), one_at(second, -end))
+  } else {
+    (one_at(second, end), one_at(first, -end))
   }
+
+  whole = ratio(rest, Exact { over: Integer.from_int(own + partner), under: Integer.from_int(1) })
+  Exact { over: whole.over.mul_int(own), under: whole.under.mul_int(own + partner) }
 }

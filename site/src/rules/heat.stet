@@ -5,7 +5,7 @@ import ./divider { Divider, Half }
 import ./exact { Exact }
 import ./figures { Figures }
 import ./ohms_law { Fraction, as_marked, is_within_half, may_load, never_overheats }
-import ./proofs/builds { no_load_is_worse, worst_for }
+import ./proofs/builds { no_build_is_worse, worst_for }
 import ./proofs/fractions { positive_in_order }
 import ./resistor { Resistor }
 import ./span { Span }
@@ -31,7 +31,7 @@ pub fn runs_cool(divider: Divider, circuit: Circuit) -> Bool {
 
   for place, resistor in divider.resistors() {
     proof worst_load_decides(divider, circuit, place, resistor)
-    if not is_cool(resistor, exact.across(divider, circuit, place), circuit) { return false }
+    if not is_cool(resistor, exact.across(divider, circuit, place, 0), circuit) { return false }
   }
 
   true

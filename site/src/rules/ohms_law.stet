@@ -156,7 +156,12 @@ pub spec fn sees_at_most(nanovolts: Int, battery: Int, part: Fraction) -> Bool {
 }
 
 // In no build does a full battery put more than this across the resistor at that place.
-pub spec fn never_sees_over(nanovolts: Int, divider: Divider, circuit: Circuit, place: Int) -> Bool {
+pub spec fn never_sees_over(
+  nanovolts: Int,
+  divider: Divider,
+  circuit: Circuit,
+  place: Int,
+) -> Bool {
   every real: Build {
     if may_build(real, divider, circuit) {
       sees_at_most(nanovolts, circuit.battery.full, across(divider, real, place))

@@ -17,9 +17,15 @@ pub view Method() {
       "accurate. One that's as good with a resistor taken out isn't listed."
     </p>
     <p>
+      <b>"Voltage rating"</b>
+      " is checked for each resistor with a full battery, any values within tolerance, and the "
+      "input at the resistance that you gave, any higher, or none. Left blank, it's the usual one "
+      "for the resistors' power, so check their datasheet."
+    </p>
+    <p>
       <b>"Left out"</b>
       " are drift with temperature and age, the pin's leakage, the error in the ADC's reference, "
-      "voltage spikes, the resistors' voltage rating, and what flows into a chip that's switched off."
+      "voltage spikes, and what flows into a chip that's switched off."
       " Heat is worked out at the resistors' marked values."
     </p>
   </section>

@@ -8,6 +8,7 @@ import ../rules/divider { Divider }
 import ../rules/drain
 import ../rules/drawer { Drawer }
 import ../rules/safety
+import ../rules/voltage
 
 pub view Verdict(divider: Divider, circuit: Circuit) {
   live failed = checks.failed(divider, inputs.drawer, circuit)
@@ -42,6 +43,7 @@ fn headroom(divider: Divider, circuit: Circuit) -> Text {
 fn reason(check: Check, divider: Divider, drawer: Drawer, circuit: Circuit) -> Text {
   match check {
     :safe => headroom(divider, circuit)
+    :voltage => excess_voltage(divider, circuit)
     :in_stock => shortages(divider, drawer)
     :in_range => "A full battery could reach the ADC's full scale of "
       + "{show.exact(circuit.input.full_scale, "V")}, where readings stop rising."
@@ -50,16 +52,35 @@ fn reason(check: Check, divider: Divider, drawer: Drawer, circuit: Circuit) -> T
   }
 }
 
-// Both get as many figures as it takes to tell them apart.
-fn excess_drain(nanoamps: Int, limit: Int) -> Text {
-  var figures = 3
-  while figures < 15 and current(nanoamps, figures) == current(limit, figures) { figures += 1 }
-  "It could drain {current(nanoamps, figures)}, which is over your limit of "
-    + "{current(limit, figures)}."
+fn excess_voltage(divider: Divider, circuit: Circuit) -> Text {
+  each = voltage.nanovolts_in_each(divider, circuit)
+  var place = 0
+  for at, nanovolts in each {
+    if nanovolts > each[place] { place = at }
+  }
+
+  (seen, rating) = told_apart(each[place], voltage.allowed_nanovolts(circuit), "V")
+  "R{place + 1} ({show.name(divider.resistors()[place])}) can see {seen}, which is over "
+    + "its voltage rating of {rating}."
 }
 
-fn current(nanoamps: Int, figures: Int) -> Text {
-  show.quantity(F64(nanoamps) / 1e9, "A", figures: figures)
+fn excess_drain(nanoamps: Int, max_nanoamps: Int) -> Text {
+  (drawn, limit) = told_apart(nanoamps, max_nanoamps, "A")
+  "It could drain {drawn}, which is over your limit of {limit}."
+}
+
+// Both are in billionths of the unit, and get as many figures as it takes to tell them apart.
+fn told_apart(amount: Int, limit: Int, unit: Str) -> (Text, Text) {
+  var figures = 3
+  while figures < 15 and billionths(amount, unit, figures) == billionths(limit, unit, figures) {
+    figures += 1
+  }
+
+  (billionths(amount, unit, figures), billionths(limit, unit, figures))
+}
+
+fn billionths(count: Int, unit: Str, figures: Int) -> Text {
+  show.quantity(F64(count) / 1e9, unit, figures: figures)
 }
 
 fn shortages(divider: Divider, drawer: Drawer) -> Text {

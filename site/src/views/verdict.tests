@@ -1,3 +1,5 @@
+import ../rules/breadboard { most_volts }
+import ../rules/circuit { VoltageRating }
 import ../rules/samples { circuit_of, pair }
 
 test "a drain that's just over its limit isn't written as the limit" {
@@ -16,4 +18,21 @@ test "a refused drain always reads differently from its limit" (
   (drawn, limit) =
     sentence.replace("It could drain ", "").cut_text(", which is over your limit of ")
   expect limit is some(text) and text != "{drawn}."
+}
+
+test "a refused voltage names the resistor that sees most, and reads differently from the rating" (
+  divider: Divider,
+  circuit: Circuit,
+) {
+  nanovolts = voltage.nanovolts_in_each(divider, circuit).max() else 0
+  voltage_rating = VoltageRating.of((nanovolts - 1) / 1_000_000) else return
+  sentence = reason(:voltage, divider, Drawer(), Circuit { ..circuit, voltage_rating })
+  (named, some(rest)) = sentence.cut_text(" can see ") else panic("it doesn't say what's seen")
+  (seen, rating) = rest.cut_text(", which is over its voltage rating of ")
+  expect rating is some(text) and text != "{seen}."
+
+  volts = most_volts(divider, circuit)
+  place = (named[1..2].to_int() else 0) - 1
+  expect named == "R{place + 1} ({show.name(divider.resistors()[place])})"
+  expect volts.all(other => other <= volts[place] + 2e-9)
 }

@@ -16,7 +16,7 @@ spec fn is_cool_in(
 }
 
 proof fn worst_load_decides(divider: Divider, circuit: Circuit, place: Int, resistor: Resistor) {
-  spec worst = worst_for(divider, circuit, place)
+  spec worst = worst_for(divider, circuit, place, 0)
   claim is_cool_in(worst, divider, circuit, place, resistor) == every load: Int? {
     if may_load(load, circuit) {
       is_cool_in(as_marked(divider, load), divider, circuit, place, resistor)
@@ -31,7 +31,7 @@ proof fn worst_load_decides(divider: Divider, circuit: Circuit, place: Int, resi
       }
     } by {
       if may_load(load, circuit) {
-        no_load_is_worse(divider, circuit, place, load)
+        no_build_is_worse(divider, circuit, place, 0, as_marked(divider, load))
         less_is_cooler(
           ohms_law.across(divider, as_marked(divider, load), place),
           ohms_law.across(divider, worst, place),
