@@ -314,3 +314,18 @@ test "a full drawer answers one odd circuit after another without freezing" {
     expect tab.count(css(".verdict, .notice button")) == 1
   }
 }
+
+// At 400 V, a little over 200 V allows only the evenest pairs on top, and a little under allows
+// none.
+test "a voltage rating that's hard to meet doesn't freeze the page" {
+  set_time_limit(60s)
+  tab = with_hard_drawer()
+  for (rating, rows) in [("100", 0), ("190", 0), ("201", 8), ("210", 8), ("300", 8)] {
+    var form = Form()
+    form.set(:full, "400")
+    form.set(:max_drain, "1000")
+    form.set(:voltage_rating, rating)
+    tab.store(:local, "circuit", json.encode(form))
+    expect tab.count(css("tbody tr")) == rows
+  }
+}

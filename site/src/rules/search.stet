@@ -2,7 +2,8 @@
 // skips those that can't be accepted or can't win. A slip here could lose a good divider, but it
 // couldn't let a bad one through, since the shortlist checks whatever it's offered.
 import ./accuracy
-import ./checks { is_accepted }
+import ./ballast { Ballasts }
+import ./checks { Check, is_accepted }
 import ./circuit { Circuit, volts }
 import ./divider { Divider }
 import ./drawer { Drawer }
@@ -43,9 +44,10 @@ pub fn run(drawer: Drawer, groups: [Group], circuit: Circuit) -> Results {
     identical(list.drawer, drawer) and list.circuit == circuit
   }
 
-  two = extended(Shortlist(drawer, circuit), groups, 2)
-  three = extended(two, groups, 3)
-  Results { two, three, four: extended(three, groups, 4) }
+  ballasts = groups.map(group => Ballasts.of(group, circuit))
+  two = extended(Shortlist(drawer, circuit), groups, ballasts, 2)
+  three = extended(two, groups, ballasts, 3)
+  Results { two, three, four: extended(three, groups, ballasts, 4) }
 }
 
 // Finds a divider of at most this many parts that's accepted, which is much quicker than finding
@@ -60,14 +62,14 @@ pub fn any_accepted(
     is_accepted(found, drawer, circuit) and found.resistors().size <= parts
   }
 
+  ballasts = groups.map(group => Ballasts.of(group, circuit))
   for bottoms in groups {
-    for tops in groups {
+    for i, tops in groups {
       if tops.parts + bottoms.parts > parts { continue }
       for bottom in bottoms.candidates {
-        for top in tops.candidates[first_top(tops, bottom, circuit)..] {
-          figures = Figures { top: top.span, bottom: bottom.span, circuit }
-          if top_overheats(top, figures) { continue }
-          divider = Divider { top: top.half, bottom: bottom.half }
+        var walk = Walk.over(bottom, tops, circuit)
+        while walk.next(tops, ballasts[i]) is some(at) {
+          divider = Divider { top: tops.candidates[at].half, bottom: bottom.half }
           if is_accepted(divider, drawer, circuit) { return divider }
         }
       }
@@ -78,15 +80,15 @@ pub fn any_accepted(
 }
 
 // Adds the best dividers that have exactly this many parts.
-fn extended(shorter: Shortlist, groups: [Group], parts: Int) -> Shortlist {
+fn extended(shorter: Shortlist, groups: [Group], ballasts: [Ballasts], parts: Int) -> Shortlist {
   claim identical(result.drawer, shorter.drawer) and result.circuit == shorter.circuit
   claim if has_at_most(shorter, parts) { has_at_most(result, parts) }
 
   var list = shorter
   for bottoms in groups {
-    for tops in groups {
+    for i, tops in groups {
       if tops.parts + bottoms.parts != parts { continue }
-      for bottom in bottoms.candidates { try_tops(edit list, tops, bottom) }
+      for bottom in bottoms.candidates { try_tops(edit list, tops, ballasts[i], bottom) }
     }
   }
 
@@ -95,19 +97,19 @@ fn extended(shorter: Shortlist, groups: [Group], parts: Int) -> Shortlist {
 
 // Over a given bottom half, more resistance on top is only ever less accurate. So this starts from
 // the least that could be accepted, and stops once the rest can't get onto the list.
-fn try_tops(edit list: Shortlist, tops: Group, bottom: Candidate) {
+fn try_tops(edit list: Shortlist, tops: Group, ballasts: Ballasts, bottom: Candidate) {
   claim identical(list.drawer, old list.drawer) and list.circuit == old list.circuit
   spec most = tops.parts + bottom.half.part_count()
   claim if has_at_most(old list, most) { has_at_most(list, most) }
 
   circuit = copy list.circuit
   parts = tops.parts + bottom.half.part_count()
-  for top in tops.candidates[first_top(tops, bottom, circuit)..] {
+  var walk = Walk.over(bottom, tops, circuit)
+  while walk.next(tops, ballasts) is some(at) {
     invariant if has_at_most(old list, most) { has_at_most(list, most) }
 
+    top = tops.candidates[at]
     figures = Figures { top: top.span, bottom: bottom.span, circuit }
-    if top_overheats(top, figures) { continue }
-
     at_best = Figures { ..figures, top: Span.around(top.span.nominal, top.tolerance_from_here) }
     best_score = Score { error_ppm: at_best.least_error_ppm(), parts, nanoamps: 0 }
     if not list.has_room_for(best_score) { return }
@@ -117,9 +119,9 @@ fn try_tops(edit list: Shortlist, tops: Group, bottom: Candidate) {
     error_ppm = quick_error_ppm(divider, figures)
     score = Score { error_ppm, parts, nanoamps: figures.least_nanoamps() }
 
-    // The shortlist checks it again, but only after working out its exact error, which is slow.
+    // The shortlist checks it again, exactly, which is slow.
     if list.has_room_for(score)
-        and is_accepted(divider, list.drawer, circuit)
+        and quick_is_accepted(divider, list.drawer, circuit)
         and not has_spare_part(divider, score, list) {
       list.offer(divider)
     }
@@ -136,23 +138,62 @@ fn quick_error_ppm(divider: Divider, figures: Figures) -> Int {
   }
 }
 
-fn first_top(tops: Group, bottom: Candidate, circuit: Circuit) -> Int {
-  least = least_top_ohms(tops, bottom, circuit)
-  tops.candidates.partition_point(top => top.span.nominal < least)
+// The same as `is_accepted`, which it only needs for a divider that's within a hair of a limit.
+fn quick_is_accepted(divider: Divider, drawer: Drawer, circuit: Circuit) -> Bool {
+  figures = Figures.of(divider, circuit)
+  loaded_bottom = in_parallel(figures.bottom.low, circuit.input.ohms())
+  seen = max(
+    ballast.peak_volts(divider.top, loaded_bottom, circuit),
+    ballast.peak_volts(divider.bottom, figures.top.low, circuit),
+  )
+
+  of_rating = seen / volts(circuit.voltage_rating)
+  of_drain = figures.drain_amps() * 1e9 / F64(circuit.max_nanoamps)
+  of_heat = (heat.watts_in_each(divider, circuit).max() else 0.0) / heat.allowed_watts(circuit)
+  strain = max(of_rating, max(of_drain, of_heat))
+  if strain.is_near(1.0, slack) { return is_accepted(divider, drawer, circuit) }
+  strain < 1.0
+    and [Check.safe, Check.in_stock, Check.in_range].all(it => it.passes(divider, drawer, circuit))
 }
 
-// With any less on top, the output would be too high, the drain too great or a resistor too hot.
-fn least_top_ohms(tops: Group, bottom: Candidate, circuit: Circuit) -> F64 {
+// Goes up a group of tops, and passes over those that plainly won't do with this bottom. The exact
+// checks would refuse them too, but are slow, and there can be millions.
+type Walk { bottom: Span, circuit: Circuit, least_low: F64, ballast: F64, at: Int }
+
+fn Walk.over(bottom: Candidate, tops: Group, circuit: Circuit) -> Walk {
   full = volts(circuit.battery.full) * (1.0 - slack)
   ceiling = volts(min(circuit.input.safe_max, circuit.input.full_scale))
-  watts = heat.allowed_watts(circuit)
   loaded_bottom = in_parallel(bottom.span.low, circuit.input.ohms())
 
+  // If the top could measure any less, the output would be too high, the drain too great or a
+  // resistor of the bottom's over its voltage rating.
   for_output = bottom.span.high * (full / ceiling - 1.0)
   for_drain = full / (F64(circuit.max_nanoamps) / 1e9) - loaded_bottom
+  least_low = max(max(for_output, for_drain), ballast.ohms_for(bottom.half, circuit))
+
+  least = least_cool_top(least_low / (1.0 - tops.tolerance), tops, bottom, circuit)
+  at = tops.candidates.partition_point(top => top.span.nominal < least)
+  Walk { bottom: bottom.span, circuit, least_low, ballast: loaded_bottom, at }
+}
+
+// Returns the next top's place in its group.
+fn Walk.next(edit self, tops: Group, ballasts: Ballasts) -> Int? {
+  loop {
+    at = try ballasts.first_met(@at, @ballast)
+    @at = at + 1
+    top = tops.candidates[at]
+    figures = Figures { top: top.span, bottom: @bottom, circuit: @circuit }
+    if top.span.low >= @least_low and not top_overheats(top, figures) { return at }
+  }
+}
+
+// Raises `ohms` to where, with any less on top, a resistor would be too hot.
+fn least_cool_top(ohms: F64, tops: Group, bottom: Candidate, circuit: Circuit) -> F64 {
+  full = volts(circuit.battery.full) * (1.0 - slack)
+  watts = heat.allowed_watts(circuit)
   for_bottom_heat =
     bottom.span.nominal * (full / (watts / bottom.peak_watts_at_one_volt).sqrt() - 1.0)
-  var least = max(max(for_output, for_drain) / (1.0 - tops.tolerance), for_bottom_heat)
+  var least = max(ohms, for_bottom_heat)
 
   // A top of at least that much has at least this voltage across it, and so may need more still.
   below = in_parallel(bottom.span.nominal, circuit.input.ohms())
@@ -166,7 +207,6 @@ fn least_top_ohms(tops: Group, bottom: Candidate, circuit: Circuit) -> F64 {
   least
 }
 
-// The shortlist would refuse these too, but at a high voltage there can be millions of them.
 fn top_overheats(top: Candidate, figures: Figures) -> Bool {
   across = volts(figures.circuit.battery.full) * (1.0 - figures.loaded_ratio() - slack)
   across * across * top.peak_watts_at_one_volt > heat.allowed_watts(figures.circuit)
@@ -176,6 +216,6 @@ fn top_overheats(top: Candidate, figures: Figures) -> Bool {
 fn has_spare_part(divider: Divider, score: Score, list: Shortlist) -> Bool {
   divider.with_one_fewer().any(
     simpler => quick_error_ppm(simpler, Figures.of(simpler, list.circuit)) <= score.error_ppm
-      and is_accepted(simpler, list.drawer, list.circuit)
+      and quick_is_accepted(simpler, list.drawer, list.circuit)
   )
 }

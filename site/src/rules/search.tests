@@ -34,6 +34,7 @@ data Setting {
   bits: Pick,
   full_scale: Pick,
   rating: Rating,
+  voltage_rating: Pick = 0,
 }
 
 fn drawer_with(stock: [Stocked]) -> Drawer {
@@ -58,6 +59,8 @@ fn circuit_with(setting: Setting) -> Circuit {
   circuit.rating = setting.rating
   circuit.input.bits = [12, 10, 8, 16, 24, 4][setting.bits]
   circuit.input.full_scale = [3300, 3300, 3300, 5000, 2500, 1100][setting.full_scale]
+  circuit.voltage_rating =
+    circuit.battery.full * [1000, 95, 70, 51, 45, 34][setting.voltage_rating] / 100
   circuit
 }
 
@@ -156,6 +159,21 @@ test "it does so where one large resistor is in every divider, or a heavy load h
   expect full_lists >= 50
 }
 
+test "it does so where the voltage rating is what limits the choice" {
+  set_time_limit(120s)
+  var rng = random.new(3), full_lists = 0, empty_lists = 0
+  for _ in 0..150 {
+    drawer = jumbled_drawer(edit rng, 12 + rng.below(30))
+    var circuit = any_circuit(edit rng)
+    circuit.voltage_rating = circuit.battery.full * (25 + rng.below(60)) / 100
+    listed = compare_with_slow_search(drawer, circuit)
+    if listed == 8 { full_lists += 1 }
+    if listed == 0 { empty_lists += 1 }
+  }
+
+  expect full_lists >= 70 and empty_lists >= 10
+}
+
 test "one resistor makes no divider, and two of it do" {
   expect best(Drawer(), circuit_of(4200, 3300), 4).entries.is_empty()
   expect best(drawer_of([(ohms(10_000), 1)]), circuit_of(4200, 3300), 4).entries.is_empty()
@@ -225,6 +243,31 @@ test "a heat that's exactly on its limit is found, and not with a millivolt more
     circuit.battery.full += 1
     expect not is_found(divider, circuit)
   }
+}
+
+test "a voltage that's exactly the rating is found, and not at a millivolt less" (
+  top: Scale,
+  bottom: Scale,
+  size: Scale,
+) {
+  divider = Divider {
+    top: :single(ohms(top * 1000, tolerance: :ten_percent)),
+    bottom: :single(ohms((top + bottom) * 1000, tolerance: :ten_percent)),
+  }
+
+  // With no load the bottom sees most, when it's high and the top is low.
+  var circuit =
+    circuit_of((9 * top + 11 * (top + bottom)) * size, 999_000, max_microamps: 1_000_000)
+  circuit.rating = :one
+  circuit.voltage_rating = 11 * (top + bottom) * size
+  expect is_found(divider, circuit)
+  circuit.voltage_rating -= 1
+  expect not is_found(divider, circuit)
+}
+
+test "the quick verdict is the exact one" (divider: Divider, circuit: Circuit, is_stocked: Bool) {
+  drawer = drawer_of(divider.resistors().map(it => (it, if is_stocked { 1 } else { 0 })))
+  expect quick_is_accepted(divider, drawer, circuit) == is_accepted(divider, drawer, circuit)
 }
 
 test "a resistor that adds nothing isn't suggested" {

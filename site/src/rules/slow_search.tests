@@ -71,8 +71,9 @@ fn simpler_than(divider: Divider) -> List<Divider> {
   found
 }
 
-// A half, with its resistance in ohms.
-data Built { half: Half, parts: Int, low: F64, marked: F64, high: F64 }
+// A half, with its resistance in ohms. For each resistor, `stressed` has the most that its voltage
+// can be across, and the least that's then in series with that within the half.
+data Built { half: Half, parts: Int, low: F64, marked: F64, high: F64, stressed: [(F64, F64); 2] }
 
 // As on the page, the larger resistor of a pair is first.
 fn every_half(drawer: Drawer) -> List<Built> {
@@ -89,7 +90,13 @@ fn every_half(drawer: Drawer) -> List<Built> {
 }
 
 fn built(half: Half, parts: Int) -> Built {
-  Built { half, parts, low: ohms_at(half, -1), marked: ohms_at(half, 0), high: ohms_at(half, 1) }
+  high = ohms_at(half, 1)
+  stressed = match half {
+    :series(a, b) => [(one_at(a, 1), one_at(b, -1)), (one_at(b, 1), one_at(a, -1))]
+    else => [(high, 0.0); 2]
+  }
+
+  Built { half, parts, low: ohms_at(half, -1), marked: ohms_at(half, 0), high, stressed }
 }
 
 fn ohms_at(half: Half, end: Int) -> F64 {
@@ -106,7 +113,7 @@ fn one_at(resistor: Resistor, end: Int) -> F64 {
 
 // The exact checks would take minutes on the millions of dividers in a real drawer. So one that
 // plainly misses a limit is passed over, though each is judged by itself and none by its neighbor.
-data Limits { ratio: F64, ohms: F64, error: F64, load: F64, adc: F64 }
+data Limits { ratio: F64, ohms: F64, error: F64, load: F64, adc: F64, rated: F64 }
 
 fn Limits.of(circuit: Circuit, worst_ppm: Int) -> Limits {
   (input, full) = (circuit.input, F64(circuit.battery.full))
@@ -120,6 +127,7 @@ fn Limits.of(circuit: Circuit, worst_ppm: Int) -> Limits {
     },
     load: F64(input.milliohms) / 1000.0,
     adc: F64(input.error_millisteps) / 1000.0 * F64(input.full_scale) / F64(1 << input.bits) / full,
+    rated: F64(circuit.voltage_rating) / full * 1.000001,
   }
 }
 
@@ -129,6 +137,12 @@ fn Limits.are_plainly_missed(self, top: Built, bottom: Built) -> Bool {
   loaded = bottom.low * @load / (bottom.low + @load)
   marked = bottom.marked / (top.marked + bottom.marked)
   top.low + loaded < @ohms
+    or @is_overstressed(top, loaded)
+    or @is_overstressed(bottom, top.low)
     or (highest + @adc) / marked - 1.0 > @error
     or 1.0 - (loaded / (top.high + loaded) - @adc) / marked > @error
+}
+
+fn Limits.is_overstressed(self, half: Built, rest: F64) -> Bool {
+  half.stressed.any(((own, partner)) => own > @rated * (own + partner + rest))
 }
