@@ -232,6 +232,21 @@ test "nothing is suggested that would put more than 200 V across a quarter-watt 
   expect at_400_volts().texts(css("tbody tr")).is_empty()
 }
 
+test "the advice names the voltage rating, and the drain too if that's also in the way" {
+  tab = at_400_volts()
+  expect tab.texts(css(".notice :is(h2, p)")) == [
+    "Everything that would work is over the voltage rating",
+    "A resistor could see more than 200 V. Use resistors with a higher voltage rating, or add some "
+      + "that share the voltage more evenly.",
+  ]
+
+  tab.type("Drain limit", "20")
+  expect tab.texts(css(".notice p"))[1..]
+    == ["With these values, you'd also have to allow more current."]
+  tab.type("Voltage rating", "250")
+  expect tab.is_visible("Allow 50 µA")
+}
+
 // Each row's halves and error.
 fn suggested(tab: BrowserTab) -> List<Text> {
   tab.texts(css("tbody td:is(:nth-child(2), :nth-child(3), :nth-child(4))"))

@@ -1,5 +1,5 @@
 // Works out what's in the way when a search finds nothing.
-import ./circuit { Circuit }
+import ./circuit { Circuit, max_voltage_rating }
 import ./drawer { Drawer }
 import ./halves { Group }
 import ./search { PartLimit }
@@ -8,6 +8,8 @@ pub type Obstacle =
   | too_few_resistors
   | part_limit(needed: PartLimit)
   | drain_limit(nanoamps_needed: Int)
+  // No number of parts and no drain would do without a higher one.
+  | voltage_rating(needs_more_drain: Bool)
   // Whatever the limits, every divider lets too much through or overheats.
   | values
 
@@ -22,9 +24,24 @@ pub fn find(drawer: Drawer, groups: [Group], circuit: Circuit) -> Obstacle {
     if search.any_accepted(drawer, groups, circuit, parts) is not none { return :part_limit(parts) }
   }
 
-  too_low = round_nanoamps.partition_point(
-    max_nanoamps => search.any_accepted(drawer, groups, Circuit { ..circuit, max_nanoamps }, 4)
-      is none
-  )
-  if round_nanoamps.get(too_low) is some(enough) { :drain_limit(enough) } else { :values }
+  any_drain = Circuit { ..circuit, max_nanoamps: Int.max_value() }
+  if works(drawer, groups, any_drain) {
+    too_low = round_nanoamps.partition_point(max_nanoamps => not works(drawer, groups, Circuit {
+      ..circuit,
+      max_nanoamps,
+    }))
+
+    return :drain_limit(round_nanoamps[too_low])
+  }
+
+  voltage_rating = max_voltage_rating
+  if not works(drawer, groups, Circuit { ..any_drain, voltage_rating }) { return :values }
+  :voltage_rating(needs_more_drain: not works(drawer, groups, Circuit {
+    ..circuit,
+    voltage_rating,
+  }))
+}
+
+fn works(drawer: Drawer, groups: [Group], circuit: Circuit) -> Bool {
+  search.any_accepted(drawer, groups, circuit, 4) is not none
 }

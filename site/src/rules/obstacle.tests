@@ -17,8 +17,22 @@ expect with_10k(9, circuit_of(17_000, 3300)) == :values
 expect with_10k(2, circuit_of(4200, 3300, max_microamps: 20)) == :drain_limit(500_000)
 expect with_10k(4, circuit_of(4200, 3300, max_microamps: 20)) == :drain_limit(200_000)
 
+fn rated_for(voltage_rating: Int, max_microamps: Int) -> Circuit {
+  Circuit { ..circuit_of(4200, 3300, max_microamps: max_microamps), voltage_rating }
+}
+
+// Each of two can see 2.12 V, each of three 1.42 V, and each of four 1.07 V.
+expect with_10k(4, rated_for(2000, 1000)) == :part_limit(3)
+expect with_10k(4, rated_for(1100, 100)) == :drain_limit(200_000)
+expect with_10k(4, rated_for(1000, 1000)) == :voltage_rating(needs_more_drain: false)
+expect with_10k(4, rated_for(1000, 100)) == :voltage_rating(needs_more_drain: true)
+
 fn anything_works(drawer: Drawer, circuit: Circuit, max_parts: Int) -> Bool {
   not ranks_of_all(drawer, circuit, max_parts, max_ppm).is_empty()
+}
+
+fn at_any_voltage(circuit: Circuit) -> Circuit {
+  Circuit { ..circuit, voltage_rating: max_voltage_rating }
 }
 
 type Few = Int where 0 <= it <= 3
@@ -28,6 +42,7 @@ test "what's said to be in the way really is" (stock: [(Resistor, Few); 2], circ
 
   // The page only asks when nothing is listed.
   if anything_works(drawer, circuit, 2) { return }
+  any_drain = Circuit { ..circuit, max_nanoamps: Int.max_value() }
   match find(drawer, halves.grouped(drawer), circuit) {
     :too_few_resistors => expect stock[0].1 + stock[1].1 < 2
     :part_limit(needed) => expect anything_works(drawer, circuit, needed)
@@ -43,9 +58,14 @@ test "what's said to be in the way really is" (stock: [(Resistor, Few); 2], circ
         )
       }
     }
+    :voltage_rating(needs_more_drain) => {
+      expect not anything_works(drawer, any_drain, 4)
+      expect anything_works(drawer, at_any_voltage(any_drain), 4)
+      expect anything_works(drawer, at_any_voltage(circuit), 4) != needs_more_drain
+    }
     :values => {
       expect stock[0].1 + stock[1].1 >= 2
-      expect not anything_works(drawer, Circuit { ..circuit, max_nanoamps: Int.max_value() }, 4)
+      expect not anything_works(drawer, at_any_voltage(any_drain), 4)
     }
   }
 }

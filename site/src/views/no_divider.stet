@@ -30,6 +30,17 @@ pub view NoDivider(obstacle: Obstacle, circuit: Circuit) {
         "Allow {microamps(nanoamps)} µA"
       </button>
     </Notice>
+    :voltage_rating(
+      needs_more_drain
+    ) => <Notice title="Everything that would work is over the voltage rating">
+      <p>
+        "A resistor could see more than {show.exact(circuit.voltage_rating, "V")}. Use resistors with "
+        "a higher voltage rating, or add some that share the voltage more evenly."
+      </p>
+      if needs_more_drain {
+        <p>"With these values, you'd also have to allow more current."</p>
+      }
+    </Notice>
     :values => <Notice title="Nothing in the drawer will do">
       <p>{advice_on_values(circuit)}</p>
     </Notice>
