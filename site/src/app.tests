@@ -258,6 +258,7 @@ test "a higher voltage rating lets a series pair in, and then a single resistor"
   expect suggested(tab) == ["10 MΩ 1% + 10 MΩ 1%", "47 kΩ 1%", "±2.7%"]
   tab.type("Voltage rating", "400")
   expect suggested(tab) == ["10 MΩ 1%", "47 kΩ 1%", "±2.6%"]
+  expect tab.texts(css(".heat .volts")) == ["398 V max", "1.91 V max"]
 }
 
 test "small resistors have to share a 13S pack's voltage, unless they're rated for it" {
@@ -282,8 +283,9 @@ test "exactly the voltage rating passes, and a millivolt over doesn't" {
   tab.type("Bottom resistor", "270 kΩ 10%")
   tab.type("Voltage rating", "3")
   expect tab.texts(css(".verdict strong")) == ["Accepted"]
-  expect suggested(tab)[..2] == ["110 kΩ 10%", "270 kΩ 10%"]
+  expect suggested(tab)[..2] == ["110 kΩ 10%", "270 kΩ 10%"] and tab.count(css(".over")) == 0
   tab.type("Voltage rating", "2.999")
+  expect tab.texts(css(".over")) == ["3.00 V max"]
   expect tab.texts(css(".verdict :is(strong, li)"))
     == ["Refused", "R2 (270 kΩ 10%) can see 3.000 V, which is over its voltage rating of 2.999 V."]
 }

@@ -12,6 +12,8 @@ dl { display: block; margin: 0.5rem 0 0; padding-top: 0.45rem; border-top: 1px s
 dl div { display: flex; flex-wrap: wrap; justify-content: space-between; column-gap: 0.5rem; padding-block: 0.05rem }
 dt { font-weight: 400; color: var(--muted-foreground) }
 dd { margin: 0 0 0 auto; font-variant-numeric: tabular-nums }
+dl div:has(.volts) { justify-content: end }
+.volts { min-width: 5.6em; margin: 0; text-align: end }
 
 .firmware { display: flex; flex-wrap: wrap; align-items: center; gap: 0.4rem 1rem; padding: 0.6rem 1rem }
 .firmware code { padding: 0.25rem 0.6rem; background: var(--tint); font: 0.85rem var(--font-figures); user-select: all }

@@ -8,6 +8,7 @@ import ../rules/divider { Divider }
 import ../rules/drain
 import ../rules/figures { Figures }
 import ../rules/heat
+import ../rules/voltage
 
 // Many ADCs ask for a source under this, so that their sampling capacitor charges in time.
 const stiff_source_ohms = 10_000.0
@@ -66,6 +67,7 @@ view Drain(figures: Figures, is_over: Bool) {
 
 view Heat(divider: Divider, circuit: Circuit) {
   live watts = heat.watts_in_each(divider, circuit)
+  live nanovolts = voltage.nanovolts_in_each(divider, circuit)
   live hottest = @watts.max() else 0.0
 
   <section class="sheet heat">
@@ -77,7 +79,15 @@ view Heat(divider: Divider, circuit: Circuit) {
       "{show.percent(@hottest / circuit.rating.watts())} of its {circuit.rating.label} rating"
     </p>
     <dl>
-      for i, each in @watts key i { <Row label="R{i + 1}" value={show.quantity(each, "W")}/> }
+      for i, each in @watts key i {
+        <div>
+          <dt>"R{i + 1}"</dt>
+          <dd>{show.quantity(each, "W")}</dd>
+          <dd class="volts" class.over={@nanovolts[i] > voltage.allowed_nanovolts(circuit)}>
+            "{in_volts(F64(@nanovolts[i]) / 1e9)} max"
+          </dd>
+        </div>
+      }
     </dl>
   </section>
 }

@@ -16,11 +16,13 @@ test "the drain is set against the limit and the battery's capacity" {
   expect tab.texts(css(".drain dd"))[2] == "86 days"
 }
 
-test "the heat is given for each resistor of the schematic" {
+test "the heat and the most voltage are given for each resistor of the schematic" {
   tab = open_tab("/")
   expect tab.texts(css(".heat p")) == ["53.7 µW", "0.021% of its 1/4 W rating"]
-  expect tab.texts(css(".heat :is(dt, dd)"))
-    == ["R1", "9.19 µW", "R2", "9.19 µW", "R3", "53.7 µW", "R4", "7.87 µW"]
+  expect tab.texts(css(".heat :is(dt, dd)")) == [
+    "R1", "9.19 µW", "973 mV max", "R2", "9.19 µW", "973 mV max", "R3", "53.7 µW", "2.86 V max",
+    "R4", "7.87 µW", "424 mV max",
+  ]
   tab.type("Resistor rating", "1/16 W")
   expect tab.texts(css(".heat .sum")) == ["0.086% of its 1/16 W rating"]
 }
