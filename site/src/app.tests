@@ -236,13 +236,11 @@ test "the advice names the voltage rating, and the drain too if that's also in t
   tab = at_400_volts()
   expect tab.texts(css(".notice :is(h2, p)")) == [
     "Everything that would work is over the voltage rating",
-    "A resistor could see more than 200 V. Use resistors with a higher voltage rating, or add some "
-      + "that share the voltage more evenly.",
+    "Each one could put more than 200 V across one of its resistors. A higher voltage rating would help.",
   ]
 
   tab.type("Drain limit", "20")
-  expect tab.texts(css(".notice p"))[1..]
-    == ["With these values, you'd also have to allow more current."]
+  expect tab.texts(css(".notice p"))[1..] == ["You'd also have to allow more current."]
   tab.type("Voltage rating", "250")
   expect tab.is_visible("Allow 50 µA")
 }

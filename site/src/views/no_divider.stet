@@ -34,11 +34,11 @@ pub view NoDivider(obstacle: Obstacle, circuit: Circuit) {
       needs_more_drain
     ) => <Notice title="Everything that would work is over the voltage rating">
       <p>
-        "A resistor could see more than {show.exact(circuit.voltage_rating, "V")}. Use resistors with "
-        "a higher voltage rating, or add some that share the voltage more evenly."
+        "Each one could put more than {show.exact(circuit.voltage_rating, "V")} across one of its "
+        "resistors. A higher voltage rating would help."
       </p>
       if needs_more_drain {
-        <p>"With these values, you'd also have to allow more current."</p>
+        <p>"You'd also have to allow more current."</p>
       }
     </Notice>
     :values => <Notice title="Nothing in the drawer will do">
