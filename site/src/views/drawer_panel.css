@@ -1,4 +1,4 @@
-section { display: grid; grid-template-columns: minmax(0, 1fr); gap: 0.5rem; padding-top: 0.6rem; border-top: 1px solid var(--border) }
+section { display: grid; grid-template-columns: minmax(0, 1fr); gap: 0.5rem; padding-top: 0.6rem; border-top: 1px solid var(--border); outline: none }
 header { display: flex; align-items: center; gap: 0.6rem }
 header button { margin-inline-start: auto }
 h2 { display: flex; align-items: center; gap: 0.45rem; margin: 0; font: 650 1rem var(--font-sans) }

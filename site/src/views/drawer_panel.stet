@@ -11,7 +11,7 @@ import ./resistor_picture { ResistorPicture }
 pub view DrawerPanel() {
   live bins = inputs.drawer.bins()
 
-  <section aria-label="Drawer">
+  <section aria-label="Drawer" tabindex="-1">
     <header>
       <h2><Icon name={icons.archive}/>"Drawer"</h2>
       <small class="total">{inputs.drawer.total().with_noun("resistor", "resistors")}</small>

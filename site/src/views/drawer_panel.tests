@@ -100,3 +100,9 @@ test "an Undo that has no room says so, and puts nothing back" {
   expect tab.is_visible("The drawer has no room to put that back.")
   expect tab.count(css(".bin")) == 189
 }
+
+test "the keyboard stays in the drawer when the example's notice goes" {
+  tab = open_tab("/")
+  tab.press_in("Keep these", "enter")
+  expect not tab.is_visible("Keep these") and tab.is_focused(css("section[aria-label=Drawer]"))
+}
