@@ -47,3 +47,15 @@ test "a capacitor is advised only for a high source resistance" {
   tab.type("Drain limit", "1000")
   expect not tab.has_text(css(".firmware"), "100 nF")
 }
+
+test "only the steps that are on the ADC's scale are counted" {
+  tab = open_tab("/")
+  tab.click("Try your own")
+  expect tab.texts(css(".resolution dd"))[1] == "1,153 steps"
+  tab.type("Full scale", "3")
+  expect tab.texts(css(".resolution dd"))[1] == "922 steps"
+  tab.click("13S")
+  expect tab.texts(css(".resolution dd"))[1] == "0 steps"
+  tab.type("Full scale", "")
+  expect tab.texts(css(".resolution dd"))[1] == "0 steps"
+}
