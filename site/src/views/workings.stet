@@ -8,6 +8,7 @@ import ../rules/divider { Divider }
 import ../rules/drain
 import ../rules/figures { Figures }
 import ../rules/heat
+import ../rules/resolution
 import ../rules/voltage
 
 // Many ADCs ask for a source under this, so that their sampling capacitor charges in time.
@@ -20,7 +21,7 @@ pub view Workings(divider: Divider, circuit: Circuit) {
     <Accuracy divider={divider} figures={@figures}/>
     <Drain figures={@figures} is_over={drain.nanoamps(divider, circuit) > circuit.max_nanoamps}/>
     <Heat divider={divider} circuit={circuit}/>
-    <Resolution figures={@figures}/>
+    <Resolution figures={@figures} steps_used={resolution.steps_used(divider, circuit)}/>
   </div>
   <Firmware figures={@figures}/>
 }
@@ -92,11 +93,8 @@ view Heat(divider: Divider, circuit: Circuit) {
   </section>
 }
 
-view Resolution(figures: Figures) {
+view Resolution(figures: Figures, steps_used: Int) {
   live input = figures.circuit.input
-  live battery = figures.circuit.battery
-  live steps_used =
-    (volts(@battery.full - @battery.empty) / figures.resolution()).floor().to_int_clamped()
 
   <section class="sheet resolution">
     <h3><Icon name={icons.ruler}/>"Resolution"</h3>
@@ -106,7 +104,7 @@ view Resolution(figures: Figures) {
     </p>
     <dl>
       <Row label="Ratio" value={ratio(figures)}/>
-      <Row label="Empty to full" value={@steps_used.with_noun("step", "steps")}/>
+      <Row label="Empty to full" value={steps_used.with_noun("step", "steps")}/>
       <Row label="Source" value={show.quantity(figures.source_ohms(), "Ω")}/>
     </dl>
   </section>
