@@ -22,6 +22,15 @@ pub fn Exact.part_of(self, amount: Int) -> Int {
   part.to_int() else panic("a part is never more than the whole")
 }
 
+pub fn Exact.part_of_rounded_down(self, amount: Int) -> Int {
+  proved require 0 <= @over.value() <= @under.value() and @under.value() > 0 and amount >= 0
+  claim result * @under.value() <= amount * @over.value() < (result + 1) * @under.value()
+  claim 0 <= result <= amount
+
+  part = @over.mul_int(amount).div_rounded(@under, :floor) else panic("a resistance is never zero")
+  part.to_int() else panic("a part is never more than the whole")
+}
+
 pub fn Exact.plus(self, other: Exact) -> Exact {
   claim result.value() == ohms_law.plus(@value(), other.value())
 

@@ -1,7 +1,7 @@
 // How many of the ADC's steps there are between an empty battery and a full one.
-import ./circuit { Circuit, volts }
+import ./circuit { Circuit }
 import ./divider { Divider }
-import ./figures { Figures }
+import ./exact { Exact, microohms }
 import ./ohms_law { Fraction, at_end, output_ratio, resistance }
 
 // It's at the marked ratio, and rounded down.
@@ -18,8 +18,15 @@ pub fn steps_used(divider: Divider, circuit: Circuit) -> Int {
   // It never counts steps that the ADC doesn't have.
   claim 0 <= result <= 1 << circuit.input.bits
 
-  span = volts(circuit.battery.full - circuit.battery.empty)
-  (span / Figures.of(divider, circuit).resolution()).floor().to_int_clamped()
+  // All three are in millivolts at the input, times `ratio.under`.
+  ratio = exact.ratio(microohms(divider.top, 0), microohms(divider.bottom, 0))
+  scale = ratio.under.mul_int(circuit.input.full_scale)
+  (empty, full) =
+    (ratio.over.mul_int(circuit.battery.empty), ratio.over.mul_int(circuit.battery.full))
+  if empty.compare(scale) >= 0 { return 0 }
+
+  span = if full.compare(scale) < 0 { full.sub(empty) } else { scale.sub(empty) }
+  Exact { over: span, under: scale }.part_of_rounded_down(circuit.input.steps())
 }
 
 // The millivolts that the ADC reads for a battery's, times `ratio.under`.
