@@ -7,7 +7,7 @@ import ./ohms_law {
   Build, at_end, below, draws_at_most, in_all, may_build, never_drains_over, resistance,
 }
 import ./proofs/builds { below_is_between }
-import ./proofs/fractions { fractions_in_order, half_is_between, positive_in_order, sum_grows }
+import ./proofs/fractions { half_is_between, positive_in_order, sum_grows }
 
 part proofs/drain
 
@@ -26,8 +26,14 @@ pub fn nanoamps(divider: Divider, circuit: Circuit) -> Int {
     thirstiest_decides(limit, divider, circuit)
   }
 
-  least =
-    microohms(divider.top, -1).plus(loaded(microohms(divider.bottom, -1), circuit.input.milliohms))
+  top = microohms(divider.top, -1)
+  bottom = loaded(microohms(divider.bottom, -1), circuit.input.milliohms)
+  least = top.plus(bottom)
+
+  // The top alone is at least a microohm.
+  prove top.over.value() >= top.under.value() > 0
+    and bottom.over.value() > 0
+    and bottom.under.value() > 0
 
   // It's a part of what would flow through one microohm.
   Exact { over: least.under, under: least.over }.part_of(circuit.battery.full * 1_000_000_000_000)

@@ -4,9 +4,8 @@ import ./circuit { Circuit, volts }
 import ./divider { Divider, Half }
 import ./exact { Exact }
 import ./figures { Figures }
-import ./ohms_law { Fraction, as_marked, is_within_half, may_load, never_overheats }
+import ./ohms_law { as_marked, is_within_half, may_load, never_overheats }
 import ./proofs/builds { no_build_is_worse, worst_for }
-import ./proofs/fractions { positive_in_order }
 import ./resistor { Resistor }
 import ./span { Span }
 

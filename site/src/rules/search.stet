@@ -106,8 +106,6 @@ fn try_tops(edit list: Shortlist, tops: Group, ballasts: Ballasts, bottom: Candi
   parts = tops.parts + bottom.half.part_count()
   var walk = Walk.over(bottom, tops, circuit)
   while walk.next(tops, ballasts) is some(at) {
-    invariant if has_at_most(old list, most) { has_at_most(list, most) }
-
     top = tops.candidates[at]
     figures = Figures { top: top.span, bottom: bottom.span, circuit }
     at_best = Figures { ..figures, top: Span.around(top.span.nominal, top.tolerance_from_here) }
@@ -115,7 +113,6 @@ fn try_tops(edit list: Shortlist, tops: Group, ballasts: Ballasts, bottom: Candi
     if not list.has_room_for(best_score) { return }
 
     divider = Divider { top: top.half, bottom: bottom.half }
-    prove divider.resistors().size == most
     error_ppm = quick_error_ppm(divider, figures)
     score = Score { error_ppm, parts, nanoamps: figures.least_nanoamps() }
 

@@ -5,7 +5,6 @@ import ./divider { Divider }
 import ./exact
 import ./ohms_law { Build, across, may_build, never_breaks_down, never_sees_over, sees_at_most }
 import ./proofs/builds { no_build_is_worse, worst_for }
-import ./proofs/fractions { fractions_in_order }
 
 part proofs/voltage
 

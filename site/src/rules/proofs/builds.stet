@@ -69,8 +69,6 @@ pub proof fn below_is_between(
   if real.load is some(milliohms) {
     loaded_grows(low, bottom, circuit.input.milliohms * 1000, milliohms * 1000)
     load_lowers(bottom, high, milliohms * 1000)
-  } else {
-    load_lowers(low, bottom, circuit.input.milliohms * 1000)
   }
 }
 

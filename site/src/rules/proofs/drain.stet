@@ -14,25 +14,13 @@ proof fn thirstiest_decides(limit: Int, divider: Divider, circuit: Circuit) {
   claim never_drains_over(limit, divider, circuit)
     == draws_at_most(limit, circuit.battery.full, least)
 
-  prove may_build(thirstiest(divider, circuit), divider, circuit)
   if draws_at_most(limit, circuit.battery.full, least) {
     prove every real: Build {
       if may_build(real, divider, circuit) {
         draws_at_most(limit, circuit.battery.full, in_all(divider, real))
       }
     } by {
-      if may_build(real, divider, circuit) {
-        none_has_less(real, divider, circuit)
-        total = in_all(divider, real)
-        fractions_in_order(
-          circuit.battery.full * 1_000_000_000_000,
-          limit,
-          least.over,
-          least.under,
-          total.over,
-          total.under,
-        )
-      }
+      if may_build(real, divider, circuit) { none_has_less(real, divider, circuit) }
     }
   }
 }

@@ -23,7 +23,6 @@ proof fn worst_load_decides(divider: Divider, circuit: Circuit, place: Int, resi
     }
   }
 
-  prove may_load(worst.load, circuit) and worst == as_marked(divider, worst.load)
   if is_cool_in(worst, divider, circuit, place, resistor) {
     prove every load: Int? {
       if may_load(load, circuit) {
@@ -32,25 +31,7 @@ proof fn worst_load_decides(divider: Divider, circuit: Circuit, place: Int, resi
     } by {
       if may_load(load, circuit) {
         no_build_is_worse(divider, circuit, place, 0, as_marked(divider, load))
-        less_is_cooler(
-          ohms_law.across(divider, as_marked(divider, load), place),
-          ohms_law.across(divider, worst, place),
-          circuit.rating.microwatts,
-          circuit.battery.full,
-          resistor.milliohms,
-        )
       }
     }
   }
-}
-
-proof fn less_is_cooler(
-  less: Fraction,
-  more: Fraction,
-  microwatts: Int,
-  battery: Int,
-  milliohms: Int,
-) {
-  require positive_in_order(less, more) and is_within_half(microwatts, battery, more, milliohms)
-  claim is_within_half(microwatts, battery, less, milliohms)
 }

@@ -13,11 +13,7 @@ proof fn worst_build_decides(limit: Int, divider: Divider, circuit: Circuit, pla
         sees_at_most(limit, full, across(divider, real, place))
       }
     } by {
-      if may_build(real, divider, circuit) {
-        no_build_is_worse(divider, circuit, place, 1, real)
-        part = across(divider, real, place)
-        fractions_in_order(part.over, part.under, most.over, most.under, limit, full * 1_000_000)
-      }
+      if may_build(real, divider, circuit) { no_build_is_worse(divider, circuit, place, 1, real) }
     }
   }
 }
