@@ -145,6 +145,7 @@ pub fn Drawer.empty(edit self, shown: [Resistor]) -> Drawer {
   claim every resistor: Resistor {
     result.count_of(resistor) + @count_of(resistor) == (old self).count_of(resistor)
       and @has(resistor) == ((old self).has(resistor) and not shown.has(resistor))
+      and result.has(resistor) == ((old self).has(resistor) and shown.has(resistor))
   }
 
   var taken = @take_out(shown)
