@@ -6,7 +6,7 @@ import ./halves { Group, slack }
 import ./span { Span }
 
 // It errs a little low, and is 0 or less for a half that can take the whole battery.
-pub fn ohms_for(half: Half, circuit: Circuit) -> F64 {
+fn ohms_for(half: Half, circuit: Circuit) -> F64 {
   excess = F64(circuit.battery.full) * (1.0 - slack) / F64(circuit.voltage_rating) - 1.0
   :series(first, second) = half else return Span.of(half).high * excess
   (a, b) = (Span.of(:single(first)), Span.of(:single(second)))
@@ -23,7 +23,7 @@ pub fn peak_volts(half: Half, ohms: F64, circuit: Circuit) -> F64 {
 
 // The ballast of each half in a group. An even series pair needs far less than the uneven ones
 // around it, so each half also has the place of the next that needs less than it does.
-pub type Ballasts { ohms: List<F64>, next_lower: List<Int> }
+pub type Ballasts { pub readonly ohms: List<F64>, next_lower: List<Int> }
 
 pub fn Ballasts.of(group: Group, circuit: Circuit) -> Ballasts {
   ohms = group.candidates.map(it => ohms_for(it.half, circuit))

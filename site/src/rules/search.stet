@@ -63,14 +63,16 @@ pub fn any_accepted(
   }
 
   ballasts = groups.map(group => Ballasts.of(group, circuit))
-  for bottoms in groups {
+  for j, bottoms in groups {
     for i, tops in groups {
       if tops.parts + bottoms.parts > parts { continue }
-      for bottom in bottoms.candidates {
-        var walk = Walk.over(bottom, tops, circuit)
-        while walk.next(tops, ballasts[i]) is some(at) {
+      for k, bottom in bottoms.candidates {
+        var walk = Walk.over(bottom, ballasts[j].ohms[k], tops, circuit)
+        while walk.next(tops, ballasts[i], circuit) is some(at) {
           divider = Divider { top: tops.candidates[at].half, bottom: bottom.half }
-          if is_accepted(divider, drawer, circuit) { return divider }
+
+          // The walk doesn't know the stock, which is much quicker to check than the rest.
+          if drawer.can_build(divider) and is_accepted(divider, drawer, circuit) { return divider }
         }
       }
     }
@@ -85,10 +87,12 @@ fn extended(shorter: Shortlist, groups: [Group], ballasts: [Ballasts], parts: In
   claim if has_at_most(shorter, parts) { has_at_most(result, parts) }
 
   var list = shorter
-  for bottoms in groups {
+  for j, bottoms in groups {
     for i, tops in groups {
       if tops.parts + bottoms.parts != parts { continue }
-      for bottom in bottoms.candidates { try_tops(edit list, tops, ballasts[i], bottom) }
+      for k, bottom in bottoms.candidates {
+        try_tops(edit list, tops, ballasts[i], bottom, ballasts[j].ohms[k])
+      }
     }
   }
 
@@ -97,15 +101,21 @@ fn extended(shorter: Shortlist, groups: [Group], ballasts: [Ballasts], parts: In
 
 // Over a given bottom half, more resistance on top is only ever less accurate. So this starts from
 // the least that could be accepted, and stops once the rest can't get onto the list.
-fn try_tops(edit list: Shortlist, tops: Group, ballasts: Ballasts, bottom: Candidate) {
+fn try_tops(
+  edit list: Shortlist,
+  tops: Group,
+  ballasts: Ballasts,
+  bottom: Candidate,
+  bottom_ballast: F64,
+) {
   claim identical(list.drawer, old list.drawer) and list.circuit == old list.circuit
   spec most = tops.parts + bottom.half.part_count()
   claim if has_at_most(old list, most) { has_at_most(list, most) }
 
   circuit = copy list.circuit
   parts = tops.parts + bottom.half.part_count()
-  var walk = Walk.over(bottom, tops, circuit)
-  while walk.next(tops, ballasts) is some(at) {
+  var walk = Walk.over(bottom, bottom_ballast, tops, circuit)
+  while walk.next(tops, ballasts, circuit) is some(at) {
     top = tops.candidates[at]
     figures = Figures { top: top.span, bottom: bottom.span, circuit }
     at_best = Figures { ..figures, top: Span.around(top.span.nominal, top.tolerance_from_here) }
@@ -155,9 +165,9 @@ fn quick_is_accepted(divider: Divider, drawer: Drawer, circuit: Circuit) -> Bool
 
 // Goes up a group of tops, and passes over those that plainly won't do with this bottom. The exact
 // checks would refuse them too, but are slow, and there can be millions.
-type Walk { bottom: Span, circuit: Circuit, least_low: F64, ballast: F64, at: Int }
+type Walk { bottom: Span, least_low: F64, loaded_bottom: F64, at: Int }
 
-fn Walk.over(bottom: Candidate, tops: Group, circuit: Circuit) -> Walk {
+fn Walk.over(bottom: Candidate, bottom_ballast: F64, tops: Group, circuit: Circuit) -> Walk {
   full = volts(circuit.battery.full) * (1.0 - slack)
   ceiling = volts(min(circuit.input.safe_max, circuit.input.full_scale))
   loaded_bottom = in_parallel(bottom.span.low, circuit.input.ohms())
@@ -166,20 +176,20 @@ fn Walk.over(bottom: Candidate, tops: Group, circuit: Circuit) -> Walk {
   // resistor of the bottom's over its voltage rating.
   for_output = bottom.span.high * (full / ceiling - 1.0)
   for_drain = full / (F64(circuit.max_nanoamps) / 1e9) - loaded_bottom
-  least_low = max(max(for_output, for_drain), ballast.ohms_for(bottom.half, circuit))
+  least_low = max(max(for_output, for_drain), bottom_ballast)
 
   least = least_cool_top(least_low / (1.0 - tops.tolerance), tops, bottom, circuit)
   at = tops.candidates.partition_point(top => top.span.nominal < least)
-  Walk { bottom: bottom.span, circuit, least_low, ballast: loaded_bottom, at }
+  Walk { bottom: bottom.span, least_low, loaded_bottom, at }
 }
 
 // Returns the next top's place in its group.
-fn Walk.next(edit self, tops: Group, ballasts: Ballasts) -> Int? {
+fn Walk.next(edit self, tops: Group, ballasts: Ballasts, circuit: Circuit) -> Int? {
   loop {
-    at = try ballasts.first_met(@at, @ballast)
+    at = try ballasts.first_met(@at, @loaded_bottom)
     @at = at + 1
     top = tops.candidates[at]
-    figures = Figures { top: top.span, bottom: @bottom, circuit: @circuit }
+    figures = Figures { top: top.span, bottom: @bottom, circuit }
     if top.span.low >= @least_low and not top_overheats(top, figures) { return at }
   }
 }
