@@ -29,6 +29,7 @@ pub fn nanoamps(divider: Divider, circuit: Circuit) -> Int {
   top = microohms(divider.top, -1)
   bottom = loaded(microohms(divider.bottom, -1), circuit.input.milliohms)
   least = top.plus(bottom)
+  prove least.value() == in_all(divider, thirstiest(divider, circuit))
 
   // The top alone is at least a microohm.
   prove top.over.value() >= top.under.value() > 0

@@ -15,7 +15,9 @@ pub spec fn Exact.value(self) -> Fraction {
 // This part of an amount, rounded up.
 pub fn Exact.part_of(self, amount: Int) -> Int {
   proved require 0 < @over.value() <= @under.value() and amount >= 0
-  claim (result - 1) * @under.value() < amount * @over.value() <= result * @under.value()
+  claim every limit: Int {
+    (result <= limit) == (amount * @over.value() <= limit * @under.value())
+  }
 
   part =
     @over.mul_int(amount).div_rounded(@under, :ceiling) else panic("a resistance is never zero")
