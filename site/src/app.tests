@@ -344,3 +344,26 @@ test "a voltage rating that's hard to meet doesn't freeze the page" {
     expect tab.count(css("tbody tr")) == rows
   }
 }
+
+test "leakage counts toward the safe maximum, to the millivolt" {
+  tab = with_only("110k 10% x1, 90k 10% x1", [
+    ("Full", "4"), ("Drain limit", "100"), ("Leakage", "2"), ("Safe maximum", "2.1"),
+  ])
+
+  expect suggested(tab)[..2] == ["110 kΩ 10%", "90 kΩ 10%"] and tab.count(css("tbody tr")) == 1
+  expect tab.has_text(css(".verdict"), "At worst the input sees 2.099 V")
+  tab.type("Safe maximum", "2.099")
+  expect suggested(tab).is_empty()
+}
+
+test "leakage can lift the input above the battery" {
+  tab = with_only("1M 1% x2", [])
+  expect suggested(tab) == ["1 MΩ 1%", "1 MΩ 1%", "±5.8%"]
+  tab.type("Leakage", "5")
+  expect suggested(tab).is_empty()
+  tab.type("Safe maximum", "4.625")
+  expect suggested(tab).is_empty()
+  tab.type("Safe maximum", "4.626")
+  expect suggested(tab)[..2] == ["1 MΩ 1%", "1 MΩ 1%"]
+  expect tab.has_text(css(".verdict"), "At worst the input sees 4.625 V")
+}

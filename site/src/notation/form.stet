@@ -1,6 +1,6 @@
 // The circuit as it was typed. The text is kept, so that a half-typed value stays in its field.
 import json { Json }
-import ../rules/circuit { Battery, Circuit, Input, Rating, max_voltage_rating }
+import ../rules/circuit { Battery, Circuit, Input, Rating, max_leakage, max_voltage_rating }
 import ./parse
 
 pub table Field  | label: Str       | unit: Str | example: Str | least: Int | most: Int {
@@ -12,6 +12,7 @@ pub table Field  | label: Str       | unit: Str | example: Str | least: Int | mo
   full_scale     | "Full scale"     | "V"       | ""           | 1          | 1_000_000
   bits           | "ADC bits"       | ""        | "12"         | 1          | 32
   adc_error      | "ADC error"      | "steps"   | "2"          | 500        | 1_000_000
+  leakage        | "Leakage"        | "µA"      | ""           | 0          | max_leakage
   max_drain      | "Drain limit"    | "µA"      | "20"         | 1          | Int.max_value()
   voltage_rating | "Voltage rating" | "V"       | ""           | 1          | max_voltage_rating
 }
@@ -25,6 +26,7 @@ pub table meaning(field: Field) -> Str {
   :full_scale     => "The ADC's top reading. Blank means the safe maximum"
   :bits           => "The ADC's resolution"
   :adc_error      => "The ADC's total error, from its datasheet"
+  :leakage        => "The most current that the pin may draw or push out. Blank means 0"
   :max_drain      => "The most current that the divider may waste"
   :voltage_rating => "The most that any one resistor may see. Blank goes by the resistor rating"
 }
@@ -38,6 +40,7 @@ table advice(field: Field) -> Str {
   :full_scale     => "Full scale needs 0.001 to 1000 V, or a blank for the safe maximum."
   :bits           => "ADC bits needs a whole number from 1 to 32."
   :adc_error      => "ADC error needs 0.5 to 1000 steps. Rounding alone is 0.5."
+  :leakage        => "Leakage needs 0 to 1000 µA, to the nanoamp, or a blank."
   :max_drain      => "Drain limit needs a number above 0, as in 20."
   :voltage_rating => "Voltage rating needs 0.001 to 10000 V, to the millivolt, or a blank."
 }
@@ -74,6 +77,7 @@ pub fn Form.circuit(self) -> Circuit? {
       milliohms: try @amount(:resistance),
       bits: try @amount(:bits),
       error_millisteps: try @amount(:adc_error),
+      leakage: try @amount(:leakage),
     },
     max_nanoamps: try @amount(:max_drain),
     rating: @rating,
@@ -86,6 +90,7 @@ pub fn Form.stand_in(self, field: Field) -> Text? {
   if not @text_in(field).is_blank() { return none }
   match field {
     :full_scale => @text_in(:safe_max)
+    :leakage => "0"
     :voltage_rating => "{@rating.usual_volts}"
     else => none
   }

@@ -10,19 +10,21 @@ pub type Drift = Int where -100 <= it <= 100
 // `watts` and `volts` have each resistor's, starting with the top half.
 pub data Meters { output_volts: F64, amps: F64, watts: List<F64>, volts: List<F64> }
 
-// The first two drifts are for the top half. With no load, `load_siemens` is 0.
+// The first two drifts are for the top half. With no load, `load_siemens` is 0. The pin pushes
+// out `leak_amps`.
 pub fn measure(
   divider: Divider,
   drifts: [Drift; 4],
   battery_volts: F64,
   load_siemens: F64,
+  leak_amps: F64 = 0.0,
 ) -> Meters {
   top = real_ohms(divider.top, drifts[0], drifts[1])
   bottom = real_ohms(divider.bottom, drifts[2], drifts[3])
   (above, below) = (siemens(divider.top, top), siemens(divider.bottom, bottom))
   total = above + below + load_siemens
-  across_top = battery_volts * (below + load_siemens) / total
-  output_volts = battery_volts * above / total
+  across_top = (battery_volts * (below + load_siemens) - leak_amps) / total
+  output_volts = (battery_volts * above + leak_amps) / total
   volts = shares(divider.top, top, across_top) + shares(divider.bottom, bottom, output_volts)
   ohms = top + bottom
   Meters {
@@ -65,4 +67,31 @@ pub fn most_volts(divider: Divider, circuit: Circuit) -> List<F64> {
   }
 
   most
+}
+
+// Every build with each resistor at an end of its tolerance, under each of the loads, and with the
+// pin leaking all that it may in each direction.
+pub fn corners(
+  divider: Divider,
+  circuit: Circuit,
+  battery_volts: F64,
+  loads: [F64],
+) -> List<Meters> {
+  leak = F64(circuit.input.leakage) / 1e9
+  var found = List<Meters>()
+  for corner in 0..16 {
+    drift = [0, 1, 2, 3].map(place => corner / 2.pow(place) % 2 * 200 - 100)
+    for load in loads {
+      for amps in [-leak, leak] {
+        drifts: [Drift; 4] = [drift[0], drift[1], drift[2], drift[3]]
+        found.push(measure(divider, drifts, battery_volts, load, leak_amps: amps))
+      }
+    }
+  }
+
+  found
+}
+
+pub fn asleep_or_awake(circuit: Circuit) -> List<F64> {
+  [0.0, 1000.0 / F64(circuit.input.milliohms)]
 }

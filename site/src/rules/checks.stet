@@ -5,8 +5,8 @@ import ./drain
 import ./drawer { Drawer }
 import ./heat
 import ./ohms_law {
-  Measured, may_measure, never_breaks_down, never_drains_over, never_overheats, output_is_under,
-  resistance, with_load,
+  Measured, is_under, may_leak, may_measure, never_breaks_down, never_drains_over, never_overheats,
+  output, resistance, with_load,
 }
 import ./safety
 import ./voltage
@@ -27,7 +27,7 @@ pub fn Check.passes(self, divider: Divider, drawer: Drawer, circuit: Circuit) ->
 
 // Past the full scale a reading stops rising, so none of the errors in `Figures` holds.
 pub fn is_in_range(divider: Divider, circuit: Circuit) -> Bool {
-  safety.stays_under(divider, circuit.battery.full, circuit.input.full_scale)
+  safety.stays_under(divider, circuit, circuit.input.full_scale * 1_000_000)
 }
 
 pub fn is_accepted(divider: Divider, drawer: Drawer, circuit: Circuit) -> Bool {
@@ -50,7 +50,8 @@ pub fn failed(divider: Divider, drawer: Drawer, circuit: Circuit) -> List<Check>
 }
 
 // An accepted divider keeps the input under its safe maximum and its full scale, whichever
-// resistors come out of the drawer, however charged the battery is, and with any load or none.
+// resistors come out of the drawer, however charged the battery is, whatever the pin leaks, and
+// with any load or none.
 pub proof fn accepted_divider_never_harms_or_saturates_the_input(
   divider: Divider,
   drawer: Drawer,
@@ -59,17 +60,20 @@ pub proof fn accepted_divider_never_harms_or_saturates_the_input(
   bottom: Measured,
   battery: Millivolts,
   load: Int?,
+  leak: Int,
 ) {
   require is_accepted(divider, drawer, circuit)
   require may_measure(divider.top, top) and may_measure(divider.bottom, bottom)
-  require battery <= circuit.battery.full and (load else 1) > 0
+  require battery <= circuit.battery.full and (load else 1) > 0 and may_leak(leak, circuit)
 
   spec above = resistance(divider.top, top)
   spec below = with_load(resistance(divider.bottom, bottom), load)
-  claim output_is_under(battery, above, below, circuit.input.safe_max)
-  claim output_is_under(battery, above, below, circuit.input.full_scale)
+  spec seen = output(battery, above, below, leak)
+  claim is_under(seen, circuit.input.safe_max * 1_000_000)
+  claim is_under(seen, circuit.input.full_scale * 1_000_000)
 
-  (full, input) = (circuit.battery.full, circuit.input)
-  safety.peak_is_never_passed(divider, full, input.safe_max, top, bottom, battery, load)
-  safety.peak_is_never_passed(divider, full, input.full_scale, top, bottom, battery, load)
+  (safe_max, full_scale) =
+    (circuit.input.safe_max * 1_000_000, circuit.input.full_scale * 1_000_000)
+  safety.peak_is_never_passed(divider, circuit, safe_max, top, bottom, battery, load, leak)
+  safety.peak_is_never_passed(divider, circuit, full_scale, top, bottom, battery, load, leak)
 }

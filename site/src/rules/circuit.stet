@@ -10,6 +10,10 @@ pub type Bits = Int where 1 <= it <= 32
 pub const max_voltage_rating = 10_000_000
 pub type VoltageRating = Int where 1 <= it <= max_voltage_rating
 
+// The most nanoamps that a pin may draw or push out.
+pub const max_leakage = 1_000_000
+pub type Leakage = Int where 0 <= it <= max_leakage
+
 pub data Battery { empty: Millivolts, full: PositiveMillivolts, microamp_hours: Positive }
   where empty <= full
 
@@ -21,6 +25,7 @@ pub data Input {
   bits: Bits,
   // How far the ADC's own reading may be off, in thousandths of a step. Rounding alone is 500.
   error_millisteps: Positive,
+  leakage: Leakage = 0,
 }
 
 // The power that the drawer's resistors are rated for, and the voltage that usually goes with it.
@@ -49,6 +54,8 @@ pub fn volts(millivolts: Int) -> F64 { F64(millivolts) / 1000.0 }
 pub fn Battery.volts_at(self, charge: F64) -> F64 { volts(@empty) + charge * volts(@full - @empty) }
 
 pub fn Input.ohms(self) -> F64 { F64(@milliohms) / 1000.0 }
+
+pub fn Input.leakage_amps(self) -> F64 { F64(@leakage) / 1e9 }
 
 pub fn Input.steps(self) -> Int { 1 << @bits }
 

@@ -36,10 +36,23 @@ pub spec fn with_load(bottom: Fraction, load: Int?) -> Fraction {
   Fraction { over: bottom.over * microohms, under: bottom.over + microohms * bottom.under }
 }
 
-// This is battery × bottom / (top + bottom) < limit, multiplied out.
-pub spec fn output_is_under(battery: Int, top: Fraction, bottom: Fraction, limit: Int) -> Bool {
-  battery * (bottom.over * top.under) < limit * (top.over * bottom.under + bottom.over * top.under)
+// A millivolt is 10^12 femtovolts, and a nanoamp through a microohm is one.
+pub const femtovolts_per_millivolt = 1_000_000_000_000
+
+// The output in femtovolts, while the pin pushes out `leak` nanoamps, or draws them if that's below
+// 0. It's (battery + leak × top) × bottom / (top + bottom).
+pub spec fn output(battery: Int, top: Fraction, bottom: Fraction, leak: Int) -> Fraction {
+  Fraction {
+    over: (battery * femtovolts_per_millivolt * top.under + leak * top.over) * bottom.over,
+    under: top.over * bottom.under + bottom.over * top.under,
+  }
 }
+
+pub spec fn is_under(femtovolts: Fraction, nanovolts: Int) -> Bool {
+  femtovolts.over < nanovolts * 1_000_000 * femtovolts.under
+}
+
+pub spec fn may_leak(leak: Int, circuit: Circuit) -> Bool { leak.abs() <= circuit.input.leakage }
 
 // -1 is the low end of a resistor's tolerance, 1 is the high end, and 0 is its marked value.
 pub type End = Int where -1 <= it <= 1

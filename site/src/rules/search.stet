@@ -165,22 +165,34 @@ fn quick_is_accepted(divider: Divider, drawer: Drawer, circuit: Circuit) -> Bool
 
 // Goes up a group of tops, and passes over those that plainly won't do with this bottom. The exact
 // checks would refuse them too, but are slow, and there can be millions.
-type Walk { bottom: Span, least_low: F64, loaded_bottom: F64, at: Int }
+type Walk { bottom: Span, least_low: F64, most_high: F64, loaded_bottom: F64, at: Int }
 
 fn Walk.over(bottom: Candidate, bottom_ballast: F64, tops: Group, circuit: Circuit) -> Walk {
   full = volts(circuit.battery.full) * (1.0 - slack)
-  ceiling = volts(min(circuit.input.safe_max, circuit.input.full_scale))
   loaded_bottom = in_parallel(bottom.span.low, circuit.input.ohms())
 
   // If the top could measure any less, the output would be too high, the drain too great or a
   // resistor of the bottom's over its voltage rating.
-  for_output = bottom.span.high * (full / ceiling - 1.0)
+  (for_output, most_high) = tops_under_ceiling(bottom.span.high, circuit)
   for_drain = full / (F64(circuit.max_nanoamps) / 1e9) - loaded_bottom
   least_low = max(max(for_output, for_drain), bottom_ballast)
 
   least = least_cool_top(least_low / (1.0 - tops.tolerance), tops, bottom, circuit)
   at = tops.candidates.partition_point(top => top.span.nominal < least)
-  Walk { bottom: bottom.span, least_low, loaded_bottom, at }
+  Walk { bottom: bottom.span, least_low, most_high, loaded_bottom, at }
+}
+
+// The least and the most that a top can measure, if it's to keep the output under both its limits.
+// The more there is on top, the nearer the output is to what the leakage alone would make it.
+fn tops_under_ceiling(bottom: F64, circuit: Circuit) -> (F64, F64) {
+  ceiling = volts(min(circuit.input.safe_max, circuit.input.full_scale)) * (1.0 + slack)
+  battery_excess = volts(circuit.battery.full) - ceiling
+  leakage_excess = circuit.input.leakage_amps() * bottom - ceiling
+  if leakage_excess < 0.0 {
+    return (bottom * battery_excess / -leakage_excess, F64.infinity())
+  }
+
+  (0.0, if battery_excess < 0.0 { bottom * -battery_excess / leakage_excess } else { 0.0 })
 }
 
 // Returns the next top's place in its group.
@@ -189,8 +201,13 @@ fn Walk.next(edit self, tops: Group, ballasts: Ballasts, circuit: Circuit) -> In
     at = try ballasts.first_met(@at, @loaded_bottom)
     @at = at + 1
     top = tops.candidates[at]
+    if top.span.nominal * (1.0 + top.tolerance_from_here) > @most_high { return none }
     figures = Figures { top: top.span, bottom: @bottom, circuit }
-    if top.span.low >= @least_low and not top_overheats(top, figures) { return at }
+    if top.span.low >= @least_low
+        and top.span.high <= @most_high
+        and not top_overheats(top, figures) {
+      return at
+    }
   }
 }
 

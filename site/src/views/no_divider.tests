@@ -18,6 +18,13 @@ test "a voltage rating that isn't one leaves the circuit unfinished" {
   ]
 }
 
+test "a leakage that isn't one leaves the circuit unfinished" {
+  tab = open_tab("/")
+  tab.type("Leakage", each("-1", "0.0001", "1000.001", "abc"))
+  expect tab.texts(css(".notice :is(h2, p)"))
+    == ["The circuit isn't finished", "Leakage needs 0 to 1000 µA, to the nanoamp, or a blank."]
+}
+
 test "an empty drawer asks for resistors, and one kind may be enough" {
   tab = open_tab("/")
   tab.click("Empty the drawer")

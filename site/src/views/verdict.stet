@@ -32,7 +32,7 @@ pub view Verdict(divider: Divider, circuit: Circuit) {
 }
 
 fn headroom(divider: Divider, circuit: Circuit) -> Text {
-  peak = safety.peak_microvolts(divider, circuit.battery.full)
+  peak = safety.peak_nanovolts(divider, circuit) / 1000
   spare = circuit.input.safe_max * 1000 - peak
   gap = show.quantity(F64(spare.abs()) / 1e6, "V")
   place = if spare > 0 { "{gap} under" } else if spare < 0 { "{gap} over" } else { "not under" }

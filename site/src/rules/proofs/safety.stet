@@ -31,25 +31,3 @@ proof fn never_above_highest(half: Half, real: Measured) {
     fractions_in_order(pair.over, pair.under, a * b, a + b, highest(half), 1)
   }
 }
-
-// If the output is under the limit with the least top and the most bottom, it's under it with any.
-proof fn corner_is_worst(
-  top: Fraction,
-  bottom: Fraction,
-  least_top: Int,
-  most_bottom: Int,
-  battery: Int,
-  limit: Int,
-) {
-  require is_at_least(top, least_top) and is_at_most(bottom, most_bottom)
-  require limit > 0
-    and most_bottom > 0
-    and battery * most_bottom < limit * (least_top + most_bottom)
-  claim output_is_under(battery, top, bottom, limit)
-
-  // A battery that's no higher than the limit can't bring the output up to it.
-  excess = battery - limit
-  if excess > 0 {
-    mul_monotonic(bottom.over, most_bottom * bottom.under, excess * top.under)
-  }
-}
