@@ -367,3 +367,15 @@ test "leakage can lift the input above the battery" {
   expect suggested(tab)[..2] == ["1 MΩ 1%", "1 MΩ 1%"]
   expect tab.has_text(css(".verdict"), "At worst the input sees 4.625 V")
 }
+
+test "leakage counts toward the drain, to the nanoamp" {
+  tab = with_only("150k 10% x1, 68k 10% x1", [
+    ("Full", "3.6"), ("Resistance", "90k"), ("Leakage", "4"), ("Drain limit", "21.85"),
+  ])
+
+  expect suggested(tab)[..2] == ["150 kΩ 10%", "68 kΩ 10%"] and tab.count(css("tbody tr")) == 1
+  expect tab.texts(css(".drain .sum")) == ["3.6 V ÷ 171 kΩ + 850 nA of the leakage"]
+  tab.type("Drain limit", "21.849")
+  expect tab.texts(css(".notice :is(h2, button)"))
+    == ["Everything that would work drains too much", "Allow 50 µA"]
+}

@@ -3,11 +3,8 @@
 import ./circuit { Circuit }
 import ./divider { Divider }
 import ./exact { Exact, loaded, microohms }
-import ./ohms_law {
-  Build, at_end, below, draws_at_most, in_all, may_build, never_drains_over, resistance,
-}
-import ./proofs/builds { below_is_between }
-import ./proofs/fractions { half_is_between, positive_in_order, sum_grows }
+import ./ohms_law { Build, at_end, drain_in, is_at_most, never_drains_over, resistance }
+import ./proofs/leaks { outdoes_battery }
 
 part proofs/drain
 
@@ -20,22 +17,25 @@ pub fn nanoamps(divider: Divider, circuit: Circuit) -> Int {
   }
 
   prove every limit: Int {
-    never_drains_over(limit, divider, circuit)
-      == draws_at_most(limit, circuit.battery.full, in_all(divider, thirstiest(divider, circuit)))
+    never_drains_over(limit, divider, circuit) == is_at_most(most_drain(divider, circuit), limit)
   } by {
     thirstiest_decides(limit, divider, circuit)
   }
 
   top = microohms(divider.top, -1)
-  bottom = loaded(microohms(divider.bottom, -1), circuit.input.milliohms)
-  least = top.plus(bottom)
-  prove least.value() == in_all(divider, thirstiest(divider, circuit))
+  bottom = if exact.leakage_outdoes_battery(top, circuit) {
+    microohms(divider.bottom, 1)
+  } else {
+    loaded(microohms(divider.bottom, -1), circuit.input.milliohms)
+  }
 
-  // The top alone is at least a microohm.
-  prove top.over.value() >= top.under.value() > 0
-    and bottom.over.value() > 0
-    and bottom.under.value() > 0
+  // The pin draws all that it may.
+  drive = bottom.under.mul_int(exact.full_femtovolts(circuit))
+    .add(bottom.over.mul_int(circuit.input.leakage))
+  most = Exact {
+    over: drive.mul(top.under),
+    under: top.over.mul(bottom.under).add(bottom.over.mul(top.under)),
+  }
 
-  // It's a part of what would flow through one microohm.
-  Exact { over: least.under, under: least.over }.part_of(circuit.battery.full * 1_000_000_000_000)
+  most.rounded_up()
 }

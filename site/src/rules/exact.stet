@@ -2,8 +2,11 @@
 import big { Integer }
 import ./circuit { Circuit }
 import ./divider { Divider, Half }
-import ./ohms_law { End, Fraction, at_end, output_ratio, resistance, with_load }
+import ./ohms_law {
+  End, Fraction, at_end, femtovolts_per_millivolt, output_ratio, resistance, with_load,
+}
 import ./proofs/builds { favoring, seen, worst_for }
+import ./proofs/leaks { outdoes_battery }
 import ./resistor { Microohms, Resistor }
 
 pub data Exact { over: Integer, under: Integer }
@@ -24,6 +27,16 @@ pub fn Exact.part_of(self, amount: Int) -> Int {
   part.to_int() else panic("a part is never more than the whole")
 }
 
+pub fn Exact.rounded_up(self) -> Int {
+  proved require 0 < @over.value() <= Int.max_value() * @under.value()
+  claim every limit: Int {
+    (result <= limit) == (@over.value() <= limit * @under.value())
+  }
+
+  whole = @over.div_rounded(@under, :ceiling) else panic("a resistance is never zero")
+  whole.to_int() else panic("it fits in an Int")
+}
+
 pub fn Exact.part_of_rounded_down(self, amount: Int) -> Int {
   proved require 0 <= @over.value() <= @under.value() and @under.value() > 0 and amount >= 0
   claim result * @under.value() <= amount * @over.value() < (result + 1) * @under.value()
@@ -31,12 +44,6 @@ pub fn Exact.part_of_rounded_down(self, amount: Int) -> Int {
 
   part = @over.mul_int(amount).div_rounded(@under, :floor) else panic("a resistance is never zero")
   part.to_int() else panic("a part is never more than the whole")
-}
-
-pub fn Exact.plus(self, other: Exact) -> Exact {
-  claim result.value() == ohms_law.plus(@value(), other.value())
-
-  Exact { over: @over.mul(other.under).add(other.over.mul(@under)), under: @under.mul(other.under) }
 }
 
 pub fn microohms(half: Half, end: End) -> Exact {
@@ -70,6 +77,17 @@ pub fn ratio(top: Exact, bottom: Exact) -> Exact {
 
   share = bottom.over.mul(top.under)
   Exact { under: top.over.mul(bottom.under).add(share), over: share }
+}
+
+pub fn full_femtovolts(circuit: Circuit) -> Int { circuit.battery.full * femtovolts_per_millivolt }
+
+// Whether the leakage alone would put more than a full battery's voltage across that resistance.
+// That turns the other half's voltage around, and so changes which end of its tolerance is worst.
+pub fn leakage_outdoes_battery(resistance: Exact, circuit: Circuit) -> Bool {
+  claim result == outdoes_battery(resistance.value(), circuit)
+
+  across = resistance.over.mul_int(circuit.input.leakage)
+  across.compare(resistance.under.mul_int(full_femtovolts(circuit))) > 0
 }
 
 // The part of the battery's voltage that's across a resistor, when it's at that end of its

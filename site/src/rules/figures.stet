@@ -76,11 +76,24 @@ fn Figures.error_ppm_moved_by(self, nudge: F64) -> Int {
   round_up_to_two_figures(round_up((error + nudge * (1.0 + error)) * 1e6))
 }
 
-// The least resistance that the battery may see.
-pub fn Figures.least_ohms(self) -> F64 { @top.low + @loaded(@bottom.low) }
+// The resistance that the battery sees when it drains most. Without leakage, it's the least.
+pub fn Figures.drain_ohms(self) -> F64 { @top.low + @thirstiest_bottom() }
+
+// The part of the pin's leakage that then comes from the battery.
+pub fn Figures.leakage_drain_amps(self) -> F64 {
+  @circuit.input.leakage_amps() * ratio(@top.low, @thirstiest_bottom())
+}
 
 // The most current that the divider and the input may take from a full battery.
-pub fn Figures.drain_amps(self) -> F64 { volts(@circuit.battery.full) / @least_ohms() }
+pub fn Figures.drain_amps(self) -> F64 {
+  volts(@circuit.battery.full) / @drain_ohms() + @leakage_drain_amps()
+}
+
+// A pin that pulls the output below 0 V is fed by the bottom half too, which spares the battery.
+fn Figures.thirstiest_bottom(self) -> F64 {
+  is_below_zero = @circuit.input.leakage_amps() * @top.low > volts(@circuit.battery.full)
+  if is_below_zero { @bottom.high } else { @loaded(@bottom.low) }
+}
 
 // `drain.nanoamps` is exact but slow. This is quick, and is the same or else a hair under.
 pub fn Figures.least_nanoamps(self) -> Int { round_up(@drain_amps() * 1e9 * (1.0 - float_noise)) }

@@ -1,5 +1,5 @@
 import ./accuracy
-import ./breadboard { Drift, measure }
+import ./breadboard { Drift, asleep_or_awake, corners, measure }
 import ./drain
 import ./samples { circuit_of, ohms, pair }
 
@@ -34,6 +34,13 @@ test "an ADC's error is scaled up by the divider" {
 test "the drain is worked out with both halves low and the input connected" {
   expect drain.nanoamps(pair(300_000, 100_000), quarter().circuit) == 31_002
   expect quarter().hours_to_empty().is_near(32_256.8, 0.1)
+}
+
+test "a pin that pulls the output below 0 V drains most while it sleeps, with the bottom high" {
+  // It's (12 V + 100 µA × 101 kΩ) / (297 kΩ + 101 kΩ).
+  var circuit = quarter().circuit
+  circuit.input.leakage = 100_000
+  expect drain.nanoamps(pair(300_000, 100_000), circuit) == 55_528
 }
 
 test "a pair's span comes from the ends of both of its resistors" {
@@ -80,7 +87,8 @@ test "the ratios and the drain are those of real builds" (divider: Divider, circ
     measure(divider, [100, 100, -100, -100], 1.0, load).output_volts,
   )
   full = F64(circuit.battery.full) / 1000.0
-  expect is_close(figures.drain_amps(), measure(divider, [-100; 4], full, load).amps)
+  builds = corners(divider, circuit, full, asleep_or_awake(circuit))
+  expect is_close(figures.drain_amps(), builds.map(it => it.amps).max() else 0.0)
 }
 
 test "no real build drains more than is quoted, or reads outside the error band" (

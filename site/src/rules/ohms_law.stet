@@ -102,21 +102,28 @@ pub spec fn below(divider: Divider, real: Build) -> Fraction {
   if real.load is some(milliohms) { with_load(bottom, milliohms * 1000) } else { bottom }
 }
 
-// The resistance that the battery sees.
-pub spec fn in_all(divider: Divider, real: Build) -> Fraction {
-  plus(resistance(divider.top, real.top), below(divider, real))
+// The nanoamps that leave the battery, while the pin pushes out `leak` of them. It's
+// (battery - leak × bottom) / (top + bottom).
+pub spec fn current(battery: Int, top: Fraction, bottom: Fraction, leak: Int) -> Fraction {
+  Fraction {
+    over: (battery * femtovolts_per_millivolt * bottom.under - leak * bottom.over) * top.under,
+    under: top.over * bottom.under + bottom.over * top.under,
+  }
 }
 
-// A millivolt over a microohm is 10^12 nanoamps.
-pub spec fn draws_at_most(nanoamps: Int, battery: Int, total: Fraction) -> Bool {
-  battery * 1_000_000_000_000 * total.under <= nanoamps * total.over
+pub spec fn drain_in(real: Build, leak: Int, divider: Divider, circuit: Circuit) -> Fraction {
+  current(circuit.battery.full, resistance(divider.top, real.top), below(divider, real), leak)
 }
 
-// No build takes more than this from a full battery.
+pub spec fn is_at_most(amount: Fraction, limit: Int) -> Bool { amount.over <= limit * amount.under }
+
+// No build takes more than this from a full battery, whatever the pin leaks.
 pub spec fn never_drains_over(nanoamps: Int, divider: Divider, circuit: Circuit) -> Bool {
   every real: Build {
-    if may_build(real, divider, circuit) {
-      draws_at_most(nanoamps, circuit.battery.full, in_all(divider, real))
+    every leak: Int {
+      if may_build(real, divider, circuit) and may_leak(leak, circuit) {
+        is_at_most(drain_in(real, leak, divider, circuit), nanoamps)
+      }
     }
   }
 }

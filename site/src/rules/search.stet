@@ -168,13 +168,13 @@ fn quick_is_accepted(divider: Divider, drawer: Drawer, circuit: Circuit) -> Bool
 type Walk { bottom: Span, least_low: F64, most_high: F64, loaded_bottom: F64, at: Int }
 
 fn Walk.over(bottom: Candidate, bottom_ballast: F64, tops: Group, circuit: Circuit) -> Walk {
-  full = volts(circuit.battery.full) * (1.0 - slack)
   loaded_bottom = in_parallel(bottom.span.low, circuit.input.ohms())
 
   // If the top could measure any less, the output would be too high, the drain too great or a
   // resistor of the bottom's over its voltage rating.
   (for_output, most_high) = tops_under_ceiling(bottom.span.high, circuit)
-  for_drain = full / (F64(circuit.max_nanoamps) / 1e9) - loaded_bottom
+  for_drain =
+    max(least_thrifty_top(loaded_bottom, circuit), least_thrifty_top(bottom.span.high, circuit))
   least_low = max(max(for_output, for_drain), bottom_ballast)
 
   least = least_cool_top(least_low / (1.0 - tops.tolerance), tops, bottom, circuit)
@@ -193,6 +193,12 @@ fn tops_under_ceiling(bottom: F64, circuit: Circuit) -> (F64, F64) {
   }
 
   (0.0, if battery_excess < 0.0 { bottom * -battery_excess / leakage_excess } else { 0.0 })
+}
+
+// The least that a top can measure, if it's to keep the drain within its limit.
+fn least_thrifty_top(bottom: F64, circuit: Circuit) -> F64 {
+  drive = volts(circuit.battery.full) + circuit.input.leakage_amps() * bottom
+  drive * (1.0 - slack) / (F64(circuit.max_nanoamps) / 1e9) - bottom
 }
 
 // Returns the next top's place in its group.

@@ -119,3 +119,17 @@ test "no button but those that choose another divider takes her own away" {
   tab.reload()
   expect tab.texts(css(".result h2")) == ["1 MΩ over 330 kΩ"]
 }
+
+test "the first screen's divider is refused once its pin leaks" {
+  tab = open_tab("/")
+  tab.click("Try your own")
+  tab.type("Leakage", "1")
+
+  // The peak is 3.307155 V to the microvolt, which is just under that as a float.
+  expect verdict(tab) == [
+    "Refused",
+    "At worst the input sees 3.307 V, which is 7.15 mV over its safe maximum of 3.3 V.",
+    "A full battery could reach the ADC's full scale of 3.3 V, where readings stop rising.",
+    "It could drain 20.1 µA, which is over your limit of 20.0 µA.",
+  ]
+}

@@ -55,15 +55,19 @@ view Drain(figures: Figures, is_over: Bool) {
   <section class="sheet drain">
     <h3><Icon name={icons.battery_low}/>"Worst drain"</h3>
     <p class="figure" class.over={is_over}>{show.quantity(figures.drain_amps(), "A")}</p>
-    <p class="sum">
-      "{full_voltage(figures)} ÷ {show.quantity(figures.least_ohms(), "Ω")} at the least"
-    </p>
+    <p class="sum">{drain_sum(figures)}</p>
     <dl>
       <Row label="Your limit" value={show.quantity(@limit, "A")}/>
       <Row label="Each day" value={show.quantity(figures.drain_amps() * 24.0, "Ah")}/>
       <Row label="Battery flat in" value={show.hours(figures.hours_to_empty())}/>
     </dl>
   </section>
+}
+
+fn drain_sum(figures: Figures) -> Text {
+  through = "{full_voltage(figures)} ÷ {show.quantity(figures.drain_ohms(), "Ω")}"
+  if figures.circuit.input.leakage == 0 { return "{through} at the least" }
+  "{through} + {show.quantity(figures.leakage_drain_amps(), "A")} of the leakage"
 }
 
 view Heat(divider: Divider, circuit: Circuit) {
