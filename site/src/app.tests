@@ -350,7 +350,7 @@ test "leakage counts toward the safe maximum, to the millivolt" {
     ("Full", "4"), ("Drain limit", "100"), ("Leakage", "2"), ("Safe maximum", "2.1"),
   ])
 
-  expect suggested(tab)[..2] == ["110 kΩ 10%", "90 kΩ 10%"] and tab.count(css("tbody tr")) == 1
+  expect suggested(tab) == ["110 kΩ 10%", "90 kΩ 10%", "±17%"]
   expect tab.has_text(css(".verdict"), "At worst the input sees 2.099 V")
   tab.type("Safe maximum", "2.099")
   expect suggested(tab).is_empty()
@@ -364,7 +364,7 @@ test "leakage can lift the input above the battery" {
   tab.type("Safe maximum", "4.625")
   expect suggested(tab).is_empty()
   tab.type("Safe maximum", "4.626")
-  expect suggested(tab)[..2] == ["1 MΩ 1%", "1 MΩ 1%"]
+  expect suggested(tab) == ["1 MΩ 1%", "1 MΩ 1%", "±130%"]
   expect tab.has_text(css(".verdict"), "At worst the input sees 4.625 V")
 }
 
@@ -373,9 +373,16 @@ test "leakage counts toward the drain, to the nanoamp" {
     ("Full", "3.6"), ("Resistance", "90k"), ("Leakage", "4"), ("Drain limit", "21.85"),
   ])
 
-  expect suggested(tab)[..2] == ["150 kΩ 10%", "68 kΩ 10%"] and tab.count(css("tbody tr")) == 1
+  expect suggested(tab) == ["150 kΩ 10%", "68 kΩ 10%", "±53%"]
   expect tab.texts(css(".drain .sum")) == ["3.6 V ÷ 171 kΩ + 850 nA of the leakage"]
   tab.type("Drain limit", "21.849")
   expect tab.texts(css(".notice :is(h2, button)"))
     == ["Everything that would work drains too much", "Allow 50 µA"]
+}
+
+test "leakage counts toward the error, and so changes which divider is best" {
+  tab = open_tab("/")
+  tab.type("Leakage", "1")
+  expect suggested(tab)[..3] == ["47 kΩ 1% + 4.7 kΩ 5%", "150 kΩ 1% + 22 kΩ 1%", "±2.3%"]
+  expect tab.has_text(css(".verdict"), "At worst the input sees 3.286 V")
 }

@@ -1,14 +1,12 @@
 // The error by which dividers are ranked. It's worked out in exact fractions, since floats can put
 // an error of just 20% on either side of that, and so split two dividers that are equally accurate.
-import big { Integer }
 import ./circuit { Circuit }
 import ./divider { Divider }
-import ./exact { Exact, loaded, microohms, ratio }
-import ./ohms_law { Fraction, Measured, at_end, may_measure, output_ratio, resistance, with_load }
-import ./proofs/fractions {
-  fractions_in_order, half_is_between, in_order, load_lowers, loaded_grows, ratio_grows,
-  scaling_keeps_order,
+import ./exact { Exact, leakage_outdoes_battery, loaded, microohms, ratio }
+import ./ohms_law {
+  Build, Fraction, at_end, below, may_build, may_leak, output, output_ratio, resistance,
 }
+import ./proofs/leaks { outdoes_battery }
 
 part proofs/accuracy
 
@@ -38,9 +36,9 @@ pub fn error_ppm(divider: Divider, circuit: Circuit) -> Ppm {
   round_up_to_two_figures(whole_ppm(divider, circuit))
 }
 
-// What may differ from one build of a divider, or one reading, to the next. The load is in
-// milliohms, and the ADC is off by `millisteps`.
-pub data Conditions { top: Measured, bottom: Measured, load: Int?, millisteps: Int }
+// What may differ from one build of a divider, or one reading, to the next. The pin pushes out
+// `leak` nanoamps, and the ADC is off by `millisteps`.
+pub data Conditions { build: Build, leak: Int, millisteps: Int }
 
 // No reading of a full battery is further off than this.
 pub spec fn is_good_to(ppm: Int, divider: Divider, circuit: Circuit) -> Bool {
@@ -50,9 +48,8 @@ pub spec fn is_good_to(ppm: Int, divider: Divider, circuit: Circuit) -> Bool {
 }
 
 spec fn may_occur(real: Conditions, divider: Divider, circuit: Circuit) -> Bool {
-  may_measure(divider.top, real.top)
-    and may_measure(divider.bottom, real.bottom)
-    and (real.load else circuit.input.milliohms) >= circuit.input.milliohms
+  may_build(real.build, divider, circuit)
+    and may_leak(real.leak, circuit)
     and real.millisteps.abs() <= circuit.input.error_millisteps
 }
 
@@ -60,8 +57,11 @@ spec fn may_occur(real: Conditions, divider: Divider, circuit: Circuit) -> Bool 
 // ADC reports by the marked ratio.
 spec fn reading_in(real: Conditions, divider: Divider, circuit: Circuit) -> Fraction {
   marked = marked_ratio(divider)
-  seen = as_seen(real_ratio(real, divider), real.millisteps, circuit)
-  Fraction { over: seen.over * marked.under, under: seen.under * marked.over }
+  seen = as_seen(output_in(real, divider, circuit), real.millisteps, circuit)
+  Fraction {
+    over: seen.over * (circuit.input.full_scale * marked.under),
+    under: seen.under * (circuit.battery.full * marked.over),
+  }
 }
 
 spec fn marked_ratio(divider: Divider) -> Fraction {
@@ -71,20 +71,17 @@ spec fn marked_ratio(divider: Divider) -> Fraction {
   )
 }
 
-spec fn real_ratio(real: Conditions, divider: Divider) -> Fraction {
-  bottom = resistance(divider.bottom, real.bottom)
-  output_ratio(
-    resistance(divider.top, real.top),
-    if real.load is some(milliohms) { with_load(bottom, milliohms * 1000) } else { bottom },
-  )
+spec fn output_in(real: Conditions, divider: Divider, circuit: Circuit) -> Fraction {
+  top = resistance(divider.top, real.build.top)
+  output(circuit.battery.full, top, below(divider, real.build), real.leak)
 }
 
-// Adds the ADC's error to a ratio. A step is the full scale over 2^bits.
-spec fn as_seen(real: Fraction, millisteps: Int, circuit: Circuit) -> Fraction {
-  under = circuit.battery.full * 1000 * (1 << circuit.input.bits)
+// The part of its scale that the ADC reports, error and all. A step is one 2^bits-th of it.
+spec fn as_seen(femtovolts: Fraction, millisteps: Int, circuit: Circuit) -> Fraction {
+  (scale, steps) = (circuit.input.full_scale * 1_000_000_000_000, 1000 * (1 << circuit.input.bits))
   Fraction {
-    over: real.over * under + circuit.input.full_scale * millisteps * real.under,
-    under: real.under * under,
+    over: femtovolts.over * steps + millisteps * scale * femtovolts.under,
+    under: femtovolts.under * scale * steps,
   }
 }
 
@@ -111,28 +108,47 @@ fn whole_ppm(divider: Divider, circuit: Circuit) -> Ppm {
     (result <= ppm) == extremes_are_within(ppm, divider, circuit)
   }
 
-  (top, bottom) = (divider.top, divider.bottom)
-  marked = ratio(microohms(top, 0), microohms(bottom, 0))
-  highest = ratio(microohms(top, -1), microohms(bottom, 1))
-  lowest = ratio(microohms(top, 1), loaded(microohms(bottom, -1), circuit.input.milliohms))
+  marked = ratio(microohms(divider.top, 0), microohms(divider.bottom, 0))
   adc_error = circuit.input.error_millisteps
   max(
-    ppm_off(reading(highest, adc_error, marked, circuit)),
-    ppm_off(reading(lowest, -adc_error, marked, circuit)),
+    ppm_off(reading(highest_output(divider, circuit), adc_error, marked, circuit)),
+    ppm_off(reading(lowest_output(divider, circuit), -adc_error, marked, circuit)),
   )
+}
+
+fn highest_output(divider: Divider, circuit: Circuit) -> Exact {
+  claim result.value() == output_in(highest_conditions(divider, circuit), divider, circuit)
+
+  bottom = microohms(divider.bottom, 1)
+  top = microohms(divider.top, if leakage_outdoes_battery(bottom, circuit) { 1 } else { -1 })
+  exact.output(top, bottom, circuit.input.leakage, circuit)
+}
+
+fn lowest_output(divider: Divider, circuit: Circuit) -> Exact {
+  claim result.value() == output_in(lowest_conditions(divider, circuit), divider, circuit)
+
+  top = microohms(divider.top, 1)
+  bottom = if leakage_outdoes_battery(top, circuit) {
+    microohms(divider.bottom, 1)
+  } else {
+    loaded(microohms(divider.bottom, -1), circuit.input.milliohms)
+  }
+
+  exact.output(top, bottom, -circuit.input.leakage, circuit)
 }
 
 // What the firmware makes of a full battery, over its real voltage.
 fn reading(real: Exact, millisteps: Int, marked: Exact, circuit: Circuit) -> Exact {
   spec seen = as_seen(real.value(), millisteps, circuit)
-  claim result.over.value() == seen.over * marked.under.value()
-  claim result.under.value() == seen.under * marked.over.value()
+  claim result.over.value() == seen.over * (circuit.input.full_scale * marked.under.value())
+  claim result.under.value() == seen.under * (circuit.battery.full * marked.over.value())
 
-  shift = Integer.from_i128(i128(circuit.input.full_scale) * millisteps)
-  scale = Integer.from_i128(i128(circuit.battery.full) * 1000 * circuit.input.steps())
+  scale = real.under.mul_int(circuit.input.full_scale * 1_000_000_000_000)
+  steps = 1000 * circuit.input.steps()
+  reported = real.over.mul_int(steps).add(scale.mul_int(millisteps))
   Exact {
-    over: real.over.mul(scale).add(shift.mul(real.under)).mul(marked.under),
-    under: real.under.mul(scale).mul(marked.over),
+    over: reported.mul(marked.under.mul_int(circuit.input.full_scale)),
+    under: scale.mul_int(steps).mul(marked.over.mul_int(circuit.battery.full)),
   }
 }
 

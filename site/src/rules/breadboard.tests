@@ -95,3 +95,19 @@ pub fn corners(
 pub fn asleep_or_awake(circuit: Circuit) -> List<F64> {
   [0.0, 1000.0 / F64(circuit.input.milliohms)]
 }
+
+// What the firmware makes of a battery at every corner, as if the ADC's scale had no ends.
+pub fn readings(divider: Divider, circuit: Circuit, battery_volts: F64) -> List<F64> {
+  input = circuit.input
+  (steps, full_scale) = ((2.0).powi(input.bits), F64(input.full_scale) / 1000.0)
+  ratio = measure(divider, [0; 4], 1.0, 0.0).output_volts
+  var found = List<F64>()
+  for real in corners(divider, circuit, battery_volts, asleep_or_awake(circuit)) {
+    for sign in [-1.0, 1.0] {
+      count = real.output_volts / full_scale * steps + sign * F64(input.error_millisteps) / 1000.0
+      found.push(count * full_scale / steps / ratio)
+    }
+  }
+
+  found
+}

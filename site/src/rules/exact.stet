@@ -81,6 +81,17 @@ pub fn ratio(top: Exact, bottom: Exact) -> Exact {
 
 pub fn full_femtovolts(circuit: Circuit) -> Int { circuit.battery.full * femtovolts_per_millivolt }
 
+// The output in femtovolts, from a full battery. The pin pushes out `leak` nanoamps.
+pub fn output(top: Exact, bottom: Exact, leak: Int, circuit: Circuit) -> Exact {
+  claim result.value() == ohms_law.output(circuit.battery.full, top.value(), bottom.value(), leak)
+
+  drive = top.under.mul_int(full_femtovolts(circuit)).add(top.over.mul_int(leak))
+  Exact {
+    over: drive.mul(bottom.over),
+    under: top.over.mul(bottom.under).add(bottom.over.mul(top.under)),
+  }
+}
+
 // Whether the leakage alone would put more than a full battery's voltage across that resistance.
 // That turns the other half's voltage around, and so changes which end of its tolerance is worst.
 pub fn leakage_outdoes_battery(resistance: Exact, circuit: Circuit) -> Bool {

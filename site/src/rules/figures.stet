@@ -11,6 +11,9 @@ const float_noise = 1e-12
 // A divider in its circuit. Each ratio is the output's voltage over the battery's.
 pub data Figures { top: Span, bottom: Span, circuit: Circuit }
 
+// How many volts one cause can take off a reading, and how many it can add.
+pub data Spread { under: F64, over: F64 }
+
 pub fn Figures.of(divider: Divider, circuit: Circuit) -> Figures {
   Figures { top: Span.of(divider.top), bottom: Span.of(divider.bottom), circuit }
 }
@@ -24,6 +27,21 @@ pub fn Figures.highest_ratio(self) -> F64 { ratio(@top.low, @bottom.high) }
 
 pub fn Figures.lowest_ratio(self) -> F64 { ratio(@top.high, @loaded(@bottom.low)) }
 
+// The lowest and highest voltages that a battery may put on the input, whatever the pin leaks. One
+// that's below 0 V or above the battery is at its worst with one half at its other end.
+pub fn Figures.outputs(self, battery: F64) -> (F64, F64) {
+  amps = @circuit.input.leakage_amps()
+  drawn = battery - amps * @top.high
+  with_high_top = ratio(@top.high, @bottom.high)
+  (
+    drawn * if drawn < 0.0 { with_high_top } else { @lowest_ratio() },
+    max(
+      (battery + amps * @top.low) * @highest_ratio(),
+      (battery + amps * @top.high) * with_high_top,
+    ),
+  )
+}
+
 // The resistance that the input sees, looking back into the divider.
 pub fn Figures.source_ohms(self) -> F64 { in_parallel(@top.nominal, @bottom.nominal) }
 
@@ -35,14 +53,23 @@ pub fn Figures.adc_error(self) -> F64 {
   @resolution() * F64(@circuit.input.error_millisteps) / 1000.0
 }
 
+// What the pin's leakage adds to the error from tolerance and loading.
+pub fn Figures.leakage_error(self, battery: F64) -> Spread {
+  (lowest, highest) = @outputs(battery)
+  Spread {
+    under: (battery * @lowest_ratio() - lowest) / @marked_ratio(),
+    over: (highest - battery * @highest_ratio()) / @marked_ratio(),
+  }
+}
+
 // How far a reading may be above the battery's real voltage, in volts.
 pub fn Figures.most_over(self, battery: F64) -> F64 {
-  battery * (@highest_ratio() / @marked_ratio() - 1.0) + @adc_error()
+  battery * (@highest_ratio() / @marked_ratio() - 1.0) + @leakage_error(battery).over + @adc_error()
 }
 
 // How far a reading may be below the battery's real voltage, in volts.
 pub fn Figures.most_under(self, battery: F64) -> F64 {
-  battery * (1.0 - @lowest_ratio() / @marked_ratio()) + @adc_error()
+  battery * (1.0 - @lowest_ratio() / @marked_ratio()) + @leakage_error(battery).under + @adc_error()
 }
 
 // The lowest and highest readings that a battery may give. Neither goes past the ADC's ends.
@@ -59,7 +86,7 @@ pub fn Figures.sag(self, battery: F64) -> F64 {
   battery * (1.0 - @loaded_ratio() / @marked_ratio())
 }
 
-// A reading is furthest off when the battery is full.
+// The furthest that a reading of a full battery can be off.
 pub fn Figures.worst_error_volts(self) -> F64 {
   full = volts(@circuit.battery.full)
   max(@most_over(full), @most_under(full))

@@ -97,16 +97,33 @@ test "no real build drains more than is quoted, or reads outside the error band"
   drifts: [Drift; 4],
   is_loaded: Bool,
   charge: u8,
+  leak: Drift,
 ) {
   figures = Figures.of(divider, circuit)
   battery = circuit.battery.volts_at(F64(charge) / 255.0)
-  real = measure(divider, drifts, battery, if is_loaded { load_siemens(circuit) } else { 0.0 })
+  load = if is_loaded { load_siemens(circuit) } else { 0.0 }
+  leak_amps = F64(circuit.input.leakage * leak) / 1e11
+  real = measure(divider, drifts, battery, load, leak_amps: leak_amps)
   expect real.amps * 1e9 <= F64(drain.nanoamps(divider, circuit)) * (1.0 + 1e-12)
 
   input = circuit.input
   adc_volts = F64(input.error_millisteps) * F64(input.full_scale) / 1e6 / (2.0).powi(input.bits)
   marked = measure(divider, [0; 4], 1.0, 0.0).output_volts
-  noise = (battery + adc_volts / marked) * 1e-12
+  noise = (battery + (real.output_volts.abs() + adc_volts) / marked) * 1e-12
   expect (real.output_volts + adc_volts) / marked <= battery + figures.most_over(battery) + noise
   expect (real.output_volts - adc_volts) / marked >= battery - figures.most_under(battery) - noise
+}
+
+test "the error band's edges are the furthest that any corner reads" (
+  divider: Divider,
+  circuit: Circuit,
+  charge: u8,
+) {
+  figures = Figures.of(divider, circuit)
+  battery = circuit.battery.volts_at(F64(charge) / 255.0)
+  read = breadboard.readings(divider, circuit, battery)
+  (lowest, highest) = (read.min() else 0.0, read.max() else 0.0)
+  noise = (battery + highest - lowest) * 1e-12
+  expect (battery + figures.most_over(battery)).is_near(highest, noise)
+  expect (battery - figures.most_under(battery)).is_near(lowest, noise)
 }

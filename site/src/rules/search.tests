@@ -3,6 +3,7 @@ import ../kits { Kit }
 import ./circuit { Rating }
 import ./drawer { Bin }
 import ./resistor { Resistor, Tolerance }
+import ./safety
 import ./samples { circuit_of, drawer_of, ohms, pair, round_error_circuit }
 import ./slow_search { expect_the_best }
 
@@ -172,6 +173,39 @@ test "it does so where the voltage rating is what limits the choice" {
   }
 
   expect full_lists >= 70 and empty_lists >= 10
+}
+
+test "it does so where the pin leaks" {
+  set_time_limit(120s)
+  var rng = random.new(4), full_lists = 0
+  for _ in 0..100 {
+    drawer = jumbled_drawer(edit rng, 12 + rng.below(20))
+    var circuit = any_circuit(edit rng)
+    circuit.input.leakage = (1 + rng.below(10)) * 10.pow(rng.below(6))
+    if compare_with_slow_search(drawer, circuit) == 8 { full_lists += 1 }
+  }
+
+  expect full_lists >= 70
+}
+
+// A top can then be too large as well as too small.
+test "it does so where the pin can lift the output above the battery" {
+  var rng = random.new(5), lifted = 0
+  for _ in 0..100 {
+    drawer = drawer_of(
+      jumbled_drawer(edit rng, 60)
+        .bins()
+        .filter(bin => 30_000_000 < bin.resistor.milliohms < 300_000_000)
+        .map(bin => (bin.resistor, Int(bin.count)))
+    )
+    var circuit = circuit_of(3000, 3100 + rng.below(3000))
+    circuit.input.leakage = 50_000 + rng.below(200_000)
+    _ = compare_with_slow_search(drawer, circuit)
+    listed = best(drawer, circuit, 4).entries
+    if listed.any(it => safety.peak_nanovolts(it.divider, circuit) > 3_000_000_000) { lifted += 1 }
+  }
+
+  expect lifted >= 30
 }
 
 test "one resistor makes no divider, and two of it do" {

@@ -6,7 +6,7 @@ import ../rules/checks
 import ../rules/circuit { Circuit, volts }
 import ../rules/divider { Divider }
 import ../rules/drain
-import ../rules/figures { Figures }
+import ../rules/figures { Figures, Spread }
 import ../rules/heat
 import ../rules/resolution
 import ../rules/voltage
@@ -28,8 +28,10 @@ pub view Workings(divider: Divider, circuit: Circuit) {
 
 view Accuracy(divider: Divider, figures: Figures) {
   live full = volts(figures.circuit.battery.full)
-  live tolerance_under = figures.most_under(@full) - figures.adc_error() - figures.sag(@full)
-  live tolerance_over = figures.most_over(@full) - figures.adc_error()
+  live leakage = figures.leakage_error(@full)
+  live tolerance_under =
+    figures.most_under(@full) - figures.adc_error() - @leakage.under - figures.sag(@full)
+  live tolerance_over = figures.most_over(@full) - figures.adc_error() - @leakage.over
 
   <section class="sheet accuracy">
     <h3><Icon name={icons.crosshair}/>"Worst error"</h3>
@@ -44,6 +46,7 @@ view Accuracy(divider: Divider, figures: Figures) {
       <Row label="Parts, high" value="+{in_volts(@tolerance_over)}"/>
       <Row label="Parts, low" value="−{in_volts(@tolerance_under)}"/>
       <Row label="Loading" value="−{in_volts(figures.sag(@full))}"/>
+      if figures.circuit.input.leakage > 0 { <Row label="Leakage" value={both_ways(@leakage)}/> }
       <Row label="ADC" value="±{in_volts(figures.adc_error())}"/>
     </dl>
   </section>
@@ -129,6 +132,8 @@ view Firmware(figures: Figures) {
 view Row(label: Str, value: Str) { <div><dt>{label}</dt><dd>{value}</dd></div> }
 
 fn in_volts(amount: F64) -> Text { show.quantity(amount, "V") }
+
+fn both_ways(spread: Spread) -> Text { "+{in_volts(spread.over)}, −{in_volts(spread.under)}" }
 
 fn full_voltage(figures: Figures) -> Text { show.exact(figures.circuit.battery.full, "V") }
 
