@@ -356,11 +356,15 @@ test "leakage counts toward the safe maximum, to the millivolt" {
   expect suggested(tab).is_empty()
 }
 
-test "leakage can lift the input above the battery" {
+test "leakage can lift the input above the battery, and is then blamed" {
   tab = with_only("1M 1% x2", [])
   expect suggested(tab) == ["1 MΩ 1%", "1 MΩ 1%", "±5.8%"]
   tab.type("Leakage", "5")
-  expect suggested(tab).is_empty()
+  expect tab.texts(css(".notice :is(h2, p)")) == [
+    "The pin's leakage is in the way",
+    "A leakage of 5 µA could lift the input to 3.3 V or more, with any divider that would otherwise work. Add some smaller resistors.",
+  ]
+
   tab.type("Safe maximum", "4.625")
   expect suggested(tab).is_empty()
   tab.type("Safe maximum", "4.626")

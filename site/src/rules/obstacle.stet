@@ -1,5 +1,5 @@
 // Works out what's in the way when a search finds nothing.
-import ./circuit { Circuit, max_voltage_rating }
+import ./circuit { Circuit, Input, max_voltage_rating }
 import ./drawer { Drawer }
 import ./halves { Group }
 import ./search { PartLimit }
@@ -10,6 +10,8 @@ pub type Obstacle =
   | drain_limit(nanoamps_needed: Int)
   // No number of parts and no drain would do without a higher one.
   | voltage_rating(needs_more_drain: Bool)
+  // No parts, drain or voltage rating would do, unless nothing leaked.
+  | leakage
   // Whatever the limits, every divider lets too much through or overheats.
   | values
 
@@ -35,7 +37,16 @@ pub fn find(drawer: Drawer, groups: [Group], circuit: Circuit) -> Obstacle {
   }
 
   voltage_rating = max_voltage_rating
-  if not works(drawer, groups, Circuit { ..any_drain, voltage_rating }) { return :values }
+  no_limits = Circuit { ..any_drain, voltage_rating }
+  if not works(drawer, groups, no_limits) {
+    no_leakage = Circuit { ..no_limits, input: Input { ..circuit.input, leakage: 0 } }
+    return if circuit.input.leakage > 0 and works(drawer, groups, no_leakage) {
+      :leakage
+    } else {
+      :values
+    }
+  }
+
   :voltage_rating(needs_more_drain: not works(drawer, groups, Circuit {
     ..circuit,
     voltage_rating,

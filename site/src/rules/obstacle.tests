@@ -27,6 +27,21 @@ expect with_10k(4, rated_for(1100, 100)) == :drain_limit(200_000)
 expect with_10k(4, rated_for(1000, 1000)) == :voltage_rating(needs_more_drain: false)
 expect with_10k(4, rated_for(1000, 100)) == :voltage_rating(needs_more_drain: true)
 
+fn leaking(microamps: Int, circuit: Circuit) -> Circuit {
+  Circuit { ..circuit, input: Input { ..circuit.input, leakage: microamps * 1000 } }
+}
+
+// At 300 µA two put 3.64 V on the input, and 3.14 V at 200 µA. Three can keep it to 2.42 V.
+expect with_10k(2, leaking(300, circuit_of(4200, 3300))) == :leakage
+expect with_10k(2, leaking(300, rated_for(1000, 20))) == :leakage
+expect with_10k(3, leaking(300, circuit_of(4200, 3300))) == :part_limit(3)
+
+expect with_10k(2, leaking(200, circuit_of(4200, 3300, max_microamps: 250)))
+  == :drain_limit(500_000)
+
+expect with_10k(2, leaking(200, rated_for(1000, 1000))) == :voltage_rating(needs_more_drain: false)
+expect with_10k(2, leaking(300, circuit_of(9000, 3300))) == :values
+
 fn anything_works(drawer: Drawer, circuit: Circuit, max_parts: Int) -> Bool {
   not ranks_of_all(drawer, circuit, max_parts, max_ppm).is_empty()
 }
@@ -63,7 +78,12 @@ test "what's said to be in the way really is" (stock: [(Resistor, Few); 2], circ
       expect anything_works(drawer, at_any_voltage(any_drain), 4)
       expect anything_works(drawer, at_any_voltage(circuit), 4) != needs_more_drain
     }
+    :leakage => {
+      expect not anything_works(drawer, at_any_voltage(any_drain), 4)
+      expect anything_works(drawer, leaking(0, at_any_voltage(any_drain)), 4)
+    }
     :values => {
+      expect not anything_works(drawer, leaking(0, at_any_voltage(any_drain)), 4)
       expect stock[0].1 + stock[1].1 >= 2
       expect not anything_works(drawer, at_any_voltage(any_drain), 4)
     }

@@ -41,6 +41,12 @@ pub view NoDivider(obstacle: Obstacle, circuit: Circuit) {
         <p>"You'd also have to allow more current."</p>
       }
     </Notice>
+    :leakage => <Notice title="The pin's leakage is in the way">
+      <p>
+        "A leakage of {microamps(circuit.input.leakage)} µA could lift the input to {ceiling_text(circuit)} "
+        "or more, with any divider that would otherwise work. Add some smaller resistors."
+      </p>
+    </Notice>
     :values => <Notice title="Nothing in the drawer will do">
       <p>{advice_on_values(circuit)}</p>
     </Notice>
@@ -62,6 +68,10 @@ fn allow_drain(nanoamps: Int) {
 }
 
 fn microamps(nanoamps: Int) -> Text { (F64(nanoamps) / 1000.0).without_exponent() }
+
+fn ceiling_text(circuit: Circuit) -> Text {
+  show.exact(min(circuit.input.safe_max, circuit.input.full_scale), "V")
+}
 
 fn advice_on_values(circuit: Circuit) -> Text {
   full = circuit.battery.full
