@@ -390,3 +390,29 @@ test "leakage counts toward the error, and so changes which divider is best" {
   expect suggested(tab)[..3] == ["47 kΩ 1% + 4.7 kΩ 5%", "150 kΩ 1% + 22 kΩ 1%", "±2.3%"]
   expect tab.has_text(css(".verdict"), "At worst the input sees 3.286 V")
 }
+
+test "the reference's error changes which divider is best" {
+  tab = open_tab("/")
+  tab.type("Reference error", "2")
+  expect suggested(tab)[..3] == ["150 kΩ 1% ∥ 100 kΩ 1%", "470 kΩ 1% ∥ 330 kΩ 1%", "±3.0%"]
+}
+
+test "leakage and the reference's error count together, and are saved" {
+  tab = open_tab("/")
+  tab.type("Leakage", "1")
+  tab.type("Reference error", "2")
+  tab.reload()
+  expect tab.texts(css("tbody tr"))[0]
+    == "1 47 kΩ 1% + 10 kΩ 1% 150 kΩ 1% + 22 kΩ 1% ±4.3% 4 19.5 µA"
+  expect tab.texts(css(".charge p")) == ["A battery at 4.200 V reads between 4.021 V and 4.367 V."]
+  expect tab.texts(css("code")) == ["battery_mV = reading * 1.07266"]
+  expect tab.texts(css(".resolution dd"))[1] == "1,118 steps"
+}
+
+test "no leakage and no error in the reference are the same as blanks" {
+  tab = open_tab("/")
+  first_screen = tab.texts(css("main"))
+  tab.type("Leakage", "0")
+  tab.type("Reference error", "0")
+  expect tab.texts(css("main")) == first_screen
+}

@@ -66,6 +66,7 @@ test "every field reaches its own place in the circuit, to the last digit" (circ
   form.set(:bits, "{circuit.input.bits}")
   form.set(:adc_error, thousandths(circuit.input.error_millisteps))
   form.set(:leakage, thousandths(circuit.input.leakage))
+  form.set(:reference_error, thousandths(circuit.input.reference_error))
   form.set(:max_drain, thousandths(circuit.max_nanoamps))
   form.set(:voltage_rating, thousandths(circuit.voltage_rating))
   form.rating = circuit.rating

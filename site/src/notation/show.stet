@@ -27,16 +27,20 @@ pub fn percent(fraction: F64) -> Text { "{number(fraction * 100.0, figures: 2)}%
 pub fn error(ppm: Int) -> Text { "±{percent(F64(ppm) / 1e6)}" }
 
 // Writes every digit of a count of thousandths, with no zeros at the end: 3300 mV is "3.3 V".
-pub fn exact(thousandths: Int, unit: Str) -> Text {
-  (size, prefix) = if thousandths >= 1_000_000_000 {
-    (1e9, "M")
-  } else if thousandths >= 1_000_000 {
-    (1e6, "k")
+pub fn exact(thousandths: Int, unit: Str) -> Text { every_digit(F64(thousandths), 1e3, unit) }
+
+pub fn exact_nanovolts(nanovolts: Int) -> Text { every_digit(F64(nanovolts), 1e9, "V") }
+
+fn every_digit(count: F64, per_unit: F64, unit: Str) -> Text {
+  (size, prefix) = if count >= per_unit * 1e6 {
+    (1e6, "M")
+  } else if count >= per_unit * 1e3 {
+    (1e3, "k")
   } else {
-    (1e3, "")
+    (1.0, "")
   }
 
-  "{(F64(thousandths) / size).without_exponent()} {prefix}{unit}"
+  "{(count / (per_unit * size)).without_exponent()} {prefix}{unit}"
 }
 
 pub fn value(resistor: Resistor) -> Text { exact(resistor.milliohms, "Ω") }
@@ -74,6 +78,9 @@ expect [4400, 10_000, 870, 1_100_000].map(error) == ["±0.44%", "±1.0%", "±0.0
 
 expect [1000, 4_700_000, 12_345_678, 100_000_000_000].map(it => exact(it, "Ω"))
   == ["1 Ω", "4.7 kΩ", "12.345678 kΩ", "100 MΩ"]
+
+expect [800_010, 3_234_000_000, 1_000_000_000_000].map(exact_nanovolts)
+  == ["0.00080001 V", "3.234 V", "1 kV"]
 
 expect [0.5, 30.0, 2400.0, 87_660.0].map(hours)
   == ["30 minutes", "30 hours", "100 days", "10 years"]

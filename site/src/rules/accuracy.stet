@@ -4,7 +4,8 @@ import ./circuit { Circuit }
 import ./divider { Divider }
 import ./exact { Exact, leakage_outdoes_battery, loaded, microohms, ratio }
 import ./ohms_law {
-  Build, Fraction, at_end, below, may_build, may_leak, output, output_ratio, resistance,
+  Build, Fraction, at_end, below, may_build, may_leak, may_top_out_at, output, output_ratio,
+  resistance,
 }
 import ./proofs/leaks { outdoes_battery }
 
@@ -37,8 +38,8 @@ pub fn error_ppm(divider: Divider, circuit: Circuit) -> Ppm {
 }
 
 // What may differ from one build of a divider, or one reading, to the next. The pin pushes out
-// `leak` nanoamps, and the ADC is off by `millisteps`.
-pub data Conditions { build: Build, leak: Int, millisteps: Int }
+// `leak` nanoamps, and the ADC tops out at `full_scale` nanovolts and is off by `millisteps`.
+pub data Conditions { build: Build, leak: Int, full_scale: Int, millisteps: Int }
 
 // No reading of a full battery is further off than this.
 pub spec fn is_good_to(ppm: Int, divider: Divider, circuit: Circuit) -> Bool {
@@ -50,14 +51,15 @@ pub spec fn is_good_to(ppm: Int, divider: Divider, circuit: Circuit) -> Bool {
 spec fn may_occur(real: Conditions, divider: Divider, circuit: Circuit) -> Bool {
   may_build(real.build, divider, circuit)
     and may_leak(real.leak, circuit)
+    and may_top_out_at(real.full_scale, circuit)
     and real.millisteps.abs() <= circuit.input.error_millisteps
 }
 
-// The battery's voltage as the firmware has it, over the real one. The firmware divides what the
-// ADC reports by the marked ratio.
+// The battery's voltage as the firmware has it, over the real one. The firmware goes by the
+// full scale that was given, and divides by the marked ratio.
 spec fn reading_in(real: Conditions, divider: Divider, circuit: Circuit) -> Fraction {
   marked = marked_ratio(divider)
-  seen = as_seen(output_in(real, divider, circuit), real.millisteps, circuit)
+  seen = as_seen(output_in(real, divider, circuit), real.full_scale, real.millisteps, circuit)
   Fraction {
     over: seen.over * (circuit.input.full_scale * marked.under),
     under: seen.under * (circuit.battery.full * marked.over),
@@ -77,8 +79,13 @@ spec fn output_in(real: Conditions, divider: Divider, circuit: Circuit) -> Fract
 }
 
 // The part of its scale that the ADC reports, error and all. A step is one 2^bits-th of it.
-spec fn as_seen(femtovolts: Fraction, millisteps: Int, circuit: Circuit) -> Fraction {
-  (scale, steps) = (circuit.input.full_scale * 1_000_000_000_000, 1000 * (1 << circuit.input.bits))
+spec fn as_seen(
+  femtovolts: Fraction,
+  full_scale: Int,
+  millisteps: Int,
+  circuit: Circuit,
+) -> Fraction {
+  (scale, steps) = (full_scale * 1_000_000, 1000 * (1 << circuit.input.bits))
   Fraction {
     over: femtovolts.over * steps + millisteps * scale * femtovolts.under,
     under: femtovolts.under * scale * steps,
@@ -109,41 +116,53 @@ fn whole_ppm(divider: Divider, circuit: Circuit) -> Ppm {
   }
 
   marked = ratio(microohms(divider.top, 0), microohms(divider.bottom, 0))
-  adc_error = circuit.input.error_millisteps
   max(
-    ppm_off(reading(highest_output(divider, circuit), adc_error, marked, circuit)),
-    ppm_off(reading(lowest_output(divider, circuit), -adc_error, marked, circuit)),
+    ppm_off(highest_reading(divider, marked, circuit)),
+    ppm_off(lowest_reading(divider, marked, circuit)),
   )
 }
 
-fn highest_output(divider: Divider, circuit: Circuit) -> Exact {
-  claim result.value() == output_in(highest_conditions(divider, circuit), divider, circuit)
+fn highest_reading(divider: Divider, marked: Exact, circuit: Circuit) -> Exact {
+  proved require marked.value() == marked_ratio(divider)
+  claim result.value() == reading_in(highest_conditions(divider, circuit), divider, circuit)
 
+  input = circuit.input
   bottom = microohms(divider.bottom, 1)
   top = microohms(divider.top, if leakage_outdoes_battery(bottom, circuit) { 1 } else { -1 })
-  exact.output(top, bottom, circuit.input.leakage, circuit)
+  real = exact.output(top, bottom, input.leakage, circuit)
+  reading(real, input.lowest_full_scale(), input.error_millisteps, marked, circuit)
 }
 
-fn lowest_output(divider: Divider, circuit: Circuit) -> Exact {
-  claim result.value() == output_in(lowest_conditions(divider, circuit), divider, circuit)
+// An output that's below 0 V is taken further from the truth by whatever would otherwise raise it.
+fn lowest_reading(divider: Divider, marked: Exact, circuit: Circuit) -> Exact {
+  proved require marked.value() == marked_ratio(divider)
+  claim result.value() == reading_in(lowest_conditions(divider, circuit), divider, circuit)
 
+  input = circuit.input
   top = microohms(divider.top, 1)
-  bottom = if leakage_outdoes_battery(top, circuit) {
-    microohms(divider.bottom, 1)
+  (bottom, full_scale) = if leakage_outdoes_battery(top, circuit) {
+    (microohms(divider.bottom, 1), input.lowest_full_scale())
   } else {
-    loaded(microohms(divider.bottom, -1), circuit.input.milliohms)
+    (loaded(microohms(divider.bottom, -1), input.milliohms), input.highest_full_scale())
   }
 
-  exact.output(top, bottom, -circuit.input.leakage, circuit)
+  real = exact.output(top, bottom, -input.leakage, circuit)
+  reading(real, full_scale, -input.error_millisteps, marked, circuit)
 }
 
 // What the firmware makes of a full battery, over its real voltage.
-fn reading(real: Exact, millisteps: Int, marked: Exact, circuit: Circuit) -> Exact {
-  spec seen = as_seen(real.value(), millisteps, circuit)
+fn reading(
+  real: Exact,
+  full_scale: Int,
+  millisteps: Int,
+  marked: Exact,
+  circuit: Circuit,
+) -> Exact {
+  spec seen = as_seen(real.value(), full_scale, millisteps, circuit)
   claim result.over.value() == seen.over * (circuit.input.full_scale * marked.under.value())
   claim result.under.value() == seen.under * (circuit.battery.full * marked.over.value())
 
-  scale = real.under.mul_int(circuit.input.full_scale * 1_000_000_000_000)
+  scale = real.under.mul_int(full_scale * 1_000_000)
   steps = 1000 * circuit.input.steps()
   reported = real.over.mul_int(steps).add(scale.mul_int(millisteps))
   Exact {

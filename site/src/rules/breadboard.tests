@@ -103,9 +103,11 @@ pub fn readings(divider: Divider, circuit: Circuit, battery_volts: F64) -> List<
   ratio = measure(divider, [0; 4], 1.0, 0.0).output_volts
   var found = List<F64>()
   for real in corners(divider, circuit, battery_volts, asleep_or_awake(circuit)) {
-    for sign in [-1.0, 1.0] {
-      count = real.output_volts / full_scale * steps + sign * F64(input.error_millisteps) / 1000.0
-      found.push(count * full_scale / steps / ratio)
+    for off in [-input.reference_error, input.reference_error] {
+      count = real.output_volts / (full_scale * (1.0 + F64(off) / 100_000.0)) * steps
+      for millisteps in [-input.error_millisteps, input.error_millisteps] {
+        found.push((count + F64(millisteps) / 1000.0) * full_scale / steps / ratio)
+      }
     }
   }
 

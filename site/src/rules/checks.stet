@@ -5,8 +5,8 @@ import ./drain
 import ./drawer { Drawer }
 import ./heat
 import ./ohms_law {
-  Measured, is_under, may_leak, may_measure, never_breaks_down, never_drains_over, never_overheats,
-  output, resistance, with_load,
+  Measured, is_under, may_leak, may_measure, may_top_out_at, never_breaks_down, never_drains_over,
+  never_overheats, output, resistance, with_load,
 }
 import ./safety
 import ./voltage
@@ -27,7 +27,11 @@ pub fn Check.passes(self, divider: Divider, drawer: Drawer, circuit: Circuit) ->
 
 // Past the full scale a reading stops rising, so none of the errors in `Figures` holds.
 pub fn is_in_range(divider: Divider, circuit: Circuit) -> Bool {
-  safety.stays_under(divider, circuit, circuit.input.full_scale * 1_000_000)
+  spec lowest = circuit.input.lowest_full_scale()
+  claim result == safety.stays_under(divider, circuit, lowest)
+  claim may_top_out_at(lowest, circuit) and not may_top_out_at(lowest - 1, circuit)
+
+  safety.stays_under(divider, circuit, circuit.input.lowest_full_scale())
 }
 
 pub fn is_accepted(divider: Divider, drawer: Drawer, circuit: Circuit) -> Bool {
@@ -49,7 +53,7 @@ pub fn failed(divider: Divider, drawer: Drawer, circuit: Circuit) -> List<Check>
   Check.all.filter(check => not check.passes(divider, drawer, circuit))
 }
 
-// An accepted divider keeps the input under its safe maximum and its full scale, whichever
+// An accepted divider keeps the input under its safe maximum and its real full scale, whichever
 // resistors come out of the drawer, however charged the battery is, whatever the pin leaks, and
 // with any load or none.
 pub proof fn accepted_divider_never_harms_or_saturates_the_input(
@@ -61,19 +65,27 @@ pub proof fn accepted_divider_never_harms_or_saturates_the_input(
   battery: Millivolts,
   load: Int?,
   leak: Int,
+  full_scale: Int,
 ) {
   require is_accepted(divider, drawer, circuit)
   require may_measure(divider.top, top) and may_measure(divider.bottom, bottom)
   require battery <= circuit.battery.full and (load else 1) > 0 and may_leak(leak, circuit)
+  require may_top_out_at(full_scale, circuit)
 
   spec above = resistance(divider.top, top)
   spec below = with_load(resistance(divider.bottom, bottom), load)
   spec seen = output(battery, above, below, leak)
   claim is_under(seen, circuit.input.safe_max * 1_000_000)
-  claim is_under(seen, circuit.input.full_scale * 1_000_000)
+  claim is_under(seen, full_scale)
 
-  (safe_max, full_scale) =
-    (circuit.input.safe_max * 1_000_000, circuit.input.full_scale * 1_000_000)
-  safety.peak_is_never_passed(divider, circuit, safe_max, top, bottom, battery, load, leak)
-  safety.peak_is_never_passed(divider, circuit, full_scale, top, bottom, battery, load, leak)
+  safety.peak_is_never_passed(
+    divider,
+    circuit,
+    circuit.input.ceiling(),
+    top,
+    bottom,
+    battery,
+    load,
+    leak,
+  )
 }

@@ -36,6 +36,17 @@ test "an output that just reaches the full scale isn't under it" {
   expect failed(pair(10_000, 10_000), drawer, circuit).is_empty()
 }
 
+test "the reference's error lowers the full scale, and not the safe maximum" {
+  // The peak is 5.05 V, which is 80% of 6.3125 V.
+  drawer = drawer_of([(ohms(10_000), 2)])
+  var circuit = circuit_of(10_000, 5051)
+  circuit.input.reference_error = 20_000
+  circuit.input.full_scale = 6312
+  expect failed(pair(10_000, 10_000), drawer, circuit) == [Check.in_range]
+  circuit.input.full_scale = 6313
+  expect failed(pair(10_000, 10_000), drawer, circuit).is_empty()
+}
+
 test "a drain may reach its limit, but not pass it by a nanoamp" {
   // 4 V over 9.9 kΩ and then 9.9 kΩ ∥ 10 MΩ is 202,120.1 nA.
   drawer = drawer_of([(ohms(10_000), 2)])

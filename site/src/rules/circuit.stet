@@ -14,6 +14,10 @@ pub type VoltageRating = Int where 1 <= it <= max_voltage_rating
 pub const max_leakage = 1_000_000
 pub type Leakage = Int where 0 <= it <= max_leakage
 
+// How far the ADC's real full scale may be from the one that's given, in thousandths of a percent.
+pub const max_reference_error = 20_000
+pub type ReferenceError = Int where 0 <= it <= max_reference_error
+
 pub data Battery { empty: Millivolts, full: PositiveMillivolts, microamp_hours: Positive }
   where empty <= full
 
@@ -26,6 +30,7 @@ pub data Input {
   // How far the ADC's own reading may be off, in thousandths of a step. Rounding alone is 500.
   error_millisteps: Positive,
   leakage: Leakage = 0,
+  reference_error: ReferenceError = 0,
 }
 
 // The power that the drawer's resistors are rated for, and the voltage that usually goes with it.
@@ -56,6 +61,14 @@ pub fn Battery.volts_at(self, charge: F64) -> F64 { volts(@empty) + charge * vol
 pub fn Input.ohms(self) -> F64 { F64(@milliohms) / 1000.0 }
 
 pub fn Input.leakage_amps(self) -> F64 { F64(@leakage) / 1e9 }
+
+// The ADC's real full scale is anywhere between these two, in nanovolts.
+pub fn Input.lowest_full_scale(self) -> Int { @full_scale * 10 * (100_000 - @reference_error) }
+
+pub fn Input.highest_full_scale(self) -> Int { @full_scale * 10 * (100_000 + @reference_error) }
+
+// The nanovolts that the output has to stay under, to be both safe and on the scale.
+pub fn Input.ceiling(self) -> Int { min(@safe_max * 1_000_000, @lowest_full_scale()) }
 
 pub fn Input.steps(self) -> Int { 1 << @bits }
 

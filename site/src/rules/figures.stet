@@ -62,14 +62,31 @@ pub fn Figures.leakage_error(self, battery: F64) -> Spread {
   }
 }
 
+// What the ADC's reference adds to that. A low one magnifies the output, even if that's below 0 V.
+pub fn Figures.reference_error(self, battery: F64) -> Spread {
+  (lowest, highest) = @outputs(battery)
+  share = F64(@circuit.input.reference_error) / 1e5
+  (gain, loss) = (share / (1.0 - share), share / (1.0 + share))
+  Spread {
+    under: max(lowest * loss, -lowest * gain) / @marked_ratio(),
+    over: highest * gain / @marked_ratio(),
+  }
+}
+
 // How far a reading may be above the battery's real voltage, in volts.
 pub fn Figures.most_over(self, battery: F64) -> F64 {
-  battery * (@highest_ratio() / @marked_ratio() - 1.0) + @leakage_error(battery).over + @adc_error()
+  battery * (@highest_ratio() / @marked_ratio() - 1.0)
+    + @leakage_error(battery).over
+    + @reference_error(battery).over
+    + @adc_error()
 }
 
 // How far a reading may be below the battery's real voltage, in volts.
 pub fn Figures.most_under(self, battery: F64) -> F64 {
-  battery * (1.0 - @lowest_ratio() / @marked_ratio()) + @leakage_error(battery).under + @adc_error()
+  battery * (1.0 - @lowest_ratio() / @marked_ratio())
+    + @leakage_error(battery).under
+    + @reference_error(battery).under
+    + @adc_error()
 }
 
 // The lowest and highest readings that a battery may give. Neither goes past the ADC's ends.

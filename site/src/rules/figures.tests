@@ -98,6 +98,7 @@ test "no real build drains more than is quoted, or reads outside the error band"
   is_loaded: Bool,
   charge: u8,
   leak: Drift,
+  reference: Drift,
 ) {
   figures = Figures.of(divider, circuit)
   battery = circuit.battery.volts_at(F64(charge) / 255.0)
@@ -109,9 +110,10 @@ test "no real build drains more than is quoted, or reads outside the error band"
   input = circuit.input
   adc_volts = F64(input.error_millisteps) * F64(input.full_scale) / 1e6 / (2.0).powi(input.bits)
   marked = measure(divider, [0; 4], 1.0, 0.0).output_volts
-  noise = (battery + (real.output_volts.abs() + adc_volts) / marked) * 1e-12
-  expect (real.output_volts + adc_volts) / marked <= battery + figures.most_over(battery) + noise
-  expect (real.output_volts - adc_volts) / marked >= battery - figures.most_under(battery) - noise
+  seen = real.output_volts / (1.0 + F64(input.reference_error * reference) / 1e7)
+  noise = (battery + (seen.abs() + adc_volts) / marked) * 1e-12
+  expect (seen + adc_volts) / marked <= battery + figures.most_over(battery) + noise
+  expect (seen - adc_volts) / marked >= battery - figures.most_under(battery) - noise
 }
 
 test "the error band's edges are the furthest that any corner reads" (

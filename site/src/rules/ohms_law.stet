@@ -54,6 +54,12 @@ pub spec fn is_under(femtovolts: Fraction, nanovolts: Int) -> Bool {
 
 pub spec fn may_leak(leak: Int, circuit: Circuit) -> Bool { leak.abs() <= circuit.input.leakage }
 
+// Whether the ADC's real full scale may be that many nanovolts.
+pub spec fn may_top_out_at(nanovolts: Int, circuit: Circuit) -> Bool {
+  given = circuit.input.full_scale * 1_000_000
+  (nanovolts - given).abs() * 100_000 <= given * circuit.input.reference_error
+}
+
 // -1 is the low end of a resistor's tolerance, 1 is the high end, and 0 is its marked value.
 pub type End = Int where -1 <= it <= 1
 

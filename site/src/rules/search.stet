@@ -185,7 +185,7 @@ fn Walk.over(bottom: Candidate, bottom_ballast: F64, tops: Group, circuit: Circu
 // The least and the most that a top can measure, if it's to keep the output under both its limits.
 // The more there is on top, the nearer the output is to what the leakage alone would make it.
 fn tops_under_ceiling(bottom: F64, circuit: Circuit) -> (F64, F64) {
-  ceiling = volts(min(circuit.input.safe_max, circuit.input.full_scale)) * (1.0 + slack)
+  ceiling = F64(circuit.input.ceiling()) / 1e9 * (1.0 + slack)
   battery_excess = volts(circuit.battery.full) - ceiling
   leakage_excess = circuit.input.leakage_amps() * bottom - ceiling
   if leakage_excess < 0.0 {

@@ -175,13 +175,14 @@ test "it does so where the voltage rating is what limits the choice" {
   expect full_lists >= 70 and empty_lists >= 10
 }
 
-test "it does so where the pin leaks" {
+test "it does so where the pin leaks, and the reference may be off too" {
   set_time_limit(120s)
   var rng = random.new(4), full_lists = 0
   for _ in 0..100 {
     drawer = jumbled_drawer(edit rng, 12 + rng.below(20))
     var circuit = any_circuit(edit rng)
     circuit.input.leakage = (1 + rng.below(10)) * 10.pow(rng.below(6))
+    circuit.input.reference_error = [0, 0, 100, 2000, 20_000][rng.below(5)]
     if compare_with_slow_search(drawer, circuit) == 8 { full_lists += 1 }
   }
 

@@ -114,12 +114,22 @@ fn one_at(resistor: Resistor, end: Int) -> F64 {
 // The exact checks would take minutes on the millions of dividers in a real drawer. So one that
 // plainly misses a limit is passed over, though each is judged by itself and none by its neighbor.
 // `leak` is in amps for each of the battery's volts.
-data Limits { ratio: F64, ohms: F64, error: F64, load: F64, adc: F64, rated: F64, leak: F64 }
+data Limits {
+  ratio: F64,
+  ohms: F64,
+  error: F64,
+  load: F64,
+  adc: F64,
+  rated: F64,
+  leak: F64,
+  reference: F64,
+}
 
 fn Limits.of(circuit: Circuit, worst_ppm: Int) -> Limits {
   (input, full) = (circuit.input, F64(circuit.battery.full))
+  reference = F64(input.reference_error) / 100_000.0
   Limits {
-    ratio: F64(min(input.safe_max, input.full_scale)) / full * 1.000001,
+    ratio: min(F64(input.safe_max), F64(input.full_scale) * (1.0 - reference)) / full * 1.000001,
     ohms: full * 1e6 / F64(circuit.max_nanoamps) * 0.999999,
     error: if worst_ppm == accuracy.max_ppm {
       1e300
@@ -130,6 +140,7 @@ fn Limits.of(circuit: Circuit, worst_ppm: Int) -> Limits {
     adc: F64(input.error_millisteps) / 1000.0 * F64(input.full_scale) / F64(1 << input.bits) / full,
     rated: F64(circuit.voltage_rating) / full * 1.000001,
     leak: F64(input.leakage) / 1e6 / full,
+    reference,
   }
 }
 
@@ -137,12 +148,13 @@ fn Limits.are_plainly_missed(self, top: Built, bottom: Built) -> Bool {
   highest = (1.0 + @leak * top.low) * bottom.high / (top.low + bottom.high)
   if highest > @ratio { return true }
   loaded = bottom.low * @load / (bottom.low + @load)
+  lowest = (1.0 - @leak * top.high) * loaded / (top.high + loaded)
   marked = bottom.marked / (top.marked + bottom.marked)
   top.low + loaded < @ohms * (1.0 + @leak * loaded)
     or @is_overstressed(top, loaded)
     or @is_overstressed(bottom, top.low)
-    or (highest + @adc) / marked - 1.0 > @error
-    or 1.0 - ((1.0 - @leak * top.high) * loaded / (top.high + loaded) - @adc) / marked > @error
+    or (highest / (1.0 - @reference) + @adc) / marked - 1.0 > @error
+    or 1.0 - (lowest / (1.0 + @reference) - @adc) / marked > @error
 }
 
 fn Limits.is_overstressed(self, half: Built, rest: F64) -> Bool {

@@ -25,7 +25,7 @@ pub view CircuitForm() {
     <legend><Icon name={icons.cpu}/>"Input"</legend>
     <Fields fields={[Field.safe_max, Field.resistance]}/>
     <Fields fields={[Field.full_scale, Field.bits, Field.adc_error]}/>
-    <Fields fields={[Field.leakage]}/>
+    <Fields fields={[Field.leakage, Field.reference_error]}/>
   </fieldset>
   <fieldset>
     <legend><Icon name={icons.gauge}/>"Limits"</legend>

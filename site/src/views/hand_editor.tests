@@ -133,3 +133,16 @@ test "the first screen's divider is refused once its pin leaks" {
     "It could drain 20.1 µA, which is over your limit of 20.0 µA.",
   ]
 }
+
+test "the first screen's divider can reach the lowest full scale of a 2% reference" {
+  tab = open_tab("/")
+  tab.click("Try your own")
+  tab.type("Reference error", "2")
+  expect verdict(tab) == [
+    "Refused",
+    "A full battery could reach the ADC's lowest full scale of 3.234 V, where readings stop rising.",
+  ]
+
+  expect tab.texts(css(".resolution :is(p, dd)"))
+    == ["1.04 mV a step", "3.3 V ÷ 4,096 ÷ 0.7748", "0.7748", "1,153 steps", "38.7 kΩ"]
+}

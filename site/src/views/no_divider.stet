@@ -43,8 +43,9 @@ pub view NoDivider(obstacle: Obstacle, circuit: Circuit) {
     </Notice>
     :leakage => <Notice title="The pin's leakage is in the way">
       <p>
-        "A leakage of {microamps(circuit.input.leakage)} µA could lift the input to {ceiling_text(circuit)} "
-        "or more, with any divider that would otherwise work. Add some smaller resistors."
+        "A leakage of {microamps(circuit.input.leakage)} µA could lift the input to "
+        "{show.exact_nanovolts(circuit.input.ceiling())} or more, with any divider that would "
+        "otherwise work. Add some smaller resistors."
       </p>
     </Notice>
     :values => <Notice title="Nothing in the drawer will do">
@@ -69,18 +70,13 @@ fn allow_drain(nanoamps: Int) {
 
 fn microamps(nanoamps: Int) -> Text { (F64(nanoamps) / 1000.0).without_exponent() }
 
-fn ceiling_text(circuit: Circuit) -> Text {
-  show.exact(min(circuit.input.safe_max, circuit.input.full_scale), "V")
-}
-
 fn advice_on_values(circuit: Circuit) -> Text {
-  full = circuit.battery.full
-  ceiling = min(circuit.input.safe_max, circuit.input.full_scale)
+  (full, ceiling) = (circuit.battery.full * 1_000_000, circuit.input.ceiling())
   if full <= ceiling {
     return "Every divider would overheat. Add some larger resistors."
   }
 
-  "To bring {show.exact(full, "V")} under {show.exact(ceiling, "V")}, the top half needs more than "
-    + "{show.number(F64(full - ceiling) / F64(ceiling))} times the bottom's resistance, and enough "
-    + "of it to stay cool. Add a larger resistor for the top."
+  "To bring {show.exact_nanovolts(full)} under {show.exact_nanovolts(ceiling)}, the top half needs "
+    + "more than {show.number(F64(full - ceiling) / F64(ceiling))} times the bottom's resistance, "
+    + "and enough of it to stay cool. Add a larger resistor for the top."
 }

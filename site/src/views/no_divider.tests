@@ -25,6 +25,15 @@ test "a leakage that isn't one leaves the circuit unfinished" {
     == ["The circuit isn't finished", "Leakage needs 0 to 1000 µA, to the nanoamp, or a blank."]
 }
 
+test "a reference error that isn't one leaves the circuit unfinished" {
+  tab = open_tab("/")
+  tab.type("Reference error", each("20.001", "-1", "0.0001"))
+  expect tab.texts(css(".notice :is(h2, p)")) == [
+    "The circuit isn't finished",
+    "Reference error needs 0 to 20%, to a thousandth of a percent, or a blank.",
+  ]
+}
+
 test "an empty drawer asks for resistors, and one kind may be enough" {
   tab = open_tab("/")
   tab.click("Empty the drawer")
@@ -53,4 +62,6 @@ test "a drawer with no safe ratio says which ratio it needs" {
   tab.click("Add")
   tab.click("13S")
   expect tab.has_text(css(".notice"), "54.6 V under 3.3 V, the top half needs more than 15.5 times")
+  tab.type("Reference error", "2")
+  expect tab.has_text(css(".notice"), "under 3.234 V, the top half needs more than 15.9 times")
 }

@@ -54,6 +54,11 @@ test "a battery that needs no divider is pointed out" {
   tab = open_tab("/")
   tab.type("Safe maximum", "5")
   expect tab.has_text(css(".verdict"), "you may not need a divider")
+  tab.type("Full scale", "4.25")
+  expect tab.has_text(css(".verdict"), "you may not need a divider")
+  tab.type("Reference error", "2")
+  expect not tab.has_text(css(".verdict"), "you may not need a divider")
+  tab.type("Reference error", "")
   tab.type("Full scale", "1.1")
   expect not tab.has_text(css(".verdict"), "you may not need a divider")
 }

@@ -3,7 +3,7 @@ import icons { Icon }
 import ../inputs
 import ../notation/show
 import ../rules/checks { Check }
-import ../rules/circuit { Circuit }
+import ../rules/circuit { Circuit, Input }
 import ../rules/divider { Divider }
 import ../rules/drain
 import ../rules/drawer { Drawer }
@@ -18,7 +18,7 @@ pub view Verdict(divider: Divider, circuit: Circuit) {
       <strong><Icon name={icons.shield_check}/>"Accepted"</strong>
       <ul>
         <li>{headroom(divider, circuit)}</li>
-        if circuit.battery.full < min(circuit.input.safe_max, circuit.input.full_scale) {
+        if circuit.battery.full * 1_000_000 < circuit.input.ceiling() {
           <li>"A full battery is already in the input's range, so you may not need a divider."</li>
         }
       </ul>
@@ -45,11 +45,16 @@ fn reason(check: Check, divider: Divider, drawer: Drawer, circuit: Circuit) -> T
     :safe => headroom(divider, circuit)
     :voltage => excess_voltage(divider, circuit)
     :in_stock => shortages(divider, drawer)
-    :in_range => "A full battery could reach the ADC's full scale of "
-      + "{show.exact(circuit.input.full_scale, "V")}, where readings stop rising."
+    :in_range => off_scale(circuit.input)
     :drain => excess_drain(drain.nanoamps(divider, circuit), circuit.max_nanoamps)
     :heat => "A resistor would use more than half of its {circuit.rating.label} rating."
   }
+}
+
+fn off_scale(input: Input) -> Text {
+  name = if input.reference_error > 0 { "lowest full scale" } else { "full scale" }
+  "A full battery could reach the ADC's {name} of {show.exact_nanovolts(input.lowest_full_scale())}, "
+    + "where readings stop rising."
 }
 
 fn excess_voltage(divider: Divider, circuit: Circuit) -> Text {

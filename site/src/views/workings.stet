@@ -29,9 +29,14 @@ pub view Workings(divider: Divider, circuit: Circuit) {
 view Accuracy(divider: Divider, figures: Figures) {
   live full = volts(figures.circuit.battery.full)
   live leakage = figures.leakage_error(@full)
-  live tolerance_under =
-    figures.most_under(@full) - figures.adc_error() - @leakage.under - figures.sag(@full)
-  live tolerance_over = figures.most_over(@full) - figures.adc_error() - @leakage.over
+  live reference = figures.reference_error(@full)
+  live tolerance_under = figures.most_under(@full)
+    - figures.adc_error()
+    - @reference.under
+    - @leakage.under
+    - figures.sag(@full)
+  live tolerance_over =
+    figures.most_over(@full) - figures.adc_error() - @reference.over - @leakage.over
 
   <section class="sheet accuracy">
     <h3><Icon name={icons.crosshair}/>"Worst error"</h3>
@@ -47,6 +52,9 @@ view Accuracy(divider: Divider, figures: Figures) {
       <Row label="Parts, low" value="−{in_volts(@tolerance_under)}"/>
       <Row label="Loading" value="−{in_volts(figures.sag(@full))}"/>
       if figures.circuit.input.leakage > 0 { <Row label="Leakage" value={both_ways(@leakage)}/> }
+      if figures.circuit.input.reference_error > 0 {
+        <Row label="Reference" value={both_ways(@reference)}/>
+      }
       <Row label="ADC" value="±{in_volts(figures.adc_error())}"/>
     </dl>
   </section>

@@ -8,6 +8,22 @@ test "the error is broken down by its causes" {
     == ["±0.89%", "37.3 mV ÷ 4.2 V", "+18.8 mV", "−19.0 mV", "−16.2 mV", "±2.08 mV"]
 }
 
+// These are for 47 kΩ + 10 kΩ over 150 kΩ + 22 kΩ. The low side adds up to the 179 mV.
+test "leakage and the reference each have a row, unless they're zero" {
+  tab = open_tab("/")
+  tab.type("Reference error", "2")
+  expect tab.texts(css(".accuracy dt"))[3..] == ["Reference", "ADC"]
+  tab.type("Leakage", "1")
+  expect tab.texts(css(".accuracy :is(p, dt, dd)")) == [
+    "±4.3%", "179 mV ÷ 4.2 V", "Parts, high", "+20.8 mV", "Parts, low", "−21.0 mV", "Loading",
+    "−17.9 mV", "Leakage", "+56.7 mV, −57.0 mV", "Reference", "+87.3 mV, −80.5 mV", "ADC",
+    "±2.15 mV",
+  ]
+
+  tab.type("Reference error", "0")
+  expect tab.texts(css(".accuracy dt"))[3..] == ["Leakage", "ADC"]
+}
+
 test "the drain is set against the limit and the battery's capacity" {
   tab = open_tab("/")
   expect tab.texts(css(".drain :is(p, dd)"))

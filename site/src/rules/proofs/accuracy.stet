@@ -6,6 +6,7 @@ spec fn highest_conditions(divider: Divider, circuit: Circuit) -> Conditions {
   Conditions {
     build: if is_above_battery { Build { ..most, top: at_end(divider.top, 1) } } else { most },
     leak: circuit.input.leakage,
+    full_scale: circuit.input.lowest_full_scale(),
     millisteps: circuit.input.error_millisteps,
   }
 }
@@ -20,6 +21,11 @@ spec fn lowest_conditions(divider: Divider, circuit: Circuit) -> Conditions {
       Build { top, bottom: at_end(divider.bottom, -1), load: circuit.input.milliohms }
     },
     leak: -circuit.input.leakage,
+    full_scale: if is_below_zero {
+      circuit.input.lowest_full_scale()
+    } else {
+      circuit.input.highest_full_scale()
+    },
     millisteps: -circuit.input.error_millisteps,
   }
 }
