@@ -416,3 +416,38 @@ test "no leakage and no error in the reference are the same as blanks" {
   tab.type("Reference error", "0")
   expect tab.texts(css("main")) == first_screen
 }
+
+test "a known load is corrected for, and still isn't counted on for safety" {
+  tab = open_tab("/")
+  tab.type("Resistance", "1M")
+  expect suggested(tab)[2] == "±3.8%" and not tab.has_text(css(".firmware"), "load")
+  for (highest, error, factor, ratio, steps) in [
+    ("1M", "±0.53%", "1.08120", "0.7452", "1,109 steps"),
+    ("1.2M", "±0.88%", "1.07736", "0.7478", "1,113 steps"),
+  ] {
+    tab.type("Highest resistance", highest)
+    expect suggested(tab)[..3] == ["47 kΩ 1% + 10 kΩ 1%", "100 kΩ 1% + 100 kΩ 1%", error]
+    expect tab.texts(css("code")) == ["battery_mV = reading * {factor}"]
+    expect tab.has_text(css(".firmware"), "It allows for the input's load.")
+    expect tab.texts(css(".resolution :is(p, dd)"))[..4]
+      == ["1.08 mV a step", "3.3 V ÷ 4,096 ÷ {ratio}", ratio, steps]
+    expect tab.has_text(css(".verdict"), "At worst the input sees 3.283 V")
+  }
+
+  expect tab.texts(css(".accuracy :is(.sum, dd)"))
+    == ["36.7 mV ÷ 4.2 V", "+19.4 mV", "−19.6 mV", "±14.9 mV", "±2.15 mV"]
+  tab.type("Leakage", "0.1")
+  tab.type("Reference error", "0.5")
+  tab.reload()
+  expect suggested(tab)[..3] == ["150 kΩ 1% ∥ 100 kΩ 1%", "470 kΩ 1% ∥ 330 kΩ 1%", "±1.6%"]
+}
+
+test "a circuit saved without the three fields has them blank" {
+  tab = open_tab("/")
+  tab.store(:local, "circuit", `{"typed":[["voltage_rating","75"]],"rating":"eighth"}`)
+  tab.reload()
+  expect ["Voltage rating", "Leakage", "Reference error", "Highest resistance"].map(
+    it => tab.value(it)
+  ) == ["75", "", "", ""]
+  expect suggested(tab)[2] == "±0.89%"
+}

@@ -5,49 +5,52 @@ import ../rules/circuit {
 }
 import ./parse
 
-pub table Field   | label: Str        | unit: Str | example: Str | least: Int | most: Int {
-  empty           | "Empty"           | "V"       | "3.0"        | 0          | 1_000_000
-  full            | "Full"            | "V"       | "4.2"        | 1          | 1_000_000
-  capacity        | "Capacity"        | "mAh"     | "1200"       | 1          | Int.max_value()
-  safe_max        | "Safe maximum"    | "V"       | "3.3"        | 1          | 1_000_000
-  resistance      | "Resistance"      | "Ω"       | "10M"        | 1          | Int.max_value()
-  full_scale      | "Full scale"      | "V"       | ""           | 1          | 1_000_000
-  bits            | "ADC bits"        | ""        | "12"         | 1          | 32
-  adc_error       | "ADC error"       | "steps"   | "2"          | 500        | 1_000_000
-  leakage         | "Leakage"         | "µA"      | ""           | 0          | max_leakage
-  reference_error | "Reference error" | "%"       | ""           | 0          | max_reference_error
-  max_drain       | "Drain limit"     | "µA"      | "20"         | 1          | Int.max_value()
-  voltage_rating  | "Voltage rating"  | "V"       | ""           | 1          | max_voltage_rating
+pub table Field      | label: Str           | unit: Str | example: Str | least: Int | most: Int {
+  empty              | "Empty"              | "V"       | "3.0"        | 0          | 1_000_000
+  full               | "Full"               | "V"       | "4.2"        | 1          | 1_000_000
+  capacity           | "Capacity"           | "mAh"     | "1200"       | 1          | Int.max_value()
+  safe_max           | "Safe maximum"       | "V"       | "3.3"        | 1          | 1_000_000
+  resistance         | "Resistance"         | "Ω"       | "10M"        | 1          | Int.max_value()
+  highest_resistance | "Highest resistance" | "Ω"       | ""           | 1          | Int.max_value()
+  full_scale         | "Full scale"         | "V"       | ""           | 1          | 1_000_000
+  bits               | "ADC bits"           | ""        | "12"         | 1          | 32
+  adc_error          | "ADC error"          | "steps"   | "2"          | 500        | 1_000_000
+  leakage            | "Leakage"            | "µA"      | ""           | 0          | max_leakage
+  reference_error    | "Reference error"    | "%"       | ""           | 0          | max_reference_error
+  max_drain          | "Drain limit"        | "µA"      | "20"         | 1          | Int.max_value()
+  voltage_rating     | "Voltage rating"     | "V"       | ""           | 1          | max_voltage_rating
 }
 
 pub table meaning(field: Field) -> Str {
-  :empty           => "The lowest voltage that you need to measure"
-  :full            => "The highest that the battery can reach, charger included"
-  :capacity        => "Only used for how long the battery lasts"
-  :safe_max        => "The output has to stay under this, whatever happens"
-  :resistance      => "The least resistance that the input loads the divider with"
-  :full_scale      => "The ADC's top reading. Blank means the safe maximum"
-  :bits            => "The ADC's resolution"
-  :adc_error       => "The ADC's total error, from its datasheet"
-  :leakage         => "The most current that the pin may draw or push out. Blank means 0"
-  :reference_error => "How far the ADC's real full scale may be from Full scale. Blank means 0"
-  :max_drain       => "The most current that the divider may waste"
-  :voltage_rating  => "The most that any one resistor may see. Blank goes by the resistor rating"
+  :empty              => "The lowest voltage that you need to measure"
+  :full               => "The highest that the battery can reach, charger included"
+  :capacity           => "Only used for how long the battery lasts"
+  :safe_max           => "The output has to stay under this, whatever happens"
+  :resistance         => "The least resistance that the input loads the divider with"
+  :highest_resistance => "The most that it is during a reading, to correct for. Blank means no limit"
+  :full_scale         => "The ADC's top reading. Blank means the safe maximum"
+  :bits               => "The ADC's resolution"
+  :adc_error          => "The ADC's total error, from its datasheet"
+  :leakage            => "The most current that the pin may draw or push out. Blank means 0"
+  :reference_error    => "How far the ADC's real full scale may be from Full scale. Blank means 0"
+  :max_drain          => "The most current that the divider may waste"
+  :voltage_rating     => "The most that any one resistor may see. Blank goes by the resistor rating"
 }
 
 table advice(field: Field) -> Str {
-  :empty           => "Empty needs 0 to 1000 V, to the millivolt, as in 3.0."
-  :full            => "Full needs 0.001 to 1000 V, to the millivolt, as in 4.2."
-  :capacity        => "Capacity needs a number above 0, as in 1200."
-  :safe_max        => "Safe maximum needs 0.001 to 1000 V, to the millivolt, as in 3.3."
-  :resistance      => "Resistance needs a value above 0, as in 470k or 10M."
-  :full_scale      => "Full scale needs 0.001 to 1000 V, or a blank for the safe maximum."
-  :bits            => "ADC bits needs a whole number from 1 to 32."
-  :adc_error       => "ADC error needs 0.5 to 1000 steps. Rounding alone is 0.5."
-  :leakage         => "Leakage needs 0 to 1000 µA, to the nanoamp, or a blank."
-  :reference_error => "Reference error needs 0 to 20%, to a thousandth of a percent, or a blank."
-  :max_drain       => "Drain limit needs a number above 0, as in 20."
-  :voltage_rating  => "Voltage rating needs 0.001 to 10000 V, to the millivolt, or a blank."
+  :empty              => "Empty needs 0 to 1000 V, to the millivolt, as in 3.0."
+  :full               => "Full needs 0.001 to 1000 V, to the millivolt, as in 4.2."
+  :capacity           => "Capacity needs a number above 0, as in 1200."
+  :safe_max           => "Safe maximum needs 0.001 to 1000 V, to the millivolt, as in 3.3."
+  :resistance         => "Resistance needs a value above 0, as in 470k or 10M."
+  :highest_resistance => "Highest resistance needs a value above 0, as in 470k or 10M, or a blank."
+  :full_scale         => "Full scale needs 0.001 to 1000 V, or a blank for the safe maximum."
+  :bits               => "ADC bits needs a whole number from 1 to 32."
+  :adc_error          => "ADC error needs 0.5 to 1000 steps. Rounding alone is 0.5."
+  :leakage            => "Leakage needs 0 to 1000 µA, to the nanoamp, or a blank."
+  :reference_error    => "Reference error needs 0 to 20%, to a thousandth of a percent, or a blank."
+  :max_drain          => "Drain limit needs a number above 0, as in 20."
+  :voltage_rating     => "Voltage rating needs 0.001 to 10000 V, to the millivolt, or a blank."
 }
 
 // A field that has never been changed shows its example.
@@ -61,10 +64,16 @@ pub fn Form.text_in(self, field: Field) -> Text { @typed.get(field) else field.e
 pub fn Form.set(edit self, field: Field, text: Str) { @typed[field] = text }
 
 pub fn Form.problem(self, field: Field) -> Str? {
+  if field == :highest_resistance and @text_in(field).is_blank() { return none }
+
   // A blank that follows another field leaves the explaining to that one.
   amount = @amount(field) else return if @stand_in(field) is none { advice(field) } else { none }
   if field == :full and @amount(:empty) is some(empty) and amount < empty {
     return "Full can't be below Empty."
+  }
+
+  if field == :highest_resistance and @amount(:resistance) is some(least) and amount < least {
+    return "Highest resistance can't be below Resistance."
   }
 
   none
@@ -73,7 +82,7 @@ pub fn Form.problem(self, field: Field) -> Str? {
 // It's none while any field has a problem.
 pub fn Form.circuit(self) -> Circuit? {
   (empty, full) = (try @amount(:empty), try @amount(:full))
-  if full < empty { return none }
+  if full < empty or @problem(:highest_resistance) is not none { return none }
   Circuit {
     battery: Battery { empty, full, microamp_hours: try @amount(:capacity) },
     input: Input {
@@ -84,6 +93,7 @@ pub fn Form.circuit(self) -> Circuit? {
       error_millisteps: try @amount(:adc_error),
       leakage: try @amount(:leakage),
       reference_error: try @amount(:reference_error),
+      highest_milliohms: @amount(:highest_resistance),
     },
     max_nanoamps: try @amount(:max_drain),
     rating: @rating,
@@ -106,7 +116,7 @@ pub fn Form.stand_in(self, field: Field) -> Text? {
 fn Form.amount(self, field: Field) -> Int? {
   text = @stand_in(field) else @text_in(field)
   amount = try match field {
-    :resistance => parse.milliohms(text)
+    :resistance | :highest_resistance => parse.milliohms(text)
     :bits => parse.decimal(text, 0)
     else => parse.decimal(text, 3)
   }

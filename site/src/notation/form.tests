@@ -67,6 +67,7 @@ test "every field reaches its own place in the circuit, to the last digit" (circ
   form.set(:adc_error, thousandths(circuit.input.error_millisteps))
   form.set(:leakage, thousandths(circuit.input.leakage))
   form.set(:reference_error, thousandths(circuit.input.reference_error))
+  form.set(:highest_resistance, circuit.input.highest_milliohms.map(it => thousandths(it)) else "")
   form.set(:max_drain, thousandths(circuit.max_nanoamps))
   form.set(:voltage_rating, thousandths(circuit.voltage_rating))
   form.rating = circuit.rating

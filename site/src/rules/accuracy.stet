@@ -2,10 +2,10 @@
 // an error of just 20% on either side of that, and so split two dividers that are equally accurate.
 import ./circuit { Circuit }
 import ./divider { Divider }
-import ./exact { Exact, leakage_outdoes_battery, loaded, microohms, ratio }
+import ./exact { Exact, leakage_outdoes_battery, loaded, microohms }
 import ./ohms_law {
-  Build, Fraction, at_end, below, may_build, may_leak, may_top_out_at, output, output_ratio,
-  resistance,
+  Build, Fraction, at_end, below, firmware_ratio, may_leak, may_measure, may_read_with,
+  may_top_out_at, output, resistance,
 }
 import ./proofs/leaks { outdoes_battery }
 
@@ -49,28 +49,23 @@ pub spec fn is_good_to(ppm: Int, divider: Divider, circuit: Circuit) -> Bool {
 }
 
 spec fn may_occur(real: Conditions, divider: Divider, circuit: Circuit) -> Bool {
-  may_build(real.build, divider, circuit)
+  may_measure(divider.top, real.build.top)
+    and may_measure(divider.bottom, real.build.bottom)
+    and may_read_with(real.build.load, circuit)
     and may_leak(real.leak, circuit)
     and may_top_out_at(real.full_scale, circuit)
     and real.millisteps.abs() <= circuit.input.error_millisteps
 }
 
 // The battery's voltage as the firmware has it, over the real one. The firmware goes by the
-// full scale that was given, and divides by the marked ratio.
+// full scale that was given, and divides by its own ratio.
 spec fn reading_in(real: Conditions, divider: Divider, circuit: Circuit) -> Fraction {
-  marked = marked_ratio(divider)
+  assumed = firmware_ratio(divider, circuit)
   seen = as_seen(output_in(real, divider, circuit), real.full_scale, real.millisteps, circuit)
   Fraction {
-    over: seen.over * (circuit.input.full_scale * marked.under),
-    under: seen.under * (circuit.battery.full * marked.over),
+    over: seen.over * (circuit.input.full_scale * assumed.under),
+    under: seen.under * (circuit.battery.full * assumed.over),
   }
-}
-
-spec fn marked_ratio(divider: Divider) -> Fraction {
-  output_ratio(
-    resistance(divider.top, at_end(divider.top, 0)),
-    resistance(divider.bottom, at_end(divider.bottom, 0)),
-  )
 }
 
 spec fn output_in(real: Conditions, divider: Divider, circuit: Circuit) -> Fraction {
@@ -115,39 +110,45 @@ fn whole_ppm(divider: Divider, circuit: Circuit) -> Ppm {
     (result <= ppm) == extremes_are_within(ppm, divider, circuit)
   }
 
-  marked = ratio(microohms(divider.top, 0), microohms(divider.bottom, 0))
+  assumed = exact.firmware_ratio(divider, circuit)
   max(
-    ppm_off(highest_reading(divider, marked, circuit)),
-    ppm_off(lowest_reading(divider, marked, circuit)),
+    ppm_off(highest_reading(divider, assumed, circuit)),
+    ppm_off(lowest_reading(divider, assumed, circuit)),
   )
 }
 
-fn highest_reading(divider: Divider, marked: Exact, circuit: Circuit) -> Exact {
-  proved require marked.value() == marked_ratio(divider)
+fn highest_reading(divider: Divider, assumed: Exact, circuit: Circuit) -> Exact {
+  proved require assumed.value() == firmware_ratio(divider, circuit)
   claim result.value() == reading_in(highest_conditions(divider, circuit), divider, circuit)
 
   input = circuit.input
-  bottom = microohms(divider.bottom, 1)
+  bottom = highest_bottom(divider, circuit)
   top = microohms(divider.top, if leakage_outdoes_battery(bottom, circuit) { 1 } else { -1 })
   real = exact.output(top, bottom, input.leakage, circuit)
-  reading(real, input.lowest_full_scale(), input.error_millisteps, marked, circuit)
+  reading(real, input.lowest_full_scale(), input.error_millisteps, assumed, circuit)
 }
 
 // An output that's below 0 V is taken further from the truth by whatever would otherwise raise it.
-fn lowest_reading(divider: Divider, marked: Exact, circuit: Circuit) -> Exact {
-  proved require marked.value() == marked_ratio(divider)
+fn lowest_reading(divider: Divider, assumed: Exact, circuit: Circuit) -> Exact {
+  proved require assumed.value() == firmware_ratio(divider, circuit)
   claim result.value() == reading_in(lowest_conditions(divider, circuit), divider, circuit)
 
   input = circuit.input
   top = microohms(divider.top, 1)
   (bottom, full_scale) = if leakage_outdoes_battery(top, circuit) {
-    (microohms(divider.bottom, 1), input.lowest_full_scale())
+    (highest_bottom(divider, circuit), input.lowest_full_scale())
   } else {
     (loaded(microohms(divider.bottom, -1), input.milliohms), input.highest_full_scale())
   }
 
   real = exact.output(top, bottom, -input.leakage, circuit)
-  reading(real, full_scale, -input.error_millisteps, marked, circuit)
+  reading(real, full_scale, -input.error_millisteps, assumed, circuit)
+}
+
+// The most resistance that there can be from the input to ground during a reading.
+fn highest_bottom(divider: Divider, circuit: Circuit) -> Exact {
+  bottom = microohms(divider.bottom, 1)
+  if circuit.input.highest_milliohms is some(highest) { loaded(bottom, highest) } else { bottom }
 }
 
 // What the firmware makes of a full battery, over its real voltage.
@@ -155,19 +156,19 @@ fn reading(
   real: Exact,
   full_scale: Int,
   millisteps: Int,
-  marked: Exact,
+  assumed: Exact,
   circuit: Circuit,
 ) -> Exact {
   spec seen = as_seen(real.value(), full_scale, millisteps, circuit)
-  claim result.over.value() == seen.over * (circuit.input.full_scale * marked.under.value())
-  claim result.under.value() == seen.under * (circuit.battery.full * marked.over.value())
+  claim result.over.value() == seen.over * (circuit.input.full_scale * assumed.under.value())
+  claim result.under.value() == seen.under * (circuit.battery.full * assumed.over.value())
 
   scale = real.under.mul_int(full_scale * 1_000_000)
   steps = 1000 * circuit.input.steps()
   reported = real.over.mul_int(steps).add(scale.mul_int(millisteps))
   Exact {
-    over: reported.mul(marked.under.mul_int(circuit.input.full_scale)),
-    under: scale.mul_int(steps).mul(marked.over.mul_int(circuit.battery.full)),
+    over: reported.mul(assumed.under.mul_int(circuit.input.full_scale)),
+    under: scale.mul_int(steps).mul(assumed.over.mul_int(circuit.battery.full)),
   }
 }
 

@@ -96,13 +96,29 @@ pub fn asleep_or_awake(circuit: Circuit) -> List<F64> {
   [0.0, 1000.0 / F64(circuit.input.milliohms)]
 }
 
+// The lightest and the heaviest load during a reading.
+pub fn while_reading(circuit: Circuit) -> List<F64> {
+  lightest = circuit.input.highest_milliohms.map(it => 1000.0 / F64(it)) else 0.0
+  [lightest, 1000.0 / F64(circuit.input.milliohms)]
+}
+
+pub fn firmware_ratio(divider: Divider, circuit: Circuit) -> F64 {
+  loads: List<F64> = if circuit.input.highest_milliohms is none {
+    [0.0]
+  } else {
+    while_reading(circuit)
+  }
+
+  loads.sum(load => measure(divider, [0; 4], 1.0, load).output_volts) / F64(loads.size)
+}
+
 // What the firmware makes of a battery at every corner, as if the ADC's scale had no ends.
 pub fn readings(divider: Divider, circuit: Circuit, battery_volts: F64) -> List<F64> {
   input = circuit.input
   (steps, full_scale) = ((2.0).powi(input.bits), F64(input.full_scale) / 1000.0)
-  ratio = measure(divider, [0; 4], 1.0, 0.0).output_volts
+  ratio = firmware_ratio(divider, circuit)
   var found = List<F64>()
-  for real in corners(divider, circuit, battery_volts, asleep_or_awake(circuit)) {
+  for real in corners(divider, circuit, battery_volts, while_reading(circuit)) {
     for off in [-input.reference_error, input.reference_error] {
       count = real.output_volts / (full_scale * (1.0 + F64(off) / 100_000.0)) * steps
       for millisteps in [-input.error_millisteps, input.error_millisteps] {

@@ -80,3 +80,11 @@ test "a divider is accepted just down to the voltage that its builds can reach" 
     VoltageRating.of((millivolts * (1.0 - 1e-9)).floor().to_int_clamped()) else return
   expect not is_accepted(divider, drawer, circuit)
 }
+
+test "a highest resistance changes none of the checks" (divider: Divider, circuit: Circuit) {
+  drawer = drawer_of(divider.resistors().map(it => (it, 1)))
+  var known = circuit, unknown = circuit
+  known.input.highest_milliohms = circuit.input.milliohms
+  unknown.input.highest_milliohms = none
+  expect failed(divider, drawer, known) == failed(divider, drawer, unknown)
+}

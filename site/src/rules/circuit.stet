@@ -31,7 +31,9 @@ pub data Input {
   error_millisteps: Positive,
   leakage: Leakage = 0,
   reference_error: ReferenceError = 0,
-}
+  // The most that the resistance is during a reading, if that's known. The pin can still sleep.
+  highest_milliohms: Positive? = none,
+} where milliohms <= (highest_milliohms else milliohms)
 
 // The power that the drawer's resistors are rated for, and the voltage that usually goes with it.
 pub table Rating | microwatts: Int | label: Str | usual_volts: Int {

@@ -79,6 +79,20 @@ pub fn ratio(top: Exact, bottom: Exact) -> Exact {
   Exact { under: top.over.mul(bottom.under).add(share), over: share }
 }
 
+pub fn firmware_ratio(divider: Divider, circuit: Circuit) -> Exact {
+  claim result.value() == ohms_law.firmware_ratio(divider, circuit)
+  claim 0 < result.over.value() <= result.under.value()
+
+  (top, bottom) = (microohms(divider.top, 0), microohms(divider.bottom, 0))
+  highest = circuit.input.highest_milliohms else return ratio(top, bottom)
+  (a, b) =
+    (ratio(top, loaded(bottom, circuit.input.milliohms)), ratio(top, loaded(bottom, highest)))
+  Exact {
+    over: a.over.mul(b.under).add(b.over.mul(a.under)),
+    under: a.under.mul(b.under).mul_int(2),
+  }
+}
+
 pub fn full_femtovolts(circuit: Circuit) -> Int { circuit.battery.full * femtovolts_per_millivolt }
 
 // The output in femtovolts, from a full battery. The pin pushes out `leak` nanoamps.

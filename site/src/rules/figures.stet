@@ -1,5 +1,5 @@
 // How well a divider measures, and what it costs. The firmware is taken to divide each reading by
-// the divider's marked ratio, with no calibration.
+// a ratio from the divider's marked values, with no calibration.
 import ./accuracy { round_up_to_two_figures }
 import ./circuit { Circuit, volts }
 import ./divider { Divider }
@@ -22,8 +22,25 @@ pub fn Figures.marked_ratio(self) -> F64 { ratio(@top.nominal, @bottom.nominal) 
 
 pub fn Figures.loaded_ratio(self) -> F64 { ratio(@top.nominal, @loaded(@bottom.nominal)) }
 
-// The input may draw less than its resistance says, so only the lowest ratio is loaded.
-pub fn Figures.highest_ratio(self) -> F64 { ratio(@top.low, @bottom.high) }
+// It's the marked ratio, unless the load is known well enough to correct for.
+pub fn Figures.firmware_ratio(self) -> F64 {
+  if @is_load_known() {
+    (@loaded_ratio() + ratio(@top.nominal, @least_loaded(@bottom.nominal))) / 2.0
+  } else {
+    @marked_ratio()
+  }
+}
+
+pub fn Figures.is_load_known(self) -> Bool { @circuit.input.highest_milliohms is not none }
+
+// The same divider at any time, and not just during a reading.
+pub fn Figures.asleep_or_awake(self) -> Figures {
+  var any_time = self
+  any_time.circuit.input.highest_milliohms = none
+  any_time
+}
+
+pub fn Figures.highest_ratio(self) -> F64 { ratio(@top.low, @least_loaded(@bottom.high)) }
 
 pub fn Figures.lowest_ratio(self) -> F64 { ratio(@top.high, @loaded(@bottom.low)) }
 
@@ -32,7 +49,7 @@ pub fn Figures.lowest_ratio(self) -> F64 { ratio(@top.high, @loaded(@bottom.low)
 pub fn Figures.outputs(self, battery: F64) -> (F64, F64) {
   amps = @circuit.input.leakage_amps()
   drawn = battery - amps * @top.high
-  with_high_top = ratio(@top.high, @bottom.high)
+  with_high_top = ratio(@top.high, @least_loaded(@bottom.high))
   (
     drawn * if drawn < 0.0 { with_high_top } else { @lowest_ratio() },
     max(
@@ -46,7 +63,7 @@ pub fn Figures.outputs(self, battery: F64) -> (F64, F64) {
 pub fn Figures.source_ohms(self) -> F64 { in_parallel(@top.nominal, @bottom.nominal) }
 
 // The change in the battery's voltage that moves the reading by one step.
-pub fn Figures.resolution(self) -> F64 { @circuit.input.step_volts() / @marked_ratio() }
+pub fn Figures.resolution(self) -> F64 { @circuit.input.step_volts() / @firmware_ratio() }
 
 // The ADC's own error, in the battery's volts. It's what counts against a needlessly small ratio.
 pub fn Figures.adc_error(self) -> F64 {
@@ -57,8 +74,8 @@ pub fn Figures.adc_error(self) -> F64 {
 pub fn Figures.leakage_error(self, battery: F64) -> Spread {
   (lowest, highest) = @outputs(battery)
   Spread {
-    under: (battery * @lowest_ratio() - lowest) / @marked_ratio(),
-    over: (highest - battery * @highest_ratio()) / @marked_ratio(),
+    under: (battery * @lowest_ratio() - lowest) / @firmware_ratio(),
+    over: (highest - battery * @highest_ratio()) / @firmware_ratio(),
   }
 }
 
@@ -68,14 +85,14 @@ pub fn Figures.reference_error(self, battery: F64) -> Spread {
   share = F64(@circuit.input.reference_error) / 1e5
   (gain, loss) = (share / (1.0 - share), share / (1.0 + share))
   Spread {
-    under: max(lowest * loss, -lowest * gain) / @marked_ratio(),
-    over: highest * gain / @marked_ratio(),
+    under: max(lowest * loss, -lowest * gain) / @firmware_ratio(),
+    over: highest * gain / @firmware_ratio(),
   }
 }
 
 // How far a reading may be above the battery's real voltage, in volts.
 pub fn Figures.most_over(self, battery: F64) -> F64 {
-  battery * (@highest_ratio() / @marked_ratio() - 1.0)
+  battery * (@highest_ratio() / @firmware_ratio() - 1.0)
     + @leakage_error(battery).over
     + @reference_error(battery).over
     + @adc_error()
@@ -83,7 +100,7 @@ pub fn Figures.most_over(self, battery: F64) -> F64 {
 
 // How far a reading may be below the battery's real voltage, in volts.
 pub fn Figures.most_under(self, battery: F64) -> F64 {
-  battery * (1.0 - @lowest_ratio() / @marked_ratio())
+  battery * (1.0 - @lowest_ratio() / @firmware_ratio())
     + @leakage_error(battery).under
     + @reference_error(battery).under
     + @adc_error()
@@ -91,7 +108,7 @@ pub fn Figures.most_under(self, battery: F64) -> F64 {
 
 // The lowest and highest readings that a battery may give. Neither goes past the ADC's ends.
 pub fn Figures.readings(self, battery: F64) -> (F64, F64) {
-  highest = volts(@circuit.input.full_scale) / @marked_ratio()
+  highest = volts(@circuit.input.full_scale) / @firmware_ratio()
   (
     (battery - @most_under(battery)).clamp(0.0, highest),
     (battery + @most_over(battery)).clamp(0.0, highest),
@@ -100,7 +117,12 @@ pub fn Figures.readings(self, battery: F64) -> (F64, F64) {
 
 // How far the input's load alone pulls a reading down, in volts.
 pub fn Figures.sag(self, battery: F64) -> F64 {
-  battery * (1.0 - @loaded_ratio() / @marked_ratio())
+  battery * (1.0 - @loaded_ratio() / @firmware_ratio())
+}
+
+// A firmware that corrects for the load aims at the middle, so a light one reads high by as much.
+pub fn Figures.lift(self, battery: F64) -> F64 {
+  if @is_load_known() { @sag(battery) } else { 0.0 }
 }
 
 // The furthest that a reading of a full battery can be off.
@@ -148,6 +170,12 @@ pub fn Figures.hours_to_empty(self) -> F64 {
 }
 
 fn Figures.loaded(self, bottom: F64) -> F64 { in_parallel(bottom, @circuit.input.ohms()) }
+
+// With no highest resistance, the input may draw nothing at all.
+fn Figures.least_loaded(self, bottom: F64) -> F64 {
+  milliohms = @circuit.input.highest_milliohms else return bottom
+  in_parallel(bottom, F64(milliohms) / 1000.0)
+}
 
 fn ratio(top: F64, bottom: F64) -> F64 { bottom / (top + bottom) }
 

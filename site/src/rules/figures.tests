@@ -1,5 +1,5 @@
 import ./accuracy
-import ./breadboard { Drift, asleep_or_awake, corners, measure }
+import ./breadboard { Drift, asleep_or_awake, corners, measure, while_reading }
 import ./drain
 import ./samples { circuit_of, ohms, pair }
 
@@ -52,7 +52,7 @@ test "a pair's span comes from the ends of both of its resistors" {
 
 test "any divider in any circuit has figures" (divider: Divider, circuit: Circuit) {
   figures = Figures.of(divider, circuit)
-  expect 0.0 < figures.lowest_ratio() <= figures.marked_ratio() <= figures.highest_ratio()
+  expect 0.0 < figures.lowest_ratio() <= figures.firmware_ratio() <= figures.highest_ratio()
   expect figures.least_error_ppm() > 0 and drain.nanoamps(divider, circuit) > 0
 }
 
@@ -80,8 +80,9 @@ test "the ratios and the drain are those of real builds" (divider: Divider, circ
   expect is_close(figures.loaded_ratio(), measure(divider, [0; 4], 1.0, load).output_volts)
   expect is_close(
     figures.highest_ratio(),
-    measure(divider, [-100, -100, 100, 100], 1.0, 0.0).output_volts,
+    measure(divider, [-100, -100, 100, 100], 1.0, while_reading(circuit)[0]).output_volts,
   )
+  expect is_close(figures.firmware_ratio(), breadboard.firmware_ratio(divider, circuit))
   expect is_close(
     figures.lowest_ratio(),
     measure(divider, [100, 100, -100, -100], 1.0, load).output_volts,
@@ -102,14 +103,14 @@ test "no real build drains more than is quoted, or reads outside the error band"
 ) {
   figures = Figures.of(divider, circuit)
   battery = circuit.battery.volts_at(F64(charge) / 255.0)
-  load = if is_loaded { load_siemens(circuit) } else { 0.0 }
+  load = while_reading(circuit)[if is_loaded { 1 } else { 0 }]
   leak_amps = F64(circuit.input.leakage * leak) / 1e11
   real = measure(divider, drifts, battery, load, leak_amps: leak_amps)
   expect real.amps * 1e9 <= F64(drain.nanoamps(divider, circuit)) * (1.0 + 1e-12)
 
   input = circuit.input
   adc_volts = F64(input.error_millisteps) * F64(input.full_scale) / 1e6 / (2.0).powi(input.bits)
-  marked = measure(divider, [0; 4], 1.0, 0.0).output_volts
+  marked = breadboard.firmware_ratio(divider, circuit)
   seen = real.output_volts / (1.0 + F64(input.reference_error * reference) / 1e7)
   noise = (battery + (seen.abs() + adc_volts) / marked) * 1e-12
   expect (seen + adc_volts) / marked <= battery + figures.most_over(battery) + noise

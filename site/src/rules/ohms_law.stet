@@ -108,6 +108,25 @@ pub spec fn below(divider: Divider, real: Build) -> Fraction {
   if real.load is some(milliohms) { with_load(bottom, milliohms * 1000) } else { bottom }
 }
 
+// Whether the input may have that load while it takes a reading. It can only have none if it has no
+// highest resistance.
+pub spec fn may_read_with(load: Int?, circuit: Circuit) -> Bool {
+  highest = circuit.input.highest_milliohms else return may_load(load, circuit)
+  load is some(milliohms) and circuit.input.milliohms <= milliohms <= highest
+}
+
+spec fn marked_ratio(divider: Divider, load: Int?) -> Fraction {
+  marked = as_marked(divider, load)
+  output_ratio(resistance(divider.top, marked.top), below(divider, marked))
+}
+
+// What the firmware divides by. For a known load, it's the mean of the ratios at that load's ends.
+pub spec fn firmware_ratio(divider: Divider, circuit: Circuit) -> Fraction {
+  highest = circuit.input.highest_milliohms else return marked_ratio(divider, none)
+  sum = plus(marked_ratio(divider, circuit.input.milliohms), marked_ratio(divider, highest))
+  Fraction { over: sum.over, under: sum.under * 2 }
+}
+
 // The nanoamps that leave the battery, while the pin pushes out `leak` of them. It's
 // (battery - leak × bottom) / (top + bottom).
 pub spec fn current(battery: Int, top: Fraction, bottom: Fraction, leak: Int) -> Fraction {

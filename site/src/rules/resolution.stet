@@ -1,25 +1,22 @@
 // How many of the ADC's steps there are between an empty battery and a full one.
 import ./circuit { Circuit }
 import ./divider { Divider }
-import ./exact { Exact, microohms }
-import ./ohms_law { Fraction, at_end, output_ratio, resistance }
+import ./exact { Exact }
+import ./ohms_law { Fraction, firmware_ratio }
 
-// It's at the marked ratio, and rounded down.
+// It's at the firmware's ratio, and rounded down.
 pub fn steps_used(divider: Divider, circuit: Circuit) -> Int {
-  spec marked = output_ratio(
-    resistance(divider.top, at_end(divider.top, 0)),
-    resistance(divider.bottom, at_end(divider.bottom, 0)),
-  )
-  spec whole = circuit.input.full_scale * marked.under
-  spec used = on_scale(circuit.battery.full, marked, circuit)
-    - on_scale(circuit.battery.empty, marked, circuit)
+  spec assumed = firmware_ratio(divider, circuit)
+  spec whole = circuit.input.full_scale * assumed.under
+  spec used = on_scale(circuit.battery.full, assumed, circuit)
+    - on_scale(circuit.battery.empty, assumed, circuit)
   claim result * whole <= used * (1 << circuit.input.bits) < (result + 1) * whole
 
   // It never counts steps that the ADC doesn't have.
   claim 0 <= result <= 1 << circuit.input.bits
 
   // All three are in millivolts at the input, times `ratio.under`.
-  ratio = exact.ratio(microohms(divider.top, 0), microohms(divider.bottom, 0))
+  ratio = exact.firmware_ratio(divider, circuit)
   scale = ratio.under.mul_int(circuit.input.full_scale)
   (empty, full) =
     (ratio.over.mul_int(circuit.battery.empty), ratio.over.mul_int(circuit.battery.full))

@@ -189,6 +189,22 @@ test "it does so where the pin leaks, and the reference may be off too" {
   expect full_lists >= 70
 }
 
+test "it does so where the firmware corrects for the load" {
+  set_time_limit(120s)
+  var rng = random.new(6), full_lists = 0
+  for _ in 0..100 {
+    drawer = jumbled_drawer(edit rng, 12 + rng.below(20))
+    var circuit = any_circuit(edit rng)
+    circuit.input.highest_milliohms =
+      circuit.input.milliohms * [10, 10, 12, 30, 1000][rng.below(5)] / 10
+    circuit.input.leakage = [0, 0, 100, 5000][rng.below(4)]
+    circuit.input.reference_error = [0, 0, 100, 2000][rng.below(4)]
+    if compare_with_slow_search(drawer, circuit) == 8 { full_lists += 1 }
+  }
+
+  expect full_lists >= 70
+}
+
 // A top can then be too large as well as too small.
 test "it does so where the pin can lift the output above the battery" {
   var rng = random.new(5), lifted = 0

@@ -119,6 +119,7 @@ data Limits {
   ohms: F64,
   error: F64,
   load: F64,
+  highest_load: F64?,
   adc: F64,
   rated: F64,
   leak: F64,
@@ -137,6 +138,7 @@ fn Limits.of(circuit: Circuit, worst_ppm: Int) -> Limits {
       (F64(worst_ppm) * 1.000001 + 0.01) / 1e6
     },
     load: F64(input.milliohms) / 1000.0,
+    highest_load: input.highest_milliohms.map(it => F64(it) / 1000.0),
     adc: F64(input.error_millisteps) / 1000.0 * F64(input.full_scale) / F64(1 << input.bits) / full,
     rated: F64(circuit.voltage_rating) / full * 1.000001,
     leak: F64(input.leakage) / 1e6 / full,
@@ -148,13 +150,31 @@ fn Limits.are_plainly_missed(self, top: Built, bottom: Built) -> Bool {
   highest = (1.0 + @leak * top.low) * bottom.high / (top.low + bottom.high)
   if highest > @ratio { return true }
   loaded = bottom.low * @load / (bottom.low + @load)
-  lowest = (1.0 - @leak * top.high) * loaded / (top.high + loaded)
-  marked = bottom.marked / (top.marked + bottom.marked)
   top.low + loaded < @ohms * (1.0 + @leak * loaded)
     or @is_overstressed(top, loaded)
     or @is_overstressed(bottom, top.low)
-    or (highest / (1.0 - @reference) + @adc) / marked - 1.0 > @error
-    or 1.0 - (lowest / (1.0 + @reference) - @adc) / marked > @error
+    or @is_too_far_off(top, bottom)
+}
+
+// It tries two builds that may occur, which needn't be the worst.
+fn Limits.is_too_far_off(self, top: Built, bottom: Built) -> Bool {
+  assumed = if @highest_load is none {
+    ratio_of(top.marked, bottom.marked, none)
+  } else {
+    (
+      ratio_of(top.marked, bottom.marked, @load)
+        + ratio_of(top.marked, bottom.marked, @highest_load)
+    ) / 2.0
+  }
+
+  high =
+    (1.0 + @leak * top.low) * ratio_of(top.low, bottom.high, @highest_load) / (1.0 - @reference)
+  low = (1.0 - @leak * top.high) * ratio_of(top.high, bottom.low, @load) / (1.0 + @reference)
+  (high + @adc) / assumed - 1.0 > @error or 1.0 - (low - @adc) / assumed > @error
+}
+
+fn ratio_of(top: F64, bottom: F64, load: F64?) -> F64 {
+  1.0 / (1.0 + top / bottom + (load.map(ohms => top / ohms) else 0.0))
 }
 
 fn Limits.is_overstressed(self, half: Built, rest: F64) -> Bool {

@@ -23,7 +23,7 @@ pub view CircuitForm() {
   </fieldset>
   <fieldset>
     <legend><Icon name={icons.cpu}/>"Input"</legend>
-    <Fields fields={[Field.safe_max, Field.resistance]}/>
+    <Fields fields={[Field.safe_max, Field.resistance, Field.highest_resistance]}/>
     <Fields fields={[Field.full_scale, Field.bits, Field.adc_error]}/>
     <Fields fields={[Field.leakage, Field.reference_error]}/>
   </fieldset>
@@ -62,7 +62,7 @@ view NumberField(field: Field) {
         data-tip-side="top"
         aria-invalid={inputs.form.problem(field) is not none}
         aria-describedby="unit-{field.name} problem-{field.name}"
-        inputmode={if field == :resistance { "text" } else { "decimal" }}
+        inputmode={if field is :resistance | :highest_resistance { "text" } else { "decimal" }}
         placeholder={inputs.form.stand_in(field) else ""}
         autocomplete="off"
         value={inputs.form.text_in(field)}

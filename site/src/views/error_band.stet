@@ -8,8 +8,8 @@ import ./plot { Band, Line, Plot, Trace }
 pub view OutputBand(figures: Figures, charge: F64) {
   live battery = figures.circuit.battery
   live input = figures.circuit.input
-  live low = Line.over(@battery, it => it * figures.lowest_ratio())
-  live high = Line.over(@battery, it => it * figures.highest_ratio())
+  live low = Line.over(@battery, it => figures.asleep_or_awake().outputs(it).0)
+  live high = Line.over(@battery, it => figures.asleep_or_awake().outputs(it).1)
   live limit = volts(@input.safe_max)
 
   // There's room above the limit, so that the danger can be seen.

@@ -34,6 +34,19 @@ test "a reference error that isn't one leaves the circuit unfinished" {
   ]
 }
 
+test "a highest resistance that isn't one, or is below the least, leaves the circuit unfinished" {
+  tab = open_tab("/")
+  tab.type("Highest resistance", each("0", "abc"))
+  expect tab.texts(css(".notice :is(h2, p)")) == [
+    "The circuit isn't finished",
+    "Highest resistance needs a value above 0, as in 470k or 10M, or a blank.",
+  ]
+
+  tab.type("Highest resistance", "9M")
+  expect tab.texts(css(".notice :is(h2, p)"))
+    == ["The circuit isn't finished", "Highest resistance can't be below Resistance."]
+}
+
 test "an empty drawer asks for resistors, and one kind may be enough" {
   tab = open_tab("/")
   tab.click("Empty the drawer")

@@ -35,8 +35,11 @@ view Accuracy(divider: Divider, figures: Figures) {
     - @reference.under
     - @leakage.under
     - figures.sag(@full)
-  live tolerance_over =
-    figures.most_over(@full) - figures.adc_error() - @reference.over - @leakage.over
+  live tolerance_over = figures.most_over(@full)
+    - figures.adc_error()
+    - @reference.over
+    - @leakage.over
+    - figures.lift(@full)
 
   <section class="sheet accuracy">
     <h3><Icon name={icons.crosshair}/>"Worst error"</h3>
@@ -50,7 +53,10 @@ view Accuracy(divider: Divider, figures: Figures) {
     <dl>
       <Row label="Parts, high" value="+{in_volts(@tolerance_over)}"/>
       <Row label="Parts, low" value="−{in_volts(@tolerance_under)}"/>
-      <Row label="Loading" value="−{in_volts(figures.sag(@full))}"/>
+      <Row
+        label="Loading"
+        value="{if figures.is_load_known() { "±" } else { "−" }}{in_volts(figures.sag(@full))}"
+      />
       if figures.circuit.input.leakage > 0 { <Row label="Leakage" value={both_ways(@leakage)}/> }
       if figures.circuit.input.reference_error > 0 {
         <Row label="Reference" value={both_ways(@reference)}/>
@@ -130,6 +136,7 @@ view Firmware(figures: Figures) {
     <code>"battery_mV = reading * {show.number(figures.resolution() * 1000.0, figures: 6)}"</code>
     <span>
       "The error above is for this line in your firmware."
+      if figures.is_load_known() { " It allows for the input's load." }
       if figures.source_ohms() > stiff_source_ohms {
         " Most ADCs need about 100 nF from the input to ground to sample a source over 10 kΩ."
       }
@@ -145,4 +152,4 @@ fn both_ways(spread: Spread) -> Text { "+{in_volts(spread.over)}, −{in_volts(s
 
 fn full_voltage(figures: Figures) -> Text { show.exact(figures.circuit.battery.full, "V") }
 
-fn ratio(figures: Figures) -> Text { show.number(figures.marked_ratio(), figures: 4) }
+fn ratio(figures: Figures) -> Text { show.number(figures.firmware_ratio(), figures: 4) }

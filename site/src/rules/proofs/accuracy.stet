@@ -1,7 +1,12 @@
 part of accuracy
 
 spec fn highest_conditions(divider: Divider, circuit: Circuit) -> Conditions {
-  most = Build { top: at_end(divider.top, -1), bottom: at_end(divider.bottom, 1), load: none }
+  most = Build {
+    top: at_end(divider.top, -1),
+    bottom: at_end(divider.bottom, 1),
+    load: circuit.input.highest_milliohms,
+  }
+
   is_above_battery = outdoes_battery(below(divider, most), circuit)
   Conditions {
     build: if is_above_battery { Build { ..most, top: at_end(divider.top, 1) } } else { most },
@@ -16,7 +21,7 @@ spec fn lowest_conditions(divider: Divider, circuit: Circuit) -> Conditions {
   is_below_zero = outdoes_battery(resistance(divider.top, top), circuit)
   Conditions {
     build: if is_below_zero {
-      Build { top, bottom: at_end(divider.bottom, 1), load: none }
+      Build { top, bottom: at_end(divider.bottom, 1), load: circuit.input.highest_milliohms }
     } else {
       Build { top, bottom: at_end(divider.bottom, -1), load: circuit.input.milliohms }
     },
