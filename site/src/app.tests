@@ -120,6 +120,26 @@ test "on a phone the page fits, and the result follows the edits in a bar" {
   expect tab.texts(css(".summary b")) == ["Refused"]
 }
 
+test "the three fields and their rows fit on a small phone" {
+  tab = open_tab("/")
+  tab.resize(320, 640)
+  for (field, text) in [
+    ("Leakage", "0.5"), ("Reference error", "1"), ("Highest resistance", "12M"),
+  ] {
+    tab.type(field, text)
+  }
+
+  expect tab.count(css(".accuracy dt")) == 6
+  for part in ["html", ".accuracy", ".drain", "fieldset:nth-of-type(2)"] {
+    expect not tab.overflows_horizontally(css(part))
+  }
+}
+
+test "the small print says what leaves the leakage out" {
+  expect open_tab("/")
+    .has_text(css(".method"), "Heat and the voltage rating leave out the pin's leakage")
+}
+
 test "the page goes on working when nothing can be saved, or what's saved is damaged" {
   tab = open_tab("/")
   tab.store(:local, "drawer", `{"counts": 7}`)
@@ -378,7 +398,7 @@ test "leakage counts toward the drain, to the nanoamp" {
   ])
 
   expect suggested(tab) == ["150 kΩ 10%", "68 kΩ 10%", "±53%"]
-  expect tab.texts(css(".drain .sum")) == ["3.6 V ÷ 171 kΩ + 850 nA of the leakage"]
+  expect tab.texts(css(".drain .sum")) == ["3.6 V ÷ 171 kΩ + 850 nA leaked"]
   tab.type("Drain limit", "21.849")
   expect tab.texts(css(".notice :is(h2, button)"))
     == ["Everything that would work drains too much", "Allow 50 µA"]

@@ -14,6 +14,9 @@ pub data Figures { top: Span, bottom: Span, circuit: Circuit }
 // How many volts one cause can take off a reading, and how many it can add.
 pub data Spread { under: F64, over: F64 }
 
+// What takes a reading off, in the order that each acts on it. The resistors' is with their load.
+pub type Cause = resistors | leakage | reference | adc
+
 pub fn Figures.of(divider: Divider, circuit: Circuit) -> Figures {
   Figures { top: Span.of(divider.top), bottom: Span.of(divider.bottom), circuit }
 }
@@ -57,6 +60,13 @@ pub fn Figures.outputs(self, battery: F64) -> (F64, F64) {
       (battery + amps * @top.high) * with_high_top,
     ),
   )
+}
+
+// The battery's voltages, in order, at which those two change from one worst case to another.
+pub fn Figures.bends(self) -> [F64; 2] {
+  amps = @circuit.input.leakage_amps()
+  (at_zero, at_battery) = (amps * @top.high, amps * @least_loaded(@bottom.high))
+  [min(at_zero, at_battery), max(at_zero, at_battery)]
 }
 
 // The resistance that the input sees, looking back into the divider.
@@ -104,6 +114,21 @@ pub fn Figures.most_under(self, battery: F64) -> F64 {
     + @leakage_error(battery).under
     + @reference_error(battery).under
     + @adc_error()
+}
+
+// The error from that cause and those before it.
+pub fn Figures.error_up_to(self, last: Cause, battery: F64) -> Spread {
+  var error = Spread { under: @most_under(battery), over: @most_over(battery) }
+  for (cause, added) in [
+    (Cause.adc, Spread { under: @adc_error(), over: @adc_error() }),
+    (Cause.reference, @reference_error(battery)),
+    (Cause.leakage, @leakage_error(battery)),
+  ] {
+    if cause == last { break }
+    error = Spread { under: error.under - added.under, over: error.over - added.over }
+  }
+
+  error
 }
 
 // The lowest and highest readings that a battery may give. Neither goes past the ADC's ends.

@@ -23,9 +23,10 @@ pub view CircuitForm() {
   </fieldset>
   <fieldset>
     <legend><Icon name={icons.cpu}/>"Input"</legend>
-    <Fields fields={[Field.safe_max, Field.resistance, Field.highest_resistance]}/>
-    <Fields fields={[Field.full_scale, Field.bits, Field.adc_error]}/>
-    <Fields fields={[Field.leakage, Field.reference_error]}/>
+    <Fields fields={[Field.safe_max, Field.leakage]}/>
+    <Fields fields={[Field.resistance, Field.highest_resistance]}/>
+    <Fields fields={[Field.full_scale, Field.reference_error]}/>
+    <Fields fields={[Field.bits, Field.adc_error]}/>
   </fieldset>
   <fieldset>
     <legend><Icon name={icons.gauge}/>"Limits"</legend>

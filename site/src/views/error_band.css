@@ -4,6 +4,8 @@ figcaption b { margin-inline-end: auto; font-size: 0.88rem; color: var(--foregro
 
 /* A shape and its key share a class, and so a color. */
 .spread { --ink: var(--primary-text); --strength: 0.22 }
+.leakage { --ink: #a855f7; --strength: 0.4 }
+.reference { --ink: #3b82f6; --strength: 0.35 }
 .adc { --ink: #e8a020; --strength: 0.7 }
 .unsafe, .limit { --ink: var(--alarm); --strength: 0.16 }
 .loading, .full-scale { --ink: var(--foreground); --strength: 1 }

@@ -1,7 +1,8 @@
-// A plot of volts over the battery's range. Everything that's plotted is a straight line, so each
-// is given by its two ends.
+// A plot of volts over the battery's range. Everything that's plotted is a straight line, unless
+// leakage bends it.
 import ../notation/show
 import ../rules/circuit { Battery, volts }
+import ../rules/figures { Figures }
 import ./axis { Axis }
 
 const left = 62.0
@@ -9,11 +10,20 @@ const right = 512.0
 const top = 8.0
 const bottom = 128.0
 
-pub data Line { empty: F64, full: F64 }
+// Each point is a charge, from 0 for empty to 1 for full, and the height there.
+pub type Line { points: List<(F64, F64)> }
 
-pub fn Line.over(battery: Battery, value_at: fn(F64) -> F64) -> Line {
-  Line { empty: value_at(volts(battery.empty)), full: value_at(volts(battery.full)) }
+pub fn Line.level(height: F64) -> Line { Line { points: [(0.0, height), (1.0, height)] } }
+
+pub fn Line.over(figures: Figures, value_at: fn(F64) -> F64) -> Line {
+  (empty, full) = (volts(figures.circuit.battery.empty), volts(figures.circuit.battery.full))
+  bends = figures.bends().filter(it => empty < it < full).map(it => ((it - empty) / (full - empty), value_at(it)))
+  Line { points: [(0.0, value_at(empty))] + bends + [(1.0, value_at(full))] }
 }
+
+pub fn Line.lowest(self) -> F64 { @points.map(it => it.1).min() else panic("a line has two ends") }
+
+pub fn Line.highest(self) -> F64 { @points.map(it => it.1).max() else panic("a line has two ends") }
 
 // `charge` is where the cursor stands, from 0 for empty to 1 for full.
 pub view Plot(label: Str, axis: Axis, battery: Battery, charge: F64, children: view()) {
@@ -43,14 +53,15 @@ pub view Plot(label: Str, axis: Axis, battery: Battery, charge: F64, children: v
 }
 
 pub view Band(axis: Axis, low: Line, high: Line, ...polygon) {
-  <polygon
-    points="{left},{y_of(axis, high.empty)} {right},{y_of(axis, high.full)} {right},{y_of(axis, low.full)} {left},{y_of(axis, low.empty)}"
-    ...
-  />
+  <polygon points={path(axis, high.points + low.points.reversed())} .../>
 }
 
 pub view Trace(axis: Axis, line: Line, ...polyline) {
-  <polyline points="{left},{y_of(axis, line.empty)} {right},{y_of(axis, line.full)}" .../>
+  <polyline points={path(axis, line.points)} .../>
+}
+
+fn path(axis: Axis, points: [(F64, F64)]) -> Text {
+  points.map(((along, height)) => "{x_of(along).round_to(1)},{y_of(axis, height)}").join(" ")
 }
 
 fn x_of(along: F64) -> F64 { left + along * (right - left) }

@@ -7,6 +7,7 @@ p { max-width: none; margin: 0 }
 .figure small { font-size: 0.85rem; font-weight: 400; letter-spacing: 0; color: var(--muted-foreground) }
 .over { color: var(--alarm) }
 .sum { font-size: 0.8rem; color: var(--muted-foreground) }
+.sum span { white-space: nowrap }
 
 dl { display: block; margin: 0.5rem 0 0; padding-top: 0.45rem; border-top: 1px solid var(--border); font-size: 0.8rem }
 dl div { display: flex; flex-wrap: wrap; justify-content: space-between; column-gap: 0.5rem; padding-block: 0.05rem }

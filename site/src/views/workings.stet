@@ -28,18 +28,8 @@ pub view Workings(divider: Divider, circuit: Circuit) {
 
 view Accuracy(divider: Divider, figures: Figures) {
   live full = volts(figures.circuit.battery.full)
-  live leakage = figures.leakage_error(@full)
-  live reference = figures.reference_error(@full)
-  live tolerance_under = figures.most_under(@full)
-    - figures.adc_error()
-    - @reference.under
-    - @leakage.under
-    - figures.sag(@full)
-  live tolerance_over = figures.most_over(@full)
-    - figures.adc_error()
-    - @reference.over
-    - @leakage.over
-    - figures.lift(@full)
+  live input = figures.circuit.input
+  live resistors = figures.error_up_to(:resistors, @full)
 
   <section class="sheet accuracy">
     <h3><Icon name={icons.crosshair}/>"Worst error"</h3>
@@ -51,15 +41,17 @@ view Accuracy(divider: Divider, figures: Figures) {
       <p class="sum">"The ADC tops out first."</p>
     }
     <dl>
-      <Row label="Parts, high" value="+{in_volts(@tolerance_over)}"/>
-      <Row label="Parts, low" value="−{in_volts(@tolerance_under)}"/>
+      <Row label="Parts, high" value="+{in_volts(@resistors.over - figures.lift(@full))}"/>
+      <Row label="Parts, low" value="−{in_volts(@resistors.under - figures.sag(@full))}"/>
       <Row
         label="Loading"
         value="{if figures.is_load_known() { "±" } else { "−" }}{in_volts(figures.sag(@full))}"
       />
-      if figures.circuit.input.leakage > 0 { <Row label="Leakage" value={both_ways(@leakage)}/> }
-      if figures.circuit.input.reference_error > 0 {
-        <Row label="Reference" value={both_ways(@reference)}/>
+      if @input.leakage > 0 {
+        <Row label="Leakage" value={both_ways(figures.leakage_error(@full))}/>
+      }
+      if @input.reference_error > 0 {
+        <Row label="Reference" value={both_ways(figures.reference_error(@full))}/>
       }
       <Row label="ADC" value="±{in_volts(figures.adc_error())}"/>
     </dl>
@@ -72,19 +64,20 @@ view Drain(figures: Figures, is_over: Bool) {
   <section class="sheet drain">
     <h3><Icon name={icons.battery_low}/>"Worst drain"</h3>
     <p class="figure" class.over={is_over}>{show.quantity(figures.drain_amps(), "A")}</p>
-    <p class="sum">{drain_sum(figures)}</p>
+    <p class="sum">
+      "{full_voltage(figures)} ÷ {show.quantity(figures.drain_ohms(), "Ω")} "
+      if figures.circuit.input.leakage > 0 {
+        <span>"+ {show.quantity(figures.leakage_drain_amps(), "A")} leaked"</span>
+      } else {
+        "at the least"
+      }
+    </p>
     <dl>
       <Row label="Your limit" value={show.quantity(@limit, "A")}/>
       <Row label="Each day" value={show.quantity(figures.drain_amps() * 24.0, "Ah")}/>
       <Row label="Battery flat in" value={show.hours(figures.hours_to_empty())}/>
     </dl>
   </section>
-}
-
-fn drain_sum(figures: Figures) -> Text {
-  through = "{full_voltage(figures)} ÷ {show.quantity(figures.drain_ohms(), "Ω")}"
-  if figures.circuit.input.leakage == 0 { return "{through} at the least" }
-  "{through} + {show.quantity(figures.leakage_drain_amps(), "A")} of the leakage"
 }
 
 view Heat(divider: Divider, circuit: Circuit) {
