@@ -7,7 +7,12 @@ import ./ohms_law {
   Build, Fraction, at_end, below, firmware_ratio, may_leak, may_measure, may_read_with,
   may_top_out_at, output, resistance,
 }
-import ./proofs/leaks { outdoes_battery }
+import ./proofs/builds { below_is_between }
+import ./proofs/fractions {
+  fractions_in_order, half_is_between, in_order, loaded_grows, positive_in_order,
+  scaling_keeps_order,
+}
+import ./proofs/leaks { no_output_is_higher, no_output_is_lower, outdoes_battery }
 
 part proofs/accuracy
 
@@ -118,8 +123,9 @@ fn whole_ppm(divider: Divider, circuit: Circuit) -> Ppm {
 }
 
 fn highest_reading(divider: Divider, assumed: Exact, circuit: Circuit) -> Exact {
-  proved require assumed.value() == firmware_ratio(divider, circuit)
+  proved require assumed.value() == firmware_ratio(divider, circuit) and assumed.over.value() > 0
   claim result.value() == reading_in(highest_conditions(divider, circuit), divider, circuit)
+  claim result.under.value() > 0
 
   input = circuit.input
   bottom = highest_bottom(divider, circuit)
@@ -130,8 +136,9 @@ fn highest_reading(divider: Divider, assumed: Exact, circuit: Circuit) -> Exact 
 
 // An output that's below 0 V is taken further from the truth by whatever would otherwise raise it.
 fn lowest_reading(divider: Divider, assumed: Exact, circuit: Circuit) -> Exact {
-  proved require assumed.value() == firmware_ratio(divider, circuit)
+  proved require assumed.value() == firmware_ratio(divider, circuit) and assumed.over.value() > 0
   claim result.value() == reading_in(lowest_conditions(divider, circuit), divider, circuit)
+  claim result.under.value() > 0
 
   input = circuit.input
   top = microohms(divider.top, 1)
@@ -159,7 +166,9 @@ fn reading(
   assumed: Exact,
   circuit: Circuit,
 ) -> Exact {
+  proved require real.under.value() > 0 and full_scale > 0 and assumed.over.value() > 0
   spec seen = as_seen(real.value(), full_scale, millisteps, circuit)
+  claim result.under.value() > 0
   claim result.over.value() == seen.over * (circuit.input.full_scale * assumed.under.value())
   claim result.under.value() == seen.under * (circuit.battery.full * assumed.over.value())
 

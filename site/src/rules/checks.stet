@@ -27,9 +27,11 @@ pub fn Check.passes(self, divider: Divider, drawer: Drawer, circuit: Circuit) ->
 
 // Past the full scale a reading stops rising, so none of the errors in `Figures` holds.
 pub fn is_in_range(divider: Divider, circuit: Circuit) -> Bool {
-  spec lowest = circuit.input.lowest_full_scale()
-  claim result == safety.stays_under(divider, circuit, lowest)
-  claim may_top_out_at(lowest, circuit) and not may_top_out_at(lowest - 1, circuit)
+  claim result == every full_scale: Int {
+    if may_top_out_at(full_scale, circuit) { safety.stays_under(divider, circuit, full_scale) }
+  }
+
+  prove may_top_out_at(circuit.input.lowest_full_scale(), circuit)
 
   safety.stays_under(divider, circuit, circuit.input.lowest_full_scale())
 }

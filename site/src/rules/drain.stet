@@ -3,8 +3,13 @@
 import ./circuit { Circuit }
 import ./divider { Divider }
 import ./exact { Exact, loaded, microohms }
-import ./ohms_law { Build, at_end, drain_in, is_at_most, never_drains_over, resistance }
-import ./proofs/leaks { outdoes_battery }
+import ./ohms_law {
+  Build, Fraction, at_end, below, current, drain_in, is_at_most, may_build, may_leak,
+  never_drains_over, resistance,
+}
+import ./proofs/builds { below_is_between }
+import ./proofs/fractions { fractions_in_order, half_is_between, in_order }
+import ./proofs/leaks { no_current_is_higher, outdoes_battery }
 
 part proofs/drain
 
@@ -37,5 +42,7 @@ pub fn nanoamps(divider: Divider, circuit: Circuit) -> Int {
     under: top.over.mul(bottom.under).add(bottom.over.mul(top.under)),
   }
 
+  prove most.value() == most_drain(divider, circuit)
+  proof drain_fits(top.value(), bottom.value(), circuit)
   most.rounded_up()
 }

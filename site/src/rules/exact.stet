@@ -48,6 +48,7 @@ pub fn Exact.part_of_rounded_down(self, amount: Int) -> Int {
 
 pub fn microohms(half: Half, end: End) -> Exact {
   claim result.value() == resistance(half, at_end(half, end))
+  claim result.over.value() >= result.under.value() > 0
 
   (over, under) = match half {
     :single(only) => (i128(one_at(only, end)), 1)
@@ -97,7 +98,10 @@ pub fn full_femtovolts(circuit: Circuit) -> Int { circuit.battery.full * femtovo
 
 // The output in femtovolts, from a full battery. The pin pushes out `leak` nanoamps.
 pub fn output(top: Exact, bottom: Exact, leak: Int, circuit: Circuit) -> Exact {
+  proved require top.over.value() > 0 and top.under.value() > 0
+  proved require bottom.over.value() > 0 and bottom.under.value() > 0
   claim result.value() == ohms_law.output(circuit.battery.full, top.value(), bottom.value(), leak)
+  claim result.under.value() > 0
 
   drive = top.under.mul_int(full_femtovolts(circuit)).add(top.over.mul_int(leak))
   Exact {

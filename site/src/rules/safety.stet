@@ -9,7 +9,8 @@ import ./ohms_law {
   Fraction, Measured, at_end, femtovolts_per_millivolt, is_under, may_leak, may_measure, output,
   resistance, with_load,
 }
-import ./proofs/fractions { fractions_in_order, parallel_grows }
+import ./proofs/fractions { fractions_in_order, in_order, parallel_grows }
+import ./proofs/leaks { no_output_is_higher, outdoes_battery }
 import ./resistor { Microohms }
 
 part proofs/safety
@@ -58,6 +59,7 @@ spec fn whole(microohms: Int) -> Fraction { Fraction { over: microohms, under: 1
 fn lowest(half: Half) -> HalfMicroohms {
   spec exact = resistance(half, at_end(half, -1))
   claim result * exact.under <= exact.over < (result + 1) * exact.under
+  claim result > 0
 
   match half {
     :single(only) => only.lowest()
@@ -115,4 +117,15 @@ pub proof fn peak_is_never_passed(
   never_below_lowest(divider.top, top)
   never_above_highest(divider.top, top)
   never_above_highest(divider.bottom, bottom)
+  corner_is_worst(
+    battery,
+    leak,
+    above,
+    below,
+    lowest(divider.top),
+    highest(divider.top),
+    highest(divider.bottom),
+    limit,
+    circuit,
+  )
 }

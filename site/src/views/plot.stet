@@ -17,13 +17,19 @@ pub fn Line.level(height: F64) -> Line { Line { points: [(0.0, height), (1.0, he
 
 pub fn Line.over(figures: Figures, value_at: fn(F64) -> F64) -> Line {
   (empty, full) = (volts(figures.circuit.battery.empty), volts(figures.circuit.battery.full))
-  bends = figures.bends().filter(it => empty < it < full).map(it => ((it - empty) / (full - empty), value_at(it)))
+  bends = figures.bends()
+    .filter(it => empty < it < full)
+    .map(it => ((it - empty) / (full - empty), value_at(it)))
   Line { points: [(0.0, value_at(empty))] + bends + [(1.0, value_at(full))] }
 }
 
-pub fn Line.lowest(self) -> F64 { @points.map(it => it.1).min() else panic("a line has two ends") }
+pub fn Line.lowest(self) -> F64 {
+  @points.map(it => it.1).min() else panic("a line has two ends")
+}
 
-pub fn Line.highest(self) -> F64 { @points.map(it => it.1).max() else panic("a line has two ends") }
+pub fn Line.highest(self) -> F64 {
+  @points.map(it => it.1).max() else panic("a line has two ends")
+}
 
 // `charge` is where the cursor stands, from 0 for empty to 1 for full.
 pub view Plot(label: Str, axis: Axis, battery: Battery, charge: F64, children: view()) {

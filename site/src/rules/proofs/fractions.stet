@@ -22,6 +22,16 @@ pub spec fn in_order(a: Fraction, b: Fraction) -> Bool {
   a.under > 0 and b.under > 0 and a.over * b.under <= b.over * a.under
 }
 
+pub proof fn order_carries(a: Fraction, b: Fraction, c: Fraction) {
+  require in_order(a, b) and in_order(b, c)
+  claim in_order(a, c)
+
+  fractions_in_order(a.over, a.under, b.over, b.under, c.over, c.under)
+}
+
+// It has the sign of b - a.
+pub spec fn gap(a: Fraction, b: Fraction) -> Int { b.over * a.under - a.over * b.under }
+
 // 0 < a <= b.
 pub spec fn positive_in_order(a: Fraction, b: Fraction) -> Bool {
   a.over > 0 and b.over > 0 and in_order(a, b)
