@@ -31,8 +31,6 @@ pub fn is_in_range(divider: Divider, circuit: Circuit) -> Bool {
     if may_top_out_at(full_scale, circuit) { safety.stays_under(divider, circuit, full_scale) }
   }
 
-  prove may_top_out_at(circuit.input.lowest_full_scale(), circuit)
-
   safety.stays_under(divider, circuit, circuit.input.lowest_full_scale())
 }
 

@@ -99,8 +99,9 @@ fn extended(shorter: Shortlist, groups: [Group], ballasts: [Ballasts], parts: In
   list
 }
 
-// Over a given bottom half, more resistance on top is only ever less accurate. So this starts from
-// the least that could be accepted, and stops once the rest can't get onto the list.
+// Over a given bottom half, more resistance on top is only ever less accurate, even where the
+// firmware corrects for the load. So this starts from the least that could be accepted, and stops
+// once the rest can't get onto the list.
 fn try_tops(
   edit list: Shortlist,
   tops: Group,

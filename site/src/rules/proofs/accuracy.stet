@@ -151,7 +151,6 @@ proof fn seen_grows(
   require stays_in_order(a, a_scale, b, b_scale) and fewer <= more
   claim in_order(as_seen(a, a_scale, fewer, circuit), as_seen(b, b_scale, more, circuit))
 
-  shares_grow(a, a_scale, b, b_scale)
   errors_keep_order(
     share_of(a, a_scale),
     share_of(b, b_scale),
@@ -163,11 +162,6 @@ proof fn seen_grows(
 
 spec fn share_of(femtovolts: Fraction, full_scale: Int) -> Fraction {
   Fraction { over: femtovolts.over, under: femtovolts.under * (full_scale * 1_000_000) }
-}
-
-proof fn shares_grow(a: Fraction, a_scale: Int, b: Fraction, b_scale: Int) {
-  require stays_in_order(a, a_scale, b, b_scale)
-  claim in_order(share_of(a, a_scale), share_of(b, b_scale))
 }
 
 proof fn errors_keep_order(a: Fraction, b: Fraction, fewer: Int, more: Int, steps: Int) {

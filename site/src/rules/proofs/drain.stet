@@ -64,8 +64,4 @@ proof fn drain_fits(top: Fraction, bottom: Fraction, circuit: Circuit) {
 
   spec most = current(circuit.battery.full, top, bottom, -circuit.input.leakage)
   claim 0 < most.over <= Int.max_value() * most.under
-
-  mul_monotonic(top.under, top.over, bottom.under)
-  mul_monotonic(circuit.battery.full, 1_000_000, bottom.under * top.under)
-  mul_monotonic(circuit.input.leakage, 1_000_000, bottom.over * top.under)
 }

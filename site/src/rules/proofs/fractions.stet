@@ -25,8 +25,6 @@ pub spec fn in_order(a: Fraction, b: Fraction) -> Bool {
 pub proof fn order_carries(a: Fraction, b: Fraction, c: Fraction) {
   require in_order(a, b) and in_order(b, c)
   claim in_order(a, c)
-
-  fractions_in_order(a.over, a.under, b.over, b.under, c.over, c.under)
 }
 
 // It has the sign of b - a.

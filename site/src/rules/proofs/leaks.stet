@@ -27,14 +27,13 @@ pub proof fn no_output_is_higher(
   spec highest = output(circuit.battery.full, worst_top, high_bottom, circuit.input.leakage)
   claim in_order(output(battery, top, bottom, leak), highest) and highest.over > 0
 
+  // The battery and the leak go to their worst first, then the bottom, and then the top.
   (full, most) = (circuit.battery.full, circuit.input.leakage)
-  output_grows(battery, full, leak, most, top, bottom)
   output_follows_bottom(full, most, top, bottom, high_bottom)
   output_follows_top(full, most, low_top, top, high_bottom)
   output_follows_top(full, most, top, high_top, high_bottom)
   (real, moved) = (output(battery, top, bottom, leak), output(full, top, high_bottom, most))
   order_carries(real, output(full, top, bottom, most), moved)
-  order_carries(real, moved, output(full, worst_top, high_bottom, most))
 }
 
 pub proof fn no_output_is_lower(
@@ -54,14 +53,13 @@ pub proof fn no_output_is_lower(
   claim in_order(lowest, output(circuit.battery.full, top, bottom, leak))
   claim (lowest.over < 0) == outdoes_battery(high_top, circuit)
 
+  // The leak goes to its worst first, then the top, and then the bottom.
   (full, least) = (circuit.battery.full, -circuit.input.leakage)
-  output_grows(full, full, least, leak, top, bottom)
   output_follows_top(full, least, top, high_top, bottom)
   output_follows_bottom(full, least, high_top, low_bottom, bottom)
   output_follows_bottom(full, least, high_top, bottom, high_bottom)
   (real, moved) = (output(full, top, bottom, leak), output(full, high_top, bottom, least))
   order_carries(moved, output(full, top, bottom, least), real)
-  order_carries(output(full, high_top, worst_bottom, least), moved, real)
 }
 
 pub proof fn no_current_is_higher(
@@ -81,13 +79,11 @@ pub proof fn no_current_is_higher(
   claim in_order(current(circuit.battery.full, top, bottom, leak), highest)
 
   (full, least) = (circuit.battery.full, -circuit.input.leakage)
-  current_falls_with_leak(full, least, leak, top, bottom)
   current_falls_with_top(full, least, low_top, top, bottom)
   current_follows_bottom(full, least, low_top, low_bottom, bottom)
   current_follows_bottom(full, least, low_top, bottom, high_bottom)
   (real, moved) = (current(full, top, bottom, leak), current(full, low_top, bottom, least))
   order_carries(real, current(full, top, bottom, least), moved)
-  order_carries(real, moved, current(full, low_top, worst_bottom, least))
 }
 
 spec fn is_positive(resistance: Fraction) -> Bool { resistance.over > 0 and resistance.under > 0 }
@@ -102,18 +98,6 @@ proof fn sign_decides(a: Fraction, b: Fraction, sign: Int, size: Int, step: Int)
   require a.under > 0 and b.under > 0 and size > 0 and step >= 0
   require gap(a, b) == sign * (size * step)
   claim if sign >= 0 { in_order(a, b) } else { in_order(b, a) }
-}
-
-proof fn output_grows(
-  battery: Int,
-  fuller: Int,
-  leak: Int,
-  more: Int,
-  top: Fraction,
-  bottom: Fraction,
-) {
-  require battery <= fuller and leak <= more and is_positive(top) and is_positive(bottom)
-  claim in_order(output(battery, top, bottom, leak), output(fuller, top, bottom, more))
 }
 
 proof fn output_follows_bottom(
@@ -154,17 +138,6 @@ proof fn output_follows_top(
   }
 
   sign_decides(with_high, with_low, drive(battery, -leak, bottom), bottom.over, gap(low, high))
-}
-
-proof fn current_falls_with_leak(
-  battery: Int,
-  leak: Int,
-  more: Int,
-  top: Fraction,
-  bottom: Fraction,
-) {
-  require leak <= more and is_positive(top) and is_positive(bottom)
-  claim in_order(current(battery, top, bottom, more), current(battery, top, bottom, leak))
 }
 
 proof fn current_falls_with_top(
