@@ -471,3 +471,21 @@ test "a circuit saved without the three fields has them blank" {
   ) == ["75", "", "", ""]
   expect suggested(tab)[2] == "±0.89%"
 }
+
+// A wide error makes many dividers tie. A large leakage leaves only those with a tiny bottom half.
+test "a full drawer doesn't freeze on leakage, a poor reference or a known load" {
+  set_time_limit(120s)
+  tab = with_hard_drawer()
+  for (leakage, reference, highest, drain, rows) in [
+    ("1", "2", "10M", "20", 8), ("", "20", "", "20", 8), ("", "", "10M", "20", 8),
+    ("15", "20", "1G", "20", 8), ("1000", "", "", "20", 8), ("1000", "", "", "0.1", 0),
+  ] {
+    var form = Form()
+    form.set(:leakage, leakage)
+    form.set(:reference_error, reference)
+    form.set(:highest_resistance, highest)
+    form.set(:max_drain, drain)
+    tab.store(:local, "circuit", json.encode(form))
+    expect tab.count(css("tbody tr")) == rows and tab.count(css(".verdict, .notice button")) == 1
+  }
+}

@@ -14,6 +14,8 @@ pub data Figures { top: Span, bottom: Span, circuit: Circuit }
 // How many volts one cause can take off a reading, and how many it can add.
 pub data Spread { under: F64, over: F64 }
 
+const no_spread = Spread { under: 0.0, over: 0.0 }
+
 // What takes a reading off, in the order that each acts on it. The resistors' is with their load.
 pub type Cause = resistors | leakage | reference | adc
 
@@ -82,43 +84,44 @@ pub fn Figures.adc_error(self) -> F64 {
 
 // What the pin's leakage adds to the error from tolerance and loading.
 pub fn Figures.leakage_error(self, battery: F64) -> Spread {
+  if @circuit.input.leakage == 0 { return no_spread }
   (lowest, highest) = @outputs(battery)
+  assumed = @firmware_ratio()
   Spread {
-    under: (battery * @lowest_ratio() - lowest) / @firmware_ratio(),
-    over: (highest - battery * @highest_ratio()) / @firmware_ratio(),
+    under: (battery * @lowest_ratio() - lowest) / assumed,
+    over: (highest - battery * @highest_ratio()) / assumed,
   }
 }
 
 // What the ADC's reference adds to that. A low one magnifies the output, even if that's below 0 V.
 pub fn Figures.reference_error(self, battery: F64) -> Spread {
+  if @circuit.input.reference_error == 0 { return no_spread }
   (lowest, highest) = @outputs(battery)
+  assumed = @firmware_ratio()
   share = F64(@circuit.input.reference_error) / 1e5
   (gain, loss) = (share / (1.0 - share), share / (1.0 + share))
+  Spread { under: max(lowest * loss, -lowest * gain) / assumed, over: highest * gain / assumed }
+}
+
+// The search asks for this very often, so it works out both sides at once.
+fn Figures.error(self, battery: F64) -> Spread {
+  (assumed, adc) = (@firmware_ratio(), @adc_error())
+  (leakage, reference) = (@leakage_error(battery), @reference_error(battery))
   Spread {
-    under: max(lowest * loss, -lowest * gain) / @firmware_ratio(),
-    over: highest * gain / @firmware_ratio(),
+    under: battery * (1.0 - @lowest_ratio() / assumed) + leakage.under + reference.under + adc,
+    over: battery * (@highest_ratio() / assumed - 1.0) + leakage.over + reference.over + adc,
   }
 }
 
 // How far a reading may be above the battery's real voltage, in volts.
-pub fn Figures.most_over(self, battery: F64) -> F64 {
-  battery * (@highest_ratio() / @firmware_ratio() - 1.0)
-    + @leakage_error(battery).over
-    + @reference_error(battery).over
-    + @adc_error()
-}
+pub fn Figures.most_over(self, battery: F64) -> F64 { @error(battery).over }
 
 // How far a reading may be below the battery's real voltage, in volts.
-pub fn Figures.most_under(self, battery: F64) -> F64 {
-  battery * (1.0 - @lowest_ratio() / @firmware_ratio())
-    + @leakage_error(battery).under
-    + @reference_error(battery).under
-    + @adc_error()
-}
+pub fn Figures.most_under(self, battery: F64) -> F64 { @error(battery).under }
 
 // The error from that cause and those before it.
 pub fn Figures.error_up_to(self, last: Cause, battery: F64) -> Spread {
-  var error = Spread { under: @most_under(battery), over: @most_over(battery) }
+  var error = @error(battery)
   for (cause, added) in [
     (Cause.adc, Spread { under: @adc_error(), over: @adc_error() }),
     (Cause.reference, @reference_error(battery)),
@@ -152,8 +155,8 @@ pub fn Figures.lift(self, battery: F64) -> F64 {
 
 // The furthest that a reading of a full battery can be off.
 pub fn Figures.worst_error_volts(self) -> F64 {
-  full = volts(@circuit.battery.full)
-  max(@most_over(full), @most_under(full))
+  error = @error(volts(@circuit.battery.full))
+  max(error.over, error.under)
 }
 
 // `accuracy.error_ppm` is exact but slow. These two are quick, and it's never outside them. They

@@ -174,8 +174,7 @@ fn Walk.over(bottom: Candidate, bottom_ballast: F64, tops: Group, circuit: Circu
   // If the top could measure any less, the output would be too high, the drain too great or a
   // resistor of the bottom's over its voltage rating.
   (for_output, most_high) = tops_under_ceiling(bottom.span.high, circuit)
-  for_drain =
-    max(least_thrifty_top(loaded_bottom, circuit), least_thrifty_top(bottom.span.high, circuit))
+  for_drain = least_thrifty_top(loaded_bottom, bottom.span.high, circuit)
   least_low = max(max(for_output, for_drain), bottom_ballast)
 
   least = least_cool_top(least_low / (1.0 - tops.tolerance), tops, bottom, circuit)
@@ -196,8 +195,10 @@ fn tops_under_ceiling(bottom: F64, circuit: Circuit) -> (F64, F64) {
   (0.0, if battery_excess < 0.0 { bottom * -battery_excess / leakage_excess } else { 0.0 })
 }
 
-// The least that a top can measure, if it's to keep the drain within its limit.
-fn least_thrifty_top(bottom: F64, circuit: Circuit) -> F64 {
+// The least that a top can measure, if it's to keep the drain within its limit. More resistance
+// below the input lowers that, unless the leakage alone is over the limit.
+fn least_thrifty_top(least_bottom: F64, most_bottom: F64, circuit: Circuit) -> F64 {
+  bottom = if circuit.input.leakage > circuit.max_nanoamps { most_bottom } else { least_bottom }
   drive = volts(circuit.battery.full) + circuit.input.leakage_amps() * bottom
   drive * (1.0 - slack) / (F64(circuit.max_nanoamps) / 1e9) - bottom
 }
