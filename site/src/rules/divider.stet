@@ -42,6 +42,29 @@ pub spec fn soldered_into(half: Half, resistor: Resistor) -> Int {
   }
 }
 
+// Swapping the two resistors of a pair doesn't make a different divider.
+pub fn Divider.is_same_as(self, other: Divider) -> Bool {
+  claim result == (are_alike(@top, other.top) and are_alike(@bottom, other.bottom))
+
+  (@top == other.top or swapped(@top) == other.top)
+    and (@bottom == other.bottom or swapped(@bottom) == other.bottom)
+}
+
+fn swapped(half: Half) -> Half {
+  match half {
+    :single(_) => half
+    :series(first, second) => :series(second, first)
+    :parallel(first, second) => :parallel(second, first)
+  }
+}
+
+// They're wired the same way, from the same resistors.
+spec fn are_alike(one: Half, other: Half) -> Bool {
+  (one is :series(_, _)) == (other is :series(_, _))
+    and (one is :parallel(_, _)) == (other is :parallel(_, _))
+    and every resistor: Resistor { soldered_into(one, resistor) == soldered_into(other, resistor) }
+}
+
 // Lists the dividers that are left when one resistor of a pair is taken out.
 pub fn Divider.with_one_fewer(self) -> List<Divider> {
   singles_of(@top).map(top => Divider { top, bottom: @bottom })
