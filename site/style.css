@@ -13,6 +13,7 @@
   --alarm: #c22b1d;
   --alarm-tint: #fbe9e5;
   --amber: #a15c07;
+  --gold: #f5b72e;
 }
 
 @media screen and (prefers-color-scheme: dark) {

@@ -47,9 +47,8 @@ view Outcome() {
     }
     if bench.blocked_by is some(obstacle) {
       <NoDivider obstacle={obstacle} circuit={circuit}/>
-    } else {
-      <Suggestions/>
     }
+    if not bench.rows.is_empty() { <Suggestions/> }
   } else {
     <Unfinished/>
   }

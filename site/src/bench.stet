@@ -5,6 +5,7 @@ import ./inputs
 import ./rules/checks
 import ./rules/divider { Divider }
 import ./rules/halves
+import ./rules/listing { Row }
 import ./rules/obstacle { Obstacle }
 import ./rules/search { PartLimit }
 import ./rules/shortlist { Suggestion }
@@ -17,20 +18,24 @@ Handiwork is Json
 live handiwork = storage.slot("handiwork", Handiwork {}, area: :session)
 live by_hand: Divider? = @handiwork.value.divider
 
-// A suggestion is on show for as long as it's suggested, and after that the best one is.
+// A suggestion is on show for as long as it's suggested or starred, and after that the best one is.
 var chosen: Divider? = none
 pub var part_limit: PartLimit = 4
 
 live groups = halves.grouped(inputs.drawer)
 pub live results = inputs.circuit.map(circuit => search.run(inputs.drawer, @groups, circuit))
-pub live suggestions: List<Suggestion> = @results?.with_at_most(@part_limit).entries else []
+live suggestions: List<Suggestion> = @results?.with_at_most(@part_limit).entries else []
+
+pub live rows: List<Row> =
+  @results.map(found => listing.rows(found.with_at_most(@part_limit), inputs.star)) else []
 
 // The proofs are about whichever drawer and circuit the search is given, and this ties them to the
 // ones on the page.
-tested claim every suggestion in @suggestions {
-  suggestion.divider.part_count() <= @part_limit
+tested claim every row in @rows {
+  (row.rank is none or row.suggestion.divider.part_count() <= @part_limit)
     and inputs.circuit is some(circuit)
-    and checks.is_accepted(suggestion.divider, inputs.drawer, circuit)
+    and checks.is_accepted(row.suggestion.divider, inputs.drawer, circuit)
+    and row.suggestion == Suggestion.of(row.suggestion.divider, circuit)
 }
 
 pub live blocked_by: Obstacle? = if @suggestions.is_empty() {
@@ -39,21 +44,44 @@ pub live blocked_by: Obstacle? = if @suggestions.is_empty() {
   none
 }
 
-// Which suggestion is on show, counting from 1. It's none for a divider that was made by hand.
-pub live rank: Int? = if @by_hand is none {
-  (@suggestions.find_where(it => it.divider == @chosen) else 0) + 1
-} else {
-  none
+// Where the divider on show comes from. Ranks count from 1, and `star` is a star that has none.
+pub type Source = ranked(Int) | star | hand
+
+pub live source: Source = if @by_hand is none { source_of(@chosen) } else { :hand }
+
+fn source_of(choice: Divider?) -> Source {
+  divider = choice else return :ranked(1)
+  if @suggestions.find_where(it => it.divider.is_same_as(divider)) is some(at) {
+    return :ranked(at + 1)
+  }
+
+  if listing.is_starred(divider, inputs.star) { :star } else { :ranked(1) }
 }
 
-pub live shown: Divider? = if @rank is some(place) { ranked(place) } else { @by_hand }
+pub live shown: Divider? = match @source {
+  :ranked(place) => ranked(place)
+  :star => inputs.star
+  :hand => @by_hand
+}
 
 fn ranked(place: Int) -> Divider? { @suggestions.get(place - 1)?.divider }
 
 // Choosing the first goes back to following whichever is best.
 pub fn choose(place: Int) {
-  @chosen = if place > 1 { ranked(place) } else { none }
+  bring_up(if place > 1 { ranked(place) } else { none })
+}
+
+pub fn choose_star() { bring_up(inputs.star) }
+
+fn bring_up(choice: Divider?) {
+  @chosen = choice
   if @by_hand is not none { @handiwork.set(Handiwork {}) }
+}
+
+// With no rank and no star, it's no longer chosen, even if a later edit ranks it.
+pub fn unstar(divider: Divider) {
+  if @source is :star { @chosen = none }
+  inputs.unstar(divider)
 }
 
 pub fn try_by_hand(divider: Divider) { @handiwork.set(Handiwork { divider }) }

@@ -1,22 +1,30 @@
 // What the engineer has told the page, which the browser keeps between visits.
+import json { Json }
 import storage
 import widgets/toasts
 import ./kits
 import ./notation/form { CommonBattery, Field, Form }
 import ./notation/show
 import ./rules/circuit { Circuit, Rating }
+import ./rules/divider { Divider }
 import ./rules/drawer { Bin, Count, Drawer }
+import ./rules/listing
 import ./rules/resistor { Resistor }
 import ./rules/undos { Undos }
 
+data Star { divider: Divider? = none }
+Star is Json
+
 live saved_form = storage.slot("circuit", Form())
 live saved_drawer = storage.slot("drawer", kits.example_drawer())
+live saved_star = storage.slot("star", Star {})
 
 var undos = Undos()
 
 pub live form: Form = @saved_form.value
 pub live circuit: Circuit? = @form.circuit()
 pub live drawer: Drawer = @saved_drawer.value
+pub live star: Divider? = @saved_star.value.divider
 
 // The examples stand in for these, until the next change is saved.
 pub live is_form_unreadable: Bool = @saved_form.is_unreadable
@@ -27,6 +35,13 @@ pub fn set_field(field: Field, text: Str) { @saved_form.change(it => it.set(fiel
 pub fn use_battery(battery: CommonBattery) { @saved_form.change(it => it.use_battery(battery)) }
 
 pub fn set_rating(rating: Rating) { @saved_form.change(it => it.rating = rating) }
+
+pub fn move_star(divider: Divider) { @saved_star.set(Star { divider }) }
+
+// If another tab has just moved the star, it stays there.
+pub fn unstar(divider: Divider) {
+  @saved_star.change(it => if listing.is_starred(divider, it.divider) { it.divider = none })
+}
 
 pub fn add(bins: [Bin]) {
   before = @saved_drawer.change(it => {

@@ -62,7 +62,9 @@ fn swapped(half: Half) -> Half {
 spec fn are_alike(one: Half, other: Half) -> Bool {
   (one is :series(_, _)) == (other is :series(_, _))
     and (one is :parallel(_, _)) == (other is :parallel(_, _))
-    and every resistor: Resistor { soldered_into(one, resistor) == soldered_into(other, resistor) }
+    and every resistor: Resistor {
+      soldered_into(one, resistor) == soldered_into(other, resistor)
+    }
 }
 
 // Lists the dividers that are left when one resistor of a pair is taken out.

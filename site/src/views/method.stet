@@ -16,7 +16,7 @@ pub view Method() {
       "resistance that you gave or any higher, up to Highest resistance if you gave one, and the "
       "firmware's line then allows for that load. A lower battery can be off by a "
       "larger share. It's rounded up to two figures, and dividers that then tie are equally "
-      "accurate. One that's as good with a resistor taken out isn't listed."
+      "accurate. One that's as good with a resistor taken out isn't ranked."
     </p>
     <p>
       <b>"Voltage rating"</b>

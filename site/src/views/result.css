@@ -1,5 +1,6 @@
 header { display: flex; flex-wrap: wrap; align-items: center; justify-content: space-between; gap: 0.5rem 1rem }
 .controls { display: flex; flex-wrap: wrap; align-items: center; gap: 0.25rem }
+.starred > :global(svg) { fill: var(--gold); color: var(--amber) }
 .origin { margin: 0; font-size: 0.72rem; font-weight: 650; letter-spacing: 0.07em; text-transform: uppercase; color: var(--primary-text) }
 h2 { margin: 0; font-size: clamp(1.15rem, 2.5cqw, 1.5rem) }
 h2 span { white-space: nowrap }

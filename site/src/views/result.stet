@@ -1,12 +1,13 @@
 // The divider that's on show.
 import icons { Icon }
-import ../bench
+import ../bench { Source }
 import ../inputs
 import ../notation/show
 import ../rules/checks
 import ../rules/circuit { Circuit }
 import ../rules/divider { Divider }
 import ../rules/figures { Figures }
+import ../rules/listing
 import ./error_band { ChargeSlider, ErrorBand, OutputBand }
 import ./hand_editor { HandEditor }
 import ./part_limit { PartLimitPicker }
@@ -17,31 +18,33 @@ pub view Result(divider: Divider, circuit: Circuit) {
   var charge_percent = 100
   live charge = F64(@charge_percent) / 100.0
   live figures = Figures.of(divider, circuit)
+  live is_own = bench.source is :hand
 
   <section class="sheet result" id="result" aria-label="The divider">
     <header>
       <div>
-        <p class="origin">{origin(bench.rank, inputs.drawer.is_example())}</p>
+        <p class="origin">{origin(bench.source, inputs.drawer.is_example())}</p>
         <h2>
           <span>{show.half_values(divider.top)}</span>" "<i>"over"</i>" "
           <span>{show.half_values(divider.bottom)}</span>
         </h2>
       </div>
       <div class="controls">
+        <StarButton divider={divider}/>
         <button
           class="ghost small"
-          on.click={if bench.rank is none { bench.choose(1) } else { bench.try_by_hand(divider) }}
+          on.click={if @is_own { bench.choose(1) } else { bench.try_by_hand(divider) }}
         >
-          if bench.rank is none {
+          if @is_own {
             <Icon name={icons.undo_2}/>"Back to the best"
           } else {
             <Icon name={icons.wrench}/>"Try your own"
           }
         </button>
-        if bench.rank is not none { <PartLimitPicker/> }
+        if not @is_own { <PartLimitPicker/> }
       </div>
     </header>
-    if bench.rank is none { <HandEditor divider={divider}/> }
+    if @is_own { <HandEditor divider={divider}/> }
     <Verdict divider={divider} circuit={circuit}/>
     <div class="drawings">
       <Schematic
@@ -62,11 +65,25 @@ pub view Result(divider: Divider, circuit: Circuit) {
   </section>
 }
 
-fn origin(rank: Int?, is_example: Bool) -> Text {
-  source = if is_example { " from the example drawer" } else { "" }
-  match rank {
-    none => "Your own divider{source}"
-    some(1) => if is_example { "Best{source}" } else { "Best from your drawer" }
-    some(place) => "Suggestion {place}{source}"
+view StarButton(divider: Divider) {
+  live is_starred = listing.is_starred(divider, inputs.star)
+
+  <button
+    class="ghost small"
+    class.starred={@is_starred}
+    on.click={if @is_starred { bench.unstar(divider) } else { inputs.move_star(divider) }}
+  >
+    <Icon name={icons.star}/>
+    if @is_starred { "Unstar" } else { "Star" }
+  </button>
+}
+
+fn origin(source: Source, is_example: Bool) -> Text {
+  drawer = if is_example { " from the example drawer" } else { "" }
+  match source {
+    :hand => "Your own divider{drawer}"
+    :star => "Starred suggestion{drawer}"
+    :ranked(1) => if is_example { "Best{drawer}" } else { "Best from your drawer" }
+    :ranked(place) => "Suggestion {place}{drawer}"
   }
 }

@@ -1,16 +1,28 @@
 // The ranked list of dividers.
 import fields
+import icons { Icon }
 import extra/data_table
 import ../bench
 import ../notation/show
-import ../rules/shortlist { Suggestion }
+import ../rules/listing { Row }
 
-data Line { rank: Int, top: Text, bottom: Text, error_ppm: Int, parts: Int, nanoamps: Int }
+data Line {
+  rank: Int?,
+  is_starred: Bool,
+  top: Text,
+  bottom: Text,
+  error_ppm: Int,
+  parts: Int,
+  nanoamps: Int,
+}
+
 Line is fields.Fields
 
-fn line_for(index: Int, suggestion: Suggestion) -> Line {
+fn line_for(row: Row) -> Line {
+  suggestion = row.suggestion
   Line {
-    rank: index + 1,
+    rank: row.rank,
+    is_starred: row.is_starred,
     top: show.half(suggestion.divider.top),
     bottom: show.half(suggestion.divider.bottom),
     error_ppm: suggestion.score.error_ppm,
@@ -19,8 +31,10 @@ fn line_for(index: Int, suggestion: Suggestion) -> Line {
   }
 }
 
+fn id_of(line: Line) -> Text { line.rank.map(rank => "{rank}") else "star" }
+
 pub view Suggestions() {
-  live lines = List.filled_by(bench.suggestions.size, i => line_for(i, bench.suggestions[i]))
+  live lines = bench.rows.map(line_for)
   live columns = [
     data_table.column("rank", "Rank"),
     data_table.column("top", "Top half", sortable: false),
@@ -30,7 +44,7 @@ pub view Suggestions() {
     data_table.column("nanoamps", "Drain"),
   ]
 
-  live table = data_table.table(@lines, line => "{line.rank}", @columns, default_sort: "rank")
+  live table = data_table.table(@lines, id_of, @columns, default_sort: "rank")
 
   <section class="sheet suggestions" aria-label="Suggestions">
     <hgroup>
@@ -43,25 +57,44 @@ pub view Suggestions() {
   </section>
 }
 
-fn bring_up(rank: Int) {
-  bench.choose(rank)
+fn bring_up(rank: Int?) {
+  if rank is some(place) { bench.choose(place) } else { bench.choose_star() }
   Window.scroll_into_view("result")
 }
 
 view Cell(line: Line, field: Text) {
   match field {
-    "rank" => <button
-      class="rank row-link"
-      on.click={bring_up(line.rank)}
-      aria-label="Show suggestion {line.rank}"
-      aria-pressed={line.rank == bench.rank}
-    >
-      "{line.rank}"
-    </button>
+    "rank" => <Rank line={line}/>
     "top" => "{line.top}"
     "bottom" => "{line.bottom}"
     "error_ppm" => "{show.error(line.error_ppm)}"
     "parts" => "{line.parts}"
     else => "{show.quantity(F64(line.nanoamps) / 1e9, "A")}"
   }
+}
+
+// The button's label says the star, which is only a picture.
+view Rank(line: Line) {
+  <span class="place">
+    if line.rank is some(place) {
+      <button
+        class="rank row-link"
+        on.click={bring_up(place)}
+        aria-label="Show suggestion {place}{if line.is_starred { ", starred" } else { "" }}"
+        aria-pressed={bench.source == :ranked(place)}
+      >
+        "{place}"
+      </button>
+      if line.is_starred { <Icon name={icons.star} class="star"/> }
+    } else {
+      <button
+        class="rank row-link"
+        on.click={bring_up(none)}
+        aria-label="Show starred suggestion"
+        aria-pressed={bench.source is :star}
+      >
+        <Icon name={icons.star} class="star"/>
+      </button>
+    }
+  </span>
 }

@@ -1,0 +1,212 @@
+// The star. The first six tests are the ticket's cases.
+import test_tabs { BrowserTab, css, open_tab }
+
+with test_tabs
+
+// The first screen's best, as its row and its heading have it.
+const first_best = "100 kΩ 1% ∥ 100 kΩ 1% 150 kΩ 1% + 22 kΩ 1%"
+const first_heading = "100 kΩ ∥ 100 kΩ over 150 kΩ + 22 kΩ"
+
+fn rows(tab: BrowserTab) -> List<Text> { tab.texts(css("tbody tr")) }
+
+fn starred_rows(tab: BrowserTab) -> List<Text> { tab.texts(css("tbody tr:has(.star)")) }
+
+// Where the divider on show is from, and what it is.
+fn on_show(tab: BrowserTab) -> List<Text> { tab.texts(css(".origin, .result h2")) }
+
+fn with_best_starred() -> BrowserTab {
+  tab = open_tab("/")
+  tab.click("Star")
+  tab
+}
+
+// A higher drain limit leaves the first screen's best with no rank.
+fn with_extra_row() -> BrowserTab {
+  tab = with_best_starred()
+  tab.type("Drain limit", "100")
+  tab
+}
+
+fn add_list(tab: BrowserTab, list: Str) {
+  tab.type("Values to add", list)
+  tab.click("Add")
+}
+
+test "a ranked divider's row gets the star, after a reload and in every tab" {
+  tab = open_tab("/")
+  before = rows(tab)
+  expect starred_rows(tab).is_empty()
+  tab.click("Star")
+  expect rows(tab) == before and starred_rows(tab) == ["1 {first_best} ±0.89% 4 19.4 µA"]
+  tab.reload()
+  other = open_tab("/")
+  for open in [tab, other] {
+    expect rows(open) == before and starred_rows(open) == before[..1]
+  }
+
+  other.click("Unstar")
+  for open in [tab, other] {
+    expect starred_rows(open).is_empty() and open.is_visible("Star")
+  }
+}
+
+test "a star with no rank is one more row, which follows the circuit and sorts like the rest" {
+  tab = with_extra_row()
+  expect rows(tab)[0].starts_with("1 10 kΩ 1% 150 kΩ 1% ∥ 47 kΩ 1% ±0.57%")
+  expect on_show(tab) == ["Best from the example drawer", "10 kΩ over 150 kΩ ∥ 47 kΩ"]
+  expect rows(tab)[8..] == ["{first_best} ±0.89% 4 19.4 µA"] and starred_rows(tab) == rows(tab)[8..]
+  tab.type("Resistance", "1M")
+  expect rows(tab)[0].contains("±1.3%") and rows(tab)[8..] == ["{first_best} ±4.3% 4 21.5 µA"]
+  tab.click("Drain")
+  expect rows(tab)[0] == "{first_best} ±4.3% 4 21.5 µA"
+}
+
+test "the extra row brings its divider up, and unstarring it goes back to the best" {
+  tab = with_best_starred()
+  add_list(tab, "56k 0.1% x2, 180k 0.1% x2")
+  tab.reload()
+  best: List<Text> = ["Best from the example drawer", "470 kΩ ∥ 56 kΩ over 180 kΩ"]
+  expect on_show(tab) == best and rows(tab)[0].contains("±0.51%")
+  expect rows(tab)[8..] == ["{first_best} ±0.89% 4 19.4 µA"]
+  tab.click("Show starred suggestion")
+  expect on_show(tab) == ["Starred suggestion from the example drawer", first_heading]
+  expect tab.texts(css("code")) == ["battery_mV = reading * 1.03987"]
+  expect tab.texts(css("tbody tr:has([aria-pressed=true])")) == rows(tab)[8..]
+  tab.click("Unstar")
+  expect rows(tab).size == 8 and on_show(tab) == best
+}
+
+test "a star is listed with more parts than are allowed, and a new one replaces it" {
+  tab = with_best_starred()
+  tab.click("2 parts ±1.3%")
+  expect rows(tab)[0] == "1 100 kΩ 1% 330 kΩ 1% ±1.3% 2 10.1 µA"
+  expect tab.texts(css(".limits button")) == ["2 parts ±1.3%", "Up to 3 ±1.2%", "Up to 4 ±0.89%"]
+  expect rows(tab)[8..] == ["{first_best} ±0.89% 4 19.4 µA"]
+  tab.click("Star")
+  expect rows(tab).size == 8 and starred_rows(tab) == rows(tab)[..1]
+  tab.click("Up to 4 ±0.89%")
+  expect rows(tab)[0] == "1 {first_best} ±0.89% 4 19.4 µA"
+  expect rows(tab)[8..] == ["100 kΩ 1% 330 kΩ 1% ±1.3% 2 10.1 µA"]
+  expect starred_rows(tab) == rows(tab)[8..]
+}
+
+test "her own divider with a pair swapped stars the same row, and editing it leaves the star" {
+  tab = open_tab("/")
+  tab.click("Try your own")
+  tab.type("Bottom resistor", "22 kΩ 1%")
+  tab.type("Bottom second resistor", "150 kΩ 1%")
+  tab.click("Star")
+  expect on_show(tab)
+    == ["Your own divider from the example drawer", "100 kΩ ∥ 100 kΩ over 22 kΩ + 150 kΩ"]
+  expect rows(tab).size == 8 and starred_rows(tab) == rows(tab)[..1] and tab.is_visible("Unstar")
+  tab.type("Top resistor", "330 kΩ 1%")
+  expect tab.is_visible("Star") and not tab.is_visible("Unstar")
+  expect rows(tab).size == 8 and starred_rows(tab) == ["1 {first_best} ±0.89% 4 19.4 µA"]
+}
+
+test "a star is listed though it has a spare part" {
+  tab = open_tab("/")
+  tab.click("Empty the drawer")
+  add_list(tab, "150k 1% x2, 1k 1% x1")
+  before = rows(tab)
+  expect tab.texts(css("tbody td:nth-child(4)")) == ["±1.9%", "±14%"]
+  tab.click("Try your own")
+  tab.type("Top wiring", "in series with")
+  tab.type("Top second resistor", "1 kΩ 1%")
+  tab.click("Star")
+  expect rows(tab) == before + ["150 kΩ 1% + 1 kΩ 1% 150 kΩ 1% ±1.9% 3 14.2 µA"]
+  tab.click("Show starred suggestion")
+  expect on_show(tab) == ["Starred suggestion", "150 kΩ + 1 kΩ over 150 kΩ"]
+  expect tab.count(css(".editor")) == 0
+}
+
+test "the extra row's divider stays on show as it gains a rank and loses it, until a reload" {
+  tab = with_extra_row()
+  tab.click("Show starred suggestion")
+  tab.type("Drain limit", "20")
+  expect on_show(tab) == ["Best from the example drawer", first_heading] and rows(tab).size == 8
+  tab.type("Drain limit", "100")
+  expect on_show(tab) == ["Starred suggestion from the example drawer", first_heading]
+  tab.reload()
+  expect on_show(tab) == ["Best from the example drawer", "10 kΩ over 150 kΩ ∥ 47 kΩ"]
+}
+
+test "unstarring a ranked divider or her own leaves it on show" {
+  tab = open_tab("/")
+  tab.click("Show suggestion 3")
+  if each(false, true) { tab.click("Try your own") }
+  before = on_show(tab)
+  tab.click("Star")
+  expect starred_rows(tab) == rows(tab)[2..3] and tab.is_visible("Show suggestion 3, starred")
+  tab.click("Unstar")
+  expect on_show(tab) == before and starred_rows(tab).is_empty()
+}
+
+test "once the extra row is unstarred, the page follows the best, even if that row gets a rank" {
+  tab = open_tab("/")
+  tab.click("Show suggestion 3")
+  tab.click("Star")
+  tab.type("Drain limit", "100")
+  expect on_show(tab)[0] == "Starred suggestion from the example drawer"
+  tab.click("Unstar")
+  tab.type("Drain limit", "20")
+  expect on_show(tab) == ["Best from the example drawer", first_heading]
+}
+
+test "the extra row is last by rank either way, and takes its place by error and by parts" {
+  tab = with_best_starred()
+  tab.click("2 parts ±1.3%")
+  extra = starred_rows(tab)[0]
+  for (header, place) in [("Rank", 8), ("Error", 0), ("Error", 8), ("Parts", 8), ("Parts", 0)] {
+    tab.click(header)
+    expect rows(tab).find(extra) == place
+  }
+}
+
+test "a star is listed under the advice when nothing has a rank" {
+  tab = open_tab("/")
+  tab.click("2 parts ±1.3%")
+  tab.type("Drain limit", "2")
+  advice = tab.texts(css(".notice"))
+  tab.click("Allow 3 parts")
+  tab.click("Star")
+  starred = on_show(tab)[1]
+  tab.type("Drain limit", "20")
+  tab.click("2 parts ±1.3%")
+  tab.type("Drain limit", "2")
+  expect tab.texts(css(".notice")) == advice and on_show(tab).is_empty()
+  expect rows(tab).size == 1 and starred_rows(tab) == rows(tab)
+  tab.click("Show starred suggestion")
+  expect on_show(tab)[1] == starred and tab.texts(css(".notice")) == advice
+}
+
+test "a star that's moved in another tab takes its row away, and the best is on show again" {
+  (tab, other) = (with_extra_row(), open_tab("/"))
+  tab.click("Show starred suggestion")
+  other.click("Show suggestion 2")
+  other.click("Star")
+  expect rows(tab).size == 8 and starred_rows(tab) == rows(tab)[1..2]
+  expect on_show(tab)[0] == "Best from the example drawer"
+}
+
+test "Unstar leaves a star that another tab has just moved" {
+  tab = open_tab("/")
+  tab.click("Show suggestion 2")
+  tab.click("Star")
+  on_second = tab.stored(:local, "star")
+  tab.click("Show suggestion 1")
+  tab.click("Star")
+  tab.store(:local, "star", on_second else "", is_heard: false)
+  tab.click("Unstar")
+  expect starred_rows(tab) == rows(tab)[1..2]
+}
+
+test "a saved star that can't be read is no star, and one that can't be saved still shows" {
+  tab = open_tab("/")
+  tab.store(:local, "star", each("7", `{"divider": 7}`, `{"divider": {`))
+  tab.reload()
+  expect rows(tab).size == 8 and starred_rows(tab).is_empty()
+  tab.set_storage_full(true)
+  tab.click("Star")
+  expect starred_rows(tab) == rows(tab)[..1]
+}
