@@ -7,7 +7,7 @@ import ./views/drawer_panel { DrawerPanel }
 import ./views/method { Method }
 import ./views/no_divider { NoDivider, Unfinished }
 import ./views/result { Result }
-import ./views/suggestions { Suggestions }
+import ./views/suggestions { RefusedStar, Suggestions }
 import ./views/summary_bar { SummaryBar }
 import ./views/workings { Workings }
 
@@ -49,6 +49,7 @@ view Outcome() {
       <NoDivider obstacle={obstacle} circuit={circuit}/>
     }
     if not bench.rows.is_empty() { <Suggestions/> }
+    if bench.is_star_refused and inputs.star is some(starred) { <RefusedStar divider={starred}/> }
   } else {
     <Unfinished/>
   }

@@ -38,6 +38,10 @@ tested claim every row in @rows {
     and row.suggestion == Suggestion.of(row.suggestion.divider, circuit)
 }
 
+// A starred divider only goes without a row if it's refused.
+pub live is_star_refused: Bool =
+  inputs.star is not none and inputs.circuit is not none and not @rows.any(row => row.is_starred)
+
 pub live blocked_by: Obstacle? = if @suggestions.is_empty() {
   inputs.circuit.map(circuit => obstacle.find(inputs.drawer, @groups, circuit))
 } else {

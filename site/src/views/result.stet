@@ -23,7 +23,7 @@ pub view Result(divider: Divider, circuit: Circuit) {
   <section class="sheet result" id="result" aria-label="The divider">
     <header>
       <div>
-        <p class="origin">{origin(bench.source, inputs.drawer.is_example())}</p>
+        <p class="origin">{origin(bench.source, bench.is_star_refused, inputs.drawer.is_example())}</p>
         <h2>
           <span>{show.half_values(divider.top)}</span>" "<i>"over"</i>" "
           <span>{show.half_values(divider.bottom)}</span>
@@ -78,10 +78,11 @@ view StarButton(divider: Divider) {
   </button>
 }
 
-fn origin(source: Source, is_example: Bool) -> Text {
+fn origin(source: Source, is_star_refused: Bool, is_example: Bool) -> Text {
   drawer = if is_example { " from the example drawer" } else { "" }
   match source {
     :hand => "Your own divider{drawer}"
+    :star if is_star_refused => "Starred divider{drawer}"
     :star => "Starred suggestion{drawer}"
     :ranked(1) => if is_example { "Best{drawer}" } else { "Best from your drawer" }
     :ranked(place) => "Suggestion {place}{drawer}"

@@ -6,4 +6,8 @@
 
 /* There's always room for a star, so that one doesn't move the columns. */
 .place { display: inline-flex; align-items: center; gap: 0.35rem; width: 3.5rem; vertical-align: middle }
-.place :global(.star) { width: 1.3rem; height: 1.3rem; fill: var(--gold); color: var(--amber) }
+:is(.place, .refused-star) :global(.star) { width: 1.3rem; height: 1.3rem; margin: 0; fill: var(--gold); color: var(--amber) }
+
+.refused-star { display: flex; flex-wrap: wrap; align-items: center; border-style: dashed }
+.refused-star p { flex: 1 1 12rem; max-width: none; margin: 0 }
+.refused-star b { color: var(--alarm) }

@@ -4,6 +4,7 @@ import icons { Icon }
 import extra/data_table
 import ../bench
 import ../notation/show
+import ../rules/divider { Divider }
 import ../rules/listing { Row }
 
 data Line {
@@ -55,6 +56,25 @@ pub view Suggestions() {
     </hgroup>
     <data_table.Table table={@table} label="Suggested dividers" cell={Cell}/>
   </section>
+}
+
+// Stands in for the row, so that the star doesn't seem lost and can still be taken off.
+pub view RefusedStar(divider: Divider) {
+  <section class="sheet refused-star" aria-label="Starred divider">
+    <Icon name={icons.star} class="star"/>
+    <p role="status">
+      "Your starred divider, {show.half(divider.top)} over {show.half(divider.bottom)}, is "
+      <b>"refused"</b>
+      ", so it isn't suggested. It'll be listed as soon as it passes."
+    </p>
+    <button class="small" on.click={show_verdict()}>"See why"</button>
+  </section>
+}
+
+// On a phone the result is taller than the screen, and the verdict is at its top.
+fn show_verdict() {
+  bench.choose_star()
+  Window.scroll_to("result")
 }
 
 fn bring_up(rank: Int?) {

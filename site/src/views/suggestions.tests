@@ -1,5 +1,6 @@
 // The star. The first six tests are the ticket's cases.
-import test_tabs { BrowserTab, css, open_tab }
+import random
+import test_tabs { BrowserTab, css, open_tab, wait }
 
 with test_tabs
 
@@ -209,4 +210,118 @@ test "a saved star that can't be read is no star, and one that can't be saved st
   tab.set_storage_full(true)
   tab.click("Star")
   expect starred_rows(tab) == rows(tab)[..1]
+}
+
+test "a star that fails any check isn't suggested, and is back when it passes" {
+  (edits, reason) = each(
+    ([("Safe maximum", "3.26"), ("Full scale", "3.3")], "over its safe maximum"),
+    ([("Full scale", "3.26"), ("Drain limit", "100")], "could reach the ADC's full scale"),
+    ([("Voltage rating", "2.8"), ("Drain limit", "100")], "over its voltage rating"),
+    ([("Drain limit", "19"), ("Capacity", "500")], "over your limit"),
+    ([("Count of 100 kΩ 1%", "1"), ("Capacity", "500")], "It needs 2 of 100 kΩ 1%"),
+  )
+
+  tab = with_extra_row()
+  before = edits.map(((field, _)) => tab.value(field))
+  for (field, text) in edits { tab.type(field, text) }
+  tab.reload()
+  expect rows(tab).size == 8 and not rows(tab).any(row => row.contains(first_best))
+  expect tab.texts(css(".refused-star p")) == [
+    "Your starred divider, 100 kΩ 1% ∥ 100 kΩ 1% over 150 kΩ 1% + 22 kΩ 1%, is refused, so it isn't suggested. It'll be listed as soon as it passes.",
+  ]
+
+  tab.click("See why")
+  expect on_show(tab) == ["Starred divider from the example drawer", first_heading]
+  expect tab.count(css(".verdict.refused li")) == 1 and tab.has_text(css(".verdict"), reason)
+  for i, (field, _) in edits { tab.type(field, before[i]) }
+  expect starred_rows(tab) == ["{first_best} ±0.89% 4 19.4 µA"] and not tab.is_visible("See why")
+  expect on_show(tab) == ["Starred suggestion from the example drawer", first_heading]
+}
+
+test "a star stays on show as the drawer is emptied, and can be taken off there" {
+  tab = with_extra_row()
+  tab.click("Show starred suggestion")
+  tab.click("Empty the drawer")
+  expect on_show(tab) == ["Starred divider", first_heading] and rows(tab).is_empty()
+  expect tab.texts(css(".verdict strong, code")) == ["Refused", "battery_mV = reading * 1.03987"]
+  expect tab.is_visible("It takes two resistors") and tab.is_visible("See why")
+  tab.click("Unstar")
+  expect on_show(tab).is_empty() and not tab.is_visible("See why")
+}
+
+test "a divider of her own that overheats can be starred, but isn't suggested" {
+  tab = open_tab("/")
+  add_list(tab, "10 x2")
+  tab.type("Drain limit", "1000000")
+  tab.click("Try your own")
+  for half in ["Top", "Bottom"] {
+    tab.type("{half} wiring", "alone")
+    tab.type("{half} resistor", "10 Ω 1%")
+  }
+
+  tab.click("Star")
+  expect tab.texts(css(".verdict li"))
+    == ["A resistor would use more than half of its 1/4 W rating."]
+  expect starred_rows(tab).is_empty() and tab.is_visible("See why") and tab.is_visible("Unstar")
+}
+
+test "an unfinished circuit shows no figures for the star, and doesn't lose it" {
+  tab = with_extra_row()
+  tab.click("Show starred suggestion")
+  tab.type("Full", "")
+  expect rows(tab).is_empty() and on_show(tab).is_empty() and not tab.is_visible("See why")
+  tab.type("Full", "4.2")
+  expect on_show(tab) == ["Starred suggestion from the example drawer", first_heading]
+}
+
+// What a star mustn't change.
+fn answers(tab: BrowserTab) -> List<Text> {
+  tab.texts(
+    css("tbody tr:not(:has([aria-label='Show starred suggestion'])), .limits, .notice, .bins")
+  )
+    + tab.texts(css(".total"))
+    + on_show(tab)
+}
+
+test "through any run of edits, a star is there just once, and changes no other answer" {
+  set_time_limit(120s)
+  var rng = random.new(each(1..=6))
+  (tab, plain) = (open_tab("/"), open_tab("/", browser: "plain"))
+  tab.click("Show suggestion {rng.below(8) + 1}")
+  tab.click("Star")
+  halves = tab.texts(css("tbody tr:has(.star) td:is(:nth-child(2), :nth-child(3))")).join(" ")
+  tab.reload()
+  edits = [
+    ("Drain limit", "1"), ("Drain limit", "20"), ("Drain limit", "100"), ("Full", "3.9"),
+    ("Full", "4.2"), ("Full", "4.3"), ("Resistance", "1M"), ("Resistance", "10M"),
+    ("Count of 47 kΩ 1%", "0"), ("Count of 47 kΩ 1%", "3"),
+  ]
+
+  for _ in 0..8 {
+    (field, text) = edits[rng.below(edits.size)]
+    for open in [tab, plain] {
+      open.type(field, text)
+      open.press_in(field, "enter")
+    }
+
+    expect answers(tab) == answers(plain)
+    expect starred_rows(tab) == rows(tab).filter(row => row.contains("{halves} ±"))
+    expect starred_rows(tab).size + tab.count(css(".refused-star")) == 1
+  }
+}
+
+test "on a small phone the star fits and can be seen, with a rank, without one and refused" {
+  tab = with_best_starred()
+  tab.resize(320, 640)
+  for drain_limit in ["20", "100", "1"] {
+    tab.type("Drain limit", drain_limit)
+    star = tab.bounding_box(css(".star"))
+    expect star.width >= 20.0 and not tab.overflows_horizontally(css("html"))
+  }
+
+  // At 1 µA nothing is on show until this is pressed.
+  tab.type("Drain limit", each("1", "19"))
+  tab.click("See why")
+  wait(1s)
+  expect 0.0 <= tab.bounding_box(css(".verdict")).y < 320.0
 }
