@@ -21,13 +21,16 @@ pub fn rows(list: Shortlist, star: Divider?) -> List<Row> {
 
   // Just the starred divider has the star. It's listed whenever it's accepted, and never both with
   // a rank and without one.
-  claim every row in result { row.is_starred == is_starred(row.suggestion.divider, star) }
+  claim every row in result {
+    row.is_starred == (star is some(starred) and row.suggestion.divider.is_same_as(starred))
+  }
+
   claim if star is some(starred) and is_accepted(starred, list.drawer, list.circuit) {
     any row in result { row.is_starred }
   }
 
   claim if result.size > list.entries.size {
-    every entry in list.entries { not is_starred(entry.divider, star) }
+    every row in result { row.is_starred == (row.rank is none) }
   }
 
   // Starred or not, no row uses more than the drawer holds, fails a check or has stale figures.

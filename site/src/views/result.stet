@@ -23,7 +23,9 @@ pub view Result(divider: Divider, circuit: Circuit) {
   <section class="sheet result" id="result" aria-label="The divider">
     <header>
       <div>
-        <p class="origin">{origin(bench.source, bench.is_star_refused, inputs.drawer.is_example())}</p>
+        <p class="origin">
+          {origin(bench.source, bench.is_star_refused, inputs.drawer.is_example())}
+        </p>
         <h2>
           <span>{show.half_values(divider.top)}</span>" "<i>"over"</i>" "
           <span>{show.half_values(divider.bottom)}</span>
