@@ -489,3 +489,62 @@ test "a full drawer doesn't freeze on leakage, a poor reference or a known load"
     expect tab.count(css("tbody tr")) == rows and tab.count(css(".verdict, .notice button")) == 1
   }
 }
+
+// Fills in those fields and adds the list, and then has it searched again at each keystroke and on
+// a reload. test/timing.py holds each of those steps to 3 s.
+fn after_edits(list: [Text], fields: [(Str, Str)]) -> BrowserTab {
+  tab = open_tab("/")
+  tab.click("Empty the drawer")
+  for (field, text) in fields { tab.type(field, text) }
+  tab.paste("Values to add", list.join(", "))
+  tab.click("Add")
+  added = tab.texts(css("tbody tr"))
+  for typed in ["2", "25", "250", "2500"] { tab.type("Capacity", typed) }
+  tab.reload()
+  expect tab.texts(css("tbody tr")) == added
+  tab
+}
+
+// Ten each of that many E96 values.
+fn e96(first_ohms: Int, kinds: Int, tolerance: Str) -> List<Text> {
+  List.filled_by(kinds, i => {
+    digits = (100.0 * (10.0).pow(F64(i % 96) / 96.0)).round().to_int() else panic("it's under 1000")
+    "{digits * 10.pow(i / 96) * first_ohms / 100} {tolerance} x10"
+  })
+}
+
+test "200 measured resistors don't freeze the page" {
+  set_time_limit(60s)
+  (tolerance, safe_max, of_three, figures) =
+    each(("0.1%", "3.3", "±0.78%", "±0.75% 4 16.8 µA"), ("1%", "3.6", "±1.4%", "±0.85% 4 17.1 µA"))
+  list = List.filled_by(200, i => "{99_000 + 10 * i} {tolerance} x1")
+  tab = after_edits(list, [("Safe maximum", safe_max)])
+  expect tab.texts(css(".limits button"))[..2] == ["2 parts none", "Up to 3 {of_three}"]
+  expect tab.texts(css("tbody tr")).map(row => row.ends_with(figures)) == List.filled(8, true)
+}
+
+test "standard kilohms and tighter megohms don't freeze the page" {
+  set_time_limit(60s)
+  tab = after_edits(e96(1000, 96, "1%") + e96(1_000_000, 96, "0.5%"), [
+    ("Full scale", "1.1"), ("Resistance", "10k"), ("Highest resistance", "10k"),
+    ("Drain limit", "1000"),
+  ])
+
+  expect tab.texts(css(".limits b")) == ["±1.5%", "±1.5%", "±1.5%"]
+  expect tab.texts(css("tbody tr:is(:first-child, :last-child)"))
+    == ["1 9.76 kΩ 1% 3.32 kΩ 1% ±1.5% 2 346 µA", "8 9.53 kΩ 1% 3.01 kΩ 1% ±1.5% 2 358 µA"]
+}
+
+test "standard values at 5% and 2% don't freeze the page" {
+  set_time_limit(60s)
+  tab = after_edits(e96(10_000, 96, "5%") + e96(100_000, 104, "2%"), [
+    ("Full", "3.65"), ("Safe maximum", "3.6"), ("Resistance", "10k"), ("Highest resistance", "10k"),
+    ("Reference error", "2"), ("Drain limit", "1000"),
+  ])
+
+  expect tab.texts(css(".limits button"))[0] == "2 parts ±4.5%"
+  expect tab.texts(css("tbody tr:is(:first-child, :last-child)")) == [
+    "1 10.2 kΩ 5% ∥ 10.2 kΩ 5% 137 kΩ 2% ±4.0% 3 258 µA",
+    "8 10 kΩ 5% ∥ 10 kΩ 5% 124 kΩ 2% ±4.0% 3 261 µA",
+  ]
+}
