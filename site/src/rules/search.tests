@@ -1,7 +1,8 @@
 import random
 import ../kits { Kit }
 import ./circuit { Rating }
-import ./drawer { Bin }
+import ./drawer { Bin, max_kinds }
+import ./obstacle
 import ./resistor { Resistor, Tolerance }
 import ./safety
 import ./samples { circuit_of, drawer_of, ohms, pair, round_error_circuit }
@@ -79,6 +80,26 @@ fn jumbled_drawer(edit rng: random.Rng, kinds: Int) -> Drawer {
   drawer_of(stock)
 }
 
+// Up to four bags, each of one tolerance. A bag's values may be as close as measured ones, or a
+// step of E96 or E24 apart.
+fn bagged_drawer(edit rng: random.Rng, kinds: Int) -> Drawer {
+  var stock = List<(Resistor, Int)>()
+  for bags_left in reverse 0..1 + rng.below(4) {
+    room = kinds - stock.size
+    size = if bags_left == 0 { room } else { [1, room / 8, room / 2][rng.below(3)] }
+    (tolerance, count) = (Tolerance.all[rng.below(6)], [1, 1, 2, 10][rng.below(4)])
+    steps_to_double = [1_000_000, 10_000, 1000, 41, 41, 10][rng.below(6)]
+    var milliohms = (10 + rng.below(90)) * 10.pow(2 + rng.below(8))
+    for _ in 0..size {
+      stock.push((Resistor { milliohms, tolerance }, count))
+      milliohms += 1 + milliohms / steps_to_double
+      if milliohms > 100_000_000_000 { milliohms /= 100_000_000 }
+    }
+  }
+
+  drawer_of(stock)
+}
+
 fn any_circuit(edit rng: random.Rng) -> Circuit {
   var circuit = circuit_with(Setting {
     battery: rng.below(6),
@@ -92,6 +113,41 @@ fn any_circuit(edit rng: random.Rng) -> Circuit {
   circuit.battery.full += rng.below(3000)
   circuit.input.error_millisteps += rng.below(4000)
   circuit
+}
+
+// Each field that can be left blank is filled in about half of the time.
+fn detailed_circuit(edit rng: random.Rng) -> Circuit {
+  var circuit = any_circuit(edit rng)
+  if rng.below(2) == 0 {
+    circuit.input.highest_milliohms = circuit.input.milliohms * [1, 1, 3][rng.below(3)]
+  }
+
+  circuit.input.leakage = [0, 0, 100, 50_000][rng.below(4)]
+  circuit.input.reference_error = [0, 0, 2000, 20_000][rng.below(4)]
+  if rng.below(2) == 0 {
+    circuit.voltage_rating = circuit.battery.full * (25 + rng.below(75)) / 100
+  }
+
+  circuit
+}
+
+// A full drawer makes 1.6 billion dividers. Any search that has to look at many of them for some
+// kind of drawer is caught by this limit, so don't raise it.
+test "no kind of full drawer makes the search or the advice slow" {
+  set_time_limit(60s)
+  var rng = random.new(each(1..=4)), full_lists = 0
+  for _ in 0..40 {
+    (drawer, circuit) = (bagged_drawer(edit rng, max_kinds), detailed_circuit(edit rng))
+    groups = halves.grouped(drawer)
+    results = run(drawer, groups, circuit)
+    if results.four.entries.size == 8 { full_lists += 1 }
+    if results.two.entries.is_empty() {
+      expect (obstacle.find(drawer, groups, circuit) is :part_limit(_))
+        != results.four.entries.is_empty()
+    }
+  }
+
+  expect full_lists >= 15
 }
 
 test "the search finds what trying everything finds" (stock: [Stocked; 5], setting: Setting) {
@@ -112,6 +168,17 @@ test "it does so in jumbled drawers of dozens of kinds" {
 
   // The search skips the most once its list is full.
   expect full_lists >= 120
+}
+
+test "it does so in bags of close values, where most dividers tie" {
+  set_time_limit(120s)
+  var rng = random.new(7), full_lists = 0
+  for _ in 0..100 {
+    drawer = bagged_drawer(edit rng, 8 + rng.below(5))
+    if compare_with_slow_search(drawer, detailed_circuit(edit rng)) == 8 { full_lists += 1 }
+  }
+
+  expect full_lists >= 30
 }
 
 test "it does so with an E24 kit on top of the example drawer" {
