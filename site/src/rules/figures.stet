@@ -6,7 +6,7 @@ import ./divider { Divider }
 import ./span { Span, in_parallel }
 
 // This is hundreds of times what rounding can add to a ratio.
-const float_noise = 1e-12
+pub const float_noise = 1e-12
 
 // A divider in its circuit. Each ratio is the output's voltage over the battery's.
 pub data Figures { top: Span, bottom: Span, circuit: Circuit }
@@ -161,12 +161,16 @@ pub fn Figures.worst_error_volts(self) -> F64 {
 
 // `accuracy.error_ppm` is exact but slow. These two are quick, and it's never outside them. They
 // differ only for an error that's within a hair of having just two figures.
-pub fn Figures.least_error_ppm(self) -> Int { max(@error_ppm_moved_by(-float_noise), 1) }
+pub fn Figures.least_error_ppm(self) -> Int { as_least_ppm(@worst_error_share()) }
 
-pub fn Figures.most_error_ppm(self) -> Int { @error_ppm_moved_by(float_noise) }
+pub fn Figures.most_error_ppm(self) -> Int { ppm_moved_by(@worst_error_share(), float_noise) }
 
-fn Figures.error_ppm_moved_by(self, nudge: F64) -> Int {
-  error = @worst_error_volts() / volts(@circuit.battery.full)
+fn Figures.worst_error_share(self) -> F64 { @worst_error_volts() / volts(@circuit.battery.full) }
+
+// The least that could be quoted for an error that floats put at that share.
+pub fn as_least_ppm(error: F64) -> Int { max(ppm_moved_by(error, -float_noise), 1) }
+
+fn ppm_moved_by(error: F64, nudge: F64) -> Int {
   round_up_to_two_figures(round_up((error + nudge * (1.0 + error)) * 1e6))
 }
 
@@ -190,7 +194,9 @@ fn Figures.thirstiest_bottom(self) -> F64 {
 }
 
 // `drain.nanoamps` is exact but slow. This is quick, and is the same or else a hair under.
-pub fn Figures.least_nanoamps(self) -> Int { round_up(@drain_amps() * 1e9 * (1.0 - float_noise)) }
+pub fn Figures.least_nanoamps(self) -> Int { as_least_nanoamps(@drain_amps()) }
+
+pub fn as_least_nanoamps(amps: F64) -> Int { round_up(amps * 1e9 * (1.0 - float_noise)) }
 
 // How long the battery lasts at that drain, if nothing else uses it.
 pub fn Figures.hours_to_empty(self) -> F64 {
