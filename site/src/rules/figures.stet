@@ -193,9 +193,7 @@ fn Figures.thirstiest_bottom(self) -> F64 {
   if is_below_zero { @bottom.high } else { @loaded(@bottom.low) }
 }
 
-// `drain.nanoamps` is exact but slow. This is quick, and is the same or else a hair under.
-pub fn Figures.least_nanoamps(self) -> Int { as_least_nanoamps(@drain_amps()) }
-
+// `drain.nanoamps` is exact but slow. For a drain in floats, this is the same or else a hair under.
 pub fn as_least_nanoamps(amps: F64) -> Int { round_up(amps * 1e9 * (1.0 - float_noise)) }
 
 // How long the battery lasts at that drain, if nothing else uses it.

@@ -63,13 +63,6 @@ test "the exact error is between the quick ones" (divider: Divider, circuit: Cir
     <= figures.most_error_ppm()
 }
 
-test "the quick drain is never over the exact one" (divider: Divider, circuit: Circuit) {
-  nanoamps = drain.nanoamps(divider, circuit)
-  expect 0
-    <= nanoamps - Figures.of(divider, circuit).least_nanoamps()
-    <= 1 + nanoamps / 500_000_000_000
-}
-
 fn load_siemens(circuit: Circuit) -> F64 { 1000.0 / F64(circuit.input.milliohms) }
 
 fn is_close(found: F64, wanted: F64) -> Bool { found.is_near(wanted, wanted * 1e-12) }

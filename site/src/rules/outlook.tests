@@ -2,6 +2,7 @@ import random
 import ./breadboard { most_volts }
 import ./checks { is_accepted }
 import ./divider { Divider, Half }
+import ./drain
 import ./figures { Figures }
 import ./resistor { Resistor, Tolerance }
 import ./samples { circuit_of, drawer_of }
@@ -91,6 +92,12 @@ test "the outlook for one divider has its own error" (divider: Divider, circuit:
   (top, bottom) = (Extremes.of(divider.top), Extremes.of(divider.bottom))
   error = figures.worst_error_volts() / volts(circuit.battery.full)
   expect outlook.least_error(top, bottom).is_near(error, (1.0 + error) * float_noise)
+}
+
+test "the quick drain is never over the exact one" (divider: Divider, circuit: Circuit) {
+  nanoamps = drain.nanoamps(divider, circuit)
+  amps = Outlook.of(circuit).least_drain(Extremes.of(divider.top), Extremes.of(divider.bottom))
+  expect 0 <= nanoamps - as_least_nanoamps(amps) <= 1 + nanoamps / 500_000_000_000
 }
 
 test "a half's voltage is what its worst resistor can see" (

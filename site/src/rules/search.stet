@@ -2,16 +2,15 @@
 // skips those that can't be accepted or can't win. A slip here could lose a good divider, but it
 // couldn't let a bad one through, since the shortlist checks whatever it's offered.
 import ./accuracy
-import ./ballast { Ballasts }
 import ./checks { Check, is_accepted }
-import ./circuit { Circuit, volts }
+import ./circuit { Circuit }
 import ./divider { Divider }
 import ./drawer { Drawer }
-import ./figures { Figures }
-import ./halves { Candidate, Group, slack }
-import ./heat
+import ./extremes { Extremes }
+import ./figures { Figures, float_noise }
+import ./halves { Candidate, Group, extremes_of }
+import ./outlook { Outlook }
 import ./shortlist { Score, Shortlist }
-import ./span { Span, in_parallel }
 
 pub type PartLimit = Int where 2 <= it <= 4
 
@@ -44,10 +43,9 @@ pub fn run(drawer: Drawer, groups: [Group], circuit: Circuit) -> Results {
     identical(list.drawer, drawer) and list.circuit == circuit
   }
 
-  ballasts = groups.map(group => Ballasts.of(group, circuit))
-  two = extended(Shortlist(drawer, circuit), groups, ballasts, 2)
-  three = extended(two, groups, ballasts, 3)
-  Results { two, three, four: extended(three, groups, ballasts, 4) }
+  two = extended(Shortlist(drawer, circuit), groups, 2, :best)
+  three = extended(two, groups, 3, :best)
+  Results { two, three, four: extended(three, groups, 4, :best) }
 }
 
 // Finds a divider of at most this many parts that's accepted, which is much quicker than finding
@@ -62,36 +60,33 @@ pub fn any_accepted(
     is_accepted(found, drawer, circuit) and found.resistors().size <= parts
   }
 
-  ballasts = groups.map(group => Ballasts.of(group, circuit))
-  for j, bottoms in groups {
-    for i, tops in groups {
-      if tops.parts + bottoms.parts > parts { continue }
-      for k, bottom in bottoms.candidates {
-        var walk = Walk.over(bottom, ballasts[j].ohms[k], tops, circuit)
-        while walk.next(tops, ballasts[i], circuit) is some(at) {
-          divider = Divider { top: tops.candidates[at].half, bottom: bottom.half }
-
-          // The walk doesn't know the stock, which is much quicker to check than the rest.
-          if drawer.can_build(divider) and is_accepted(divider, drawer, circuit) { return divider }
-        }
-      }
-    }
+  var list = Shortlist(drawer, circuit)
+  for count in 2..=parts {
+    list = extended(list, groups, count, :first)
+    if list.entries.first() is some(found) { return found.divider }
   }
 
   none
 }
 
-// Adds the best dividers that have exactly this many parts.
-fn extended(shorter: Shortlist, groups: [Group], ballasts: [Ballasts], parts: Int) -> Shortlist {
-  claim identical(result.drawer, shorter.drawer) and result.circuit == shorter.circuit
-  claim if has_at_most(shorter, parts) { has_at_most(result, parts) }
+// Whether to fill the list with the best dividers, or to stop once it has any.
+type Goal = best | first
 
-  var list = shorter
-  for j, bottoms in groups {
-    for i, tops in groups {
-      if tops.parts + bottoms.parts != parts { continue }
-      for k, bottom in bottoms.candidates {
-        try_tops(edit list, tops, ballasts[i], bottom, ballasts[j].ohms[k])
+type Search { parts: Int, goal: Goal, outlook: Outlook }
+
+// With no more dividers than this, it's quickest to try each.
+const few_dividers = 64
+
+// Adds dividers that have exactly this many parts.
+fn extended(take list: Shortlist, groups: [Group], parts: Int, goal: Goal) -> Shortlist {
+  claim identical(result.drawer, old list.drawer) and result.circuit == old list.circuit
+  claim if has_at_most(old list, parts) { has_at_most(result, parts) }
+
+  search = Search { parts, goal, outlook: Outlook.of(list.circuit) }
+  for bottoms in groups {
+    for tops in groups {
+      if tops.parts + bottoms.parts == parts {
+        search.try_all(edit list, tops.candidates, bottoms.candidates)
       }
     }
   }
@@ -99,40 +94,73 @@ fn extended(shorter: Shortlist, groups: [Group], ballasts: [Ballasts], parts: In
   list
 }
 
-// Over a given bottom half, more resistance on top is only ever less accurate, even where the
-// firmware corrects for the load. So this starts from the least that could be accepted, and stops
-// once the rest can't get onto the list.
-fn try_tops(
-  edit list: Shortlist,
-  tops: Group,
-  ballasts: Ballasts,
-  bottom: Candidate,
-  bottom_ballast: F64,
-) {
+// Drops each top that has no hope with any of the bottoms, and then each such bottom. What's left
+// is cut in two, since the more alike the halves on one side are, the more can go from the other.
+fn Search.try_all(self, edit list: Shortlist, all_tops: [Candidate], all_bottoms: [Candidate]) {
+  proved require every top in all_tops {
+    every bottom in all_bottoms { parts_in(top, bottom) == @parts }
+  }
+
   claim identical(list.drawer, old list.drawer) and list.circuit == old list.circuit
-  spec most = tops.parts + bottom.half.part_count()
-  claim if has_at_most(old list, most) { has_at_most(list, most) }
+  claim if has_at_most(old list, @parts) { has_at_most(list, @parts) }
 
-  circuit = copy list.circuit
-  parts = tops.parts + bottom.half.part_count()
-  var walk = Walk.over(bottom, bottom_ballast, tops, circuit)
-  while walk.next(tops, ballasts, circuit) is some(at) {
-    top = tops.candidates[at]
-    figures = Figures { top: top.span, bottom: bottom.span, circuit }
-    at_best = Figures { ..figures, top: Span.around(top.span.nominal, top.tolerance_from_here) }
-    best_score = Score { error_ppm: at_best.least_error_ppm(), parts, nanoamps: 0 }
-    if not list.has_room_for(best_score) { return }
-
-    divider = Divider { top: top.half, bottom: bottom.half }
-    error_ppm = quick_error_ppm(divider, figures)
-    score = Score { error_ppm, parts, nanoamps: figures.least_nanoamps() }
-
-    // The shortlist checks it again, exactly, which is slow.
-    if list.has_room_for(score)
-        and quick_is_accepted(divider, list.drawer, circuit)
-        and not has_spare_part(divider, score, list) {
-      list.offer(divider)
+  if all_bottoms.is_empty() or (@goal == :first and not list.entries.is_empty()) { return }
+  any_bottom = extremes_of(all_bottoms)
+  tops = all_tops.filter(it => @has_hope(list, it.extremes, any_bottom))
+  if tops.is_empty() { return }
+  above = extremes_of(tops)
+  bottoms = all_bottoms.filter(it => @has_hope(list, above, it.extremes))
+  if tops.size * bottoms.size <= few_dividers {
+    for top in tops {
+      for bottom in bottoms { @try_one(edit list, top, bottom) }
     }
+
+    return
+  }
+
+  below = extremes_of(bottoms)
+  if bottoms.size == 1 or above.breadth() > below.breadth() {
+    for piece in in_two(tops, it => @outlook.best_score(it, below)) {
+      @try_all(edit list, piece, bottoms)
+    }
+  } else {
+    for piece in in_two(bottoms, it => @outlook.best_score(above, it)) {
+      @try_all(edit list, tops, piece)
+    }
+  }
+}
+
+spec fn parts_in(top: Candidate, bottom: Candidate) -> Int {
+  top.half.part_count() + bottom.half.part_count()
+}
+
+fn Search.has_hope(self, list: Shortlist, top: Extremes, bottom: Extremes) -> Bool {
+  @outlook.best_score(top, bottom) is some(score) and list.has_room_for(score)
+}
+
+// The more hopeful piece comes first, since what it puts on the list may rule out the other.
+fn in_two(candidates: [Candidate], best_score: fn(Extremes) -> Score?) -> [[Candidate]; 2] {
+  (lower, upper) = (candidates[..candidates.size / 2], candidates[candidates.size / 2..])
+  for_lower = best_score(extremes_of(lower)) else return [upper, lower]
+  for_upper = best_score(extremes_of(upper)) else return [lower, upper]
+  if for_lower.beats(for_upper) { [lower, upper] } else { [upper, lower] }
+}
+
+fn Search.try_one(self, edit list: Shortlist, top: Candidate, bottom: Candidate) {
+  proved require parts_in(top, bottom) == @parts
+  claim identical(list.drawer, old list.drawer) and list.circuit == old list.circuit
+  claim if has_at_most(old list, @parts) { has_at_most(list, @parts) }
+
+  at_best = @outlook.best_score(top.extremes, bottom.extremes) else return
+  divider = Divider { top: top.half, bottom: bottom.half }
+  if not list.has_room_for(at_best) or not list.drawer.can_build(divider) { return }
+  error_ppm = quick_error_ppm(divider, Figures.of(divider, list.circuit))
+  score = Score { ..at_best, error_ppm }
+
+  // The shortlist checks it again, exactly, which is slow.
+  if not has_spare_part(divider, score, list)
+      and quick_is_accepted(divider, list.drawer, list.circuit) {
+    list.offer(divider)
   }
 }
 
@@ -146,102 +174,16 @@ fn quick_error_ppm(divider: Divider, figures: Figures) -> Int {
   }
 }
 
+// The checks on the output round each half by a microohm, which is up to a few millionths of it.
+const plainly_within = 0.9999
+
 // The same as `is_accepted`, which it only needs for a divider that's within a hair of a limit.
 fn quick_is_accepted(divider: Divider, drawer: Drawer, circuit: Circuit) -> Bool {
-  figures = Figures.of(divider, circuit)
-  loaded_bottom = in_parallel(figures.bottom.low, circuit.input.ohms())
-  seen = max(
-    ballast.peak_volts(divider.top, loaded_bottom, circuit),
-    ballast.peak_volts(divider.bottom, figures.top.low, circuit),
-  )
-
-  of_rating = seen / volts(circuit.voltage_rating)
-  of_drain = figures.drain_amps() * 1e9 / F64(circuit.max_nanoamps)
-  of_heat = (heat.watts_in_each(divider, circuit).max() else 0.0) / heat.allowed_watts(circuit)
-  strain = max(of_rating, max(of_drain, of_heat))
-  if strain.is_near(1.0, slack) { return is_accepted(divider, drawer, circuit) }
+  strain = Outlook.of(circuit).least_strain(Extremes.of(divider.top), Extremes.of(divider.bottom))
+  if strain < plainly_within { return drawer.can_build(divider) }
+  if strain.is_near(1.0, float_noise) { return is_accepted(divider, drawer, circuit) }
   strain < 1.0
     and [Check.safe, Check.in_stock, Check.in_range].all(it => it.passes(divider, drawer, circuit))
-}
-
-// Goes up a group of tops, and passes over those that plainly won't do with this bottom. The exact
-// checks would refuse them too, but are slow, and there can be millions.
-type Walk { bottom: Span, least_low: F64, most_high: F64, loaded_bottom: F64, at: Int }
-
-fn Walk.over(bottom: Candidate, bottom_ballast: F64, tops: Group, circuit: Circuit) -> Walk {
-  loaded_bottom = in_parallel(bottom.span.low, circuit.input.ohms())
-
-  // If the top could measure any less, the output would be too high, the drain too great or a
-  // resistor of the bottom's over its voltage rating.
-  (for_output, most_high) = tops_under_ceiling(bottom.span.high, circuit)
-  for_drain = least_thrifty_top(loaded_bottom, bottom.span.high, circuit)
-  least_low = max(max(for_output, for_drain), bottom_ballast)
-
-  least = least_cool_top(least_low / (1.0 - tops.tolerance), tops, bottom, circuit)
-  at = tops.candidates.partition_point(top => top.span.nominal < least)
-  Walk { bottom: bottom.span, least_low, most_high, loaded_bottom, at }
-}
-
-// The least and the most that a top can measure, if it's to keep the output under both its limits.
-// The more there is on top, the nearer the output is to what the leakage alone would make it.
-fn tops_under_ceiling(bottom: F64, circuit: Circuit) -> (F64, F64) {
-  ceiling = F64(circuit.input.ceiling()) / 1e9 * (1.0 + slack)
-  battery_excess = volts(circuit.battery.full) - ceiling
-  leakage_excess = circuit.input.leakage_amps() * bottom - ceiling
-  if leakage_excess < 0.0 {
-    return (bottom * battery_excess / -leakage_excess, F64.infinity())
-  }
-
-  (0.0, if battery_excess < 0.0 { bottom * -battery_excess / leakage_excess } else { 0.0 })
-}
-
-// The least that a top can measure, if it's to keep the drain within its limit. More resistance
-// below the input lowers that, unless the leakage alone is over the limit.
-fn least_thrifty_top(least_bottom: F64, most_bottom: F64, circuit: Circuit) -> F64 {
-  bottom = if circuit.input.leakage > circuit.max_nanoamps { most_bottom } else { least_bottom }
-  drive = volts(circuit.battery.full) + circuit.input.leakage_amps() * bottom
-  drive * (1.0 - slack) / (F64(circuit.max_nanoamps) / 1e9) - bottom
-}
-
-// Returns the next top's place in its group.
-fn Walk.next(edit self, tops: Group, ballasts: Ballasts, circuit: Circuit) -> Int? {
-  loop {
-    at = try ballasts.first_met(@at, @loaded_bottom)
-    @at = at + 1
-    top = tops.candidates[at]
-    if top.span.nominal * (1.0 + top.tolerance_from_here) > @most_high { return none }
-    figures = Figures { top: top.span, bottom: @bottom, circuit }
-    if top.span.low >= @least_low
-        and top.span.high <= @most_high
-        and not top_overheats(top, figures) {
-      return at
-    }
-  }
-}
-
-// Raises `ohms` to where, with any less on top, a resistor would be too hot.
-fn least_cool_top(ohms: F64, tops: Group, bottom: Candidate, circuit: Circuit) -> F64 {
-  full = volts(circuit.battery.full) * (1.0 - slack)
-  watts = heat.allowed_watts(circuit)
-  for_bottom_heat =
-    bottom.span.nominal * (full / (watts / bottom.peak_watts_at_one_volt).sqrt() - 1.0)
-  var least = max(ohms, for_bottom_heat)
-
-  // A top of at least that much has at least this voltage across it, and so may need more still.
-  below = in_parallel(bottom.span.nominal, circuit.input.ohms())
-  while least > 0.0 {
-    across = full * least / (least + below)
-    for_top_heat = across * across / (watts * F64(tops.parts))
-    if for_top_heat < least * 1.01 { break }
-    least = for_top_heat
-  }
-
-  least
-}
-
-fn top_overheats(top: Candidate, figures: Figures) -> Bool {
-  across = volts(figures.circuit.battery.full) * (1.0 - figures.loaded_ratio() - slack)
-  across * across * top.peak_watts_at_one_volt > heat.allowed_watts(figures.circuit)
 }
 
 // Without this, the list would fill up with one good divider and its copies with 10 Ω added.

@@ -292,6 +292,14 @@ test "it does so where the pin can lift the output above the battery" {
   expect lifted >= 30
 }
 
+test "dividers that tie are in the same order, whichever way round the drawer was filled" {
+  stock = List.filled_by(30, i => (ohms(99_000 + 10 * i), 1))
+  circuit = circuit_of(4200, 3300)
+  listed = best(drawer_of(stock), circuit, 4).entries
+  expect Set.of(listed.map(it => it.score)).size < listed.size
+  expect listed == best(drawer_of(stock.reversed()), circuit, 4).entries
+}
+
 test "one resistor makes no divider, and two of it do" {
   expect best(Drawer(), circuit_of(4200, 3300), 4).entries.is_empty()
   expect best(drawer_of([(ohms(10_000), 1)]), circuit_of(4200, 3300), 4).entries.is_empty()
@@ -386,6 +394,22 @@ test "a voltage that's exactly the rating is found, and not at a millivolt less"
 test "the quick verdict is the exact one" (divider: Divider, circuit: Circuit, is_stocked: Bool) {
   drawer = drawer_of(divider.resistors().map(it => (it, if is_stocked { 1 } else { 0 })))
   expect quick_is_accepted(divider, drawer, circuit) == is_accepted(divider, drawer, circuit)
+}
+
+// The top is about half an ohm, and the checks round it down to a microohm.
+test "it's the exact one for a divider that's only refused by rounding" {
+  divider = Divider {
+    top: :parallel(Resistor { milliohms: 1002, tolerance: :one_percent }, ohms(1)),
+    bottom: :single(ohms(1)),
+  }
+
+  drawer = drawer_of(divider.resistors().map(it => (it, 1)))
+  var circuit = circuit_of(158, 121, max_microamps: 1_000_000)
+  circuit.input.reference_error = 12398
+  (top, bottom) = (Extremes.of(divider.top), Extremes.of(divider.bottom))
+  expect Outlook.of(circuit).least_strain(top, bottom) < 1.0 - float_noise
+  expect not is_accepted(divider, drawer, circuit)
+  expect not quick_is_accepted(divider, drawer, circuit)
 }
 
 test "a resistor that adds nothing isn't suggested" {

@@ -15,7 +15,7 @@ pub fn Span.of(half: Half) -> Span {
 }
 
 // A span that reaches `tolerance` to either side, where 0.01 is 1%.
-pub fn Span.around(nominal: F64, tolerance: F64) -> Span {
+fn Span.around(nominal: F64, tolerance: F64) -> Span {
   Span { low: nominal * (1.0 - tolerance), nominal, high: nominal * (1.0 + tolerance) }
 }
 
