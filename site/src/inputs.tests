@@ -1,6 +1,6 @@
 // Several Undos can be on offer at once, and be pressed in any order.
 import random
-import test_tabs { BrowserTab, css, open_tab, wait }
+import test_tabs { BrowserTab, css, open_tab, role, wait }
 
 with test_tabs
 
@@ -188,4 +188,45 @@ test "no run of changes passes the example off as hers, or marks her own drawer"
 
     was_marked = is_marked
   }
+}
+
+fn example_alert(saved: Str) -> Text {
+  "Your saved {saved} couldn't be read, so this is the example. Check it before you build."
+}
+
+fn kept_alert(saved: Str) -> Text {
+  "Your saved {saved} couldn't be read, so this is what this tab had. Check it before you build."
+}
+
+test "her own drawer isn't called the example when the saved one is damaged" {
+  tab = open_tab("/")
+  tab.click("Empty the drawer")
+  add_list(tab, "150k 1% x2, 1k 1% x1")
+  tab.store(:local, "drawer", "7")
+  expect tab.texts(css(".total")) == ["3 resistors"]
+  expect labels(tab) == (false, "Best from your drawer")
+  expect tab.texts(role(:alert)) == [kept_alert("drawer")]
+  if each(true, false) {
+    add_list(tab, "10k x1")
+    expect tab.count(role(:alert)) == 0
+    tab.reload()
+    expect tab.texts(css(".total")) == ["4 resistors"] and tab.count(role(:alert)) == 0
+  } else {
+    tab.reload()
+    expect tab.texts(css(".total")) == ["94 resistors"]
+    expect tab.texts(role(:alert)) == [example_alert("drawer")]
+  }
+}
+
+test "her own circuit isn't called the example when the saved one is damaged" {
+  tab = open_tab("/")
+  tab.type("Drain limit", "100")
+  tab.store(:local, "circuit", "7")
+  expect tab.value("Drain limit") == "100"
+  expect tab.texts(css(".result h2")) == ["10 kΩ over 150 kΩ ∥ 47 kΩ"]
+  expect tab.texts(role(:alert)) == [kept_alert("circuit")]
+  tab.type("Capacity", "2500")
+  expect tab.count(role(:alert)) == 0
+  tab.reload()
+  expect tab.value("Drain limit") == "100"
 }
