@@ -230,3 +230,42 @@ test "her own circuit isn't called the example when the saved one is damaged" {
   tab.reload()
   expect tab.value("Drain limit") == "100"
 }
+
+type Happening = edit_here | edit_elsewhere | edit_unsaved | reload
+
+// Whatever came before the damage or after it, the alert has to agree with what's in the field.
+test "an alert says that this is the example just when nothing of hers is showing" {
+  set_time_limit(120s)
+  (saved, field, example) =
+    each(("drawer", "Count of 10 kΩ 1%", "25"), ("circuit", "Capacity", "1200"))
+  var rng = random.new(each(1..=3)), alerts_seen = 0
+  (tab, other) = (open_tab("/"), open_tab("/"))
+  for count in 1..=8 {
+    if rng.below(3) > 0 {
+      tab.store(:local, saved, ["7", `{"counts": [`][rng.below(2)])
+    }
+
+    for is_after in [false, true] {
+      if is_after {
+        undergo(Happening.all[rng.below(4)], tab, other, field, "{count}")
+      }
+
+      for alert in tab.texts(css(".problem[role=alert]")) {
+        alerts_seen += 1
+        expect alert
+          == if tab.value(field) == example { example_alert(saved) } else { kept_alert(saved) }
+      }
+    }
+  }
+
+  expect alerts_seen >= 3
+}
+
+fn undergo(happening: Happening, tab: BrowserTab, other: BrowserTab, field: Str, text: Str) {
+  if happening == :reload { return tab.reload() }
+  tab.set_storage_full(happening == :edit_unsaved)
+  editor = if happening == :edit_elsewhere { other } else { tab }
+  editor.type(field, text)
+  editor.press_in(field, "enter")
+  tab.set_storage_full(false)
+}
