@@ -1,7 +1,7 @@
 import widgets/toasts
 import widgets/tooltips
 import ./bench
-import ./inputs
+import ./inputs { Fallback }
 import ./views/circuit_form { CircuitForm }
 import ./views/drawer_panel { DrawerPanel }
 import ./views/method { Method }
@@ -18,8 +18,12 @@ view Page() {
         <h1>"Two Resistors From the Drawer"</h1>
         <p>"A battery divider from the parts that you have."</p>
       </header>
-      if inputs.is_form_unreadable { <Unreadable saved="circuit"/> }
-      if inputs.is_drawer_unreadable { <Unreadable saved="drawer"/> }
+      if inputs.form_fallback is some(fallback) {
+        <Unreadable saved="circuit" fallback={fallback}/>
+      }
+      if inputs.drawer_fallback is some(fallback) {
+        <Unreadable saved="drawer" fallback={fallback}/>
+      }
       <CircuitForm/>
       <DrawerPanel/>
       <SummaryBar/>
@@ -33,9 +37,11 @@ view Page() {
   </div>
 }
 
-view Unreadable(saved: Str) {
+view Unreadable(saved: Str, fallback: Fallback) {
+  live shown = if fallback is :example { "the example" } else { "what this tab had" }
+
   <p class="problem" role="alert">
-    "Your saved {saved} couldn't be read, so this is the example. Check it before you build."
+    "Your saved {saved} couldn't be read, so this is {@shown}. Check it before you build."
   </p>
 }
 

@@ -26,9 +26,19 @@ pub live circuit: Circuit? = @form.circuit()
 pub live drawer: Drawer = @saved_drawer.value
 pub live star: Divider? = @saved_star.value.divider
 
-// The examples stand in for these, until the next change is saved.
-pub live is_form_unreadable: Bool = @saved_form.is_unreadable
-pub live is_drawer_unreadable: Bool = @saved_drawer.is_unreadable
+// What's on the page in place of a saved copy that can't be read, until the next change is saved.
+pub type Fallback = example | what_tab_had
+
+pub live form_fallback: Fallback? = fallback(@saved_form.is_unreadable, @saved_form.found is none)
+
+pub live drawer_fallback: Fallback? =
+  fallback(@saved_drawer.is_unreadable, @saved_drawer.found is none)
+
+table fallback(is_unreadable: Bool, is_default: Bool) -> Fallback? {
+  false | _     => none
+  true  | true  => :example
+  true  | false => :what_tab_had
+}
 
 pub fn set_field(field: Field, text: Str) { @saved_form.change(it => it.set(field, text)) }
 
