@@ -190,6 +190,32 @@ test "a star that's moved in another tab takes its row away, and the best is on 
   expect on_show(tab)[0] == "Best from the example drawer"
 }
 
+test "a divider that lost its star in another tab doesn't come back on show" {
+  (tab, other) = (with_extra_row(), open_tab("/"))
+  tab.click("Show starred suggestion")
+  if each(true, false) {
+    other.click("Show starred suggestion")
+    other.click("Unstar")
+  } else {
+    other.click("Star")
+  }
+
+  add_list(tab, "56k x1")
+  tab.type("Drain limit", "20")
+  expect on_show(tab) == ["Best from the example drawer", "330 kΩ ∥ 56 kΩ over 150 kΩ + 22 kΩ"]
+  expect tab.texts(css("code")) == ["battery_mV = reading * 1.02992"]
+}
+
+test "an ordinary suggestion that was pressed comes back on show when it's ranked again" {
+  tab = open_tab("/")
+  tab.click("Show suggestion 2")
+  tab.type("Drain limit", "100")
+  expect on_show(tab) == ["Best from the example drawer", "10 kΩ over 150 kΩ ∥ 47 kΩ"]
+  tab.type("Drain limit", "20")
+  expect on_show(tab)
+    == ["Suggestion 2 from the example drawer", "47 kΩ + 1 kΩ over 150 kΩ + 22 kΩ"]
+}
+
 test "Unstar leaves a star that another tab has just moved" {
   tab = open_tab("/")
   tab.click("Show suggestion 2")
