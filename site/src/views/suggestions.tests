@@ -216,6 +216,34 @@ test "an ordinary suggestion that was pressed comes back on show when it's ranke
     == ["Suggestion 2 from the example drawer", "47 kΩ + 1 kΩ over 150 kΩ + 22 kΩ"]
 }
 
+type StarChange = taken_off | moved | overwritten
+
+// Row 2 is pressed and row 2 or 3 is starred, and at 100 µA neither has a rank.
+test "whatever changes the star, a choice is forgotten just if it loses the star with no rank" {
+  (starred, has_rank) = each((2, false), (2, true), (3, false))
+  (tab, other) = (open_tab("/"), open_tab("/"))
+  tab.click("Show suggestion 2")
+  pressed = on_show(tab)
+  other.click("Show suggestion {starred}")
+  other.click("Star")
+  if not has_rank { tab.type("Drain limit", "100") }
+  match each(StarChange.all) {
+    :taken_off => (if starred == 2 and each(false, true) { tab } else { other }).click("Unstar")
+    :moved => {
+      other.click("Show suggestion 4")
+      other.click("Star")
+    }
+    :overwritten => tab.store(:local, "star", "\{}")
+  }
+
+  tab.type("Drain limit", "20")
+  if starred == 2 and not has_rank {
+    expect on_show(tab) == ["Best from the example drawer", first_heading]
+  } else {
+    expect on_show(tab) == pressed
+  }
+}
+
 test "Unstar leaves a star that another tab has just moved" {
   tab = open_tab("/")
   tab.click("Show suggestion 2")
