@@ -82,10 +82,21 @@ fn bring_up(choice: Divider?) {
   if @by_hand is not none { @handiwork.set(Handiwork {}) }
 }
 
-// With no rank and no star, it's no longer chosen, even if a later edit ranks it.
-pub fn unstar(divider: Divider) {
-  if @source is :star { @chosen = none }
-  inputs.unstar(divider)
+var last_star: Divider? = none
+
+// A divider that loses the star while it has no rank is no longer chosen, even if a later edit ranks
+// it. This watches the star, and not a button, since any tab can move it.
+task forget_unstarred_choice {
+  restart on inputs.star
+
+  if @chosen is some(divider)
+      and listing.is_starred(divider, @last_star)
+      and not listing.is_starred(divider, inputs.star)
+      and not @suggestions.any(it => it.divider.is_same_as(divider)) {
+    @chosen = none
+  }
+
+  @last_star = inputs.star
 }
 
 pub fn try_by_hand(divider: Divider) { @handiwork.set(Handiwork { divider }) }

@@ -73,7 +73,7 @@ view StarButton(divider: Divider) {
   <button
     class="ghost small"
     class.starred={@is_starred}
-    on.click={if @is_starred { bench.unstar(divider) } else { inputs.move_star(divider) }}
+    on.click={if @is_starred { inputs.unstar(divider) } else { inputs.move_star(divider) }}
   >
     <Icon name={icons.star}/>
     if @is_starred { "Unstar" } else { "Star" }
