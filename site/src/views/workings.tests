@@ -1,5 +1,5 @@
 // The page opens on 100 kΩ ∥ 100 kΩ over 150 kΩ + 22 kΩ, and these figures were worked out for it.
-import test_tabs { css, open_tab }
+import test_tabs { BrowserTab, css, open_tab }
 
 with test_tabs
 
@@ -74,4 +74,30 @@ test "only the steps that are on the ADC's scale are counted" {
   expect tab.texts(css(".resolution dd"))[1] == "0 steps"
   tab.type("Full scale", "")
   expect tab.texts(css(".resolution dd"))[1] == "0 steps"
+}
+
+fn assumed(tab: BrowserTab) -> List<Text> { tab.texts(css(".firmware .assumed")) }
+
+fn takes_full_scale_as(volts: Str) -> List<Text> {
+  [
+    "Full scale is blank, so this takes your ADC's full scale to be the safe maximum, {volts} V. If it isn't, fill in Full scale.",
+  ]
+}
+
+test "the firmware's line says what it takes a blank Full scale to be" {
+  tab = open_tab("/")
+  expect assumed(tab) == takes_full_scale_as("3.3")
+  tab.type("Safe maximum", "3.6")
+  best = tab.texts(css(".result h2, code"))
+  expect best == ["150 kΩ ∥ 47 kΩ over 100 kΩ + 100 kΩ", "battery_mV = reading * 1.03617"]
+  expect assumed(tab) == takes_full_scale_as("3.6")
+  tab.click("Try your own")
+  expect assumed(tab) == takes_full_scale_as("3.6")
+  tab.click("Back to the best")
+  tab.type("Full scale", "3.6")
+  expect tab.texts(css(".result h2, code")) == best and assumed(tab).is_empty()
+  tab.type("Full scale", "3.3")
+  expect tab.texts(css(".result h2, code"))
+    == ["100 kΩ ∥ 100 kΩ over 150 kΩ + 22 kΩ", "battery_mV = reading * 1.03987"]
+  expect assumed(tab).is_empty()
 }
