@@ -101,3 +101,36 @@ test "the firmware's line says what it takes a blank Full scale to be" {
     == ["100 kΩ ∥ 100 kΩ over 150 kΩ + 22 kΩ", "battery_mV = reading * 1.03987"]
   expect assumed(tab).is_empty()
 }
+
+type Origin = best | suggestion | star | hand
+
+// At 8.4 V the star and her own divider are refused, and still have a line.
+test "every firmware line goes by the Full scale that she typed, or else says what it goes by" {
+  tab = open_tab("/")
+  match each(Origin.all) {
+    :best => {}
+    :suggestion => tab.click("Show suggestion 3")
+    :star => for button in ["Show suggestion 2", "Star"] { tab.click(button) }
+    :hand => tab.click("Try your own")
+  }
+
+  for (full, safe_max, full_scale, used) in [
+    ("4.2", "3.301", "", "3.301"), ("4.2", "5.0", " ", "5"), ("4.2", "5.0", "3.3", "3.3"),
+    ("8.4", "1.8", "", "1.8"), ("8.4", "1.8", "1.8", "1.8"),
+  ] {
+    tab.type("Full", full)
+    tab.type("Safe maximum", safe_max)
+    tab.type("Full scale", full_scale)
+    expect tab.count(css("code")) == 1
+      and tab.texts(css(".resolution .sum"))[0].starts_with("{used} V ÷")
+    expect assumed(tab) == if full_scale.is_blank() { takes_full_scale_as(used) } else { [] }
+  }
+}
+
+test "on a small phone that's said just under the line" {
+  tab = open_tab("/")
+  tab.resize(320, 640)
+  (line, sentence) = (tab.bounding_box(css("code")), tab.bounding_box(css(".assumed")))
+  expect 0.0 <= sentence.y - (line.y + line.height) < 20.0 and sentence.height > 20.0
+  expect not tab.overflows_horizontally(css("html"))
+}
