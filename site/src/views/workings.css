@@ -19,6 +19,8 @@ dl div:has(.volts) { justify-content: end }
 .firmware { display: flex; flex-wrap: wrap; align-items: center; gap: 0.4rem 1rem; padding: 0.6rem 1rem }
 .firmware code { padding: 0.25rem 0.6rem; background: var(--tint); font: 0.85rem var(--font-figures); user-select: all }
 .firmware span { flex: 1 1 18rem; font-size: 0.8rem; color: var(--muted-foreground) }
+.firmware .assumed { font-weight: 600; color: inherit }
+.firmware .assumed + span { flex-basis: 100% }
 
 @container (max-width: 50rem) {
   .workings { grid-template-columns: repeat(2, minmax(0, 1fr)); gap: 0.6rem }

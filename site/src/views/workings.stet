@@ -1,5 +1,6 @@
 // The figures for the divider on show, each with how it's worked out.
 import icons { Icon }
+import ../inputs
 import ../notation/show
 import ../rules/accuracy
 import ../rules/checks
@@ -127,6 +128,12 @@ view Resolution(figures: Figures, steps_used: Int) {
 view Firmware(figures: Figures) {
   <p class="sheet firmware">
     <code>"battery_mV = reading * {show.number(figures.resolution() * 1000.0, figures: 6)}"</code>
+    if inputs.form.stand_in(:full_scale) is not none {
+      <span class="assumed">
+        "Full scale is blank, so this takes your ADC's full scale to be the safe maximum, "
+        "{show.exact(figures.circuit.input.full_scale, "V")}. If it isn't, fill in Full scale."
+      </span>
+    }
     <span>
       "The error above is for this line in your firmware."
       if figures.is_load_known() { " It allows for the input's load." }
