@@ -24,6 +24,10 @@ CASES = [
      {**KNOWN_LOAD, "Full scale": "1.1"}, "346 µA"),
     ("5% and 2%", e96(10_000, 96, "5%") + e96(100_000, 104, "2%"),
      {**KNOWN_LOAD, "Full": "3.65", "Safe maximum": "3.6", "Reference error": "2"}, "258 µA"),
+    # Over a million dividers are exactly on the safe maximum, and would otherwise win at ±1.1%.
+    ("ties on the safe maximum", measured("1%"),
+     {"Full": "10", "Safe maximum": "5.05", "Resistance": "1000G", "ADC error": "4.055",
+      "Drain limit": "30"}, "±1.2%"),
 ]
 
 

@@ -84,8 +84,8 @@ fn bring_up(choice: Divider?) {
 
 var last_star: Divider? = none
 
-// A divider that loses the star while it has no rank is no longer chosen, even if a later edit ranks
-// it. This watches the star, and not a button, since any tab can move it.
+// A divider that loses the star while it has no rank is no longer chosen, even if a later edit
+// ranks it. This watches the star, and not a button, since any tab can move it.
 task forget_unstarred_choice {
   restart on inputs.star
 

@@ -1,5 +1,5 @@
 // The best that any divider could do, given only the extremes of its possible tops and bottoms.
-// It's all in floats, and errs toward hope, since the search drops whatever has none.
+// It's nearly all in floats, and errs toward hope, since the search drops whatever has none.
 import ./circuit { Circuit, volts }
 import ./extremes { Exposure, Extremes }
 import ./figures { as_least_nanoamps, as_least_ppm, float_noise }
@@ -8,6 +8,7 @@ import ./shortlist { Score }
 
 // A circuit in volts, amps, watts and siemens, since the search asks about it millions of times.
 pub type Outlook {
+  circuit: Circuit,
   full: F64,
   ceiling: F64,
   most_drain: F64,
@@ -25,6 +26,7 @@ pub type Outlook {
 pub fn Outlook.of(circuit: Circuit) -> Outlook {
   (input, full) = (circuit.input, volts(circuit.battery.full))
   Outlook {
+    circuit,
     full,
     ceiling: F64(input.ceiling()) / 1e9,
     most_drain: F64(circuit.max_nanoamps) / 1e9,
@@ -42,7 +44,9 @@ pub fn Outlook.of(circuit: Circuit) -> Outlook {
 // No accepted divider of those halves beats this, and it's none if they're all refused. For just
 // one top and one bottom, it's their own score, or else a hair better. It doesn't know the stock.
 pub fn Outlook.best_score(self, top: Extremes, bottom: Extremes) -> Score? {
-  if @least_strain(top, bottom) > 1.0 + float_noise { return none }
+  strain = @least_strain(top, bottom)
+  if strain > 1.0 + float_noise { return none }
+  if strain > 1.0 - float_noise and @must_reach_ceiling(top, bottom) { return none }
   Score {
     error_ppm: as_least_ppm(@least_error(top, bottom)),
     parts: top.parts + bottom.parts,
@@ -58,6 +62,18 @@ pub fn Outlook.least_strain(self, top: Extremes, bottom: Extremes) -> F64 {
     max(@least_peak(top, bottom) / @ceiling, @least_drain(top, bottom) / @most_drain),
     max(most_volts / @voltage_rating, most_watts / @allowed_watts),
   )
+}
+
+// Evenly spaced values can put millions of dividers exactly on the ceiling, which refuses them.
+// Floats can't tell those from one that's just under it. Leakage would only add to the output.
+fn Outlook.must_reach_ceiling(self, top: Extremes, bottom: Extremes) -> Bool {
+  (above, below) = (microohms(top.most_low), microohms(bottom.least_high))
+  below * (@circuit.battery.full * 1_000_000) >= (above + below) * @circuit.input.ceiling()
+}
+
+// The checks round toward danger, so the nearest is never less hopeful than they are.
+fn microohms(ohms: F64) -> i128 {
+  i128((ohms * 1e6).round().to_int() else panic("a half is at most 220 MΩ"))
 }
 
 // More on top lowers the output, unless the leakage lifts that above the battery.

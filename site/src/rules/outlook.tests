@@ -5,7 +5,7 @@ import ./divider { Divider, Half }
 import ./drain
 import ./figures { Figures }
 import ./resistor { Resistor, Tolerance }
-import ./samples { circuit_of, drawer_of }
+import ./samples { circuit_of, drawer_of, ohms }
 import ./shortlist { Suggestion }
 
 fn passes(divider: Divider, circuit: Circuit) -> Bool {
@@ -92,6 +92,14 @@ test "the outlook for one divider has its own error" (divider: Divider, circuit:
   (top, bottom) = (Extremes.of(divider.top), Extremes.of(divider.bottom))
   error = figures.worst_error_volts() / volts(circuit.battery.full)
   expect outlook.least_error(top, bottom).is_near(error, (1.0 + error) * float_noise)
+}
+
+test "halves that can only just reach the safe maximum have no hope" {
+  halves = together([Half.series(ohms(60), ohms(40)), Half.series(ohms(70), ohms(30))])
+  expect Outlook.of(circuit_of(2000, 1010, max_microamps: 20_000)).best_score(halves, halves)
+    is none
+  expect Outlook.of(circuit_of(2000, 1011, max_microamps: 20_000)).best_score(halves, halves)
+    is not none
 }
 
 test "the quick drain is never over the exact one" (divider: Divider, circuit: Circuit) {
