@@ -44,14 +44,17 @@ pub fn Outlook.of(circuit: Circuit) -> Outlook {
 // No accepted divider of those halves beats this, and it's none if they're all refused. For just
 // one top and one bottom, it's their own score, or else a hair better. It doesn't know the stock.
 pub fn Outlook.best_score(self, top: Extremes, bottom: Extremes) -> Score? {
-  strain = @least_strain(top, bottom)
-  if strain > 1.0 + float_noise { return none }
-  if strain > 1.0 - float_noise and @must_reach_ceiling(top, bottom) { return none }
+  if not @may_pass(top, bottom) { return none }
   Score {
     error_ppm: as_least_ppm(@least_error(top, bottom)),
     parts: top.parts + bottom.parts,
     nanoamps: as_least_nanoamps(@least_drain(top, bottom)),
   }
+}
+
+pub fn Outlook.may_pass(self, top: Extremes, bottom: Extremes) -> Bool {
+  strain = @least_strain(top, bottom)
+  if strain.is_near(1.0, float_noise) { not @must_reach_ceiling(top, bottom) } else { strain < 1.0 }
 }
 
 // The output, the drain, or a resistor's voltage or heat, whichever is the most of its limit.

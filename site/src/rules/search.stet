@@ -135,6 +135,7 @@ spec fn parts_in(top: Candidate, bottom: Candidate) -> Int {
 }
 
 fn Search.has_hope(self, list: Shortlist, top: Extremes, bottom: Extremes) -> Bool {
+  if @goal == :first { return @outlook.may_pass(top, bottom) }
   @outlook.best_score(top, bottom) is some(score) and list.has_room_for(score)
 }
 
