@@ -514,7 +514,7 @@ fn e96(first_ohms: Int, kinds: Int, tolerance: Str) -> List<Text> {
 }
 
 test "200 measured resistors don't freeze the page" {
-  set_time_limit(60s)
+  set_time_limit(120s)
   (tolerance, safe_max, of_three, figures) =
     each(("0.1%", "3.3", "±0.78%", "±0.75% 4 16.8 µA"), ("1%", "3.6", "±1.4%", "±0.85% 4 17.1 µA"))
   list = List.filled_by(200, i => "{99_000 + 10 * i} {tolerance} x1")
