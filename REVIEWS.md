@@ -1,5 +1,8 @@
 # Reviews
 
+The three bugs below have since been fixed, and the page now says what a blank Full scale means. The
+owner has settled the other questions, and the page stays as it is on each.
+
 ## 2027-01-09, at 6e5c9a9
 
 ### What was tried
