@@ -548,3 +548,23 @@ test "standard values at 5% and 2% don't freeze the page" {
     "8 10 kΩ 5% ∥ 10 kΩ 5% 124 kΩ 2% ±4.0% 3 261 µA",
   ]
 }
+
+test "the example in README.md runs as shown" {
+  tab = with_only("1M x2, 470k x2, 220k x1, 100k x3", [])
+  tab.click("2S")
+  tab.type("Full scale", "3.3")
+  expect tab.texts(css(".origin, .result h2"))
+    == ["Best from your drawer", "470 kΩ over 470 kΩ ∥ 100 kΩ"]
+  expect tab.texts(css("tbody tr"))[0] == "1 470 kΩ 1% 470 kΩ 1% ∥ 100 kΩ 1% ±2.5% 3 15.4 µA"
+  expect tab.has_text(css(".verdict"), "At worst the input sees 1.275 V")
+  expect tab.texts(css("code")) == ["battery_mV = reading * 5.39795"]
+  expect tab.texts(css(".limits button"))[0] == "2 parts ±2.6%"
+  expect tab.texts(css(".in-use :is(.used, .name)")) == ["Use 1", "100 kΩ 1%", "Use 2", "470 kΩ 1%"]
+}
+
+test "on a phone the bar says when there's no divider" {
+  tab = open_tab("/")
+  tab.resize(360, 740)
+  tab.click("Empty the drawer")
+  expect tab.is_visible("No divider yet. See why")
+}

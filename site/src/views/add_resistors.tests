@@ -89,3 +89,20 @@ test "each kind of mistake is explained, and adds nothing" {
     expect tab.texts(css(".problem")) == [problem] and tab.texts(css(".total")) == ["94 resistors"]
   }
 }
+
+test "a list of more than four values is counted, and not read back" {
+  tab = open_tab("/")
+  tab.type("Values to add", "1k, 2k, 3k, 4k, 5k")
+  tab.click("Add")
+  expect tab.is_visible("Added 5 values.") and tab.texts(css(".total")) == ["144 resistors"]
+}
+
+test "a removal's Undo says what it didn't put back, and offers to try again" {
+  tab = open_tab("/")
+  tab.click("Remove 22 kΩ 1%")
+  tab.type("Values to add", "22k x5")
+  tab.click("Add")
+  tab.click(css(".toast[data-kind=info] button", text: "Undo"))
+  expect tab.is_visible("Didn't put back 6 × 22 kΩ 1%, which the drawer has again.")
+  expect tab.is_visible("Try again") and tab.texts(css(".total")) == ["93 resistors"]
+}

@@ -90,3 +90,12 @@ test "a known load centers the error, and the output's band still covers a sleep
   expect points(tab, "polyline.loading:not(.light)") == "62,84 512,90.4"
   expect tab.texts(css(".charge p")) == ["A battery at 4.200 V reads between 4.163 V and 4.237 V."]
 }
+
+test "the slider stays at empty when the battery and the divider change" {
+  tab = open_tab("/")
+  tab.type("Battery voltage", "0")
+  tab.click("4 × AA")
+  expect tab.texts(css(".result h2, .accuracy .figure, code"))
+    == ["100 kΩ + 100 kΩ over 150 kΩ", "±2.1%", "battery_mV = reading * 1.87988"]
+  expect tab.texts(css(".charge p")) == ["A battery at 3.600 V reads between 3.525 V and 3.645 V."]
+}

@@ -78,3 +78,32 @@ test "a drawer with no safe ratio says which ratio it needs" {
   tab.type("Reference error", "2")
   expect tab.has_text(css(".notice"), "under 3.234 V, the top half needs more than 15.9 times")
 }
+
+test "a drawer that can only overheat says so, and works at a higher power rating" {
+  tab = open_tab("/")
+  tab.click("Empty the drawer")
+  tab.type("Values to add", "10 x2")
+  tab.click("Add")
+  tab.type("Safe maximum", "5")
+  tab.type("Drain limit", "1000000")
+  expect tab.texts(css(".notice :is(h2, p)"))
+    == ["Nothing in the drawer will do", "Every divider would overheat. Add some larger resistors."]
+  tab.type("Resistor rating", "1 W")
+  expect tab.texts(css("tbody tr")) == ["1 10 Ω 1% 10 Ω 1% ±1.2% 2 212 mA"]
+  expect tab.texts(css(".heat .figure")) == ["441 mW"]
+  expect tab.texts(css(".drain dd"))[2] == "5.7 hours"
+}
+
+test "too low a limit on parts is named, and its button allows just enough" {
+  tab = open_tab("/")
+  tab.click("Empty the drawer")
+  tab.type("Values to add", "220k x4")
+  tab.click("Add")
+  tab.click(css(".limits button:first-child"))
+  tab.click("2S")
+  expect tab.texts(css(".notice :is(h2, p)"))
+    == ["Nothing works with 2 parts", "There's a divider with 3."]
+  tab.click("Allow 3 parts")
+  expect tab.texts(css("tbody tr")) == ["1 220 kΩ 1% + 220 kΩ 1% 220 kΩ 1% ±2.9% 3 12.9 µA"]
+  expect tab.texts(css(".limits button"))[2] == "Up to 4 ±2.6%"
+}

@@ -379,3 +379,15 @@ test "on a small phone the star fits and can be seen, with a rank, without one a
   wait(1s)
   expect 0.0 <= tab.bounding_box(css(".verdict")).y < 320.0
 }
+
+test "a divider that lost its star in another tab stays off show when it's starred again" {
+  tab = with_extra_row()
+  tab.click("Show starred suggestion")
+  other = open_tab("/")
+  for button in ["Show starred suggestion", "Try your own", "Unstar", "Star"] {
+    other.click(button)
+  }
+
+  expect rows(tab)[8..] == ["{first_best} ±0.89% 4 19.4 µA"] and starred_rows(tab) == rows(tab)[8..]
+  expect on_show(tab) == ["Best from the example drawer", "10 kΩ over 150 kΩ ∥ 47 kΩ"]
+}
