@@ -1,6 +1,6 @@
 import ./breadboard { most_volts }
 import ./circuit { VoltageRating }
-import ./samples { circuit_of, drawer_of, ohms, pair }
+import ./samples { circuit_of, drawer_for, drawer_of, ohms, pair }
 
 test "each check fails for its own reason" {
   drawer = drawer_of([(ohms(100), 2), (ohms(10_000), 2)])
@@ -71,7 +71,7 @@ test "a divider is accepted just down to the voltage that its builds can reach" 
   divider: Divider,
   full: Millivolts,
 ) {
-  drawer = drawer_of(divider.resistors().map(it => (it, 1)))
+  drawer = drawer_for(divider)
   var circuit = circuit_of(full.clamp(1, 999_999), 1_000_000, max_microamps: 2_000_000_000)
   millivolts = (most_volts(divider, circuit).max() else 0.0) * 1000.0
   circuit.voltage_rating = (millivolts * (1.0 + 1e-9)).ceil().to_int_clamped()
@@ -82,7 +82,7 @@ test "a divider is accepted just down to the voltage that its builds can reach" 
 }
 
 test "a highest resistance changes none of the checks" (divider: Divider, circuit: Circuit) {
-  drawer = drawer_of(divider.resistors().map(it => (it, 1)))
+  drawer = drawer_for(divider)
   var known = circuit, unknown = circuit
   known.input.highest_milliohms = circuit.input.milliohms
   unknown.input.highest_milliohms = none

@@ -66,13 +66,3 @@ spec fn are_alike(one: Half, other: Half) -> Bool {
       soldered_into(one, resistor) == soldered_into(other, resistor)
     }
 }
-
-// Lists the dividers that are left when one resistor of a pair is taken out.
-pub fn Divider.with_one_fewer(self) -> List<Divider> {
-  singles_of(@top).map(top => Divider { top, bottom: @bottom })
-    + singles_of(@bottom).map(bottom => Divider { top: @top, bottom })
-}
-
-fn singles_of(half: Half) -> List<Half> {
-  if half is :single(_) { [] } else { half.resistors().map(resistor => Half.single(resistor)) }
-}

@@ -1,12 +1,8 @@
-// How well a divider measures, and what it costs. The firmware is taken to divide each reading by
-// a ratio from the divider's marked values, with no calibration.
-import ./accuracy { round_up_to_two_figures }
+// How well a divider measures, and what it costs, as the page shows them. The firmware is taken to
+// divide each reading by a ratio from the divider's marked values, with no calibration.
 import ./circuit { Circuit, volts }
 import ./divider { Divider }
 import ./span { Span, in_parallel }
-
-// This is hundreds of times what rounding can add to a ratio.
-pub const float_noise = 1e-12
 
 // A divider in its circuit. Each ratio is the output's voltage over the battery's.
 pub data Figures { top: Span, bottom: Span, circuit: Circuit }
@@ -103,7 +99,6 @@ pub fn Figures.reference_error(self, battery: F64) -> Spread {
   Spread { under: max(lowest * loss, -lowest * gain) / assumed, over: highest * gain / assumed }
 }
 
-// The search asks for this very often, so it works out both sides at once.
 fn Figures.error(self, battery: F64) -> Spread {
   (assumed, adc) = (@firmware_ratio(), @adc_error())
   (leakage, reference) = (@leakage_error(battery), @reference_error(battery))
@@ -159,21 +154,6 @@ pub fn Figures.worst_error_volts(self) -> F64 {
   max(error.over, error.under)
 }
 
-// `accuracy.error_ppm` is exact but slow. These two are quick, and it's never outside them. They
-// differ only for an error that's within a hair of having just two figures.
-pub fn Figures.least_error_ppm(self) -> Int { as_least_ppm(@worst_error_share()) }
-
-pub fn Figures.most_error_ppm(self) -> Int { ppm_moved_by(@worst_error_share(), float_noise) }
-
-fn Figures.worst_error_share(self) -> F64 { @worst_error_volts() / volts(@circuit.battery.full) }
-
-// The least that could be quoted for an error that floats put at that share.
-pub fn as_least_ppm(error: F64) -> Int { max(ppm_moved_by(error, -float_noise), 1) }
-
-fn ppm_moved_by(error: F64, nudge: F64) -> Int {
-  round_up_to_two_figures(round_up((error + nudge * (1.0 + error)) * 1e6))
-}
-
 // The resistance that the battery sees when it drains most. Without leakage, it's the least.
 pub fn Figures.drain_ohms(self) -> F64 { @top.low + @thirstiest_bottom() }
 
@@ -193,9 +173,6 @@ fn Figures.thirstiest_bottom(self) -> F64 {
   if is_below_zero { @bottom.high } else { @loaded(@bottom.low) }
 }
 
-// `drain.nanoamps` is exact but slow. For a drain in floats, this is the same or else a hair under.
-pub fn as_least_nanoamps(amps: F64) -> Int { round_up(amps * 1e9 * (1.0 - float_noise)) }
-
 // How long the battery lasts at that drain, if nothing else uses it.
 pub fn Figures.hours_to_empty(self) -> F64 {
   F64(@circuit.battery.microamp_hours) / 1e6 / @drain_amps()
@@ -210,6 +187,3 @@ fn Figures.least_loaded(self, bottom: F64) -> F64 {
 }
 
 fn ratio(top: F64, bottom: F64) -> F64 { bottom / (top + bottom) }
-
-// The limit is far past any error or drain that would be of use, and only keeps the Int in range.
-fn round_up(amount: F64) -> Int { amount.ceil().to_int_clamped(0, 10_000_000_000_000_000) }

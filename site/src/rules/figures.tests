@@ -1,4 +1,3 @@
-import ./accuracy
 import ./breadboard { Drift, asleep_or_awake, corners, measure, while_reading }
 import ./drain
 import ./samples { circuit_of, ohms, pair }
@@ -21,7 +20,6 @@ test "the error adds half a step to tolerance and loading" {
   expect quarter().resolution().is_near(0.00322266, 1e-8)
   expect quarter().most_over(12.0).is_near(0.182516, 1e-6)
   expect quarter().most_under(12.0).is_near(1.001535, 1e-6)
-  expect quarter().least_error_ppm() == 84_000 and quarter().most_error_ppm() == 84_000
 }
 
 test "an ADC's error is scaled up by the divider" {
@@ -53,14 +51,7 @@ test "a pair's span comes from the ends of both of its resistors" {
 test "any divider in any circuit has figures" (divider: Divider, circuit: Circuit) {
   figures = Figures.of(divider, circuit)
   expect 0.0 < figures.lowest_ratio() <= figures.firmware_ratio() <= figures.highest_ratio()
-  expect figures.least_error_ppm() > 0 and drain.nanoamps(divider, circuit) > 0
-}
-
-test "the exact error is between the quick ones" (divider: Divider, circuit: Circuit) {
-  figures = Figures.of(divider, circuit)
-  expect figures.least_error_ppm()
-    <= accuracy.error_ppm(divider, circuit)
-    <= figures.most_error_ppm()
+  expect figures.worst_error_volts() > 0.0 and drain.nanoamps(divider, circuit) > 0
 }
 
 fn load_siemens(circuit: Circuit) -> F64 { 1000.0 / F64(circuit.input.milliohms) }

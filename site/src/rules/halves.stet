@@ -5,13 +5,20 @@ import ./extremes { Extremes }
 
 pub data Candidate { half: Half, extremes: Extremes }
 
+pub fn Candidate.of(half: Half) -> Candidate { Candidate { half, extremes: Extremes.of(half) } }
+
+// Lists the halves that are left when one resistor of a pair is taken out.
+pub fn Candidate.with_one_fewer(self) -> List<Candidate> {
+  if @half is :single(_) { [] } else { @half.resistors().map(it => Candidate.of(:single(it))) }
+}
+
 // Halves of as many parts, from the least resistance to the most.
 pub type Group { pub readonly parts: Int, pub readonly candidates: List<Candidate> }
   claim every candidate in @candidates { candidate.half.resistors().size == @parts }
 
 // The singles, and then the pairs.
 pub fn grouped(drawer: Drawer) -> List<Group> {
-  var sorted = all(drawer).map(half => Candidate { half, extremes: Extremes.of(half) })
+  var sorted = all(drawer).map(half => Candidate.of(half))
   sorted.sort_with((a, b) => a.extremes.least < b.extremes.least)
   [1, 2].map(parts => Group {
     parts,

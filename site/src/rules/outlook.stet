@@ -1,14 +1,12 @@
 // The best that any divider could do, given only the extremes of its possible tops and bottoms.
-// It's nearly all in floats, and errs toward hope, since the search drops whatever has none.
+// For just one top and one bottom, each bound is their own figure. It's all in floats, and
+// shortcuts.stet says how far those are trusted.
 import ./circuit { Circuit, volts }
 import ./extremes { Exposure, Extremes }
-import ./figures { as_least_nanoamps, as_least_ppm, float_noise }
 import ./heat
-import ./shortlist { Score }
 
 // A circuit in volts, amps, watts and siemens, since the search asks about it millions of times.
 pub type Outlook {
-  circuit: Circuit,
   full: F64,
   ceiling: F64,
   most_drain: F64,
@@ -26,7 +24,6 @@ pub type Outlook {
 pub fn Outlook.of(circuit: Circuit) -> Outlook {
   (input, full) = (circuit.input, volts(circuit.battery.full))
   Outlook {
-    circuit,
     full,
     ceiling: F64(input.ceiling()) / 1e9,
     most_drain: F64(circuit.max_nanoamps) / 1e9,
@@ -41,22 +38,6 @@ pub fn Outlook.of(circuit: Circuit) -> Outlook {
   }
 }
 
-// No accepted divider of those halves beats this, and it's none if they're all refused. For just
-// one top and one bottom, it's their own score, or else a hair better. It doesn't know the stock.
-pub fn Outlook.best_score(self, top: Extremes, bottom: Extremes) -> Score? {
-  if not @may_pass(top, bottom) { return none }
-  Score {
-    error_ppm: as_least_ppm(@least_error(top, bottom)),
-    parts: top.parts + bottom.parts,
-    nanoamps: as_least_nanoamps(@least_drain(top, bottom)),
-  }
-}
-
-pub fn Outlook.may_pass(self, top: Extremes, bottom: Extremes) -> Bool {
-  strain = @least_strain(top, bottom)
-  if strain.is_near(1.0, float_noise) { not @must_reach_ceiling(top, bottom) } else { strain < 1.0 }
-}
-
 // The output, the drain, or a resistor's voltage or heat, whichever is the most of its limit.
 pub fn Outlook.least_strain(self, top: Extremes, bottom: Extremes) -> F64 {
   most_volts = max(@least_volts(top, @loaded(bottom.most_low)), @least_volts(bottom, top.most_low))
@@ -67,18 +48,6 @@ pub fn Outlook.least_strain(self, top: Extremes, bottom: Extremes) -> F64 {
   )
 }
 
-// Evenly spaced values can put millions of dividers exactly on the ceiling, which refuses them.
-// Floats can't tell those from one that's just under it. Leakage would only add to the output.
-fn Outlook.must_reach_ceiling(self, top: Extremes, bottom: Extremes) -> Bool {
-  (above, below) = (microohms(top.most_low), microohms(bottom.least_high))
-  below * (@circuit.battery.full * 1_000_000) >= (above + below) * @circuit.input.ceiling()
-}
-
-// The checks round toward danger, so the nearest is never less hopeful than they are.
-fn microohms(ohms: F64) -> i128 {
-  i128((ohms * 1e6).round().to_int() else panic("a half is at most 220 MΩ"))
-}
-
 // More on top lowers the output, unless the leakage lifts that above the battery.
 fn Outlook.least_peak(self, top: Extremes, bottom: Extremes) -> F64 {
   below = bottom.least_high
@@ -87,7 +56,7 @@ fn Outlook.least_peak(self, top: Extremes, bottom: Extremes) -> F64 {
 }
 
 // More below lowers the drain, unless the leakage pulls the output under 0 V.
-fn Outlook.least_drain(self, top: Extremes, bottom: Extremes) -> F64 {
+pub fn Outlook.least_drain(self, top: Extremes, bottom: Extremes) -> F64 {
   above = top.most_low
   below = if @leakage * above > @full { bottom.least_high } else { @loaded(bottom.most_low) }
   (@full + @leakage * below) / (above + below)
@@ -108,7 +77,7 @@ fn dilution(exposure: Exposure, rest: F64) -> F64 { 1.0 / exposure.share + rest 
 
 // A reading, as a share of the truth, is the product of what leakage, tolerance, loading and the
 // reference each do to it, give or take the ADC's error. This takes each where it does the least.
-fn Outlook.least_error(self, top: Extremes, bottom: Extremes) -> F64 {
+pub fn Outlook.least_error(self, top: Extremes, bottom: Extremes) -> F64 {
   (above, below) = (top.least, bottom.most)
 
   // Loading does the least with the least resistance in both halves.

@@ -2,17 +2,13 @@ import random
 import ./breadboard { most_volts }
 import ./checks { is_accepted }
 import ./divider { Divider, Half }
-import ./drain
 import ./figures { Figures }
 import ./resistor { Resistor, Tolerance }
-import ./samples { circuit_of, drawer_of, ohms }
+import ./samples { circuit_of, drawer_for }
+import ./shortcuts { Shortcuts, float_noise }
 import ./shortlist { Suggestion }
 
-fn passes(divider: Divider, circuit: Circuit) -> Bool {
-  is_accepted(divider, drawer_of(divider.resistors().map(it => (it, 1))), circuit)
-}
-
-fn together(halves: [Half]) -> Extremes {
+pub fn together(halves: [Half]) -> Extremes {
   var found = Extremes.of(halves[0])
   for half in halves { found.include(Extremes.of(half)) }
   found
@@ -20,13 +16,14 @@ fn together(halves: [Half]) -> Extremes {
 
 // The search would lose any divider that broke this. Returns how many are accepted.
 fn expect_none_better(tops: [Half], bottoms: [Half], circuit: Circuit) -> Int {
-  at_best = Outlook.of(circuit).best_score(together(tops), together(bottoms))
+  at_best = Shortcuts.of(circuit).best_score(together(tops), together(bottoms))
   var accepted = 0
   for top in tops {
     for bottom in bottoms {
-      if not passes(Divider { top, bottom }, circuit) { continue }
+      divider = Divider { top, bottom }
+      if not is_accepted(divider, drawer_for(divider), circuit) { continue }
       accepted += 1
-      real = Suggestion.of(Divider { top, bottom }, circuit).score
+      real = Suggestion.of(divider, circuit).score
       expect at_best is some(best)
         and best.error_ppm <= real.error_ppm
         and best.parts <= real.parts
@@ -92,20 +89,6 @@ test "the outlook for one divider has its own error" (divider: Divider, circuit:
   (top, bottom) = (Extremes.of(divider.top), Extremes.of(divider.bottom))
   error = figures.worst_error_volts() / volts(circuit.battery.full)
   expect outlook.least_error(top, bottom).is_near(error, (1.0 + error) * float_noise)
-}
-
-test "halves that can only just reach the safe maximum have no hope" {
-  halves = together([Half.series(ohms(60), ohms(40)), Half.series(ohms(70), ohms(30))])
-  expect Outlook.of(circuit_of(2000, 1010, max_microamps: 20_000)).best_score(halves, halves)
-    is none
-  expect Outlook.of(circuit_of(2000, 1011, max_microamps: 20_000)).best_score(halves, halves)
-    is not none
-}
-
-test "the quick drain is never over the exact one" (divider: Divider, circuit: Circuit) {
-  nanoamps = drain.nanoamps(divider, circuit)
-  amps = Outlook.of(circuit).least_drain(Extremes.of(divider.top), Extremes.of(divider.bottom))
-  expect 0 <= nanoamps - as_least_nanoamps(amps) <= 1 + nanoamps / 500_000_000_000
 }
 
 test "a half's voltage is what its worst resistor can see" (

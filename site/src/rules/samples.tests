@@ -17,6 +17,11 @@ pub fn drawer_of(stock: [(Resistor, Int)]) -> Drawer {
   drawer
 }
 
+// A drawer of just that divider's resistors, with `count` for each place where one is used.
+pub fn drawer_for(divider: Divider, count: Int = 1) -> Drawer {
+  drawer_of(divider.resistors().map(resistor => (resistor, count)))
+}
+
 pub fn pair(top: Int, bottom: Int) -> Divider {
   Divider { top: :single(ohms(top)), bottom: :single(ohms(bottom)) }
 }

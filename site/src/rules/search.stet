@@ -1,15 +1,13 @@
 // Finds the best dividers in a drawer. A full kit makes hundreds of millions of them, so the search
-// skips those that can't be accepted or can't win. A slip here could lose a good divider, but it
-// couldn't let a bad one through, since the shortlist checks whatever it's offered.
-import ./accuracy
-import ./checks { Check, is_accepted }
+// skips those that can't be accepted or can't win. It asks shortcuts.stet which those are, and has
+// no floats of its own but for choosing where to cut.
+import ./checks { is_accepted }
 import ./circuit { Circuit }
 import ./divider { Divider }
 import ./drawer { Drawer }
 import ./extremes { Extremes }
-import ./figures { Figures, float_noise }
 import ./halves { Candidate, Group, extremes_of }
-import ./outlook { Outlook }
+import ./shortcuts { Shortcuts }
 import ./shortlist { Score, Shortlist }
 
 pub type PartLimit = Int where 2 <= it <= 4
@@ -72,7 +70,7 @@ pub fn any_accepted(
 // Whether to fill the list with the best dividers, or to stop once it has any.
 type Goal = best | first
 
-type Search { parts: Int, goal: Goal, outlook: Outlook }
+type Search { parts: Int, goal: Goal, shortcuts: Shortcuts }
 
 // With no more dividers than this, it's quickest to try each.
 const few_dividers = 64
@@ -82,7 +80,7 @@ fn extended(take list: Shortlist, groups: [Group], parts: Int, goal: Goal) -> Sh
   claim identical(result.drawer, old list.drawer) and result.circuit == old list.circuit
   claim if has_at_most(old list, parts) { has_at_most(result, parts) }
 
-  search = Search { parts, goal, outlook: Outlook.of(list.circuit) }
+  search = Search { parts, goal, shortcuts: Shortcuts.of(list.circuit) }
   for bottoms in groups {
     for tops in groups {
       if tops.parts + bottoms.parts == parts {
@@ -120,11 +118,11 @@ fn Search.try_all(self, edit list: Shortlist, all_tops: [Candidate], all_bottoms
 
   below = extremes_of(bottoms)
   if bottoms.size == 1 or above.breadth() > below.breadth() {
-    for piece in in_two(tops, it => @outlook.best_score(it, below)) {
+    for piece in in_two(tops, it => @shortcuts.best_score(it, below)) {
       @try_all(edit list, piece, bottoms)
     }
   } else {
-    for piece in in_two(bottoms, it => @outlook.best_score(above, it)) {
+    for piece in in_two(bottoms, it => @shortcuts.best_score(above, it)) {
       @try_all(edit list, tops, piece)
     }
   }
@@ -135,8 +133,8 @@ spec fn parts_in(top: Candidate, bottom: Candidate) -> Int {
 }
 
 fn Search.has_hope(self, list: Shortlist, top: Extremes, bottom: Extremes) -> Bool {
-  if @goal == :first { return @outlook.may_pass(top, bottom) }
-  @outlook.best_score(top, bottom) is some(score) and list.has_room_for(score)
+  if @goal == :first { return @shortcuts.may_pass(top, bottom) }
+  @shortcuts.best_score(top, bottom) is some(score) and list.has_room_for(score)
 }
 
 // The more hopeful piece comes first, since what it puts on the list may rule out the other.
@@ -152,45 +150,32 @@ fn Search.try_one(self, edit list: Shortlist, top: Candidate, bottom: Candidate)
   claim identical(list.drawer, old list.drawer) and list.circuit == old list.circuit
   claim if has_at_most(old list, @parts) { has_at_most(list, @parts) }
 
-  at_best = @outlook.best_score(top.extremes, bottom.extremes) else return
+  at_best = @shortcuts.best_score(top.extremes, bottom.extremes) else return
   divider = Divider { top: top.half, bottom: bottom.half }
-  if not list.has_room_for(at_best) or not list.drawer.can_build(divider) { return }
-  error_ppm = quick_error_ppm(divider, Figures.of(divider, list.circuit))
-  score = Score { ..at_best, error_ppm }
 
-  // The shortlist checks it again, exactly, which is slow.
-  if not has_spare_part(divider, score, list)
-      and quick_is_accepted(divider, list.drawer, list.circuit) {
+  // An offer is checked and scored exactly, which is slow, so the quick questions come first.
+  if list.has_room_for(at_best)
+      and list.drawer.can_build(divider)
+      and not @has_spare_part(top, bottom, list.drawer)
+      and @shortcuts.is_accepted(top, bottom, list.drawer) {
     list.offer(divider)
   }
 }
 
-// The same as `accuracy.error_ppm`, which it only needs when floats leave a doubt.
-fn quick_error_ppm(divider: Divider, figures: Figures) -> Int {
-  least = figures.least_error_ppm()
-  if least == figures.most_error_ppm() {
-    least
-  } else {
-    accuracy.error_ppm(divider, figures.circuit)
-  }
+// Without this, the list would fill up with one good divider and its copies with 10 Ω added. Equal
+// errors count, so it needs them just as they're quoted, and a bound won't do.
+fn Search.has_spare_part(self, top: Candidate, bottom: Candidate, drawer: Drawer) -> Bool {
+  error_ppm = @shortcuts.error_ppm(top, bottom)
+  top.with_one_fewer().any(it => @is_as_good(it, bottom, error_ppm, drawer))
+    or bottom.with_one_fewer().any(it => @is_as_good(top, it, error_ppm, drawer))
 }
 
-// The checks on the output round each half by a microohm, which is up to a few millionths of it.
-const plainly_within = 0.9999
-
-// The same as `is_accepted`, which it only needs for a divider that's within a hair of a limit.
-fn quick_is_accepted(divider: Divider, drawer: Drawer, circuit: Circuit) -> Bool {
-  strain = Outlook.of(circuit).least_strain(Extremes.of(divider.top), Extremes.of(divider.bottom))
-  if strain < plainly_within { return drawer.can_build(divider) }
-  if strain.is_near(1.0, float_noise) { return is_accepted(divider, drawer, circuit) }
-  strain < 1.0
-    and [Check.safe, Check.in_stock, Check.in_range].all(it => it.passes(divider, drawer, circuit))
-}
-
-// Without this, the list would fill up with one good divider and its copies with 10 Ω added.
-fn has_spare_part(divider: Divider, score: Score, list: Shortlist) -> Bool {
-  divider.with_one_fewer().any(
-    simpler => quick_error_ppm(simpler, Figures.of(simpler, list.circuit)) <= score.error_ppm
-      and quick_is_accepted(simpler, list.drawer, list.circuit)
-  )
+fn Search.is_as_good(
+  self,
+  top: Candidate,
+  bottom: Candidate,
+  error_ppm: Int,
+  drawer: Drawer,
+) -> Bool {
+  @shortcuts.error_ppm(top, bottom) <= error_ppm and @shortcuts.is_accepted(top, bottom, drawer)
 }

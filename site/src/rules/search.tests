@@ -2,10 +2,11 @@ import random
 import ../kits { Kit }
 import ./circuit { Rating }
 import ./drawer { Bin, max_kinds }
+import ./figures { Figures }
 import ./obstacle
 import ./resistor { Resistor, Tolerance }
 import ./safety
-import ./samples { circuit_of, drawer_of, ohms, pair, round_error_circuit }
+import ./samples { circuit_of, drawer_for, drawer_of, ohms, pair, round_error_circuit }
 import ./slow_search { expect_the_best }
 
 fn best(drawer: Drawer, circuit: Circuit, max_parts: PartLimit) -> Shortlist {
@@ -324,7 +325,7 @@ test "a divider that's safe by a millivolt is found, and one that reaches the li
 
 // Whether the search finds the divider in a drawer of just its own resistors.
 fn is_found(divider: Divider, circuit: Circuit) -> Bool {
-  drawer = drawer_of(divider.resistors().map(it => (it, 1)))
+  drawer = drawer_for(divider)
   is_listed = best(drawer, circuit, 4).entries.any(it => it.divider == divider)
   expect not is_listed or any_accepted(drawer, halves.grouped(drawer), circuit, 4) is not none
   is_listed
@@ -391,27 +392,6 @@ test "a voltage that's exactly the rating is found, and not at a millivolt less"
   expect not is_found(divider, circuit)
 }
 
-test "the quick verdict is the exact one" (divider: Divider, circuit: Circuit, is_stocked: Bool) {
-  drawer = drawer_of(divider.resistors().map(it => (it, if is_stocked { 1 } else { 0 })))
-  expect quick_is_accepted(divider, drawer, circuit) == is_accepted(divider, drawer, circuit)
-}
-
-// The top is about half an ohm, and the checks round it down to a microohm.
-test "it's the exact one for a divider that's only refused by rounding" {
-  divider = Divider {
-    top: :parallel(Resistor { milliohms: 1002, tolerance: :one_percent }, ohms(1)),
-    bottom: :single(ohms(1)),
-  }
-
-  drawer = drawer_of(divider.resistors().map(it => (it, 1)))
-  var circuit = circuit_of(158, 121, max_microamps: 1_000_000)
-  circuit.input.reference_error = 12398
-  (top, bottom) = (Extremes.of(divider.top), Extremes.of(divider.bottom))
-  expect Outlook.of(circuit).least_strain(top, bottom) < 1.0 - float_noise
-  expect not is_accepted(divider, drawer, circuit)
-  expect not quick_is_accepted(divider, drawer, circuit)
-}
-
 test "a resistor that adds nothing isn't suggested" {
   drawer = drawer_of([(ohms(10_000), 2), (ohms(1), 1)])
   expect best(drawer, circuit_of(4200, 3300), 3).entries[0].divider == pair(10_000, 10_000)
@@ -427,15 +407,4 @@ test "a divider isn't beaten by its own copy in more parts" {
   found = best(drawer, circuit, 3).entries
     .filter(it => Figures.of(it.divider, circuit).marked_ratio().is_near(0.1, 1e-9))
   expect found.map(it => (it.score.error_ppm, it.score.parts)) == [(200_000, 2), (200_000, 3)]
-}
-
-test "an error that floats can't tell from a round one is settled exactly" {
-  // Tolerance makes just 1%, and the ADC and the load add less than 10^-12.
-  var circuit = circuit_of(4200, 3300)
-  circuit.input.bits = 32
-  circuit.input.error_millisteps = 1
-  circuit.input.milliohms = Int.max_value()
-  figures = Figures.of(pair(100, 100), circuit)
-  expect figures.least_error_ppm() == 10_000
-  expect quick_error_ppm(pair(100, 100), figures) == 11_000
 }
