@@ -7,22 +7,23 @@ import ./span { Span }
 
 pub data Extremes {
   parts: Int,
-  // Of the marked values.
-  least: F64,
-  most: F64,
-  // Of the ends of their tolerance.
-  most_low: F64,
-  least_high: F64,
-  // Every one of them may really measure its marked value times either of these.
-  shrunk: F64,
-  swollen: F64,
+  smallest_marked: F64,
+  largest_marked: F64,
+  // A half's low end and high end are the least and the most that it may really measure.
+  largest_low_end: F64,
+  smallest_high_end: F64,
+  // The tightest tolerance among them, as 0.99 and 1.01 for 1%. So every one of them may really
+  // measure its marked value times either of these.
+  low_factor: F64,
+  high_factor: F64,
   peak_watts_at_one_volt: F64,
-  // These two only differ for a series pair.
+  // One for each resistor of a series pair. Any other half is exposed as a whole, so they're alike.
   first: Exposure,
   second: Exposure,
 }
 
-// When a resistor sees the most voltage, that's across `ohms`, which is `share` of its whole half.
+// A resistor sees the most voltage when it's at its high end, and any partner in series is at its
+// low end. That voltage is across `ohms`, and is `share` of what's across the whole half.
 pub data Exposure { ohms: F64, share: F64 }
 
 pub fn Extremes.of(half: Half) -> Extremes {
@@ -36,12 +37,12 @@ pub fn Extremes.of(half: Half) -> Extremes {
 
   Extremes {
     parts: half.part_count(),
-    least: span.nominal,
-    most: span.nominal,
-    most_low: span.low,
-    least_high: span.high,
-    shrunk: span.low / span.nominal,
-    swollen: span.high / span.nominal,
+    smallest_marked: span.nominal,
+    largest_marked: span.nominal,
+    largest_low_end: span.low,
+    smallest_high_end: span.high,
+    low_factor: span.low / span.nominal,
+    high_factor: span.high / span.nominal,
     peak_watts_at_one_volt: heat.peak_watts_at_one_volt(half),
     first,
     second,
@@ -55,12 +56,12 @@ fn in_series(own: Resistor, partner: Resistor) -> Exposure {
 
 pub fn Extremes.include(edit self, other: Extremes) {
   @parts = min(@parts, other.parts)
-  @least = min(@least, other.least)
-  @most = max(@most, other.most)
-  @most_low = max(@most_low, other.most_low)
-  @least_high = min(@least_high, other.least_high)
-  @shrunk = max(@shrunk, other.shrunk)
-  @swollen = min(@swollen, other.swollen)
+  @smallest_marked = min(@smallest_marked, other.smallest_marked)
+  @largest_marked = max(@largest_marked, other.largest_marked)
+  @largest_low_end = max(@largest_low_end, other.largest_low_end)
+  @smallest_high_end = min(@smallest_high_end, other.smallest_high_end)
+  @low_factor = max(@low_factor, other.low_factor)
+  @high_factor = min(@high_factor, other.high_factor)
   @peak_watts_at_one_volt = min(@peak_watts_at_one_volt, other.peak_watts_at_one_volt)
   @first.include(other.first)
   @second.include(other.second)
@@ -71,4 +72,5 @@ fn Exposure.include(edit self, other: Exposure) {
   @share = min(@share, other.share)
 }
 
-pub fn Extremes.breadth(self) -> F64 { @most / @least }
+// How many times the smallest half the largest is.
+pub fn Extremes.breadth(self) -> F64 { @largest_marked / @smallest_marked }

@@ -19,7 +19,7 @@ pub type Group { pub readonly parts: Int, pub readonly candidates: List<Candidat
 // The singles, and then the pairs.
 pub fn grouped(drawer: Drawer) -> List<Group> {
   var sorted = all(drawer).map(half => Candidate.of(half))
-  sorted.sort_with((a, b) => a.extremes.least < b.extremes.least)
+  sorted.sort_with((a, b) => a.extremes.smallest_marked < b.extremes.smallest_marked)
   [1, 2].map(parts => Group {
     parts,
     candidates: sorted.filter(it => it.half.part_count() == parts),

@@ -7,8 +7,8 @@ test "a group is in order" {
   for group in grouped(drawer) {
     var previous = 0.0
     for candidate in group.candidates {
-      expect candidate.extremes.least >= previous
-      previous = candidate.extremes.least
+      expect candidate.extremes.smallest_marked >= previous
+      previous = candidate.extremes.smallest_marked
     }
   }
 }

@@ -40,92 +40,187 @@ pub fn Outlook.of(circuit: Circuit) -> Outlook {
 
 // The output, the drain, or a resistor's voltage or heat, whichever is the most of its limit.
 pub fn Outlook.least_strain(self, top: Extremes, bottom: Extremes) -> F64 {
-  most_volts = max(@least_volts(top, @loaded(bottom.most_low)), @least_volts(bottom, top.most_low))
-  most_watts = max(@least_watts(top, @loaded(bottom.most)), @least_watts(bottom, top.most))
+  // The top half has it worst while the input draws current, and the bottom half while it doesn't.
+  most_volts = max(
+    @least_volts(top, @loaded(bottom.largest_low_end)),
+    @least_volts(bottom, top.largest_low_end),
+  )
+
+  most_watts =
+    max(@least_watts(top, @loaded(bottom.largest_marked)), @least_watts(bottom, top.largest_marked))
+
   max(
     max(@least_peak(top, bottom) / @ceiling, @least_drain(top, bottom) / @most_drain),
     max(most_volts / @voltage_rating, most_watts / @allowed_watts),
   )
 }
 
-// More on top lowers the output, unless the leakage lifts that above the battery.
+// A larger top lowers the output, unless the leakage lifts that above the battery.
 fn Outlook.least_peak(self, top: Extremes, bottom: Extremes) -> F64 {
-  below = bottom.least_high
-  above = if @leakage * below > @full { top.least_high } else { top.most_low }
-  (@full + @leakage * above) * below / (above + below)
+  bottom_ohms = bottom.smallest_high_end
+  top_ohms = if @outdoes_battery(bottom_ohms) { top.smallest_high_end } else { top.largest_low_end }
+  (@full + @leakage * top_ohms) * bottom_ohms / (top_ohms + bottom_ohms)
 }
 
-// More below lowers the drain, unless the leakage pulls the output under 0 V.
+// A larger bottom lowers the drain, unless the leakage pulls the output under 0 V.
 pub fn Outlook.least_drain(self, top: Extremes, bottom: Extremes) -> F64 {
-  above = top.most_low
-  below = if @leakage * above > @full { bottom.least_high } else { @loaded(bottom.most_low) }
-  (@full + @leakage * below) / (above + below)
+  top_ohms = top.largest_low_end
+  bottom_ohms = if @outdoes_battery(top_ohms) {
+    bottom.smallest_high_end
+  } else {
+    @loaded(bottom.largest_low_end)
+  }
+
+  (@full + @leakage * bottom_ohms) / (top_ohms + bottom_ohms)
 }
 
-// This and the next are for a half's worst resistor, with `rest` in series with the half.
-fn Outlook.least_volts(self, half: Extremes, rest: F64) -> F64 {
-  @full / min(dilution(half.first, rest), dilution(half.second, rest))
+// This and the next are for a half's worst resistor, with `rest_ohms` in series with the half.
+fn Outlook.least_volts(self, half: Extremes, rest_ohms: F64) -> F64 {
+  max(@volts_across(half.first, rest_ohms), @volts_across(half.second, rest_ohms))
 }
 
-fn Outlook.least_watts(self, half: Extremes, rest: F64) -> F64 {
-  across = @full * half.least / (half.least + rest)
+fn Outlook.least_watts(self, half: Extremes, rest_ohms: F64) -> F64 {
+  across = @full * half.smallest_marked / (half.smallest_marked + rest_ohms)
   across * across * half.peak_watts_at_one_volt
 }
 
-// The battery's voltage over the resistor's.
-fn dilution(exposure: Exposure, rest: F64) -> F64 { 1.0 / exposure.share + rest / exposure.ohms }
+// It's full × ohms / (the whole half + the rest), written so that it plainly grows with both of the
+// exposure's figures. The least of each then gives a bound.
+fn Outlook.volts_across(self, exposure: Exposure, rest_ohms: F64) -> F64 {
+  @full / (1.0 / exposure.share + rest_ohms / exposure.ohms)
+}
+
+// What a cause of error multiplies a reading by, in a build that reads high and in one that reads
+// low. Each half is at an end of its side's tightest tolerance, so every divider has both builds.
+data Effect { high: F64, low: F64 }
+
+fn Effect.times(self, other: Effect) -> Effect {
+  Effect { high: @high * other.high, low: @low * other.low }
+}
 
 // A reading, as a share of the truth, is the product of what leakage, tolerance, loading and the
 // reference each do to it, give or take the ADC's error. This takes each where it does the least.
 pub fn Outlook.least_error(self, top: Extremes, bottom: Extremes) -> F64 {
-  (above, below) = (top.least, bottom.most)
-
-  // Loading does the least with the least resistance in both halves.
-  assumed = @firmware_ratio(above, bottom.least)
-  lift = ratio(above, bottom.least, @lightest_load) / assumed / (1.0 - @reference_error)
-  sag = ratio(above, bottom.least, @heaviest_load) / assumed / (1.0 + @reference_error)
-
-  // Tolerance does the least at the highest ratio, so long as the halves stray opposite ways.
-  leaked = @leakage * above / @full
-  drawn = 1.0 - leaked * top.swollen
-  rise = strayed(above, top.shrunk, below, bottom.swollen, @lightest_load)
-  fall = strayed(above, top.swollen, below, bottom.shrunk, @heaviest_load)
-  var highest = (1.0 + leaked * top.shrunk) * rise * lift, lowest = drawn * fall * sag
-
-  // An output that's above the battery or below 0 V is at its worst with both halves high.
-  if @leakage * max(top.most * top.swollen, bottom.most * bottom.swollen) > @full {
-    both_high = @least_with_both_high(top, bottom) * lift
-    highest = max(highest, (1.0 + leaked * top.swollen) * both_high)
-    if drawn < 0.0 { lowest = drawn * both_high }
+  loading = @with_reference(@loading_effect(top, bottom))
+  var reading = @leakage_effect(top).times(@tolerance_effect(top, bottom)).times(loading)
+  if @may_leak_past_battery(top, bottom) {
+    reading = @or_with_both_high(reading, top, bottom, loading.high)
   }
 
-  max(highest - 1.0, 1.0 - lowest) + @adc_error / @firmware_ratio(above, below)
+  max(reading.high - 1.0, 1.0 - reading.low) + @least_adc_error(top, bottom)
+}
+
+// Loading does the least with the least resistance in both halves.
+fn Outlook.loading_effect(self, top: Extremes, bottom: Extremes) -> Effect {
+  (top_ohms, bottom_ohms) = (top.smallest_marked, bottom.smallest_marked)
+  assumed = @firmware_ratio(top_ohms, bottom_ohms)
+  Effect {
+    high: ratio(top_ohms, bottom_ohms, @lightest_load) / assumed,
+    low: ratio(top_ohms, bottom_ohms, @heaviest_load) / assumed,
+  }
+}
+
+// The reference does the same to every divider. A low one makes the reading high.
+fn Outlook.with_reference(self, effect: Effect) -> Effect {
+  Effect {
+    high: effect.high / (1.0 - @reference_error),
+    low: effect.low / (1.0 + @reference_error),
+  }
+}
+
+// The high reading has the top low and the bottom high, and the low one has them the other way.
+// Either moves the ratio least where it's highest, with the smallest top and the largest bottom.
+fn Outlook.tolerance_effect(self, top: Extremes, bottom: Extremes) -> Effect {
+  (top_ohms, bottom_ohms) = (top.smallest_marked, bottom.largest_marked)
+  Effect {
+    high: ratio_change(top_ohms, top.low_factor, bottom_ohms, bottom.high_factor, @lightest_load),
+    low: ratio_change(top_ohms, top.high_factor, bottom_ohms, bottom.low_factor, @heaviest_load),
+  }
+}
+
+// Leakage acts like a change in the battery of what it drops across the top half, which is at the
+// same ends of its tolerance as above.
+fn Outlook.leakage_effect(self, top: Extremes) -> Effect {
+  leaked = @least_leaked(top)
+  Effect { high: 1.0 + leaked * top.low_factor, low: 1.0 - leaked * top.high_factor }
+}
+
+// What the leakage drops across the smallest top, as marked, as a share of a full battery.
+fn Outlook.least_leaked(self, top: Extremes) -> F64 { @leakage * top.smallest_marked / @full }
+
+// Whether it's worth asking about an output that's above the battery or below 0 V.
+fn Outlook.may_leak_past_battery(self, top: Extremes, bottom: Extremes) -> Bool {
+  @outdoes_battery(
+    max(top.largest_marked * top.high_factor, bottom.largest_marked * bottom.high_factor)
+  )
+}
+
+// Such an output is at its worst with both halves high and the lightest load, and not with the
+// halves at opposite ends. `light_loading` is what that load and a low reference do to it.
+fn Outlook.or_with_both_high(
+  self,
+  opposite: Effect,
+  top: Extremes,
+  bottom: Extremes,
+  light_loading: F64,
+) -> Effect {
+  unleaked = @least_change_with_both_high(top, bottom) * light_loading
+  leaked = @least_leaked(top) * top.high_factor
+  is_below_zero = leaked > 1.0
+  Effect {
+    high: max(opposite.high, (1.0 + leaked) * unleaked),
+    low: if is_below_zero { (1.0 - leaked) * unleaked } else { opposite.low },
+  }
 }
 
 // That may raise the ratio or lower it, so the least may be at any corner.
-fn Outlook.least_with_both_high(self, top: Extremes, bottom: Extremes) -> F64 {
+fn Outlook.least_change_with_both_high(self, top: Extremes, bottom: Extremes) -> F64 {
   var least = F64.infinity()
-  for above in [top.least, top.most] {
-    for below in [bottom.least, bottom.most] {
-      least = min(least, strayed(above, top.swollen, below, bottom.swollen, @lightest_load))
+  for top_ohms in [top.smallest_marked, top.largest_marked] {
+    for bottom_ohms in [bottom.smallest_marked, bottom.largest_marked] {
+      change =
+        ratio_change(top_ohms, top.high_factor, bottom_ohms, bottom.high_factor, @lightest_load)
+      least = min(least, change)
     }
   }
 
   least
 }
 
-fn Outlook.firmware_ratio(self, above: F64, below: F64) -> F64 {
-  lightest = ratio(above, below, @lightest_load)
-  if @is_load_known { (lightest + ratio(above, below, @heaviest_load)) / 2.0 } else { lightest }
+// The firmware scales the ADC's error up, and does so least at the highest ratio.
+fn Outlook.least_adc_error(self, top: Extremes, bottom: Extremes) -> F64 {
+  @adc_error / @firmware_ratio(top.smallest_marked, bottom.largest_marked)
 }
 
-fn Outlook.loaded(self, below: F64) -> F64 { below / (1.0 + below * @heaviest_load) }
+fn Outlook.firmware_ratio(self, top_ohms: F64, bottom_ohms: F64) -> F64 {
+  lightest = ratio(top_ohms, bottom_ohms, @lightest_load)
+  if @is_load_known {
+    (lightest + ratio(top_ohms, bottom_ohms, @heaviest_load)) / 2.0
+  } else {
+    lightest
+  }
+}
+
+// Whether the leakage drops more than a full battery's voltage across that resistance.
+fn Outlook.outdoes_battery(self, ohms: F64) -> Bool { @leakage * ohms > @full }
+
+fn Outlook.loaded(self, bottom_ohms: F64) -> F64 {
+  bottom_ohms / (1.0 + bottom_ohms * @heaviest_load)
+}
 
 // What the ratio is multiplied by, when each half is multiplied by its factor.
-fn strayed(above: F64, top_factor: F64, below: F64, bottom_factor: F64, load: F64) -> F64 {
-  ratio(above * top_factor, below * bottom_factor, load) / ratio(above, below, load)
+fn ratio_change(
+  top_ohms: F64,
+  top_factor: F64,
+  bottom_ohms: F64,
+  bottom_factor: F64,
+  load: F64,
+) -> F64 {
+  ratio(top_ohms * top_factor, bottom_ohms * bottom_factor, load)
+    / ratio(top_ohms, bottom_ohms, load)
 }
 
-fn ratio(above: F64, below: F64, load: F64) -> F64 {
-  below / (above + below + above * below * load)
+// The output over the battery, with a load of that many siemens.
+fn ratio(top_ohms: F64, bottom_ohms: F64, load: F64) -> F64 {
+  bottom_ohms / (top_ohms + bottom_ohms + top_ohms * bottom_ohms * load)
 }

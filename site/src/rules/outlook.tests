@@ -57,7 +57,7 @@ fn like_halves(edit rng: random.Rng) -> List<Half> {
 }
 
 // The outlook is then close to the truth. Its error is compared before rounding can hide a slip.
-test "nor does one where the halves are alike" {
+test "no accepted divider does better than the outlook for halves that are alike" {
   set_time_limit(60s)
   var rng = random.new(1), accepted = 0
   for _ in 0..20_000 {
@@ -74,10 +74,11 @@ test "nor does one where the halves are alike" {
     circuit.input.reference_error = [0, 2000, 20_000][rng.below(3)]
     accepted += expect_none_better(tops, bottoms, circuit)
     outlook = Outlook.of(circuit)
-    (above, below) = (together(tops), together(bottoms))
+    (top_extremes, bottom_extremes) = (together(tops), together(bottoms))
     (top, bottom) = (Extremes.of(tops[0]), Extremes.of(bottoms[0]))
-    expect outlook.least_error(above, below) <= outlook.least_error(top, bottom) * (1.0 + 1e-9)
-    expect outlook.least_strain(above, below)
+    expect outlook.least_error(top_extremes, bottom_extremes)
+      <= outlook.least_error(top, bottom) * (1.0 + 1e-9)
+    expect outlook.least_strain(top_extremes, bottom_extremes)
       <= outlook.least_strain(top, bottom) * (1.0 + float_noise)
   }
 
@@ -97,6 +98,6 @@ test "a half's voltage is what its worst resistor can see" (
   circuit: Circuit,
 ) {
   corners = most_volts(Divider { top: :single(other), bottom: half }, circuit)
-  (most, ohms) = (corners[1..].max() else 0.0, Extremes.of(:single(other)).most_low)
+  (most, ohms) = (corners[1..].max() else 0.0, Extremes.of(:single(other)).largest_low_end)
   expect Outlook.of(circuit).least_volts(Extremes.of(half), ohms).is_near(most, most * 1e-12)
 }

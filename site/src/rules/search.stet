@@ -103,11 +103,11 @@ fn Search.try_all(self, edit list: Shortlist, all_tops: [Candidate], all_bottoms
   claim if has_at_most(old list, @parts) { has_at_most(list, @parts) }
 
   if all_bottoms.is_empty() or (@goal == :first and not list.entries.is_empty()) { return }
-  any_bottom = extremes_of(all_bottoms)
-  tops = all_tops.filter(it => @has_hope(list, it.extremes, any_bottom))
+  all_bottom_extremes = extremes_of(all_bottoms)
+  tops = all_tops.filter(it => @has_hope(list, it.extremes, all_bottom_extremes))
   if tops.is_empty() { return }
-  above = extremes_of(tops)
-  bottoms = all_bottoms.filter(it => @has_hope(list, above, it.extremes))
+  top_extremes = extremes_of(tops)
+  bottoms = all_bottoms.filter(it => @has_hope(list, top_extremes, it.extremes))
   if tops.size * bottoms.size <= few_dividers {
     for top in tops {
       for bottom in bottoms { @try_one(edit list, top, bottom) }
@@ -116,13 +116,13 @@ fn Search.try_all(self, edit list: Shortlist, all_tops: [Candidate], all_bottoms
     return
   }
 
-  below = extremes_of(bottoms)
-  if bottoms.size == 1 or above.breadth() > below.breadth() {
-    for piece in in_two(tops, it => @shortcuts.best_score(it, below)) {
+  bottom_extremes = extremes_of(bottoms)
+  if bottoms.size == 1 or top_extremes.breadth() > bottom_extremes.breadth() {
+    for piece in in_two(tops, it => @shortcuts.best_score(it, bottom_extremes)) {
       @try_all(edit list, piece, bottoms)
     }
   } else {
-    for piece in in_two(bottoms, it => @shortcuts.best_score(above, it)) {
+    for piece in in_two(bottoms, it => @shortcuts.best_score(top_extremes, it)) {
       @try_all(edit list, tops, piece)
     }
   }

@@ -86,8 +86,10 @@ pub fn Shortcuts.error_ppm(self, top: Candidate, bottom: Candidate) -> Int {
 // Evenly spaced values can put millions of dividers exactly on the ceiling, which refuses them.
 // Floats can't tell those from one that's just under it. Leakage would only add to the output.
 fn Shortcuts.must_reach_ceiling(self, top: Extremes, bottom: Extremes) -> Bool {
-  (above, below) = (microohms(top.most_low), microohms(bottom.least_high))
-  below * (@circuit.battery.full * 1_000_000) >= (above + below) * @circuit.input.ceiling()
+  bottom_microohms = microohms(bottom.smallest_high_end)
+  whole_microohms = microohms(top.largest_low_end) + bottom_microohms
+  bottom_microohms * (@circuit.battery.full * 1_000_000)
+    >= whole_microohms * @circuit.input.ceiling()
 }
 
 // The checks round toward danger, so the nearest is never less hopeful than they are.
