@@ -3,12 +3,15 @@ import json
 import random
 import test_tabs { BrowserTab, css, open_tab, role, wait }
 import ./notation/form { Form }
+import ./page_tests/helpers {
+  add_list, advice, fill_in, on_show, rows, suggested, verdict, with_only,
+}
 
 with test_tabs
 
 test "the page opens with the best dividers in the example drawer" {
   tab = open_tab("/")
-  expect tab.texts(css("tbody tr")) == [
+  expect rows(tab) == [
     "1 100 kΩ 1% ∥ 100 kΩ 1% 150 kΩ 1% + 22 kΩ 1% ±0.89% 4 19.4 µA",
     "2 47 kΩ 1% + 1 kΩ 5% 150 kΩ 1% + 22 kΩ 1% ±0.89% 4 19.5 µA",
     "3 47 kΩ 1% + 10 kΩ 1% 100 kΩ 1% + 100 kΩ 1% ±0.94% 4 16.8 µA",
@@ -25,7 +28,7 @@ test "a common battery fills in its voltages, and fewer parts win a tie" {
   tab.click("12 V lead")
   expect tab.value("Empty") == "10.5" and tab.value("Full") == "14.8"
   expect tab.texts(css(".presets [aria-pressed=true]")) == ["12 V lead"]
-  expect tab.texts(css("tbody tr"))[..2] == [
+  expect rows(tab)[..2] == [
     "1 470 kΩ 1% + 330 kΩ 1% 47 kΩ 1% ±2.5% 3 17.7 µA",
     "2 470 kΩ 1% + 330 kΩ 1% 22 kΩ 1% + 22 kΩ 1% ±2.5% 4 17.7 µA",
   ]
@@ -66,9 +69,9 @@ test "a mistake is explained, and leaves no stale suggestions" {
   tab.type("Full", "2")
   expect tab.texts(css(".problem")) == ["Full can't be below Empty."]
   expect tab.attribute("Full", "aria-invalid") == "true"
-  expect tab.count(css("tbody tr")) == 0
+  expect rows(tab).is_empty()
   tab.type("Full", "4.2")
-  expect tab.count(css(".problem")) == 0 and tab.count(css("tbody tr")) == 8
+  expect tab.count(css(".problem")) == 0 and rows(tab).size == 8
 }
 
 test "the circuit is still there after a reload, even half typed" {
@@ -98,7 +101,7 @@ test "a limit on parts shows its cost, and narrows the suggestions" {
   tab = open_tab("/")
   expect tab.texts(css(".limits button")) == ["2 parts ±1.3%", "Up to 3 ±1.2%", "Up to 4 ±0.89%"]
   tab.click("Up to 3 ±1.2%")
-  expect tab.texts(css("tbody tr"))[..3] == [
+  expect rows(tab)[..3] == [
     "1 47 kΩ 1% + 22 kΩ 1% 150 kΩ 1% ±1.2% 3 19.6 µA",
     "2 100 kΩ 1% 330 kΩ 1% ±1.3% 2 10.1 µA",
     "3 47 kΩ 1% + 47 kΩ 1% 330 kΩ 1% ±1.3% 3 10.3 µA",
@@ -123,11 +126,7 @@ test "on a phone the page fits, and the result follows the edits in a bar" {
 test "the three fields and their rows fit on a small phone" {
   tab = open_tab("/")
   tab.resize(320, 640)
-  for (field, text) in [
-    ("Leakage", "0.5"), ("Reference error", "1"), ("Highest resistance", "12M"),
-  ] {
-    tab.type(field, text)
-  }
+  fill_in(tab, [("Leakage", "0.5"), ("Reference error", "1"), ("Highest resistance", "12M")])
 
   expect tab.count(css(".accuracy dt")) == 6
   for part in ["html", ".accuracy", ".drain", "fieldset:nth-of-type(2)"] {
@@ -174,7 +173,7 @@ test "a drawer of nearly 200 kinds is searched at 400 V" {
   expect tab.count(css(".bin")) == 187
   tab.type("Drain limit", "1000000")
   tab.type("Full", "400")
-  expect tab.texts(css(".verdict strong")) == ["Accepted"] and tab.count(css("tbody tr")) == 8
+  expect tab.texts(css(".verdict strong")) == ["Accepted"] and rows(tab).size == 8
 }
 
 test "each limit on parts holds for every row, and goes on holding after an edit" {
@@ -190,34 +189,18 @@ test "each limit on parts holds for every row, and goes on holding after an edit
 }
 
 test "an error of just 20% is quoted as that everywhere, and the fewer parts come first" {
-  tab = open_tab("/")
-  tab.click("Empty the drawer")
-  tab.type("Values to add", "27k 10% x1, 3k 10% x1, 1k8 10% x1, 1k2 10% x1")
-  tab.click("Add")
-  for (field, text) in [
+  tab = with_only("27k 10% x1, 3k 10% x1, 1k8 10% x1, 1k2 10% x1", fields: [
     ("Full", "4.6"), ("Safe maximum", "0.551"), ("Full scale", "4.096"), ("Drain limit", "171"),
-  ] {
-    tab.type(field, text)
-  }
+  ])
 
-  expect tab.texts(css("tbody tr"))[..2]
+  expect rows(tab)[..2]
     == ["1 27 kΩ 10% 3 kΩ 10% ±20% 2 170 µA", "2 27 kΩ 10% 1.8 kΩ 10% + 1.2 kΩ 10% ±20% 3 170 µA"]
 
   expect tab.texts(css(".accuracy .figure")) == ["±20%"]
 }
 
-// Empties the drawer, adds a list to it, and then fills in those fields.
-fn with_only(list: Str, fields: [(Str, Str)]) -> BrowserTab {
-  tab = open_tab("/")
-  tab.click("Empty the drawer")
-  tab.type("Values to add", list)
-  tab.click("Add")
-  for (field, text) in fields { tab.type(field, text) }
-  tab
-}
-
 test "a divider that draws just its limit is suggested, and refused a nanoamp below" {
-  tab = with_only("150k 10% x1, 68k 10% x1", [
+  tab = with_only("150k 10% x1, 68k 10% x1", fields: [
     ("Full", "3.6"), ("Resistance", "90k"), ("Drain limit", "21"),
   ])
 
@@ -225,13 +208,13 @@ test "a divider that draws just its limit is suggested, and refused a nanoamp be
   expect tab.texts(css(".verdict strong")) == ["Accepted"] and tab.count(css(".over")) == 0
   tab.click("Try your own")
   tab.type("Drain limit", "20.999")
-  expect tab.count(css("tbody tr")) == 0 and tab.texts(css(".over")) == ["21.0 µA"]
+  expect rows(tab).is_empty() and tab.texts(css(".over")) == ["21.0 µA"]
   expect tab.texts(css(".verdict li"))
     == ["It could drain 21.000 µA, which is over your limit of 20.999 µA."]
 }
 
 test "a resistor at just half of its rating is suggested, and refused a millivolt above" {
-  tab = with_only("120 1% x1, 200 1% x1", [
+  tab = with_only("120 1% x1, 200 1% x1", fields: [
     ("Resistor rating", "1/16 W"), ("Drain limit", "20000"), ("Full", "4"),
   ])
 
@@ -239,13 +222,15 @@ test "a resistor at just half of its rating is suggested, and refused a millivol
   expect tab.texts(css(".verdict strong")) == ["Accepted"] and tab.count(css(".over")) == 0
   tab.click("Try your own")
   tab.type("Full", "4.001")
-  expect tab.count(css("tbody tr")) == 0 and tab.texts(css(".over")) == ["31.3 mW"]
+  expect rows(tab).is_empty() and tab.texts(css(".over")) == ["31.3 mW"]
   expect tab.texts(css(".verdict li"))
     == ["A resistor would use more than half of its 1/16 W rating."]
 }
 
 fn at_400_volts() -> BrowserTab {
-  with_only("10M 1% x2, 47k 1% x1", [("Empty", "300"), ("Full", "400"), ("Drain limit", "100")])
+  with_only("10M 1% x2, 47k 1% x1", fields: [
+    ("Empty", "300"), ("Full", "400"), ("Drain limit", "100"),
+  ])
 }
 
 test "nothing is suggested that would put more than 200 V across a quarter-watt resistor" {
@@ -254,7 +239,7 @@ test "nothing is suggested that would put more than 200 V across a quarter-watt 
 
 test "the advice names the voltage rating, and the drain too if that's also in the way" {
   tab = at_400_volts()
-  expect tab.texts(css(".notice :is(h2, p)")) == [
+  expect advice(tab) == [
     "Everything that would work is over the voltage rating",
     "Each one could put more than 200 V across one of its resistors. A higher voltage rating would help.",
   ]
@@ -263,11 +248,6 @@ test "the advice names the voltage rating, and the drain too if that's also in t
   expect tab.texts(css(".notice p"))[1..] == ["You'd also have to allow more current."]
   tab.type("Voltage rating", "250")
   expect tab.is_visible("Allow 50 µA")
-}
-
-// Each row's halves and error.
-fn suggested(tab: BrowserTab) -> List<Text> {
-  tab.texts(css("tbody td:is(:nth-child(2), :nth-child(3), :nth-child(4))"))
 }
 
 test "a higher voltage rating lets a series pair in, and then a single resistor" {
@@ -290,12 +270,12 @@ test "small resistors have to share a 13S pack's voltage, unless they're rated f
   expect tab.texts(css(".result h2")) == ["470 kΩ over 22 kΩ"]
   tab.click("Try your own")
   tab.type("Voltage rating", "")
-  expect tab.texts(css(".verdict :is(strong, li)"))
+  expect verdict(tab)
     == ["Refused", "R1 (470 kΩ 1%) can see 52.2 V, which is over its voltage rating of 50.0 V."]
 }
 
 test "exactly the voltage rating passes, and a millivolt over doesn't" {
-  tab = with_only("110k 10% x1, 270k 10% x1", [("Full", "4")])
+  tab = with_only("110k 10% x1, 270k 10% x1", fields: [("Full", "4")])
   tab.click("Try your own")
   tab.type("Top resistor", "110 kΩ 10%")
   tab.type("Bottom resistor", "270 kΩ 10%")
@@ -304,7 +284,7 @@ test "exactly the voltage rating passes, and a millivolt over doesn't" {
   expect suggested(tab)[..2] == ["110 kΩ 10%", "270 kΩ 10%"] and tab.count(css(".over")) == 0
   tab.type("Voltage rating", "2.999")
   expect tab.texts(css(".over")) == ["3.00 V max"]
-  expect tab.texts(css(".verdict :is(strong, li)"))
+  expect verdict(tab)
     == ["Refused", "R2 (270 kΩ 10%) can see 3.000 V, which is over its voltage rating of 2.999 V."]
 }
 
@@ -317,8 +297,7 @@ fn with_hard_drawer() -> BrowserTab {
   tab.click("Add an E24 kit")
   tab.type("Tolerance", "5%")
   tab.click("Add an E12 kit")
-  tab.type("Values to add", "22M x1")
-  tab.click("Add")
+  add_list(tab, "22M x1")
   tab
 }
 
@@ -355,18 +334,18 @@ test "a full drawer answers one odd circuit after another without freezing" {
 test "a voltage rating that's hard to meet doesn't freeze the page" {
   set_time_limit(60s)
   tab = with_hard_drawer()
-  for (rating, rows) in [("100", 0), ("190", 0), ("201", 8), ("210", 8), ("300", 8)] {
+  for (rating, listed) in [("100", 0), ("190", 0), ("201", 8), ("210", 8), ("300", 8)] {
     var form = Form()
     form.set(:full, "400")
     form.set(:max_drain, "1000")
     form.set(:voltage_rating, rating)
     tab.store(:local, "circuit", json.encode(form))
-    expect tab.count(css("tbody tr")) == rows
+    expect rows(tab).size == listed
   }
 }
 
 test "leakage counts toward the safe maximum, to the millivolt" {
-  tab = with_only("110k 10% x1, 90k 10% x1", [
+  tab = with_only("110k 10% x1, 90k 10% x1", fields: [
     ("Full", "4"), ("Drain limit", "100"), ("Leakage", "2"), ("Safe maximum", "2.1"),
   ])
 
@@ -377,10 +356,10 @@ test "leakage counts toward the safe maximum, to the millivolt" {
 }
 
 test "leakage can lift the input above the battery, and is then blamed" {
-  tab = with_only("1M 1% x2", [])
+  tab = with_only("1M 1% x2")
   expect suggested(tab) == ["1 MΩ 1%", "1 MΩ 1%", "±5.8%"]
   tab.type("Leakage", "5")
-  expect tab.texts(css(".notice :is(h2, p)")) == [
+  expect advice(tab) == [
     "The pin's leakage is in the way",
     "A leakage of 5 µA could lift the input to 3.3 V or more, with any divider that would otherwise work. Add some smaller resistors.",
   ]
@@ -393,7 +372,7 @@ test "leakage can lift the input above the battery, and is then blamed" {
 }
 
 test "leakage counts toward the drain, to the nanoamp" {
-  tab = with_only("150k 10% x1, 68k 10% x1", [
+  tab = with_only("150k 10% x1, 68k 10% x1", fields: [
     ("Full", "3.6"), ("Resistance", "90k"), ("Leakage", "4"), ("Drain limit", "21.85"),
   ])
 
@@ -422,8 +401,7 @@ test "leakage and the reference's error count together, and are saved" {
   tab.type("Leakage", "1")
   tab.type("Reference error", "2")
   tab.reload()
-  expect tab.texts(css("tbody tr"))[0]
-    == "1 47 kΩ 1% + 10 kΩ 1% 150 kΩ 1% + 22 kΩ 1% ±4.3% 4 19.5 µA"
+  expect rows(tab)[0] == "1 47 kΩ 1% + 10 kΩ 1% 150 kΩ 1% + 22 kΩ 1% ±4.3% 4 19.5 µA"
   expect tab.texts(css(".charge p")) == ["A battery at 4.200 V reads between 4.021 V and 4.367 V."]
   expect tab.texts(css("code")) == ["battery_mV = reading * 1.07266"]
   expect tab.texts(css(".resolution dd"))[1] == "1,118 steps"
@@ -476,7 +454,7 @@ test "a circuit saved without the three fields has them blank" {
 test "a full drawer doesn't freeze on leakage, a poor reference or a known load" {
   set_time_limit(120s)
   tab = with_hard_drawer()
-  for (leakage, reference, highest, drain, rows) in [
+  for (leakage, reference, highest, drain, listed) in [
     ("1", "2", "10M", "20", 8), ("", "20", "", "20", 8), ("", "", "10M", "20", 8),
     ("15", "20", "1G", "20", 8), ("1000", "", "", "20", 8), ("1000", "", "", "0.1", 0),
   ] {
@@ -486,22 +464,18 @@ test "a full drawer doesn't freeze on leakage, a poor reference or a known load"
     form.set(:highest_resistance, highest)
     form.set(:max_drain, drain)
     tab.store(:local, "circuit", json.encode(form))
-    expect tab.count(css("tbody tr")) == rows and tab.count(css(".verdict, .notice button")) == 1
+    expect rows(tab).size == listed and tab.count(css(".verdict, .notice button")) == 1
   }
 }
 
 // Fills in those fields and adds the list, and then has it searched again at each keystroke and on
 // a reload. test/timing.py holds each of those steps to 3 s.
 fn after_edits(list: [Text], fields: [(Str, Str)]) -> BrowserTab {
-  tab = open_tab("/")
-  tab.click("Empty the drawer")
-  for (field, text) in fields { tab.type(field, text) }
-  tab.paste("Values to add", list.join(", "))
-  tab.click("Add")
-  added = tab.texts(css("tbody tr"))
+  tab = with_only(list.join(", "), fields: fields)
+  added = rows(tab)
   for typed in ["2", "25", "250", "2500"] { tab.type("Capacity", typed) }
   tab.reload()
-  expect tab.texts(css("tbody tr")) == added
+  expect rows(tab) == added
   tab
 }
 
@@ -520,7 +494,7 @@ test "200 measured resistors don't freeze the page" {
   list = List.filled_by(200, i => "{99_000 + 10 * i} {tolerance} x1")
   tab = after_edits(list, [("Safe maximum", safe_max)])
   expect tab.texts(css(".limits button"))[..2] == ["2 parts none", "Up to 3 {of_three}"]
-  expect tab.texts(css("tbody tr")).map(row => row.ends_with(figures)) == List.filled(8, true)
+  expect rows(tab).map(row => row.ends_with(figures)) == List.filled(8, true)
 }
 
 test "standard kilohms and tighter megohms don't freeze the page" {
@@ -550,12 +524,11 @@ test "standard values at 5% and 2% don't freeze the page" {
 }
 
 test "the example in README.md runs as shown" {
-  tab = with_only("1M x2, 470k x2, 220k x1, 100k x3", [])
+  tab = with_only("1M x2, 470k x2, 220k x1, 100k x3")
   tab.click("2S")
   tab.type("Full scale", "3.3")
-  expect tab.texts(css(".origin, .result h2"))
-    == ["Best from your drawer", "470 kΩ over 470 kΩ ∥ 100 kΩ"]
-  expect tab.texts(css("tbody tr"))[0] == "1 470 kΩ 1% 470 kΩ 1% ∥ 100 kΩ 1% ±2.5% 3 15.4 µA"
+  expect on_show(tab) == ["Best from your drawer", "470 kΩ over 470 kΩ ∥ 100 kΩ"]
+  expect rows(tab)[0] == "1 470 kΩ 1% 470 kΩ 1% ∥ 100 kΩ 1% ±2.5% 3 15.4 µA"
   expect tab.has_text(css(".verdict"), "At worst the input sees 1.275 V")
   expect tab.texts(css("code")) == ["battery_mV = reading * 5.39795"]
   expect tab.texts(css(".limits button"))[0] == "2 parts ±2.6%"

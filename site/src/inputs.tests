@@ -1,18 +1,9 @@
 // Several Undos can be on offer at once, and be pressed in any order.
 import random
 import test_tabs { BrowserTab, css, open_tab, role, wait }
+import ./page_tests/helpers { add_list, press_button_of, with_only }
 
 with test_tabs
-
-fn add_list(tab: BrowserTab, list: Str) {
-  tab.type("Values to add", list)
-  tab.click("Add")
-}
-
-// The newest notice is the first.
-fn press_button_of(tab: BrowserTab, notice: Int) {
-  tab.click(css(".toast:nth-of-type({notice}) button:first-of-type"))
-}
 
 test "undoing a mistaken addition leaves the one that replaced it" {
   tab = open_tab("/")
@@ -125,9 +116,7 @@ test "once the example is kept, in any tab, an earlier removal's Undo doesn't ma
 }
 
 test "what she adds to the emptied example is hers, even after it's removed and put back" {
-  tab = open_tab("/")
-  tab.click("Empty the drawer")
-  add_list(tab, "680k x2")
+  tab = with_only("680k x2")
   tab.click(each("Empty the drawer", "Remove 680 kΩ 1%"))
   press_button_of(tab, 1)
   expect labels(tab) == (false, "Best from your drawer")
@@ -199,9 +188,7 @@ fn kept_alert(saved: Str) -> Text {
 }
 
 test "her own drawer isn't called the example when the saved one is damaged" {
-  tab = open_tab("/")
-  tab.click("Empty the drawer")
-  add_list(tab, "150k 1% x2, 1k 1% x1")
+  tab = with_only("150k 1% x2, 1k 1% x1")
   tab.store(:local, "drawer", "7")
   expect tab.texts(css(".total")) == ["3 resistors"]
   expect labels(tab) == (false, "Best from your drawer")

@@ -1,4 +1,5 @@
 import test_tabs { css, open_tab }
+import ../page_tests/helpers { add_list }
 
 with test_tabs
 
@@ -15,8 +16,7 @@ test "a typed list goes into the drawer once, and is read back" {
 
 test "a list with a mistake adds nothing, and stays to be corrected" {
   tab = open_tab("/")
-  tab.type("Values to add", "680, 10q")
-  tab.click("Add")
+  add_list(tab, "680, 10q")
   expect tab.has_text(css(".problem"), "Can't read “10q”.")
   expect tab.value("Values to add") == "680, 10q" and tab.count(css(".bin")) == 12
   tab.type("Values to add", "680, 10k")
@@ -40,8 +40,7 @@ test "a kit is added whole, or not at all" {
 test "undoing a removal doesn't double a resistor that was typed in again" {
   tab = open_tab("/")
   tab.click("Remove 22 kΩ 1%")
-  tab.type("Values to add", "22k x5")
-  tab.click("Add")
+  add_list(tab, "22k x5")
   tab.click(css(".toast[data-kind=info] button", text: "Undo"))
   expect tab.value("Count of 22 kΩ 1%") == "5"
 }
@@ -57,8 +56,7 @@ test "a kit that was added by mistake can be taken back" {
 
 test "undoing a removal doesn't bring back an addition that has been undone" {
   tab = open_tab("/")
-  tab.type("Values to add", "330k x5, 680 x2")
-  tab.click("Add")
+  add_list(tab, "330k x5, 680 x2")
   tab.click("Empty the drawer")
   tab.click(css(".toast[data-kind=success] button", text: "Undo"))
   tab.click(css(".toast[data-kind=info] button", text: "Undo"))
@@ -68,8 +66,7 @@ test "undoing a removal doesn't bring back an addition that has been undone" {
 test "undoing an addition takes nothing from what was removed before it" {
   tab = open_tab("/")
   tab.click("Remove 22 kΩ 1%")
-  tab.type("Values to add", "22k x5")
-  tab.click("Add")
+  add_list(tab, "22k x5")
   tab.click(css(".toast[data-kind=success] button", text: "Undo"))
   tab.click(css(".toast[data-kind=info] button", text: "Undo"))
   expect tab.value("Count of 22 kΩ 1%") == "6"
@@ -84,24 +81,21 @@ test "each kind of mistake is explained, and adds nothing" {
     ("680, 1k x10000", "“1k x10000” needs a count of up to 9999 after the value, as in 10k x3."),
     ("680, 10k x9975", "That would be more than 9999 of 10 kΩ 1%, so nothing was added."),
   ] {
-    tab.type("Values to add", list)
-    tab.click("Add")
+    add_list(tab, list)
     expect tab.texts(css(".problem")) == [problem] and tab.texts(css(".total")) == ["94 resistors"]
   }
 }
 
 test "a list of more than four values is counted, and not read back" {
   tab = open_tab("/")
-  tab.type("Values to add", "1k, 2k, 3k, 4k, 5k")
-  tab.click("Add")
+  add_list(tab, "1k, 2k, 3k, 4k, 5k")
   expect tab.is_visible("Added 5 values.") and tab.texts(css(".total")) == ["144 resistors"]
 }
 
 test "a removal's Undo says what it didn't put back, and offers to try again" {
   tab = open_tab("/")
   tab.click("Remove 22 kΩ 1%")
-  tab.type("Values to add", "22k x5")
-  tab.click("Add")
+  add_list(tab, "22k x5")
   tab.click(css(".toast[data-kind=info] button", text: "Undo"))
   expect tab.is_visible("Didn't put back 6 × 22 kΩ 1%, which the drawer has again.")
   expect tab.is_visible("Try again") and tab.texts(css(".total")) == ["93 resistors"]

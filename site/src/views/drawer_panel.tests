@@ -1,4 +1,5 @@
 import test_tabs { BrowserTab, css, open_tab }
+import ../page_tests/helpers { add_list }
 
 with test_tabs
 
@@ -94,8 +95,7 @@ test "an Undo that has no room says so, and puts nothing back" {
   tab = open_tab("/")
   tab.type("Full", "")
   tab.click("Empty the drawer")
-  tab.type("Values to add", List.filled_by(189, i => "{i + 1}").join(", "))
-  tab.click("Add")
+  add_list(tab, List.filled_by(189, i => "{i + 1}").join(", "))
   tab.click(css(".toast[data-kind=info] button", text: "Undo"))
   expect tab.is_visible("The drawer has no room to put that back.")
   expect tab.count(css(".bin")) == 189

@@ -1,6 +1,7 @@
 // The page opens on 50 kΩ over 172 kΩ. Each height below was worked out from those, for a plot
 // whose axis runs from 128 at the bottom to 8 at the top.
 import test_tabs { BrowserTab, css, open_tab }
+import ../page_tests/helpers { fill_in }
 
 with test_tabs
 
@@ -53,11 +54,9 @@ fn points(tab: BrowserTab, shape: Str) -> Text? { tab.attribute(css(shape), "poi
 test "leakage and the reference widen the bands, which bend where the worst case changes" {
   tab = open_tab("/")
   tab.click("Try your own")
-  for (field, text) in [
+  fill_in(tab, [
     ("Empty", "0"), ("Safe maximum", "5"), ("Leakage", "15"), ("Reference error", "10"),
-  ] {
-    tab.type(field, text)
-  }
+  ])
 
   expect tab.texts(css(".output .key")) == ["Tolerance and leakage", "Unsafe", "Lowest full scale"]
   expect tab.texts(css(".output .y-tick")) == ["−2.00 V", "0 V", "2.00 V", "4.00 V", "6.00 V"]

@@ -1,4 +1,5 @@
 import test_tabs { BrowserTab, css, open_tab }
+import ../page_tests/helpers { verdict }
 
 with test_tabs
 
@@ -11,8 +12,6 @@ fn by_hand(top: Str, bottom: Str) -> BrowserTab {
   tab.type("Bottom resistor", bottom)
   tab
 }
-
-fn verdict(tab: BrowserTab) -> List<Text> { tab.texts(css(".verdict :is(strong, li)")) }
 
 test "a divider that's only safe at its marked values is refused" {
   // The marked output is 3.223 V, and the worst is 4.2 V × 333.3 / (99 + 333.3).

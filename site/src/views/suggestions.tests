@@ -1,6 +1,7 @@
 // The star. The first six tests are the ticket's cases.
 import random
 import test_tabs { BrowserTab, css, open_tab, wait }
+import ../page_tests/helpers { add_list, fill_in, on_show, rows, with_only }
 
 with test_tabs
 
@@ -8,12 +9,7 @@ with test_tabs
 const first_best = "100 kΩ 1% ∥ 100 kΩ 1% 150 kΩ 1% + 22 kΩ 1%"
 const first_heading = "100 kΩ ∥ 100 kΩ over 150 kΩ + 22 kΩ"
 
-fn rows(tab: BrowserTab) -> List<Text> { tab.texts(css("tbody tr")) }
-
 fn starred_rows(tab: BrowserTab) -> List<Text> { tab.texts(css("tbody tr:has(.star)")) }
-
-// Where the divider on show is from, and what it is.
-fn on_show(tab: BrowserTab) -> List<Text> { tab.texts(css(".origin, .result h2")) }
 
 fn with_best_starred() -> BrowserTab {
   tab = open_tab("/")
@@ -26,11 +22,6 @@ fn with_extra_row() -> BrowserTab {
   tab = with_best_starred()
   tab.type("Drain limit", "100")
   tab
-}
-
-fn add_list(tab: BrowserTab, list: Str) {
-  tab.type("Values to add", list)
-  tab.click("Add")
 }
 
 test "a ranked divider's row gets the star, after a reload and in every tab" {
@@ -106,9 +97,7 @@ test "her own divider with a pair swapped stars the same row, and editing it lea
 }
 
 test "a star is listed though it has a spare part" {
-  tab = open_tab("/")
-  tab.click("Empty the drawer")
-  add_list(tab, "150k 1% x2, 1k 1% x1")
+  tab = with_only("150k 1% x2, 1k 1% x1")
   before = rows(tab)
   expect tab.texts(css("tbody td:nth-child(4)")) == ["±1.9%", "±14%"]
   tab.click("Try your own")
@@ -168,17 +157,17 @@ test "a star is listed under the advice when nothing has a rank" {
   tab = open_tab("/")
   tab.click("2 parts ±1.3%")
   tab.type("Drain limit", "2")
-  advice = tab.texts(css(".notice"))
+  notice = tab.texts(css(".notice"))
   tab.click("Allow 3 parts")
   tab.click("Star")
   starred = on_show(tab)[1]
   tab.type("Drain limit", "20")
   tab.click("2 parts ±1.3%")
   tab.type("Drain limit", "2")
-  expect tab.texts(css(".notice")) == advice and on_show(tab).is_empty()
+  expect tab.texts(css(".notice")) == notice and on_show(tab).is_empty()
   expect rows(tab).size == 1 and starred_rows(tab) == rows(tab)
   tab.click("Show starred suggestion")
-  expect on_show(tab)[1] == starred and tab.texts(css(".notice")) == advice
+  expect on_show(tab)[1] == starred and tab.texts(css(".notice")) == notice
 }
 
 test "a star that's moved in another tab takes its row away, and the best is on show again" {
@@ -277,7 +266,7 @@ test "a star that fails any check isn't suggested, and is back when it passes" {
 
   tab = with_extra_row()
   before = edits.map(((field, _)) => tab.value(field))
-  for (field, text) in edits { tab.type(field, text) }
+  fill_in(tab, edits)
   tab.reload()
   expect rows(tab).size == 8 and not rows(tab).any(row => row.contains(first_best))
   expect tab.texts(css(".refused-star p")) == [

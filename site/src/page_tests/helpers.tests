@@ -1,0 +1,45 @@
+// The steps and questions that page tests share. A test of one view is beside that view, and this
+// folder has a file for each subject that spans several.
+import test_tabs { BrowserTab, css, open_tab }
+
+pub fn add_list(tab: BrowserTab, list: Str) {
+  tab.type("Values to add", list)
+  tab.click("Add")
+}
+
+// Each is a field's label, and what to type there.
+pub fn fill_in(tab: BrowserTab, fields: [(Str, Str)]) {
+  for (field, text) in fields { tab.type(field, text) }
+}
+
+// Opens the page with just that list in the drawer. The fields are filled in while it's empty, and
+// the list is pasted, so that a large one is only searched once.
+pub fn with_only(list: Str, fields: [(Str, Str)] = []) -> BrowserTab {
+  tab = open_tab("/")
+  tab.click("Empty the drawer")
+  fill_in(tab, fields)
+  tab.paste("Values to add", list)
+  tab.click("Add")
+  tab
+}
+
+// The newest notice is the first.
+pub fn press_button_of(tab: BrowserTab, notice: Int) {
+  tab.click(css(".toast:nth-of-type({notice}) button:first-of-type"))
+}
+
+pub fn rows(tab: BrowserTab) -> List<Text> { tab.texts(css("tbody tr")) }
+
+// Each row's halves and error.
+pub fn suggested(tab: BrowserTab) -> List<Text> {
+  tab.texts(css("tbody td:is(:nth-child(2), :nth-child(3), :nth-child(4))"))
+}
+
+// Where the divider on show is from, and what it is.
+pub fn on_show(tab: BrowserTab) -> List<Text> { tab.texts(css(".origin, .result h2")) }
+
+// Whether it's accepted, and then each sentence about that.
+pub fn verdict(tab: BrowserTab) -> List<Text> { tab.texts(css(".verdict :is(strong, li)")) }
+
+// The heading and the sentences that stand in for a divider when there's none.
+pub fn advice(tab: BrowserTab) -> List<Text> { tab.texts(css(".notice :is(h2, p)")) }
