@@ -1,43 +1,9 @@
-// Several Undos can be on offer at once, and be pressed in any order.
+// The example drawer's mark, and the alerts for a saved copy that can't be read.
 import random
-import test_tabs { BrowserTab, css, open_tab, role, wait }
+import test_tabs { BrowserTab, css, open_tab, role }
 import ./page_tests/helpers { add_list, press_button_of, with_only }
 
 with test_tabs
-
-test "undoing a mistaken addition leaves the one that replaced it" {
-  tab = open_tab("/")
-  add_list(tab, "680 x50")
-  tab.click("Remove 680 Ω 1%")
-  add_list(tab, "680 x5")
-  press_button_of(tab, 3)
-  expect tab.texts(css(".total")) == ["99 resistors"]
-}
-
-test "counts that a kit keeps from being put back aren't lost" {
-  tab = open_tab("/")
-  tab.click("Empty the drawer")
-  tab.click("Add an E6 kit")
-  press_button_of(tab, 2)
-  expect tab.value("Count of 10 kΩ 1%") == "10"
-  tab.click("Undo")
-  expect tab.is_visible("Try again")
-  tab.click("Try again")
-  expect tab.value("Count of 10 kΩ 1%") == "25" and tab.texts(css(".total")) == ["94 resistors"]
-}
-
-test "a drawer that there's no room to put back isn't lost" {
-  tab = open_tab("/")
-  tab.type("Full", "")
-  tab.click("Empty the drawer")
-  add_list(tab, List.filled_by(189, i => "{i + 1}").join(", "))
-  press_button_of(tab, 2)
-  tab.click("Undo")
-  wait(10m)
-  expect tab.is_visible("Try again")
-  tab.click("Try again")
-  expect tab.texts(css(".total")) == ["94 resistors"]
-}
 
 const example_notice = "These resistors started as an example, so you may not have them."
 

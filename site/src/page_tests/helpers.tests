@@ -43,3 +43,15 @@ pub fn verdict(tab: BrowserTab) -> List<Text> { tab.texts(css(".verdict :is(stro
 
 // The heading and the sentences that stand in for a divider when there's none.
 pub fn advice(tab: BrowserTab) -> List<Text> { tab.texts(css(".notice :is(h2, p)")) }
+
+// Has another tab count the 10 kΩ resistors, of which this one still shows 25.
+pub fn after_unheard_recount(count: Str) -> BrowserTab {
+  tab = open_tab("/")
+  tab.type("Count of 10 kΩ 1%", count)
+  tab.press("enter")
+  recounted = tab.stored(:local, "drawer")
+  tab.type("Count of 10 kΩ 1%", "25")
+  tab.press("enter")
+  tab.store(:local, "drawer", recounted else "", is_heard: false)
+  tab
+}

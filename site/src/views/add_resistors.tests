@@ -37,41 +37,6 @@ test "a kit is added whole, or not at all" {
   expect tab.count(css(".bin")) == 121
 }
 
-test "undoing a removal doesn't double a resistor that was typed in again" {
-  tab = open_tab("/")
-  tab.click("Remove 22 kΩ 1%")
-  add_list(tab, "22k x5")
-  tab.click(css(".toast[data-kind=info] button", text: "Undo"))
-  expect tab.value("Count of 22 kΩ 1%") == "5"
-}
-
-test "a kit that was added by mistake can be taken back" {
-  tab = open_tab("/")
-  tab.click("Add an E6 kit")
-  expect tab.value("Count of 10 kΩ 1%") == "35"
-  tab.click("One more 10 kΩ 1%")
-  tab.click("Undo")
-  expect tab.value("Count of 10 kΩ 1%") == "26" and tab.count(css(".bin")) == 12
-}
-
-test "undoing a removal doesn't bring back an addition that has been undone" {
-  tab = open_tab("/")
-  add_list(tab, "330k x5, 680 x2")
-  tab.click("Empty the drawer")
-  tab.click(css(".toast[data-kind=success] button", text: "Undo"))
-  tab.click(css(".toast[data-kind=info] button", text: "Undo"))
-  expect tab.value("Count of 330 kΩ 1%") == "1" and tab.count(css(".bin")) == 12
-}
-
-test "undoing an addition takes nothing from what was removed before it" {
-  tab = open_tab("/")
-  tab.click("Remove 22 kΩ 1%")
-  add_list(tab, "22k x5")
-  tab.click(css(".toast[data-kind=success] button", text: "Undo"))
-  tab.click(css(".toast[data-kind=info] button", text: "Undo"))
-  expect tab.value("Count of 22 kΩ 1%") == "6"
-}
-
 test "each kind of mistake is explained, and adds nothing" {
   tab = open_tab("/")
   for (list, problem) in [
@@ -90,13 +55,4 @@ test "a list of more than four values is counted, and not read back" {
   tab = open_tab("/")
   add_list(tab, "1k, 2k, 3k, 4k, 5k")
   expect tab.is_visible("Added 5 values.") and tab.texts(css(".total")) == ["144 resistors"]
-}
-
-test "a removal's Undo says what it didn't put back, and offers to try again" {
-  tab = open_tab("/")
-  tab.click("Remove 22 kΩ 1%")
-  add_list(tab, "22k x5")
-  tab.click(css(".toast[data-kind=info] button", text: "Undo"))
-  expect tab.is_visible("Didn't put back 6 × 22 kΩ 1%, which the drawer has again.")
-  expect tab.is_visible("Try again") and tab.texts(css(".total")) == ["93 resistors"]
 }

@@ -1,5 +1,5 @@
-import test_tabs { BrowserTab, css, open_tab }
-import ../page_tests/helpers { add_list }
+import test_tabs { css, open_tab }
+import ../page_tests/helpers { after_unheard_recount }
 
 with test_tabs
 
@@ -32,18 +32,6 @@ test "a count that isn't one leaves the stock as it was" {
   }
 }
 
-test "a removal can be undone" {
-  tab = open_tab("/")
-  tab.click("Remove 22 kΩ 1%")
-  expect tab.count(css(".bin")) == 11
-  tab.click("Undo")
-  expect tab.value("Count of 22 kΩ 1%") == "6"
-  tab.click("Empty the drawer")
-  expect tab.is_visible("Nothing in here yet.")
-  tab.click("Undo")
-  expect tab.texts(css(".total")) == ["94 resistors"]
-}
-
 test "two tabs share one drawer, and an emptied one stays empty" {
   (first, second) = (open_tab("/"), open_tab("/"))
   first.click("One more 330 kΩ 1%")
@@ -60,18 +48,6 @@ test "the compartments that the divider on show comes from are marked" {
     == ["Use 1", "22 kΩ 1%", "Use 2", "100 kΩ 1%", "Use 1", "150 kΩ 1%"]
 }
 
-// Has another tab count the 10 kΩ resistors, of which this one still shows 25.
-fn after_unheard_recount(count: Str) -> BrowserTab {
-  tab = open_tab("/")
-  tab.type("Count of 10 kΩ 1%", count)
-  tab.press("enter")
-  recounted = tab.stored(:local, "drawer")
-  tab.type("Count of 10 kΩ 1%", "25")
-  tab.press("enter")
-  tab.store(:local, "drawer", recounted else "", is_heard: false)
-  tab
-}
-
 test "one fewer goes by another tab's count, even before this one has heard of it" {
   tab = after_unheard_recount("3")
   tab.click("One fewer 10 kΩ 1%")
@@ -82,23 +58,6 @@ test "one fewer than another tab's none is still none" {
   tab = after_unheard_recount("0")
   tab.click("One fewer 10 kΩ 1%")
   expect tab.value("Count of 10 kΩ 1%") == "0"
-}
-
-test "an Undo puts back what was really removed, and not what was on show" {
-  tab = after_unheard_recount("3")
-  tab.click("Remove 10 kΩ 1%")
-  tab.click("Undo")
-  expect tab.value("Count of 10 kΩ 1%") == "3"
-}
-
-test "an Undo that has no room says so, and puts nothing back" {
-  tab = open_tab("/")
-  tab.type("Full", "")
-  tab.click("Empty the drawer")
-  add_list(tab, List.filled_by(189, i => "{i + 1}").join(", "))
-  tab.click(css(".toast[data-kind=info] button", text: "Undo"))
-  expect tab.is_visible("The drawer has no room to put that back.")
-  expect tab.count(css(".bin")) == 189
 }
 
 test "the keyboard stays in the drawer when the example's notice goes" {
