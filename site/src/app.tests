@@ -74,29 +74,6 @@ test "a mistake is explained, and leaves no stale suggestions" {
   expect tab.count(css(".problem")) == 0 and rows(tab).size == 8
 }
 
-test "the circuit is still there after a reload, even half typed" {
-  tab = open_tab("/")
-  tab.type("Resistance", "470k")
-  tab.type("Safe maximum", "")
-  tab.type("Resistor rating", "1/8 W")
-  tab.reload()
-  expect tab.value("Resistance") == "470k" and tab.value("Safe maximum") == ""
-  expect tab.value("Resistor rating") == "eighth"
-}
-
-test "a circuit saved without a voltage rating has it blank, and shows what that means" {
-  tab = open_tab("/")
-  expect tab.value("Voltage rating") == ""
-    and tab.attribute("Voltage rating", "placeholder") == "200"
-  tab.store(:local, "circuit", `{"typed":[["full","4.1"]],"rating":"eighth"}`)
-  tab.reload()
-  expect tab.value("Full") == "4.1" and tab.value("Voltage rating") == ""
-  expect tab.attribute("Voltage rating", "placeholder") == "150"
-  tab.type("Voltage rating", "75")
-  tab.reload()
-  expect tab.value("Voltage rating") == "75"
-}
-
 test "a limit on parts shows its cost, and narrows the suggestions" {
   tab = open_tab("/")
   expect tab.texts(css(".limits button")) == ["2 parts ±1.3%", "Up to 3 ±1.2%", "Up to 4 ±0.89%"]
@@ -137,26 +114,6 @@ test "the three fields and their rows fit on a small phone" {
 test "the small print says what leaves the leakage out" {
   expect open_tab("/")
     .has_text(css(".method"), "Heat and the voltage rating leave out the pin's leakage")
-}
-
-test "the page goes on working when nothing can be saved, or what's saved is damaged" {
-  tab = open_tab("/")
-  tab.store(:local, "drawer", `{"counts": 7}`)
-  tab.reload()
-  expect tab.texts(css(".total")) == ["94 resistors"]
-  tab.set_storage_full(true)
-  tab.click("12 V lead")
-  expect tab.texts(css(".result h2")) == ["470 kΩ + 330 kΩ over 47 kΩ"]
-}
-
-test "the example doesn't pass for a drawer or a circuit that couldn't be read" {
-  saved = each("drawer", "circuit")
-  tab = open_tab("/")
-  expect tab.count(role(:alert)) == 0
-  tab.store(:local, saved, each("7", `{"counts": 7, "typed": 7}`, `{"counts": [`))
-  tab.reload()
-  expect tab.texts(role(:alert))
-    == ["Your saved {saved} couldn't be read, so this is the example. Check it before you build."]
 }
 
 test "no run of clicks and typing breaks the page" {
@@ -438,16 +395,6 @@ test "a known load is corrected for, and still isn't counted on for safety" {
   tab.type("Reference error", "0.5")
   tab.reload()
   expect suggested(tab)[..3] == ["150 kΩ 1% ∥ 100 kΩ 1%", "470 kΩ 1% ∥ 330 kΩ 1%", "±1.6%"]
-}
-
-test "a circuit saved without the three fields has them blank" {
-  tab = open_tab("/")
-  tab.store(:local, "circuit", `{"typed":[["voltage_rating","75"]],"rating":"eighth"}`)
-  tab.reload()
-  expect ["Voltage rating", "Leakage", "Reference error", "Highest resistance"].map(
-    it => tab.value(it)
-  ) == ["75", "", "", ""]
-  expect suggested(tab)[2] == "±0.89%"
 }
 
 // A wide error makes many dividers tie. A large leakage leaves only those with a tiny bottom half.

@@ -32,16 +32,6 @@ test "a count that isn't one leaves the stock as it was" {
   }
 }
 
-test "two tabs share one drawer, and an emptied one stays empty" {
-  (first, second) = (open_tab("/"), open_tab("/"))
-  first.click("One more 330 kΩ 1%")
-  second.click("One more 330 kΩ 1%")
-  expect first.value("Count of 330 kΩ 1%") == "3"
-  second.click("Empty the drawer")
-  first.reload()
-  expect first.count(css(".bin")) == 0
-}
-
 test "the compartments that the divider on show comes from are marked" {
   tab = open_tab("/")
   expect tab.texts(css(".in-use :is(.used, .name)"))

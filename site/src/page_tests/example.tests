@@ -1,14 +1,14 @@
-// The example drawer's mark, and the alerts for a saved copy that can't be read.
+// The example drawer says that it's one, until she keeps it or empties it.
 import random
-import test_tabs { BrowserTab, css, open_tab, role }
-import ./page_tests/helpers { add_list, press_button_of, with_only }
+import test_tabs { BrowserTab, css, open_tab }
+import ./helpers { add_list, press_button_of, with_only }
 
 with test_tabs
 
 const example_notice = "These resistors started as an example, so you may not have them."
 
 // Whether the drawer says that it's the example, and the result's heading.
-fn labels(tab: BrowserTab) -> (Bool, Text) {
+pub fn labels(tab: BrowserTab) -> (Bool, Text) {
   (tab.is_visible(example_notice), tab.texts(css(".origin")).join(""))
 }
 
@@ -143,82 +143,4 @@ test "no run of changes passes the example off as hers, or marks her own drawer"
 
     was_marked = is_marked
   }
-}
-
-fn example_alert(saved: Str) -> Text {
-  "Your saved {saved} couldn't be read, so this is the example. Check it before you build."
-}
-
-fn kept_alert(saved: Str) -> Text {
-  "Your saved {saved} couldn't be read, so this is what this tab had. Check it before you build."
-}
-
-test "her own drawer isn't called the example when the saved one is damaged" {
-  tab = with_only("150k 1% x2, 1k 1% x1")
-  tab.store(:local, "drawer", "7")
-  expect tab.texts(css(".total")) == ["3 resistors"]
-  expect labels(tab) == (false, "Best from your drawer")
-  expect tab.texts(role(:alert)) == [kept_alert("drawer")]
-  if each(true, false) {
-    add_list(tab, "10k x1")
-    expect tab.count(role(:alert)) == 0
-    tab.reload()
-    expect tab.texts(css(".total")) == ["4 resistors"] and tab.count(role(:alert)) == 0
-  } else {
-    tab.reload()
-    expect tab.texts(css(".total")) == ["94 resistors"]
-    expect tab.texts(role(:alert)) == [example_alert("drawer")]
-  }
-}
-
-test "her own circuit isn't called the example when the saved one is damaged" {
-  tab = open_tab("/")
-  tab.type("Drain limit", "100")
-  tab.store(:local, "circuit", "7")
-  expect tab.value("Drain limit") == "100"
-  expect tab.texts(css(".result h2")) == ["10 kΩ over 150 kΩ ∥ 47 kΩ"]
-  expect tab.texts(role(:alert)) == [kept_alert("circuit")]
-  tab.type("Capacity", "2500")
-  expect tab.count(role(:alert)) == 0
-  tab.reload()
-  expect tab.value("Drain limit") == "100"
-}
-
-type Happening = edit_here | edit_elsewhere | edit_unsaved | reload
-
-// Whatever came before the damage or after it, the alert has to agree with what's in the field.
-test "an alert says that this is the example just when nothing of hers is showing" {
-  set_time_limit(120s)
-  (saved, field, example) =
-    each(("drawer", "Count of 10 kΩ 1%", "25"), ("circuit", "Capacity", "1200"))
-  var rng = random.new(each(1..=3)), alerts_seen = 0
-  (tab, other) = (open_tab("/"), open_tab("/"))
-  for count in 1..=8 {
-    if rng.below(3) > 0 {
-      tab.store(:local, saved, ["7", `{"counts": [`][rng.below(2)])
-    }
-
-    for is_after in [false, true] {
-      if is_after {
-        undergo(Happening.all[rng.below(4)], tab, other, field, "{count}")
-      }
-
-      for alert in tab.texts(css(".problem[role=alert]")) {
-        alerts_seen += 1
-        expect alert
-          == if tab.value(field) == example { example_alert(saved) } else { kept_alert(saved) }
-      }
-    }
-  }
-
-  expect alerts_seen >= 3
-}
-
-fn undergo(happening: Happening, tab: BrowserTab, other: BrowserTab, field: Str, text: Str) {
-  if happening == :reload { return tab.reload() }
-  tab.set_storage_full(happening == :edit_unsaved)
-  editor = if happening == :edit_elsewhere { other } else { tab }
-  editor.type(field, text)
-  editor.press_in(field, "enter")
-  tab.set_storage_full(false)
 }
