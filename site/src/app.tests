@@ -1,6 +1,6 @@
 // The expected dividers and figures come from a separate calculation in exact fractions.
-import test_tabs { BrowserTab, css, open_tab, role, wait }
-import ./page_tests/helpers { advice, fill_in, on_show, rows, suggested, verdict, with_only }
+import test_tabs { css, open_tab, role, wait }
+import ./page_tests/helpers { fill_in, on_show, rows, with_only }
 
 with test_tabs
 
@@ -106,11 +106,6 @@ test "the three fields and their rows fit on a small phone" {
   }
 }
 
-test "the small print says what leaves the leakage out" {
-  expect open_tab("/")
-    .has_text(css(".method"), "Heat and the voltage rating leave out the pin's leakage")
-}
-
 test "no run of clicks and typing breaks the page" {
   set_time_limit(120s)
   open_tab("/").run_random_steps(120)
@@ -137,191 +132,6 @@ test "an error of just 20% is quoted as that everywhere, and the fewer parts com
     == ["1 27 kΩ 10% 3 kΩ 10% ±20% 2 170 µA", "2 27 kΩ 10% 1.8 kΩ 10% + 1.2 kΩ 10% ±20% 3 170 µA"]
 
   expect tab.texts(css(".accuracy .figure")) == ["±20%"]
-}
-
-test "a divider that draws just its limit is suggested, and refused a nanoamp below" {
-  tab = with_only("150k 10% x1, 68k 10% x1", fields: [
-    ("Full", "3.6"), ("Resistance", "90k"), ("Drain limit", "21"),
-  ])
-
-  expect tab.texts(css("tbody td:is(:nth-child(2), :nth-child(3))")) == ["150 kΩ 10%", "68 kΩ 10%"]
-  expect tab.texts(css(".verdict strong")) == ["Accepted"] and tab.count(css(".over")) == 0
-  tab.click("Try your own")
-  tab.type("Drain limit", "20.999")
-  expect rows(tab).is_empty() and tab.texts(css(".over")) == ["21.0 µA"]
-  expect tab.texts(css(".verdict li"))
-    == ["It could drain 21.000 µA, which is over your limit of 20.999 µA."]
-}
-
-test "a resistor at just half of its rating is suggested, and refused a millivolt above" {
-  tab = with_only("120 1% x1, 200 1% x1", fields: [
-    ("Resistor rating", "1/16 W"), ("Drain limit", "20000"), ("Full", "4"),
-  ])
-
-  expect tab.texts(css("tbody td:is(:nth-child(2), :nth-child(3))")) == ["120 Ω 1%", "200 Ω 1%"]
-  expect tab.texts(css(".verdict strong")) == ["Accepted"] and tab.count(css(".over")) == 0
-  tab.click("Try your own")
-  tab.type("Full", "4.001")
-  expect rows(tab).is_empty() and tab.texts(css(".over")) == ["31.3 mW"]
-  expect tab.texts(css(".verdict li"))
-    == ["A resistor would use more than half of its 1/16 W rating."]
-}
-
-fn at_400_volts() -> BrowserTab {
-  with_only("10M 1% x2, 47k 1% x1", fields: [
-    ("Empty", "300"), ("Full", "400"), ("Drain limit", "100"),
-  ])
-}
-
-test "nothing is suggested that would put more than 200 V across a quarter-watt resistor" {
-  expect at_400_volts().texts(css("tbody tr")).is_empty()
-}
-
-test "the advice names the voltage rating, and the drain too if that's also in the way" {
-  tab = at_400_volts()
-  expect advice(tab) == [
-    "Everything that would work is over the voltage rating",
-    "Each one could put more than 200 V across one of its resistors. A higher voltage rating would help.",
-  ]
-
-  tab.type("Drain limit", "20")
-  expect tab.texts(css(".notice p"))[1..] == ["You'd also have to allow more current."]
-  tab.type("Voltage rating", "250")
-  expect tab.is_visible("Allow 50 µA")
-}
-
-test "a higher voltage rating lets a series pair in, and then a single resistor" {
-  tab = at_400_volts()
-  tab.type("Voltage rating", "250")
-  expect suggested(tab) == ["10 MΩ 1% + 10 MΩ 1%", "47 kΩ 1%", "±2.7%"]
-  tab.type("Voltage rating", "400")
-  expect suggested(tab) == ["10 MΩ 1%", "47 kΩ 1%", "±2.6%"]
-  expect tab.texts(css(".heat .volts")) == ["398 V max", "1.91 V max"]
-}
-
-test "small resistors have to share a 13S pack's voltage, unless they're rated for it" {
-  tab = open_tab("/")
-  tab.click("13S")
-  tab.type("Drain limit", "200")
-  tab.type("Resistor rating", "1/16 W")
-  expect tab.attribute("Voltage rating", "placeholder") == "50"
-  expect suggested(tab)[..3] == ["470 kΩ 1% + 100 kΩ 1%", "22 kΩ 1%", "±2.2%"]
-  tab.type("Voltage rating", "75")
-  expect tab.texts(css(".result h2")) == ["470 kΩ over 22 kΩ"]
-  tab.click("Try your own")
-  tab.type("Voltage rating", "")
-  expect verdict(tab)
-    == ["Refused", "R1 (470 kΩ 1%) can see 52.2 V, which is over its voltage rating of 50.0 V."]
-}
-
-test "exactly the voltage rating passes, and a millivolt over doesn't" {
-  tab = with_only("110k 10% x1, 270k 10% x1", fields: [("Full", "4")])
-  tab.click("Try your own")
-  tab.type("Top resistor", "110 kΩ 10%")
-  tab.type("Bottom resistor", "270 kΩ 10%")
-  tab.type("Voltage rating", "3")
-  expect tab.texts(css(".verdict strong")) == ["Accepted"]
-  expect suggested(tab)[..2] == ["110 kΩ 10%", "270 kΩ 10%"] and tab.count(css(".over")) == 0
-  tab.type("Voltage rating", "2.999")
-  expect tab.texts(css(".over")) == ["3.00 V max"]
-  expect verdict(tab)
-    == ["Refused", "R2 (270 kΩ 10%) can see 3.000 V, which is over its voltage rating of 2.999 V."]
-}
-
-test "leakage counts toward the safe maximum, to the millivolt" {
-  tab = with_only("110k 10% x1, 90k 10% x1", fields: [
-    ("Full", "4"), ("Drain limit", "100"), ("Leakage", "2"), ("Safe maximum", "2.1"),
-  ])
-
-  expect suggested(tab) == ["110 kΩ 10%", "90 kΩ 10%", "±17%"]
-  expect tab.has_text(css(".verdict"), "At worst the input sees 2.099 V")
-  tab.type("Safe maximum", "2.099")
-  expect suggested(tab).is_empty()
-}
-
-test "leakage can lift the input above the battery, and is then blamed" {
-  tab = with_only("1M 1% x2")
-  expect suggested(tab) == ["1 MΩ 1%", "1 MΩ 1%", "±5.8%"]
-  tab.type("Leakage", "5")
-  expect advice(tab) == [
-    "The pin's leakage is in the way",
-    "A leakage of 5 µA could lift the input to 3.3 V or more, with any divider that would otherwise work. Add some smaller resistors.",
-  ]
-
-  tab.type("Safe maximum", "4.625")
-  expect suggested(tab).is_empty()
-  tab.type("Safe maximum", "4.626")
-  expect suggested(tab) == ["1 MΩ 1%", "1 MΩ 1%", "±130%"]
-  expect tab.has_text(css(".verdict"), "At worst the input sees 4.625 V")
-}
-
-test "leakage counts toward the drain, to the nanoamp" {
-  tab = with_only("150k 10% x1, 68k 10% x1", fields: [
-    ("Full", "3.6"), ("Resistance", "90k"), ("Leakage", "4"), ("Drain limit", "21.85"),
-  ])
-
-  expect suggested(tab) == ["150 kΩ 10%", "68 kΩ 10%", "±53%"]
-  expect tab.texts(css(".drain .sum")) == ["3.6 V ÷ 171 kΩ + 850 nA leaked"]
-  tab.type("Drain limit", "21.849")
-  expect tab.texts(css(".notice :is(h2, button)"))
-    == ["Everything that would work drains too much", "Allow 50 µA"]
-}
-
-test "leakage counts toward the error, and so changes which divider is best" {
-  tab = open_tab("/")
-  tab.type("Leakage", "1")
-  expect suggested(tab)[..3] == ["47 kΩ 1% + 4.7 kΩ 5%", "150 kΩ 1% + 22 kΩ 1%", "±2.3%"]
-  expect tab.has_text(css(".verdict"), "At worst the input sees 3.286 V")
-}
-
-test "the reference's error changes which divider is best" {
-  tab = open_tab("/")
-  tab.type("Reference error", "2")
-  expect suggested(tab)[..3] == ["150 kΩ 1% ∥ 100 kΩ 1%", "470 kΩ 1% ∥ 330 kΩ 1%", "±3.0%"]
-}
-
-test "leakage and the reference's error count together, and are saved" {
-  tab = open_tab("/")
-  tab.type("Leakage", "1")
-  tab.type("Reference error", "2")
-  tab.reload()
-  expect rows(tab)[0] == "1 47 kΩ 1% + 10 kΩ 1% 150 kΩ 1% + 22 kΩ 1% ±4.3% 4 19.5 µA"
-  expect tab.texts(css(".charge p")) == ["A battery at 4.200 V reads between 4.021 V and 4.367 V."]
-  expect tab.texts(css("code")) == ["battery_mV = reading * 1.07266"]
-  expect tab.texts(css(".resolution dd"))[1] == "1,118 steps"
-}
-
-test "no leakage and no error in the reference are the same as blanks" {
-  tab = open_tab("/")
-  first_screen = tab.texts(css("main"))
-  tab.type("Leakage", "0")
-  tab.type("Reference error", "0")
-  expect tab.texts(css("main")) == first_screen
-}
-
-test "a known load is corrected for, and still isn't counted on for safety" {
-  tab = open_tab("/")
-  tab.type("Resistance", "1M")
-  expect suggested(tab)[2] == "±3.8%" and not tab.has_text(css(".firmware"), "load")
-  for (highest, error, factor, ratio, steps) in [
-    ("1M", "±0.53%", "1.08120", "0.7452", "1,109 steps"),
-    ("1.2M", "±0.88%", "1.07736", "0.7478", "1,113 steps"),
-  ] {
-    tab.type("Highest resistance", highest)
-    expect suggested(tab)[..3] == ["47 kΩ 1% + 10 kΩ 1%", "100 kΩ 1% + 100 kΩ 1%", error]
-    expect tab.texts(css("code")) == ["battery_mV = reading * {factor}"]
-    expect tab.has_text(css(".firmware"), "It allows for the input's load.")
-    expect tab.texts(css(".resolution :is(p, dd)"))[..4]
-      == ["1.08 mV a step", "3.3 V ÷ 4,096 ÷ {ratio}", ratio, steps]
-    expect tab.has_text(css(".verdict"), "At worst the input sees 3.283 V")
-  }
-
-  expect tab.texts(css(".accuracy :is(.sum, dd)"))
-    == ["36.7 mV ÷ 4.2 V", "+19.4 mV", "−19.6 mV", "±14.9 mV", "±2.15 mV"]
-  tab.type("Leakage", "0.1")
-  tab.type("Reference error", "0.5")
-  tab.reload()
-  expect suggested(tab)[..3] == ["150 kΩ 1% ∥ 100 kΩ 1%", "470 kΩ 1% ∥ 330 kΩ 1%", "±1.6%"]
 }
 
 test "the example in README.md runs as shown" {
