@@ -55,3 +55,22 @@ pub fn after_unheard_recount(count: Str) -> BrowserTab {
   tab.store(:local, "drawer", recounted else "", is_heard: false)
   tab
 }
+
+// The first screen's best, as its row and its heading have it.
+pub const first_best = "100 kΩ 1% ∥ 100 kΩ 1% 150 kΩ 1% + 22 kΩ 1%"
+pub const first_heading = "100 kΩ ∥ 100 kΩ over 150 kΩ + 22 kΩ"
+
+pub fn starred_rows(tab: BrowserTab) -> List<Text> { tab.texts(css("tbody tr:has(.star)")) }
+
+pub fn with_best_starred() -> BrowserTab {
+  tab = open_tab("/")
+  tab.click("Star")
+  tab
+}
+
+// A higher drain limit leaves the first screen's best with no rank.
+pub fn with_extra_row() -> BrowserTab {
+  tab = with_best_starred()
+  tab.type("Drain limit", "100")
+  tab
+}

@@ -2,7 +2,7 @@
 import random
 import test_tabs { BrowserTab, css, open_tab, role }
 import ./example { labels }
-import ./helpers { add_list, suggested, with_only }
+import ./helpers { add_list, rows, starred_rows, suggested, with_only }
 
 with test_tabs
 
@@ -144,4 +144,14 @@ fn undergo(happening: Happening, tab: BrowserTab, other: BrowserTab, field: Str,
   editor.type(field, text)
   editor.press_in(field, "enter")
   tab.set_storage_full(false)
+}
+
+test "a saved star that can't be read is no star, and one that can't be saved still shows" {
+  tab = open_tab("/")
+  tab.store(:local, "star", each("7", `{"divider": 7}`, `{"divider": {`))
+  tab.reload()
+  expect rows(tab).size == 8 and starred_rows(tab).is_empty()
+  tab.set_storage_full(true)
+  tab.click("Star")
+  expect starred_rows(tab) == rows(tab)[..1]
 }

@@ -28,19 +28,6 @@ test "the resistors are numbered on from a single top one" {
   expect tab.texts(css(".part text")) == ["R1 · 1%", "100 kΩ", "R2 · 1%", "330 kΩ"]
 }
 
-test "a chosen suggestion is on show until it's no longer suggested" {
-  tab = open_tab("/")
-  tab.click("Show suggestion 2")
-  expect tab.texts(css(".result h2")) == ["47 kΩ + 1 kΩ over 150 kΩ + 22 kΩ"]
-  tab.type("Capacity", "500")
-  expect tab.texts(css(".origin")) == ["Suggestion 2 from the example drawer"]
-
-  // It peaks at 3.298 V.
-  tab.type("Safe maximum", "3.29")
-  expect tab.texts(css(".origin")) == ["Best from the example drawer"]
-  expect tab.texts(css(".result h2")) == ["100 kΩ ∥ 100 kΩ over 150 kΩ + 22 kΩ"]
-}
-
 test "a row shows its own divider after the table is sorted another way" {
   tab = open_tab("/")
   tab.click("Drain")
