@@ -40,7 +40,7 @@ fn at_400_volts() -> BrowserTab {
 }
 
 test "nothing is suggested that would put more than 200 V across a quarter-watt resistor" {
-  expect at_400_volts().texts(css("tbody tr")).is_empty()
+  expect rows(at_400_volts()).is_empty()
 }
 
 test "the advice names the voltage rating, and the drain too if that's also in the way" {

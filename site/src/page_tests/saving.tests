@@ -39,7 +39,7 @@ test "a circuit saved without a voltage rating has it blank, and shows what that
   expect tab.value("Voltage rating") == "75"
 }
 
-test "a circuit saved without the three fields has them blank" {
+test "a circuit saved without leakage, a reference error or a known load has them blank" {
   tab = open_tab("/")
   tab.store(:local, "circuit", `{"typed":[["voltage_rating","75"]],"rating":"eighth"}`)
   tab.reload()

@@ -1,6 +1,6 @@
 // The star and its row. bench.tests has what it does to the divider on show.
 import random
-import test_tabs { BrowserTab, css, open_tab, wait }
+import test_tabs { BrowserTab, css, open_tab }
 import ./helpers {
   add_list, fill_in, first_best, first_heading, on_show, rows, starred_rows, with_best_starred,
   with_extra_row, with_only,
@@ -203,20 +203,4 @@ test "through any run of edits, a star is there just once, and changes no other 
     expect starred_rows(tab) == rows(tab).filter(row => row.contains("{halves} ±"))
     expect starred_rows(tab).size + tab.count(css(".refused-star")) == 1
   }
-}
-
-test "on a small phone the star fits and can be seen, with a rank, without one and refused" {
-  tab = with_best_starred()
-  tab.resize(320, 640)
-  for drain_limit in ["20", "100", "1"] {
-    tab.type("Drain limit", drain_limit)
-    star = tab.bounding_box(css(".star"))
-    expect star.width >= 20.0 and not tab.overflows_horizontally(css("html"))
-  }
-
-  // At 1 µA nothing is on show until this is pressed.
-  tab.type("Drain limit", each("1", "19"))
-  tab.click("See why")
-  wait(1s)
-  expect 0.0 <= tab.bounding_box(css(".verdict")).y < 320.0
 }

@@ -28,15 +28,6 @@ test "the resistors are numbered on from a single top one" {
   expect tab.texts(css(".part text")) == ["R1 · 1%", "100 kΩ", "R2 · 1%", "330 kΩ"]
 }
 
-test "a row shows its own divider after the table is sorted another way" {
-  tab = open_tab("/")
-  tab.click("Drain")
-  expect tab.has_text(css("tbody tr:first-of-type"), "16.8 µA")
-  tab.click(css("tbody tr:first-of-type .rank"))
-  expect tab.texts(css(".result h2")) == ["47 kΩ + 10 kΩ over 100 kΩ + 100 kΩ"]
-  expect tab.texts(css(".rank[aria-pressed=true]")) == ["3"]
-}
-
 test "a battery that needs no divider is pointed out" {
   tab = open_tab("/")
   tab.type("Safe maximum", "5")

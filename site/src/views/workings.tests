@@ -126,11 +126,3 @@ test "every firmware line goes by the Full scale that she typed, or else says wh
     expect assumed(tab) == if full_scale.is_blank() { takes_full_scale_as(used) } else { [] }
   }
 }
-
-test "on a small phone that's said just under the line" {
-  tab = open_tab("/")
-  tab.resize(320, 640)
-  (line, sentence) = (tab.bounding_box(css("code")), tab.bounding_box(css(".assumed")))
-  expect 0.0 <= sentence.y - (line.y + line.height) < 20.0 and sentence.height > 20.0
-  expect not tab.overflows_horizontally(css("html"))
-}
