@@ -3,6 +3,7 @@ import json { Json }
 import storage
 import ./inputs
 import ./rules/checks
+import ./rules/choice { Choice, Source }
 import ./rules/divider { Divider }
 import ./rules/halves
 import ./rules/listing { Row }
@@ -10,16 +11,6 @@ import ./rules/obstacle { Obstacle }
 import ./rules/search { PartLimit }
 import ./rules/shortlist { Suggestion }
 
-// A divider that was made by hand stays whatever changes, so that it can be seen to pass or fail.
-// Each tab has its own.
-data Handiwork { divider: Divider? = none }
-Handiwork is Json
-
-live handiwork = storage.slot("handiwork", Handiwork {}, area: :session)
-live by_hand: Divider? = @handiwork.value.divider
-
-// A suggestion is on show for as long as it's suggested or starred, and after that the best one is.
-var chosen: Divider? = none
 pub var part_limit: PartLimit = 4
 
 live groups = halves.grouped(inputs.drawer)
@@ -48,60 +39,52 @@ pub live blocked_by: Obstacle? = if @suggestions.is_empty() {
   none
 }
 
-// Where the divider on show comes from. Ranks count from 1, and `star` is a star that has none.
-pub type Source = ranked(Int) | star | hand
+// A divider that was made by hand stays whatever changes, so that it can be seen to pass or fail.
+// Each tab has its own.
+data Handiwork { divider: Divider? = none }
+Handiwork is Json
 
-pub live source: Source = if @by_hand is none { source_of(@chosen) } else { :hand }
+live handiwork = storage.slot("handiwork", Handiwork {}, area: :session)
+live by_hand: Divider? = @handiwork.value.divider
 
-fn source_of(choice: Divider?) -> Source {
-  divider = choice else return :ranked(1)
-  if @suggestions.find_where(it => it.divider.is_same_as(divider)) is some(at) {
-    return :ranked(at + 1)
-  }
-
-  if listing.is_starred(divider, inputs.star) { :star } else { :ranked(1) }
-}
+// rules/choice.stet says how these decide which divider is on show.
+var choice = Choice.best
+pub live source: Source = @choice.source(@by_hand, @suggestions, inputs.star)
 
 pub live shown: Divider? = match @source {
-  :ranked(place) => ranked(place)
+  :ranked(rank) => ranked(rank)
   :star => inputs.star
   :hand => @by_hand
 }
 
-fn ranked(place: Int) -> Divider? { @suggestions.get(place - 1)?.divider }
+fn ranked(rank: Int) -> Divider? { @suggestions.get(rank - 1)?.divider }
 
-// Choosing the first goes back to following whichever is best.
-pub fn choose(place: Int) {
-  bring_up(if place > 1 { ranked(place) } else { none })
-}
-
-pub fn choose_star() { bring_up(inputs.star) }
-
-fn bring_up(choice: Divider?) {
-  @chosen = choice
-  if @by_hand is not none { @handiwork.set(Handiwork {}) }
-}
-
-var last_star: Divider? = none
-
-// A divider that loses the star while it has no rank is no longer chosen, even if a later edit
-// ranks it. This watches the star, and not a button, since any tab can move it.
-task forget_unstarred_choice {
+// This watches the star, and not a button, since any tab can move it.
+task follow_star {
   restart on inputs.star
 
-  if @chosen is some(divider)
-      and listing.is_starred(divider, @last_star)
-      and not listing.is_starred(divider, inputs.star)
-      and not @suggestions.any(it => it.divider.is_same_as(divider)) {
-    @chosen = none
-  }
+  @choice = @choice.after_star_moves(@suggestions, inputs.star)
+}
 
-  @last_star = inputs.star
+// Follows whichever divider is best, through any edit.
+pub fn choose_best() { choose(none) }
+
+// Pressing the first row follows the best too, and doesn't hold on to that row's divider.
+pub fn choose_rank(rank: Int) {
+  if rank == 1 { choose_best() } else { choose(ranked(rank)) }
+}
+
+pub fn choose_star() { choose(inputs.star) }
+
+fn choose(pressed: Divider?) {
+  @choice = pressed.map(divider => Choice.of(divider, inputs.star)) else :best
+  if @by_hand is not none { @handiwork.set(Handiwork {}) }
 }
 
 pub fn try_by_hand(divider: Divider) { @handiwork.set(Handiwork { divider }) }
 
+// It goes back to the best, but leaves a divider that was made by hand on show.
 pub fn limit_parts(limit: PartLimit) {
   @part_limit = limit
-  @chosen = none
+  @choice = :best
 }

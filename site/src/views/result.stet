@@ -1,9 +1,10 @@
 // The divider that's on show.
 import icons { Icon }
-import ../bench { Source }
+import ../bench
 import ../inputs
 import ../notation/show
 import ../rules/checks
+import ../rules/choice { Source }
 import ../rules/circuit { Circuit }
 import ../rules/divider { Divider }
 import ../rules/figures { Figures }
@@ -35,7 +36,7 @@ pub view Result(divider: Divider, circuit: Circuit) {
         <StarButton divider={divider}/>
         <button
           class="ghost small"
-          on.click={if @is_own { bench.choose(1) } else { bench.try_by_hand(divider) }}
+          on.click={if @is_own { bench.choose_best() } else { bench.try_by_hand(divider) }}
         >
           if @is_own {
             <Icon name={icons.undo_2}/>"Back to the best"

@@ -7,7 +7,8 @@ import ../notation/show
 import ../rules/divider { Divider }
 import ../rules/listing { Row }
 
-data Line {
+// A row as the table sorts and draws it.
+data TableRow {
   rank: Int?,
   is_starred: Bool,
   top: Text,
@@ -17,11 +18,11 @@ data Line {
   nanoamps: Int,
 }
 
-Line is fields.Fields
+TableRow is fields.Fields
 
-fn line_for(row: Row) -> Line {
+fn table_row(row: Row) -> TableRow {
   suggestion = row.suggestion
-  Line {
+  TableRow {
     rank: row.rank,
     is_starred: row.is_starred,
     top: show.half(suggestion.divider.top),
@@ -32,10 +33,10 @@ fn line_for(row: Row) -> Line {
   }
 }
 
-fn id_of(line: Line) -> Text { line.rank.map(rank => "{rank}") else "star" }
+fn id_of(row: TableRow) -> Text { row.rank.map(rank => "{rank}") else "star" }
 
 pub view Suggestions() {
-  live lines = bench.rows.map(line_for)
+  live rows = bench.rows.map(table_row)
   live columns = [
     data_table.column("rank", "Rank"),
     data_table.column("top", "Top half", sortable: false),
@@ -45,7 +46,7 @@ pub view Suggestions() {
     data_table.column("nanoamps", "Drain"),
   ]
 
-  live table = data_table.table(@lines, id_of, @columns, default_sort: "rank")
+  live table = data_table.table(@rows, id_of, @columns, default_sort: "rank")
 
   <section class="sheet suggestions" aria-label="Suggestions">
     <hgroup>
@@ -78,34 +79,34 @@ fn show_verdict() {
 }
 
 fn bring_up(rank: Int?) {
-  if rank is some(place) { bench.choose(place) } else { bench.choose_star() }
+  if rank is some(place) { bench.choose_rank(place) } else { bench.choose_star() }
   Window.scroll_into_view("result")
 }
 
-view Cell(line: Line, field: Text) {
+view Cell(row: TableRow, field: Text) {
   match field {
-    "rank" => <Rank line={line}/>
-    "top" => "{line.top}"
-    "bottom" => "{line.bottom}"
-    "error_ppm" => "{show.error(line.error_ppm)}"
-    "parts" => "{line.parts}"
-    else => "{show.quantity(F64(line.nanoamps) / 1e9, "A")}"
+    "rank" => <Rank row={row}/>
+    "top" => "{row.top}"
+    "bottom" => "{row.bottom}"
+    "error_ppm" => "{show.error(row.error_ppm)}"
+    "parts" => "{row.parts}"
+    else => "{show.quantity(F64(row.nanoamps) / 1e9, "A")}"
   }
 }
 
 // The button's label says the star, which is only a picture.
-view Rank(line: Line) {
+view Rank(row: TableRow) {
   <span class="place">
-    if line.rank is some(place) {
+    if row.rank is some(place) {
       <button
         class="rank row-link"
         on.click={bring_up(place)}
-        aria-label="Show suggestion {place}{if line.is_starred { ", starred" } else { "" }}"
+        aria-label="Show suggestion {place}{if row.is_starred { ", starred" } else { "" }}"
         aria-pressed={bench.source == :ranked(place)}
       >
         "{place}"
       </button>
-      if line.is_starred { <Icon name={icons.star} class="star"/> }
+      if row.is_starred { <Icon name={icons.star} class="star"/> }
     } else {
       <button
         class="rank row-link"

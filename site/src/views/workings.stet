@@ -42,19 +42,19 @@ view Accuracy(divider: Divider, figures: Figures) {
       <p class="sum">"The ADC tops out first."</p>
     }
     <dl>
-      <Row label="Parts, high" value="+{in_volts(@resistors.over - figures.lift(@full))}"/>
-      <Row label="Parts, low" value="−{in_volts(@resistors.under - figures.sag(@full))}"/>
-      <Row
+      <Detail label="Parts, high" value="+{in_volts(@resistors.over - figures.lift(@full))}"/>
+      <Detail label="Parts, low" value="−{in_volts(@resistors.under - figures.sag(@full))}"/>
+      <Detail
         label="Loading"
         value="{if figures.is_load_known() { "±" } else { "−" }}{in_volts(figures.sag(@full))}"
       />
       if @input.leakage > 0 {
-        <Row label="Leakage" value={both_ways(figures.leakage_error(@full))}/>
+        <Detail label="Leakage" value={both_ways(figures.leakage_error(@full))}/>
       }
       if @input.reference_error > 0 {
-        <Row label="Reference" value={both_ways(figures.reference_error(@full))}/>
+        <Detail label="Reference" value={both_ways(figures.reference_error(@full))}/>
       }
-      <Row label="ADC" value="±{in_volts(figures.adc_error())}"/>
+      <Detail label="ADC" value="±{in_volts(figures.adc_error())}"/>
     </dl>
   </section>
 }
@@ -74,9 +74,9 @@ view Drain(figures: Figures, is_over: Bool) {
       }
     </p>
     <dl>
-      <Row label="Your limit" value={show.quantity(@limit, "A")}/>
-      <Row label="Each day" value={show.quantity(figures.drain_amps() * 24.0, "Ah")}/>
-      <Row label="Battery flat in" value={show.hours(figures.hours_to_empty())}/>
+      <Detail label="Your limit" value={show.quantity(@limit, "A")}/>
+      <Detail label="Each day" value={show.quantity(figures.drain_amps() * 24.0, "Ah")}/>
+      <Detail label="Battery flat in" value={show.hours(figures.hours_to_empty())}/>
     </dl>
   </section>
 }
@@ -118,9 +118,9 @@ view Resolution(figures: Figures, steps_used: Int) {
       "{show.exact(@input.full_scale, "V")} ÷ {@input.steps().with_commas()} ÷ {ratio(figures)}"
     </p>
     <dl>
-      <Row label="Ratio" value={ratio(figures)}/>
-      <Row label="Empty to full" value={steps_used.with_noun("step", "steps")}/>
-      <Row label="Source" value={show.quantity(figures.source_ohms(), "Ω")}/>
+      <Detail label="Ratio" value={ratio(figures)}/>
+      <Detail label="Empty to full" value={steps_used.with_noun("step", "steps")}/>
+      <Detail label="Source" value={show.quantity(figures.source_ohms(), "Ω")}/>
     </dl>
   </section>
 }
@@ -144,7 +144,7 @@ view Firmware(figures: Figures) {
   </p>
 }
 
-view Row(label: Str, value: Str) { <div><dt>{label}</dt><dd>{value}</dd></div> }
+view Detail(label: Str, value: Str) { <div><dt>{label}</dt><dd>{value}</dd></div> }
 
 fn in_volts(amount: F64) -> Text { show.quantity(amount, "V") }
 
