@@ -1,24 +1,49 @@
 // The circuit as it was typed. The text is kept, so that a half-typed value stays in its field.
 import json { Json }
 import ../rules/circuit {
-  Battery, Circuit, Input, Rating, max_leakage, max_reference_error, max_voltage_rating,
+  Battery, Bits, Circuit, Input, Leakage, Millivolts, Positive, PositiveMillivolts, Rating,
+  ReferenceError, VoltageRating,
 }
 import ./parse
 
-pub table Field      | label: Str           | unit: Str | example: Str | least: Int | most: Int {
-  empty              | "Empty"              | "V"       | "3.0"        | 0          | 1_000_000
-  full               | "Full"               | "V"       | "4.2"        | 1          | 1_000_000
-  capacity           | "Capacity"           | "mAh"     | "1200"       | 1          | Int.max_value()
-  safe_max           | "Safe maximum"       | "V"       | "3.3"        | 1          | 1_000_000
-  resistance         | "Resistance"         | "Ω"       | "10M"        | 1          | Int.max_value()
-  highest_resistance | "Highest resistance" | "Ω"       | ""           | 1          | Int.max_value()
-  full_scale         | "Full scale"         | "V"       | ""           | 1          | 1_000_000
-  bits               | "ADC bits"           | ""        | "12"         | 1          | 32
-  adc_error          | "ADC error"          | "steps"   | "2"          | 500        | 1_000_000
-  leakage            | "Leakage"            | "µA"      | ""           | 0          | max_leakage
-  reference_error    | "Reference error"    | "%"       | ""           | 0          | max_reference_error
-  max_drain          | "Drain limit"        | "µA"      | "20"         | 1          | Int.max_value()
-  voltage_rating     | "Voltage rating"     | "V"       | ""           | 1          | max_voltage_rating
+pub table Field      | label: Str           | unit: Str | example: Str | may_be_blank: Bool {
+  empty              | "Empty"              | "V"       | "3.0"        | false
+  full               | "Full"               | "V"       | "4.2"        | false
+  capacity           | "Capacity"           | "mAh"     | "1200"       | false
+  safe_max           | "Safe maximum"       | "V"       | "3.3"        | false
+  resistance         | "Resistance"         | "Ω"       | "10M"        | false
+  highest_resistance | "Highest resistance" | "Ω"       | ""           | true
+  full_scale         | "Full scale"         | "V"       | ""           | true
+  bits               | "ADC bits"           | ""        | "12"         | false
+  adc_error          | "ADC error"          | "steps"   | "2"          | false
+  leakage            | "Leakage"            | "µA"      | ""           | true
+  reference_error    | "Reference error"    | "%"       | ""           | true
+  max_drain          | "Drain limit"        | "µA"      | "20"         | false
+  voltage_rating     | "Voltage rating"     | "V"       | ""           | true
+}
+
+// The form asks more of this than a circuit does, since rounding alone is half a step.
+type AdcError = Int where 500 <= it <= 1_000_000
+
+// Every other range is that of the field's type in the circuit.
+fn is_in_range(field: Field, amount: Int) -> Bool {
+  match field {
+    :empty => Millivolts.of(amount) is not none
+    :full | :safe_max | :full_scale => PositiveMillivolts.of(amount) is not none
+    :capacity | :resistance | :highest_resistance | :max_drain => Positive.of(amount) is not none
+    :bits => Bits.of(amount) is not none
+    :adc_error => AdcError.of(amount) is not none
+    :leakage => Leakage.of(amount) is not none
+    :reference_error => ReferenceError.of(amount) is not none
+    :voltage_rating => VoltageRating.of(amount) is not none
+  }
+}
+
+// The field that this one can't be below.
+table floor_of(field: Field) -> Field? {
+  :full               => :empty
+  :highest_resistance => :resistance
+  else                => none
 }
 
 pub table meaning(field: Field) -> Str {
@@ -63,28 +88,26 @@ pub fn Form.text_in(self, field: Field) -> Text { @typed.get(field) else field.e
 
 pub fn Form.set(edit self, field: Field, text: Str) { @typed[field] = text }
 
-pub fn Form.problem(self, field: Field) -> Str? {
-  if field == :highest_resistance and @text_in(field).is_blank() { return none }
+pub fn Form.is_blank(self, field: Field) -> Bool { @text_in(field).is_blank() }
 
+pub fn Form.problem(self, field: Field) -> Text? {
   // A blank that follows another field leaves the explaining to that one.
-  amount = @amount(field) else return if @stand_in(field) is none { advice(field) } else { none }
-  if field == :full and @amount(:empty) is some(empty) and amount < empty {
-    return "Full can't be below Empty."
-  }
-
-  if field == :highest_resistance and @amount(:resistance) is some(least) and amount < least {
-    return "Highest resistance can't be below Resistance."
-  }
-
-  none
+  if field.may_be_blank and @is_blank(field) { return none }
+  amount = @amount(field) else return advice(field)
+  floor = try floor_of(field)
+  least = try @amount(floor)
+  if amount < least { "{field.label} can't be below {floor.label}." } else { none }
 }
 
 // It's none while any field has a problem.
 pub fn Form.circuit(self) -> Circuit? {
-  (empty, full) = (try @amount(:empty), try @amount(:full))
-  if full < empty or @problem(:highest_resistance) is not none { return none }
+  if Field.all.any(field => @problem(field) is not none) { return none }
   Circuit {
-    battery: Battery { empty, full, microamp_hours: try @amount(:capacity) },
+    battery: Battery {
+      empty: try @amount(:empty),
+      full: try @amount(:full),
+      microamp_hours: try @amount(:capacity),
+    },
     input: Input {
       safe_max: try @amount(:safe_max),
       full_scale: try @amount(:full_scale),
@@ -101,9 +124,9 @@ pub fn Form.circuit(self) -> Circuit? {
   }
 }
 
-// What the field is taken to say, if it's blank and may be left so.
+// What a blank field is taken to say. A blank Highest resistance has no amount at all.
 pub fn Form.stand_in(self, field: Field) -> Text? {
-  if not @text_in(field).is_blank() { return none }
+  if not @is_blank(field) { return none }
   match field {
     :full_scale => @text_in(:safe_max)
     :leakage | :reference_error => "0"
@@ -121,7 +144,7 @@ fn Form.amount(self, field: Field) -> Int? {
     else => parse.decimal(text, 3)
   }
 
-  if field.least <= amount <= field.most { amount } else { none }
+  if is_in_range(field, amount) { amount } else { none }
 }
 
 pub table CommonBattery | label: Str  | empty: Str | full: Str | meaning: Str {

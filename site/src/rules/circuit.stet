@@ -15,7 +15,7 @@ pub const max_leakage = 1_000_000
 pub type Leakage = Int where 0 <= it <= max_leakage
 
 // How far the ADC's real full scale may be from the one that's given, in thousandths of a percent.
-pub const max_reference_error = 20_000
+const max_reference_error = 20_000
 pub type ReferenceError = Int where 0 <= it <= max_reference_error
 
 pub data Battery { empty: Millivolts, full: PositiveMillivolts, microamp_hours: Positive }

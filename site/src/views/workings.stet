@@ -128,7 +128,7 @@ view Resolution(figures: Figures, steps_used: Int) {
 view Firmware(figures: Figures) {
   <p class="sheet firmware">
     <code>"battery_mV = reading * {show.number(figures.resolution() * 1000.0, figures: 6)}"</code>
-    if inputs.form.stand_in(:full_scale) is not none {
+    if inputs.form.is_blank(:full_scale) {
       <span class="assumed">
         "Full scale is blank, so this takes your ADC's full scale to be the safe maximum, "
         "{show.exact(figures.circuit.input.full_scale, "V")}. If it isn't, fill in Full scale."
