@@ -57,12 +57,18 @@ pub data Circuit {
 
 pub fn volts(millivolts: Int) -> F64 { F64(millivolts) / 1000.0 }
 
+// The volts in so many nanovolts, or the amps in so many nanoamps.
+pub fn from_nano(count: Int) -> F64 { F64(count) / 1e9 }
+
+// This is in the same unit as `Input.ceiling`.
+pub fn Battery.full_nanovolts(self) -> Int { @full * 1_000_000 }
+
 // `charge` runs from 0 for empty to 1 for full.
 pub fn Battery.volts_at(self, charge: F64) -> F64 { volts(@empty) + charge * volts(@full - @empty) }
 
 pub fn Input.ohms(self) -> F64 { F64(@milliohms) / 1000.0 }
 
-pub fn Input.leakage_amps(self) -> F64 { F64(@leakage) / 1e9 }
+pub fn Input.leakage_amps(self) -> F64 { from_nano(@leakage) }
 
 // The ADC's real full scale is anywhere between these two, in nanovolts.
 pub fn Input.lowest_full_scale(self) -> Int { @full_scale * 10 * (100_000 - @reference_error) }

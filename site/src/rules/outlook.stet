@@ -1,7 +1,7 @@
 // The best that any divider could do, given only the extremes of its possible tops and bottoms.
 // For just one top and one bottom, each bound is their own figure. It's all in floats, and
 // shortcuts.stet says how far those are trusted.
-import ./circuit { Circuit, volts }
+import ./circuit { Circuit, from_nano, volts }
 import ./extremes { Exposure, Extremes }
 import ./heat
 
@@ -25,8 +25,8 @@ pub fn Outlook.of(circuit: Circuit) -> Outlook {
   (input, full) = (circuit.input, volts(circuit.battery.full))
   Outlook {
     full,
-    ceiling: F64(input.ceiling()) / 1e9,
-    most_drain: F64(circuit.max_nanoamps) / 1e9,
+    ceiling: from_nano(input.ceiling()),
+    most_drain: from_nano(circuit.max_nanoamps),
     voltage_rating: volts(circuit.voltage_rating),
     allowed_watts: heat.allowed_watts(circuit),
     leakage: input.leakage_amps(),

@@ -88,8 +88,7 @@ pub fn Shortcuts.error_ppm(self, top: Candidate, bottom: Candidate) -> Int {
 fn Shortcuts.must_reach_ceiling(self, top: Extremes, bottom: Extremes) -> Bool {
   bottom_microohms = microohms(bottom.smallest_high_end)
   whole_microohms = microohms(top.largest_low_end) + bottom_microohms
-  bottom_microohms * (@circuit.battery.full * 1_000_000)
-    >= whole_microohms * @circuit.input.ceiling()
+  bottom_microohms * @circuit.battery.full_nanovolts() >= whole_microohms * @circuit.input.ceiling()
 }
 
 // The checks round toward danger, so the nearest is never less hopeful than they are.

@@ -1,6 +1,6 @@
 // What the input sees and how far off the reading may be, from an empty battery to a full one.
 import ../notation/show
-import ../rules/circuit { volts }
+import ../rules/circuit { from_nano, volts }
 import ../rules/figures { Figures, Spread }
 import ./axis { Axis }
 import ./plot { Band, Line, Plot, Trace }
@@ -11,7 +11,7 @@ pub view OutputBand(figures: Figures, charge: F64) {
   live low = Line.over(@any_time, it => @any_time.outputs(it).0)
   live high = Line.over(@any_time, it => @any_time.outputs(it).1)
   live limit = volts(@input.safe_max)
-  live full_scale = F64(@input.lowest_full_scale()) / 1e9
+  live full_scale = from_nano(@input.lowest_full_scale())
 
   // There's room above the limit, so that the danger can be seen.
   live axis = Axis.covering(min(@low.lowest(), @limit * 0.95), max(@high.highest(), @limit) * 1.02)

@@ -71,7 +71,7 @@ fn allow_drain(nanoamps: Int) {
 fn microamps(nanoamps: Int) -> Text { (F64(nanoamps) / 1000.0).without_exponent() }
 
 fn advice_on_values(circuit: Circuit) -> Text {
-  (full, ceiling) = (circuit.battery.full * 1_000_000, circuit.input.ceiling())
+  (full, ceiling) = (circuit.battery.full_nanovolts(), circuit.input.ceiling())
   if full <= ceiling {
     return "Every divider would overheat. Add some larger resistors."
   }

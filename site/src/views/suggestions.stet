@@ -4,6 +4,7 @@ import icons { Icon }
 import extra/data_table
 import ../bench
 import ../notation/show
+import ../rules/circuit { from_nano }
 import ../rules/divider { Divider }
 import ../rules/listing { Row }
 
@@ -90,7 +91,7 @@ view Cell(row: TableRow, field: Text) {
     "bottom" => "{row.bottom}"
     "error_ppm" => "{show.error(row.error_ppm)}"
     "parts" => "{row.parts}"
-    else => "{show.quantity(F64(row.nanoamps) / 1e9, "A")}"
+    else => "{show.quantity(from_nano(row.nanoamps), "A")}"
   }
 }
 

@@ -3,7 +3,7 @@ import icons { Icon }
 import ../inputs
 import ../notation/show
 import ../rules/checks { Check }
-import ../rules/circuit { Circuit, Input }
+import ../rules/circuit { Circuit, Input, from_nano }
 import ../rules/divider { Divider }
 import ../rules/drain
 import ../rules/drawer { Drawer }
@@ -18,7 +18,7 @@ pub view Verdict(divider: Divider, circuit: Circuit) {
       <strong><Icon name={icons.shield_check}/>"Accepted"</strong>
       <ul>
         <li>{headroom(divider, circuit)}</li>
-        if circuit.battery.full * 1_000_000 < circuit.input.ceiling() {
+        if circuit.battery.full_nanovolts() < circuit.input.ceiling() {
           <li>"A full battery is already in the input's range, so you may not need a divider."</li>
         }
       </ul>
@@ -85,7 +85,7 @@ fn told_apart(amount: Int, limit: Int, unit: Str) -> (Text, Text) {
 }
 
 fn billionths(count: Int, unit: Str, figures: Int) -> Text {
-  show.quantity(F64(count) / 1e9, unit, figures: figures)
+  show.quantity(from_nano(count), unit, figures: figures)
 }
 
 fn shortages(divider: Divider, drawer: Drawer) -> Text {

@@ -4,7 +4,7 @@ import ../inputs
 import ../notation/show
 import ../rules/accuracy
 import ../rules/checks
-import ../rules/circuit { Circuit, volts }
+import ../rules/circuit { Circuit, from_nano, volts }
 import ../rules/divider { Divider }
 import ../rules/drain
 import ../rules/figures { Figures, Spread }
@@ -60,7 +60,7 @@ view Accuracy(divider: Divider, figures: Figures) {
 }
 
 view Drain(figures: Figures, is_over: Bool) {
-  live limit = F64(figures.circuit.max_nanoamps) / 1e9
+  live limit = from_nano(figures.circuit.max_nanoamps)
 
   <section class="sheet drain">
     <h3><Icon name={icons.battery_low}/>"Worst drain"</h3>
@@ -100,7 +100,7 @@ view Heat(divider: Divider, circuit: Circuit) {
           <dt>"R{i + 1}"</dt>
           <dd>{show.quantity(each, "W")}</dd>
           <dd class="volts" class.over={@nanovolts[i] > voltage.allowed_nanovolts(circuit)}>
-            "{in_volts(F64(@nanovolts[i]) / 1e9)} max"
+            "{in_volts(from_nano(@nanovolts[i]))} max"
           </dd>
         </div>
       }
